@@ -1,0 +1,15 @@
+# Notes
+
+## Open questions
+- **What does a binding file look like?** SPEC.md gives no format, so the program reads a plain one of its own, a binding to a line. An application's own files would have to be converted.
+- **Which binding wins?** SPEC.md doesn't say. A complete shortcut runs at once, so it hides any longer one that it starts, whatever their priorities. On the same keys, the higher priority wins, and then the binding that was loaded later. An application that waits to see if a sequence goes on would have the same clashes, but other winners.
+- **Does "always reported" cover conditions that exclude each other?** It's read that way. A shortcut that starts a longer one is reported even then, but it isn't called a clash.
+- **Which keyboard?** A US one. It decides which keys are nearby, and that `ctrl+?` is `ctrl+shift+/`.
+
+## Rules that must always hold
+1. Two bindings are said to clash only if their conditions can be true together, and no such clash is missed.
+2. A complete shortcut that is also the start of a longer one is always reported, whatever their conditions and whichever contexts are selected.
+3. A key is called free, or offered as an unused one nearby, only when it's unused in every selected context.
+4. Every example situation could really happen, and shows what it's said to show.
+5. A binding is said to win only where pressing its keys would run it, and two bindings never win the same keys at once.
+6. No binding is silently left out. If a file or a line can't be read, I'm told where, and get no answers from the rest.
