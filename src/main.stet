@@ -1,0 +1,62 @@
+// whatkey FILE...
+//
+// Loads binding files, and browses their shortcuts until the user quits.
+import cli
+import io
+import screen_io { ScreenIo }
+import system
+import terminal
+import extra/term_ui as ui
+import ./app { App }
+import ./binding_files { BindingFile }
+import ./view
+
+// Browses an application's keyboard shortcuts.
+data Options {
+  files: Files,  // binding files
+}
+
+type Files = List<cli.File> where it.size > 0
+
+Options is cli.Cli { files as "FILE" }
+
+// How long the program has to finish after a signal such as SIGTERM.
+const time_to_stop = 5s
+
+// Takes over the terminal, runs the view until it ends, and then puts the terminal back.
+fn run_on_screen(edit app: App) -> ui.Ending {
+  (ending, received) = terminal.full_screen(time_to_stop, screen => with ScreenIo = screen.io() {
+    ui.run(edit app, (edit draft, edit provider) => with ui.View = edit provider {
+      view.show(edit draft)
+    })
+  })
+
+  // If a signal stopped the program, it exits by that signal once main has returned.
+  if received is some(signal) { Signals.exit_with_signal(signal) }
+  ending
+}
+
+fn main() -> u8 {
+  options = cli.read<Options>("whatkey") catch e { return cli.report(e) }
+  files = options.files.map(file => BindingFile {
+    name: file.text(),
+    text: io.read_text(file.path()),
+  }) catch e {
+    return io.report(1, "whatkey: {e}")
+  }
+
+  keymap = binding_files.parse(files) catch e {
+    for mistake in e.mistakes { Log.line(system.unquoted_line(mistake)) }
+    return 1
+  }
+
+  var app = App.new(keymap)
+  ending = run_on_screen(edit app) catch e {
+    return io.report(1, "whatkey: can't use the terminal: {e}")
+  }
+
+  match ending {
+    :quit => 0
+    :interrupted => 130  // as a shell reports Ctrl-C
+  }
+}

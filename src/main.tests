@@ -1,0 +1,56 @@
+// These tests run the real main on a fake terminal. Time is simulated, so waiting takes no time.
+import sockets { FakeSignals }
+import system { FakeDisk, FakeEnv, FakeLog, FakeStdin, FakeStdout }
+import unix { FakeTerminal }
+
+fn disk_with_bindings() -> FakeDisk {
+  var disk = FakeDisk.new()
+  disk.files["core.keys"] = copy "ctrl+s -> file.save".bytes
+  disk
+}
+
+with Env = FakeEnv { vars: Map(), arguments: ["core.keys"] },
+  Fs, Disk, FileInfo = disk_with_bindings(),
+  Log = FakeLog.new(),
+  Signals = FakeSignals.new(),
+  Stdin = FakeStdin { input: [], stays_open: true },
+  Stdout, Console = FakeStdout.new(),
+  Terminal = FakeTerminal.new()
+
+test "the bindings are listed, q quits, and the terminal is put back" {
+  // If the q were lost, the program would rightly keep running.
+  run_as_written()
+  Stdin.after(2s, "q")
+  expect main() == 0 and Terminal.mode is :normal
+  expect Stdout.out.contains("file.save")
+}
+
+test "Ctrl-C isn't a success" {
+  run_as_written()
+  Stdin.after(1s, "\x03")
+  expect main() == 130
+}
+
+test "the terminal is put back after SIGTERM" {
+  run_as_written()  // If the signal were lost, the program would rightly keep running.
+  Signals.after(1s, :term)
+  _ = main()
+  expect Terminal.mode is :normal and Signals.exit_signal == :term
+}
+
+test "it says so if there's no terminal" {
+  Terminal.attached = false
+  expect main() == 1 and Log.lines.any(line => line.contains("can't use the terminal"))
+}
+
+test "a mistake in a file stops it before it shows anything" {
+  Fs.files["core.keys"] = copy "ctrl+s -> file.save\nctl+o -> file.open".bytes
+  expect main() == 1 and Stdout.out.is_empty()
+  expect Log.lines == ["core.keys:2: in 'ctl+o', expected ctrl, alt, shift or cmd before a +"]
+}
+
+test "so does a file that's missing" {
+  Env.arguments = ["core.keys", "gone.keys"]
+  expect main() == 1 and Stdout.out.is_empty()
+  expect Log.lines == [`whatkey: "gone.keys": no such file or folder`]
+}
