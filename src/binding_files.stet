@@ -1,4 +1,6 @@
 // Turns the text of binding files into a keymap. README.md describes the format.
+import ./condition_text
+import ./conditions { Names }
 import ./keymap { Binding, Keymap, Keys, Source }
 import ./strokes { Mistake }
 
@@ -9,21 +11,21 @@ pub data Unreadable { mistakes: List<Text> }
 
 // Fails if any line is wrong, since a binding that was left out would make its key look free.
 pub fn parse(files: [BindingFile]) -> Keymap {
-  var bindings = List<Binding>(), mistakes = List<Text>()
+  var bindings = List<Binding>(), mistakes = List<Text>(), names = Names.new()
   for file in files {
     for index, line in file.text.trim_prefix("\u{feff}").lines() {
       source = Source { file: file.name, line: index + 1 }
       statement = without_comment(line).trim()
       if statement.is_empty() { continue }
 
-      bindings.push(parse_binding(statement, source)) catch e {
+      bindings.push(parse_binding(statement, source, edit names)) catch e {
         mistakes.push("{source.text()}: {e.message}")
       }
     }
   }
 
   if not mistakes.is_empty() { fail Unreadable { mistakes } }
-  Keymap { bindings }
+  Keymap { bindings, names }
 }
 
 // A // inside a word isn't a comment, since a command may hold a URL.
@@ -44,14 +46,20 @@ fn split_word(text: Str) -> (Str, Str) {
   (trimmed[..end], trimmed[end..].trim())
 }
 
-fn parse_binding(statement: Str, source: Source) -> Binding {
+fn parse_binding(statement: Str, source: Source, edit names: Names) -> Binding {
   (written_keys, some(action)) = statement.cut_text("->")
     else fail Mistake { message: "expected KEYS -> COMMAND" }
   keys = Keys.of(strokes.parse_keys(written_keys))
     else fail Mistake { message: "expected keys before the ->" }
   (command, rest) = split_word(action)
   if command.is_empty() { fail Mistake { message: "expected a command after the ->" } }
-  if not rest.is_empty() { fail Mistake { message: "a command is one word" } }
 
-  Binding { keys, command, source }
+  (keyword, written_condition) = split_word(rest)
+  condition = match keyword {
+    "" => conditions.anywhere()
+    "when" => condition_text.parse(written_condition, edit names)
+    else => fail Mistake { message: "expected 'when' before '{rest}'" }
+  }
+
+  Binding { keys, command, condition, written_condition, source }
 }

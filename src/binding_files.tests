@@ -19,3 +19,12 @@ test "every mistake is reported with its line" {
     "a.keys:5: 'ctrl+sss' doesn't name a key",
   ]
 }
+
+test "a condition follows the word when" {
+  loaded = parse_one("f1 -> help when dialog == find // why\nf2 -> rename")
+  expect loaded.bindings.map(it => it.written_condition) == ["dialog == find", ""]
+  expect loaded.bindings.map(it => it.condition.is_true_in(conditions.Situation {}))
+    == [false, true]
+  expect mistakes_in("f1 -> help if dialog\nf1 -> help when")
+    == ["a.keys:1: expected 'when' before 'if dialog'", "a.keys:2: expected a fact at the end"]
+}

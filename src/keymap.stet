@@ -1,4 +1,5 @@
 // All of an application's bindings.
+import ./conditions { Condition, Names }
 import ./strokes { Stroke }
 
 pub type Keys = List<Stroke> where it.size > 0
@@ -8,7 +9,13 @@ pub data Source { file: Text, line: Int }
 
 pub fn Source.text(self) -> Text { "{@file}:{@line}" }
 
-pub data Binding { keys: Keys, command: Text, source: Source }
+pub data Binding {
+  keys: Keys,
+  command: Text,
+  condition: Condition,
+  written_condition: Text,  // This is empty if the binding has no `when`.
+  source: Source,
+}
 
 // The bindings are in the order in which they were loaded.
-pub data Keymap { bindings: List<Binding> }
+pub data Keymap { bindings: List<Binding>, names: Names }

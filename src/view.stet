@@ -3,7 +3,11 @@ import extra/term_ui as ui
 import ./app { App }
 import ./strokes
 
-const command_columns = [ui.TableColumn { title: "Command" }, ui.TableColumn { title: "Keys" }]
+const command_columns = [
+  ui.TableColumn { title: "Command" },
+  ui.TableColumn { title: "Keys" },
+  ui.TableColumn { title: "When" },
+]
 
 pub fn show(edit app: App) {
   bindings = app.keymap.bindings
@@ -14,7 +18,11 @@ pub fn show(edit app: App) {
     app.selected,
     (row, column) => {
       binding = bindings[row]
-      ui.label(if column == 0 { binding.command } else { strokes.spell(binding.keys) })
+      ui.label(match column {
+        0 => binding.command
+        1 => strokes.spell(binding.keys)
+        else => binding.written_condition
+      })
     },
   )
 

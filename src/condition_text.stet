@@ -1,0 +1,69 @@
+// Reads conditions such as "selection == table and not (dialog or read_only)".
+import scan
+import ./conditions { Condition, Names, Question, all_of, any_of, opposite_of }
+import ./strokes { Mistake }
+
+const name_characters =
+  ascii_set_where(c => c is 'a'..='z' | 'A'..='Z' | '0'..='9' | '_' | '.' | '-')
+
+pub fn parse(text: Str, edit names: Names) -> Condition {
+  var input = scan.new(text)
+  condition = parse_either(edit input, edit names) catch TooDeep(_) {
+    fail Mistake { message: "the condition is nested too deeply" }
+  }
+
+  if input.skip_to_token() is not none { fail expected("'and' or 'or'", input) }
+  condition
+}
+
+fn expected(what: Str, input: scan.Scanner) -> Mistake {
+  rest = input.rest.trim()
+  place = if rest.is_empty() { "at the end" } else { "before '{rest}'" }
+  Mistake { message: "expected {what} {place}" }
+}
+
+fn parse_either(edit input: scan.Scanner, edit names: Names) -> Condition {
+  var parts: List<Condition> = [parse_all(edit input, edit names)]
+  while input.eat_keyword("or", name_characters) { parts.push(parse_all(edit input, edit names)) }
+  if parts is [only] { only } else { any_of(parts) }
+}
+
+fn parse_all(edit input: scan.Scanner, edit names: Names) -> Condition {
+  var parts: List<Condition> = [parse_term(edit input, edit names)]
+  while input.eat_keyword("and", name_characters) { parts.push(parse_term(edit input, edit names)) }
+  if parts is [only] { only } else { all_of(parts) }
+}
+
+fn parse_term(edit input: scan.Scanner, edit names: Names) -> Condition {
+  max_depth 1000  // Far more than anyone writes, and far less than the stack holds.
+
+  if input.eat_keyword("not", name_characters) {
+    return opposite_of(parse_term(edit input, edit names))
+  }
+
+  if input.eat_token("(") {
+    inner = parse_either(edit input, edit names)
+    if not input.eat_token(")") { fail expected("')'", input) }
+    return inner
+  }
+
+  fact = names.add(parse_name("a fact", edit input))
+  is_opposite = input.eat_token("!=")
+  if not is_opposite and not input.eat_token("==") { return :ask(Question { fact }) }
+
+  question = Question { fact, value: names.add(parse_name("a value", edit input)) }
+  if is_opposite { opposite_of(:ask(question)) } else { :ask(question) }
+}
+
+fn parse_name(what: Str, edit input: scan.Scanner) -> Text {
+  start = input
+  word = input.eat_word(name_characters)
+  if word is "" | "and" | "or" | "not" { fail expected(what, start) }
+
+  // As a value like any other, `x == false` would mean that x is on.
+  if word.lower_ascii() is "true" | "false" {
+    fail Mistake { message: "in place of '{word}', write a fact by itself or after 'not'" }
+  }
+
+  word
+}

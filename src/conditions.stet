@@ -1,0 +1,73 @@
+// Conditions, and the situations in which they're true.
+
+// A fact or a value, as its position in a `Names`.
+pub type Name = distinct Int
+
+// A fact such as `dialog` is off, or on with a value such as `find`, or on with no value that any
+// condition names. It never has two values at once.
+pub type Setting = off | on | value(Name)
+
+// One state of the application. A fact that isn't listed is off.
+pub data Situation { settings: Map<Name, Setting> = Map() }
+
+// Asks whether a fact has this value, or with no value, whether it's on at all.
+pub data Question { fact: Name, value: Name? = none }
+
+pub type Condition =
+  | ask(Question)
+  | opposite(Frozen<Condition>)
+  | all(Frozen<List<Condition>>)
+  | either(Frozen<List<Condition>>)
+
+pub fn Situation.setting(self, fact: Name) -> Setting { @settings.get(fact) else :off }
+
+pub fn Situation.answers_yes(self, question: Question) -> Bool {
+  match question.value {
+    some(value) => @setting(question.fact) == :value(value)
+    none => @setting(question.fact) != :off
+  }
+}
+
+// What a condition means. The other modules' claims are stated with this.
+pub spec fn holds(condition: Condition, situation: Situation) -> Bool {
+  match condition {
+    :ask(question) => situation.answers_yes(question)
+    :opposite(inner) => not holds(inner, situation)
+    :all(parts) => every part in parts { holds(part, situation) }
+    :either(parts) => any part in parts { holds(part, situation) }
+  }
+}
+
+pub fn Condition.is_true_in(self, situation: Situation) -> Bool {
+  claim result == holds(self, situation)
+
+  match self {
+    :ask(question) => situation.answers_yes(question)
+    :opposite(inner) => not inner.is_true_in(situation)
+    :all(parts) => parts.all(part => part.is_true_in(situation))
+    :either(parts) => parts.any(part => part.is_true_in(situation))
+  }
+}
+
+pub fn all_of(take parts: List<Condition>) -> Condition { :all(Frozen.of(parts)) }
+
+pub fn any_of(take parts: List<Condition>) -> Condition { :either(Frozen.of(parts)) }
+
+pub fn opposite_of(take inner: Condition) -> Condition { :opposite(Frozen.of(inner)) }
+
+pub fn anywhere() -> Condition { all_of([]) }
+
+// Numbers the words that conditions use, so that a search doesn't compare text.
+pub type Names { by_text: Map<Text, Name> = Map(), texts: List<Text> = [] }
+
+pub fn Names.new() -> Names { Names {} }
+
+pub fn Names.add(edit self, text: Str) -> Name {
+  if @by_text.get(text) is some(known) { return known }
+  name = Name(@texts.size)
+  @by_text[text] = name
+  @texts.push(text)
+  name
+}
+
+pub fn Names.text(self, name: Name) -> Str { @texts[Int(name)] }
