@@ -1,0 +1,175 @@
+// Finds a situation in which a condition is true, or shows that there's none.
+//
+// The search starts with every fact off, and only chooses facts that make the condition false, so
+// its examples have little in them. A dead end says which questions are to blame. If none is about
+// the latest choice, its other settings are skipped. Without that, each unrelated binding on a
+// crowded key would double the time.
+import ./conditions { Condition, Name, Question, Setting, Situation, holds }
+
+pub fn example_of(goal: Condition) -> Situation? {
+  claim if result is some(example) { holds(goal, example) }
+  claim if result is none {
+    every situation: Situation { not holds(goal, situation) }
+  }
+
+  match take search(goal, Situation {}) {
+    :found(example) => example
+    :dead_end(_) => none
+  }
+}
+
+pub fn can_be_true(goal: Condition) -> Bool {
+  claim result == any situation: Situation { holds(goal, situation) }
+
+  example_of(goal) is not none
+}
+
+type Outcome = found(Situation) | dead_end(List<Question>)
+
+spec fn answer_alike(a: Situation, b: Situation, questions: [Question]) -> Bool {
+  every question in questions { a.answers_yes(question) == b.answers_yes(question) }
+}
+
+// The goal is false wherever the blamed questions have the answers that they have in `chosen`.
+spec fn rules_out(goal: Condition, chosen: Situation, blamed: [Question]) -> Bool {
+  every other: Situation {
+    if answer_alike(chosen, other, blamed) { not holds(goal, other) }
+  }
+}
+
+// Returns questions whose answers in this situation are enough to decide the condition.
+fn deciding_questions(condition: Condition, situation: Situation) -> List<Question> {
+  claim every other: Situation {
+    if answer_alike(situation, other, result) {
+      holds(condition, other) == holds(condition, situation)
+    }
+  }
+
+  match condition {
+    :ask(question) => [question]
+    :opposite(inner) => deciding_questions(inner, situation)
+    :all(parts) => deciding_parts(parts, situation, decisive: false)
+    :either(parts) => deciding_parts(parts, situation, decisive: true)
+  }
+}
+
+// One part with the decisive answer settles the whole. If there's none, it takes all of them.
+fn deciding_parts(parts: [Condition], situation: Situation, decisive: Bool) -> List<Question> {
+  claim every other: Situation {
+    if answer_alike(situation, other, result) {
+      (any part in parts { holds(part, other) == decisive })
+        == (any part in parts { holds(part, situation) == decisive })
+    }
+  }
+
+  if parts.first_where(part => part.is_true_in(situation) == decisive) is some(part) {
+    return deciding_questions(part, situation)
+  }
+
+  var questions = List<Question>()
+  for at, part in parts {
+    invariant every other: Situation {
+      if answer_alike(situation, other, questions) {
+        every done in parts[..at] { holds(done, other) != decisive }
+      }
+    }
+
+    questions.append(deciding_questions(part, situation))
+  }
+
+  questions
+}
+
+fn with_setting(take situation: Situation, fact: Name, setting: Setting) -> Situation {
+  situation.settings[fact] = setting
+  situation
+}
+
+// The facts that `chosen` lists are fixed, and the others may be changed.
+fn search(goal: Condition, chosen: Situation) -> Outcome {
+  claim if result is :found(example) { holds(goal, example) }
+  claim if result is :dead_end(blamed) {
+    rules_out(goal, chosen, blamed)
+      and every question in blamed { chosen.settings.has(question.fact) }
+  }
+
+  if goal.is_true_in(chosen) { return :found(chosen) }
+  deciding = deciding_questions(goal, chosen)
+  open = deciding.first_where(question => not chosen.settings.has(question.fact))
+    else return :dead_end(deciding)
+  fact = open.fact
+
+  // A value that no dead end asks about would fail just as `on` did, so it needn't be tried.
+  var settings: List<Setting> = [:off, :on], blamed = List<Question>(), tried: Size = 0
+  while tried < settings.size {
+    invariant tried <= settings.size
+      and settings.size >= 2
+      and settings[0] == :off
+      and settings[1] == :on
+    invariant every question in blamed { chosen.settings.has(question.fact) }
+    invariant every other: Situation {
+      if answer_alike(chosen, other, blamed) and is_covered(other.setting(fact), settings, tried) {
+        not holds(goal, other)
+      }
+    }
+
+    attempt = with_setting(copy chosen, fact, settings[tried])
+    outcome = search(goal, attempt)
+    :dead_end(questions) = outcome else return outcome
+    if questions.all(question => question.fact != fact) { return outcome }
+
+    spec earlier_blamed = blamed
+    spec earlier_settings = settings
+    learn_from(questions, fact, edit blamed, edit settings)
+    prove every other: Situation {
+      if answer_alike(chosen, other, blamed)
+          and is_covered(other.setting(fact), settings, tried + 1) {
+        not holds(goal, other)
+      }
+    } by {
+      prove answer_alike(chosen, other, earlier_blamed)
+      prove is_covered(other.setting(fact), earlier_settings, tried)
+        or answer_alike(attempt, other, questions)
+    }
+
+    tried += 1
+  }
+
+  :dead_end(blamed)
+}
+
+// Whether the first `tried` settings account for this one. `on`, which is second, stands for all
+// that aren't listed.
+spec fn is_covered(setting: Setting, settings: [Setting], tried: Int) -> Bool {
+  (any at in 0..settings.size { at < tried and settings[at] == setting })
+    or (tried > 1 and not settings.has(setting))
+}
+
+// Sorts a dead end's questions into values to try for this fact, and blame for earlier choices.
+fn learn_from(
+  questions: [Question],
+  fact: Name,
+  edit blamed: List<Question>,
+  edit settings: List<Setting>,
+) {
+  claim (old blamed).is_prefix_of(blamed) and (old settings).is_prefix_of(settings)
+  claim every question in blamed {
+    (old blamed).has(question) or (questions.has(question) and question.fact != fact)
+  }
+
+  claim every question in questions {
+    if question.fact != fact {
+      blamed.has(question)
+    } else if question.value is some(value) {
+      settings.has(:value(value))
+    }
+  }
+
+  for question in questions {
+    if question.fact != fact {
+      blamed.push_unique(question)
+    } else if question.value is some(value) {
+      settings.push_unique(:value(value))
+    }
+  }
+}
