@@ -1,7 +1,8 @@
 // Turns the text of binding files into a keymap. README.md describes the format.
 import ./condition_text
-import ./conditions { Names }
-import ./keymap { Binding, Keymap, Keys, Source }
+import ./conditions { Condition, Names, all_of, opposite_of }
+import ./keymap { Binding, Context, Keymap, Keys, Source }
+import ./solver
 import ./strokes { Mistake }
 
 pub data BindingFile { name: Text, text: Text }
@@ -9,23 +10,53 @@ pub data BindingFile { name: Text, text: Text }
 // Has a line such as "tables.keys:3: …" for each mistake.
 pub data Unreadable { mistakes: List<Text> }
 
+type Statement = binding(Binding) | context(Context) | rule(Condition) | priority(Int)
+
 // Fails if any line is wrong, since a binding that was left out would make its key look free.
 pub fn parse(files: [BindingFile]) -> Keymap {
-  var bindings = List<Binding>(), mistakes = List<Text>(), names = Names.new()
+  var bindings = List<Binding>(), names = Names.new(), mistakes = List<Text>()
+  var contexts = List<(Source, Context)>(), rules = List<(Source, Condition)>()
   for file in files {
+    var priority = 0
     for index, line in file.text.trim_prefix("\u{feff}").lines() {
       source = Source { file: file.name, line: index + 1 }
-      statement = without_comment(line).trim()
-      if statement.is_empty() { continue }
+      text = without_comment(line).trim()
+      if text.is_empty() { continue }
 
-      bindings.push(parse_binding(statement, source, edit names)) catch e {
+      statement = parse_statement(text, source, priority, edit names) catch e {
         mistakes.push("{source.text()}: {e.message}")
+        continue
+      }
+
+      match take statement {
+        :binding(binding) => bindings.push(binding)
+        :context(context) => contexts.push((source, context))
+        :rule(rule) => rules.push((source, rule))
+        :priority(number) => priority = number
       }
     }
   }
 
+  var loaded = Keymap { bindings, contexts: [], rules: all_of(rules.map(rule => rule.1)), names }
+  if first_contradiction(rules) is some(source) {
+    mistakes.push("{source.text()}: with this rule, no situation could ever happen")
+    fail Unreadable { mistakes }
+  }
+
+  for (source, context) in contexts {
+    loaded.add_context(context) catch e { mistakes.push("{source.text()}: {e.message}") }
+  }
+
   if not mistakes.is_empty() { fail Unreadable { mistakes } }
-  Keymap { bindings, names }
+  loaded
+}
+
+// Rules that can't all hold would make every key look free.
+fn first_contradiction(rules: [(Source, Condition)]) -> Source? {
+  all_rules = rules.map(rule => rule.1)
+  if solver.can_be_true(all_of(all_rules)) { return none }
+  counts = List.filled_by(rules.size, at => at + 1)
+  rules[counts.partition_point(count => solver.can_be_true(all_of(copy all_rules[..count])))].0
 }
 
 // A // inside a word isn't a comment, since a command may hold a URL.
@@ -46,8 +77,32 @@ fn split_word(text: Str) -> (Str, Str) {
   (trimmed[..end], trimmed[end..].trim())
 }
 
-fn parse_binding(statement: Str, source: Source, edit names: Names) -> Binding {
-  (written_keys, some(action)) = statement.cut_text("->")
+fn parse_statement(text: Str, source: Source, priority: Int, edit names: Names) -> Statement {
+  (keyword, rest) = split_word(text)
+  match keyword {
+    "always" => :rule(condition_text.parse(rest, edit names))
+    "never" => :rule(opposite_of(condition_text.parse(rest, edit names)))
+    "context" => :context(parse_context(rest, edit names))
+    "priority" => :priority(rest.to_int()
+      else fail Mistake { message: "expected a whole number after 'priority'" })
+    else => :binding(parse_binding(text, source, priority, edit names))
+  }
+}
+
+fn parse_context(text: Str, edit names: Names) -> Context {
+  (name, some(rest)) = text.cut_last(':')
+    else fail Mistake { message: "expected context NAME: CONDITION" }
+  if name.is_blank() { fail Mistake { message: "expected a name before the :" } }
+  written_condition = rest.trim()
+  Context {
+    name: name.trim(),
+    condition: condition_text.parse(written_condition, edit names),
+    written_condition,
+  }
+}
+
+fn parse_binding(text: Str, source: Source, priority: Int, edit names: Names) -> Binding {
+  (written_keys, some(action)) = text.cut_text("->")
     else fail Mistake { message: "expected KEYS -> COMMAND" }
   keys = Keys.of(strokes.parse_keys(written_keys))
     else fail Mistake { message: "expected keys before the ->" }
@@ -61,5 +116,5 @@ fn parse_binding(statement: Str, source: Source, edit names: Names) -> Binding {
     else => fail Mistake { message: "expected 'when' before '{rest}'" }
   }
 
-  Binding { keys, command, condition, written_condition, source }
+  Binding { keys, command, condition, written_condition, priority, source }
 }

@@ -1,6 +1,7 @@
-// All of an application's bindings.
-import ./conditions { Condition, Names }
-import ./strokes { Stroke }
+// All that the binding files say about an application.
+import ./conditions { Condition, Names, Situation, all_of, holds }
+import ./solver
+import ./strokes { Mistake, Stroke }
 
 pub type Keys = List<Stroke> where it.size > 0
 
@@ -14,8 +15,44 @@ pub data Binding {
   command: Text,
   condition: Condition,
   written_condition: Text,  // This is empty if the binding has no `when`.
+  priority: Int,
   source: Source,
 }
 
-// The bindings are in the order in which they were loaded.
-pub data Keymap { bindings: List<Binding>, names: Names }
+// A named set of situations, such as editing a table.
+pub data Context { name: Text, condition: Condition, written_condition: Text }
+
+pub data Keymap {
+  bindings: List<Binding>,  // These are in the order in which they were loaded.
+  contexts: List<Context>,
+  rules: Condition,  // A situation can happen only if this is true.
+  names: Names,
+}
+
+// Returns a situation that can happen, and meets all of these conditions.
+pub fn Keymap.example_of(self, wanted: [Condition]) -> Situation? {
+  claim if result is some(example) {
+    holds(@rules, example) and every part in wanted { holds(part, example) }
+  }
+
+  claim if result is none {
+    every situation: Situation {
+      not (holds(@rules, situation) and every part in wanted { holds(part, situation) })
+    }
+  }
+
+  // The rules come last, so that the search begins with the facts that were asked about.
+  solver.example_of(all_of(wanted + [@rules]))
+}
+
+pub fn Keymap.add_context(edit self, take context: Context) {
+  if @contexts.any(other => other.name == context.name) {
+    fail Mistake { message: "there's already a context named '{context.name}'" }
+  }
+
+  if @example_of([context.condition]) is none {
+    fail Mistake { message: "this context can never happen, so every key would look free in it" }
+  }
+
+  @contexts.push(context)
+}
