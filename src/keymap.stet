@@ -56,3 +56,25 @@ pub fn Keymap.add_context(edit self, take context: Context) {
 
   @contexts.push(context)
 }
+
+// The position of a binding in its keymap.
+pub type BindingId = Size
+
+// Whether the sequences are the same, or one is the start of the other.
+pub spec fn overlap(a: [Stroke], b: [Stroke]) -> Bool { a.is_prefix_of(b) or b.is_prefix_of(a) }
+
+// Returns the bindings that are on these keys, on a start of them or on a longer sequence.
+pub fn Keymap.overlapping(self, keys: [Stroke]) -> List<BindingId> {
+  claim every id in result { id < @bindings.size and overlap(@bindings[id].keys, keys) }
+  claim every id in 0..@bindings.size {
+    if overlap(@bindings[id].keys, keys) { result.has(id) }
+  }
+
+  var found = List<BindingId>()
+  for id, binding in @bindings {
+    shared = min(binding.keys.size, keys.size)
+    if binding.keys[..shared] == keys[..shared] { found.push(id) }
+  }
+
+  found
+}

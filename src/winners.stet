@@ -1,0 +1,111 @@
+// Which binding runs when keys are pressed.
+import ./conditions { Condition, Situation, all_of, any_of, holds, opposite_of }
+import ./keymap { BindingId, Keymap, overlap }
+import ./strokes { Stroke }
+
+// Whether the first binding keeps the second from running, where both conditions are true.
+pub spec fn hides(keymap: Keymap, first: Int, second: Int) -> Bool {
+  (a, b) = (keymap.bindings[first], keymap.bindings[second])
+  if a.keys == b.keys {
+    a.priority > b.priority or (a.priority == b.priority and first > second)
+  } else {
+    a.keys.is_prefix_of(b.keys)
+  }
+}
+
+pub spec fn is_active(keymap: Keymap, id: Int, situation: Situation) -> Bool {
+  holds(keymap.bindings[id].condition, situation)
+}
+
+pub spec fn wins(keymap: Keymap, id: Int, situation: Situation) -> Bool {
+  is_active(keymap, id, situation) and every other in 0..keymap.bindings.size {
+    not (hides(keymap, other, id) and is_active(keymap, other, situation))
+  }
+}
+
+// Whether the situation can happen, and is part of the context.
+pub spec fn is_in(keymap: Keymap, context: Condition, situation: Situation) -> Bool {
+  holds(keymap.rules, situation) and holds(context, situation)
+}
+
+// No press of keys runs two commands.
+pub proof fn only_one_wins(keymap: Keymap, a: BindingId, b: BindingId, situation: Situation) {
+  require a < keymap.bindings.size, b < keymap.bindings.size
+  require overlap(keymap.bindings[a].keys, keymap.bindings[b].keys)
+  claim if wins(keymap, a, situation) and wins(keymap, b, situation) { a == b }
+}
+
+// Returns the bindings that would hide this one, whether or not they can be active with it.
+pub fn ahead_of(keymap: Keymap, id: BindingId) -> List<BindingId> {
+  require id < keymap.bindings.size
+  claim every other in result { other < keymap.bindings.size and hides(keymap, other, id) }
+  claim every other in 0..keymap.bindings.size {
+    if hides(keymap, other, id) { result.has(other) }
+  }
+
+  binding = keymap.bindings[id]
+  keymap.overlapping(binding.keys).filter(other => {
+    rival = keymap.bindings[other]
+    (rival.keys.size, binding.priority, id) < (binding.keys.size, rival.priority, other)
+  })
+}
+
+// Returns a condition that's true just where the binding wins.
+pub fn where_it_wins(keymap: Keymap, id: BindingId) -> Condition {
+  require id < keymap.bindings.size
+  claim every situation: Situation { holds(result, situation) == wins(keymap, id, situation) }
+
+  rivals = ahead_of(keymap, id).map(other => keymap.bindings[other].condition)
+  all_of([keymap.bindings[id].condition, opposite_of(any_of(rivals))])
+}
+
+// How a binding does in the situations of a context in which it's active.
+pub type Standing = inactive | always_wins | sometimes_hidden | always_hidden
+
+pub fn standing(keymap: Keymap, id: BindingId, context: Condition) -> Standing {
+  require id < keymap.bindings.size
+  claim (result is :always_wins | :sometimes_hidden) == any situation: Situation {
+    is_in(keymap, context, situation) and wins(keymap, id, situation)
+  }
+
+  claim (result is :sometimes_hidden | :always_hidden) == any situation: Situation {
+    is_in(keymap, context, situation)
+      and is_active(keymap, id, situation)
+      and not wins(keymap, id, situation)
+  }
+
+  winning = where_it_wins(keymap, id)
+  wins_somewhere = keymap.example_of([context, winning]) is not none
+  loses_somewhere =
+    keymap.example_of([context, keymap.bindings[id].condition, opposite_of(winning)]) is not none
+  match (wins_somewhere, loses_somewhere) {
+    (true, false) => :always_wins
+    (true, true) => :sometimes_hidden
+    (false, true) => :always_hidden
+    (false, false) => :inactive
+  }
+}
+
+// Returns each binding that pressing these keys runs, somewhere in the context. That includes one
+// that runs before the last of them is pressed.
+pub fn winners_of(keymap: Keymap, keys: [Stroke], context: Condition) -> List<BindingId> {
+  claim every id in result { id < keymap.bindings.size }
+  claim every id in 0..keymap.bindings.size {
+    result.has(id)
+      == (keymap.bindings[id].keys.is_prefix_of(keys) and any situation: Situation {
+        is_in(keymap, context, situation) and wins(keymap, id, situation)
+      })
+  }
+
+  keymap.overlapping(keys)
+    .filter(id => keymap.bindings[id].keys.size <= keys.size and can_win(keymap, id, context))
+}
+
+fn can_win(keymap: Keymap, id: BindingId, context: Condition) -> Bool {
+  require id < keymap.bindings.size
+  claim result == any situation: Situation {
+    is_in(keymap, context, situation) and wins(keymap, id, situation)
+  }
+
+  keymap.example_of([context, where_it_wins(keymap, id)]) is not none
+}
