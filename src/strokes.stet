@@ -65,6 +65,7 @@ const named_keys: List<Text> = editing_keys
 table usual_name(name: Str) -> Str {
   "esc"    => "escape"
   "return" => "enter"
+  "bksp"   => "backspace"
   "ins"    => "insert"
   "del"    => "delete"
   "pgup"   => "pageup"

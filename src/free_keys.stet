@@ -1,0 +1,105 @@
+// Which keys are still available.
+import ./conditions { Condition, Situation, any_of, holds }
+import ./keyboard
+import ./keymap { BindingId, Context, Keymap, overlap }
+import ./strokes { Stroke }
+import ./winners { is_active, is_in }
+
+// With no contexts at all, every key would be free.
+pub type Selected = List<Context> where it.size > 0
+
+// In none of the contexts can a binding be active on these keys, on a start of them or on a longer
+// sequence that they start.
+pub spec fn is_unused(keymap: Keymap, keys: [Stroke], contexts: [Context]) -> Bool {
+  every id in 0..keymap.bindings.size {
+    not (overlap(keymap.bindings[id].keys, keys) and is_used(keymap, id, contexts))
+  }
+}
+
+pub spec fn is_used(keymap: Keymap, id: Int, contexts: [Context]) -> Bool {
+  any context in contexts {
+    any situation: Situation {
+      is_in(keymap, context.condition, situation) and is_active(keymap, id, situation)
+    }
+  }
+}
+
+// Returns a condition that's true in all of these contexts, and nowhere else.
+pub fn union_of(contexts: [Context]) -> Condition {
+  claim every situation: Situation {
+    holds(result, situation) == any context in contexts { holds(context.condition, situation) }
+  }
+
+  any_of(contexts.map(context => context.condition))
+}
+
+fn can_be_active(keymap: Keymap, id: BindingId, contexts: Selected) -> Bool {
+  require id < keymap.bindings.size
+  claim result == is_used(keymap, id, contexts)
+
+  contexts.any(
+    context => keymap.example_of([context.condition, keymap.bindings[id].condition]) is not none
+  )
+}
+
+pub fn is_free(keymap: Keymap, keys: [Stroke], contexts: Selected) -> Bool {
+  claim result == is_unused(keymap, keys, contexts)
+
+  not keymap.overlapping(keys).any(id => can_be_active(keymap, id, contexts))
+}
+
+pub type Usage =
+  | free
+  | bound      // It's a complete shortcut.
+  | conflict   // It's one that is hidden somewhere, or that also starts a longer one.
+  | leads_on   // Longer shortcuts start with it.
+  | cut_short  // A start of it is a complete shortcut.
+
+pub fn usage(keymap: Keymap, keys: [Stroke], contexts: Selected) -> Usage {
+  claim (result == :free) == is_unused(keymap, keys, contexts)
+
+  if is_free(keymap, keys, contexts) { return :free }
+  related = keymap.overlapping(keys)
+  exact = related.filter(id => keymap.bindings[id].keys.size == keys.size)
+  longer = related.filter(id => keymap.bindings[id].keys.size > keys.size)
+  if not exact.is_empty() and not longer.is_empty() { return :conflict }
+  if longer.any(id => can_be_active(keymap, id, contexts)) { return :leads_on }
+  if not exact.any(id => can_be_active(keymap, id, contexts)) { return :cut_short }
+
+  union = union_of(contexts)
+  is_hidden =
+    exact.any(id => winners.standing(keymap, id, union) is :sometimes_hidden | :always_hidden)
+  if is_hidden { :conflict } else { :bound }
+}
+
+// Returns up to `count` free sequences that differ from this one by a stroke. The last stroke is
+// changed first, and an earlier one only if that isn't enough.
+pub fn free_near(
+  keymap: Keymap,
+  keys: [Stroke],
+  contexts: Selected,
+  count: Size,
+) -> List<List<Stroke>> {
+  claim every found in result { is_unused(keymap, found, contexts) }
+
+  var free = List<List<Stroke>>()
+  for at, stroke in reverse keys {
+    for other in keyboard.strokes_near(stroke) {
+      if free.size == count { return free }
+      if at == 0 and types_text(other) and not types_text(stroke) { continue }
+
+      var candidate = copy keys
+      candidate[at] = other
+      if is_free(keymap, candidate, contexts) { free.push(candidate) }
+    }
+  }
+
+  free
+}
+
+// No binding may use the letter J, but it would be a poor offer in place of Ctrl-K.
+fn types_text(stroke: Stroke) -> Bool {
+  is_held = stroke.modifiers.ctrl or stroke.modifiers.alt or stroke.modifiers.cmd
+  not is_held
+    and (stroke.key.char_count() == 1 or stroke.key is "space" | "enter" | "tab" | "backspace")
+}

@@ -1,0 +1,59 @@
+import ./conditions
+import ./model { Application, Sequence, When, keymap_of }
+import ./strokes { parse_keys, spell }
+
+fn everywhere() -> Selected {
+  [Context { name: "", condition: conditions.anywhere(), written_condition: "" }]
+}
+
+fn usage_of(keys: Str, text: Str) -> Usage {
+  usage(keymap_of(text), parse_keys(keys), everywhere())
+}
+
+fn offers(keys: Str, text: Str, count: Size) -> List<Text> {
+  free_near(keymap_of(text), parse_keys(keys), everywhere(), count).map(found => spell(found))
+}
+
+test "a key is free only if it's unused in every selected context" {
+  loaded = keymap_of("context A: mode == a\ncontext B: mode == b\nf1 -> help when mode == b")
+  [a, b] = loaded.contexts else panic("expected two contexts")
+  expect is_free(loaded, parse_keys("f1"), [a])
+  expect not is_free(loaded, parse_keys("f1"), [b])
+    and not is_free(loaded, parse_keys("f1"), [a, b])
+}
+
+test "each way to use a key is told apart" {
+  expect usage_of("f2", "f1 -> a") == :free and usage_of("f1 y", "f1 x -> a") == :free
+  expect usage_of("f1", "f1 -> a when x\nf1 -> b when not x") == :bound
+  expect usage_of("f1", "f1 -> a when x\nf1 -> b") == :conflict
+  expect usage_of("f1", "f1 -> a when x\nf1 x -> b when not x") == :conflict
+  expect usage_of("f1", "f1 x -> a") == :leads_on
+  expect usage_of("f1 x", "f1 -> a") == :cut_short
+}
+
+test "the nearest free keys come first, and none of them types text" {
+  expect offers("ctrl+k", "ctrl+j -> a\nctrl+shift+k x -> b", 5)
+    == ["ctrl+l", "ctrl+i", "ctrl+m", "ctrl+,", "ctrl+alt+k"]
+  expect offers("numpad1", "", 2) == ["shift+numpad1", "alt+numpad1"]
+}
+
+test "if a start is taken, that stroke is changed" {
+  expect offers("ctrl+k s", "ctrl+k -> a", 2) == ["ctrl+j s", "ctrl+l s"]
+}
+
+test "a key is free just when the model can't use it" (
+  application: Application,
+  first: When,
+  second: When,
+  keys: Sequence,
+) {
+  loaded = application.load([first, second])
+  selected = Selected.of(loaded.contexts) else return
+  worlds = application.worlds().filter(world => world.meets(first) or world.meets(second))
+  is_taken = application.lines.any(line => {
+    (a, b) = (line.keys.letters(), keys.letters())
+    (a.starts_with(b) or b.starts_with(a)) and worlds.any(world => world.meets(line.when))
+  })
+
+  expect (usage(loaded, parse_keys(keys.text()), selected) == :free) == not is_taken
+}
