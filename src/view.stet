@@ -1,31 +1,27 @@
 // What the screen shows, and what each key does.
+part view/commands
+
 import extra/term_ui as ui
+import extra/tui { Run, Style }
 import ./app { App }
+import ./free_keys
 import ./strokes
+import ./winners { Standing }
 
-const command_columns = [
-  ui.TableColumn { title: "Command" },
-  ui.TableColumn { title: "Keys" },
-  ui.TableColumn { title: "When" },
-]
+const muted = Style { dim: true }
 
+// This runs several times for each key, so it changes the state only inside a handler.
 pub fn show(edit app: App) {
-  bindings = app.keymap.bindings
-  app.selected = ui.table_list(
-    "commands",
-    command_columns,
-    bindings.size,
-    app.selected,
-    (row, column) => {
-      binding = bindings[row]
-      ui.label(match column {
-        0 => binding.command
-        1 => strokes.spell(binding.keys)
-        else => binding.written_condition
-      })
-    },
-  )
+  commands_tab(edit app)
+  if ui.is_pressed(:char('q')) { ui.quit() }
+}
 
-  if ui.is_pressed(:char('q'), help: "quit") { ui.quit() }
-  ui.key_help()
+// The last row, which has each key and what it does.
+fn hints(keys: [(Str, Str)]) {
+  ui.separator()
+  runs = keys.flat_map(((key, action)) => [
+    Run { text: key, style: Style { bold: true } },
+    Run { text: " {action}  ", style: muted },
+  ])
+  ui.styled_text(runs, wraps: false)
 }

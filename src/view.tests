@@ -1,0 +1,45 @@
+// A Session runs the view with no terminal.
+import ./model { keymap_of }
+
+const down = "\x1b[B"
+const escape = "\x1b"
+
+const bindings = """
+  context Table: selection == table and not dialog
+  context Dialog: dialog
+  ctrl+d -> edit.duplicate when selection
+  ctrl+d -> table.fill_down when selection == table
+  ctrl+t d r -> table.delete_row when selection == table
+  ctrl+t -> image.transform when selection == image
+  escape -> dialog.cancel when dialog
+  """
+
+fn render(edit session: ui.Session, edit app: App) -> tui.Frame {
+  session.render((edit provider) => with ui.View = edit provider { show(edit app) })
+}
+
+fn frame_after(keys: Str) -> tui.Frame {
+  var app = App.new(keymap_of(bindings)), session = ui.Session.new((80, 40))
+  session.send_keys(keys, uses_alt: false)
+  render(edit session, edit app)
+}
+
+// Returns the screen after these keys are typed, with one space between its words.
+fn screen_after(keys: Str) -> Text { frame_after(keys).text().words().list().join(" ") }
+
+test "the commands are listed in order, with whether each wins" {
+  expect screen_after("").contains(
+    "dialog.cancel escape dialog always edit.duplicate ctrl+d selection sometimes image.transform"
+  )
+}
+
+test "a search finds commands by all of its words, in any case" {
+  screen = screen_after("/ROW tab")
+  expect screen.contains("1 of 5") and screen.contains("table.delete_row")
+  expect ui.highlighted_text(frame_after("/table{down}")).contains("table.fill_down")
+}
+
+test "q is a letter while searching, and Esc clears the search" {
+  expect screen_after("/q").contains("No command matches.")
+  expect screen_after("/q{escape}").contains("5 of 5")
+}

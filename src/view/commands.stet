@@ -1,0 +1,77 @@
+// The list of commands, and its search.
+part of view
+
+const command_columns = [
+  ui.TableColumn { title: "Command", width: :weighted(4) },
+  ui.TableColumn { title: "Keys", width: :weighted(3) },
+  ui.TableColumn { title: "When", width: :weighted(5) },
+  ui.TableColumn { title: "Wins", width: :fixed(9) },
+]
+
+table standing_label(standing: Standing) -> (Str, Style) {
+  :inactive         => ("inactive", muted)
+  :always_wins      => ("always", Style { color: :green })
+  :sometimes_hidden => ("sometimes", Style { color: :yellow })
+  :always_hidden    => ("never", Style { color: :red })
+}
+
+fn commands_tab(edit app: App) {
+  search_line(edit app)
+  if app.matches.is_empty() {
+    ui.label("No command matches.")
+    ui.spacer()
+  } else {
+    command_table(edit app)
+  }
+
+  if ui.is_pressed(:escape) {
+    app.search("")
+    app.is_searching = false
+  }
+
+  if app.is_searching {
+    hints([("↑↓", "move"), ("enter", "done"), ("esc", "clear")])
+  } else {
+    if ui.is_pressed(:char('/')) { app.is_searching = true }
+    hints([("↑↓", "move"), ("/", "search"), ("q", "quit")])
+  }
+}
+
+fn search_line(edit app: App) {
+  ui.row(gap: 1, () => {
+    ui.label("Search:", style: muted)
+    if app.is_searching {
+      var query = copy app.query
+      if ui.text_input("query", edit query) { app.is_searching = false }
+      app.search(query)
+    } else {
+      ui.label(app.query, width: :fill)
+    }
+
+    ui.label("{app.matches.size} of {app.keymap.bindings.size}", style: muted)
+  })
+}
+
+fn command_table(edit app: App) {
+  selected = free_keys.union_of(app.selected_contexts())
+  app.match_row = ui.table_list(
+    "commands",
+    command_columns,
+    app.matches.size,
+    app.match_row,
+    takes_focus: false,
+    (row, column) => {
+      id = app.matches[row]
+      binding = app.keymap.bindings[id]
+      match column {
+        0 => ui.label(binding.command)
+        1 => ui.label(strokes.spell(binding.keys), style: Style { color: :cyan })
+        2 => ui.label(binding.written_condition)
+        else => {
+          (label, style) = standing_label(winners.standing(app.keymap, id, selected))
+          ui.label(label, style: style)
+        }
+      }
+    },
+  )
+}
