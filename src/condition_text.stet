@@ -1,6 +1,7 @@
-// Reads conditions such as "selection == table and not (dialog or read_only)".
+// Reads conditions such as "selection == table and not (dialog or read_only)", and puts situations
+// into words.
 import scan
-import ./conditions { Condition, Names, Question, all_of, any_of, opposite_of }
+import ./conditions { Condition, Names, Question, Situation, all_of, any_of, opposite_of }
 import ./strokes { Mistake }
 
 const name_characters =
@@ -51,6 +52,7 @@ fn parse_term(edit input: scan.Scanner, edit names: Names) -> Condition {
   is_opposite = input.eat_token("!=")
   if not is_opposite and not input.eat_token("==") { return :ask(Question { fact }) }
 
+  names.facts_with_values.add(fact)
   question = Question { fact, value: names.add(parse_name("a value", edit input)) }
   if is_opposite { opposite_of(:ask(question)) } else { :ask(question) }
 }
@@ -66,4 +68,23 @@ fn parse_name(what: Str, edit input: scan.Scanner) -> Text {
   }
 
   word
+}
+
+pub fn describe(situation: Situation, names: Names) -> Text {
+  var parts = List<Text>()
+  for fact, setting in situation.settings {
+    name = names.text(fact)
+    match setting {
+      :off => {}
+      :value(value) => parts.push("{name} is {names.text(value)}")
+      :on if names.facts_with_values.has(fact) => parts.push("{name} has an unnamed value")
+      :on => parts.push("{name} is on")
+    }
+  }
+
+  if parts.is_empty() {
+    "everything is off"
+  } else {
+    "{parts.sorted().join(", ")}, and all else is off"
+  }
 }

@@ -58,7 +58,11 @@ pub fn opposite_of(take inner: Condition) -> Condition { :opposite(Frozen.of(inn
 pub fn anywhere() -> Condition { all_of([]) }
 
 // Numbers the words that conditions use, so that a search doesn't compare text.
-pub type Names { by_text: Map<Text, Name> = Map(), texts: List<Text> = [] }
+pub type Names {
+  by_text: Map<Text, Name> = Map(),
+  texts: List<Text> = [],
+  pub facts_with_values: Set<Name> = Set(),
+}
 
 pub fn Names.new() -> Names { Names {} }
 

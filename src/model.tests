@@ -92,6 +92,25 @@ pub fn Application.press(self, keys: Sequence, world: World) -> Size? {
   none
 }
 
+// Reads an example situation, as the program words it.
+pub fn world_from(words: Str) -> World {
+  selection: Selection = if words.contains("selection is table") {
+    :table
+  } else if words.contains("selection is image") {
+    :image
+  } else if words.contains("selection") {
+    :other
+  } else {
+    :nothing
+  }
+
+  World {
+    dialog: words.contains("dialog is on"),
+    locked: words.contains("locked is on"),
+    selection,
+  }
+}
+
 // The keymap has those of the contexts that can happen, each named by its position.
 pub fn Application.load(self, contexts: [When] = []) -> Keymap {
   var text = ""

@@ -1,10 +1,11 @@
 // What the screen shows, and what each key does.
-part view/commands
+part view/commands, view/page
 
 import extra/term_ui as ui
 import extra/tui { Run, Style }
-import ./app { App }
+import ./app { App, Visit }
 import ./free_keys
+import ./pages { Entry, Line, Tone }
 import ./strokes
 import ./winners { Standing }
 
@@ -12,7 +13,12 @@ const muted = Style { dim: true }
 
 // This runs several times for each key, so it changes the state only inside a handler.
 pub fn show(edit app: App) {
-  commands_tab(edit app)
+  if app.trail.last() is some(visit) {
+    opened_page(edit app, visit)
+  } else {
+    commands_tab(edit app)
+  }
+
   if ui.is_pressed(:char('q')) { ui.quit() }
 }
 

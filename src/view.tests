@@ -43,3 +43,11 @@ test "q is a letter while searching, and Esc clears the search" {
   expect screen_after("/q").contains("No command matches.")
   expect screen_after("/q{escape}").contains("5 of 5")
 }
+
+test "Enter opens a binding, a link leads to its rival, and Esc goes back" {
+  to_rival = "/dup\r{down.repeat(4)}\r"
+  expect screen_after("/dup\r").contains("edit.duplicate on ctrl+d When selection")
+  expect screen_after(to_rival).contains("table.fill_down on ctrl+d When selection == table")
+  expect ui.highlighted_text(frame_after(to_rival + escape)).contains("hidden by table.fill_down")
+  expect screen_after(to_rival + escape + escape).contains("Search: dup")
+}

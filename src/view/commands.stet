@@ -30,10 +30,11 @@ fn commands_tab(edit app: App) {
   }
 
   if app.is_searching {
-    hints([("↑↓", "move"), ("enter", "done"), ("esc", "clear")])
+    hints([("↑↓", "move"), ("enter", "open"), ("esc", "clear")])
   } else {
     if ui.is_pressed(:char('/')) { app.is_searching = true }
-    hints([("↑↓", "move"), ("/", "search"), ("q", "quit")])
+    if ui.is_pressed(:enter) { app.open_match() }
+    hints([("↑↓", "move"), ("enter", "open"), ("/", "search"), ("q", "quit")])
   }
 }
 
@@ -42,7 +43,7 @@ fn search_line(edit app: App) {
     ui.label("Search:", style: muted)
     if app.is_searching {
       var query = copy app.query
-      if ui.text_input("query", edit query) { app.is_searching = false }
+      if ui.text_input("query", edit query) { app.open_match() }
       app.search(query)
     } else {
       ui.label(app.query, width: :fill)

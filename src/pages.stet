@@ -1,0 +1,83 @@
+// Puts the answers into words, as pages that the screen can show.
+part pages/binding
+
+import ./condition_text
+import ./conflicts { Conflict }
+import ./conditions { all_of }
+import ./free_keys { Selected }
+import ./keymap { Binding, BindingId, Keymap }
+import ./strokes { Stroke, spell }
+import ./winners
+
+pub type Subject = binding(BindingId)
+
+pub type Tone = plain | heading | good | warning | bad | muted
+
+pub data Line { label: Text = "", text: Text, tone: Tone = :plain }
+
+// Lines that are selected together. Opening them leads to `link`.
+pub data Entry { lines: List<Line>, link: Subject? = none }
+
+pub data Page { title: Text, entries: List<Entry> = [] }
+
+// All that a page is written from.
+pub data Sources { keymap: read Keymap, conflicts: [Conflict], selected: Selected }
+
+const nearby_count = 8
+
+pub fn about(subject: Subject, sources: Sources) -> Page {
+  match subject {
+    :binding(id) => binding_page(id, sources)
+  }
+}
+
+fn Page.add(edit self, take line: Line, take link: Subject? = none) {
+  @entries.push(Entry { lines: [line], link })
+}
+
+fn Page.add_heading(edit self, text: Str) { @add(Line { text, tone: :heading }) }
+
+// Adds an entry for each line, and labels the first.
+fn Page.add_group(edit self, label: Str, lines: [(Line, Subject?)]) {
+  for at, (line, link) in lines {
+    @add(Line { ..line, label: if at == 0 { label } else { "" } }, link)
+  }
+}
+
+fn Page.add_free_nearby(edit self, keys: [Stroke], sources: Sources) {
+  @add_heading("Nearby, and free in every selected context")
+  free = free_keys.free_near(sources.keymap, keys, sources.selected, nearby_count)
+  if free.is_empty() { return @add(Line { text: "Nothing is free.", tone: :muted }) }
+  @add(Line { text: free.map(found => spell(found)).join("  ·  "), tone: :good })
+}
+
+fn full_name(binding: Binding) -> Text {
+  "{binding.command} on {spell(binding.keys)} ({binding.source.text()})"
+}
+
+// Returns an example of the clash, or says that there's none.
+pub fn example_lines(keymap: Keymap, conflict: Conflict) -> List<Line> {
+  example = conflicts.example_of(keymap, conflict) else return [
+    Line { text: "They're never active together, so neither hides the other.", tone: :muted },
+  ]
+
+  situation = condition_text.describe(example.situation, keymap.names)
+  ahead = keymap.bindings[conflict.ahead]
+  outcome = if example.is_won_by_another {
+    "Wherever they meet, a third binding hides both."
+  } else {
+    "There {ahead.command} runs, {advantage(ahead, keymap.bindings[conflict.behind])}."
+  }
+
+  [Line { label: "  for example", text: situation }, Line { text: outcome, tone: :muted }]
+}
+
+fn advantage(ahead: Binding, behind: Binding) -> Str {
+  if ahead.keys != behind.keys {
+    "before the next key is pressed"
+  } else if ahead.priority != behind.priority {
+    "as its priority is higher"
+  } else {
+    "as it was loaded later"
+  }
+}

@@ -1,0 +1,43 @@
+// A page about a binding or a key.
+part of view
+
+table tone_style(tone: Tone) -> Style {
+  :plain   => Style {}
+  :heading => Style { color: :cyan, bold: true }
+  :good    => Style { color: :green }
+  :warning => Style { color: :yellow }
+  :bad     => Style { color: :red }
+  :muted   => muted
+}
+
+const label_columns = 18
+
+fn opened_page(edit app: App, visit: Visit) {
+  entries = visit.page.entries
+  ui.label(visit.page.title, style: Style { bold: true })
+
+  // Each page of the trail has a list of its own, so that it doesn't start where another scrolled
+  // to.
+  row = ui.list("page {app.trail.size}", entries.size, visit.row, at => entry_rows(entries[at]))
+  app.select_entry(row)
+
+  if ui.is_pressed(:enter) and entries[row].link is some(subject) { app.open(subject) }
+  if ui.is_pressed(:escape) or ui.is_pressed(:backspace) { app.go_back() }
+  hints([("↑↓", "move"), ("enter", "open a › line"), ("esc", "back"), ("q", "quit")])
+}
+
+fn entry_rows(entry: Entry) {
+  for at, line in entry.lines {
+    line_rows(line, has_link: at == 0 and entry.link is not none)
+  }
+}
+
+fn line_rows(line: Line, has_link: Bool = false) {
+  if line.tone == :heading { return ui.text(line.text, style: tone_style(line.tone)) }
+
+  ui.row(gap: 1, padding: (1, 0), () => {
+    ui.text(line.label, width: :fixed(label_columns))
+    ui.label(if has_link { "›" } else { " " }, style: muted)
+    ui.text(line.text, style: tone_style(line.tone), width: :fill)
+  })
+}
