@@ -1,10 +1,23 @@
 // What the designer is looking at. This module knows nothing about the terminal.
 import unicode
+import ./condition_text
 import ./conditions
 import ./conflicts { Conflict }
 import ./free_keys { Selected }
 import ./keymap { BindingId, Context, Keymap }
 import ./pages { Page, Sources, Subject }
+
+pub table Tab | title: Str {
+  commands    | "Commands"
+  contexts    | "Contexts"
+}
+
+pub table Purpose | title: Str    | example: Str {
+  new_context     | "New context" | "selection == table and not dialog"
+}
+
+// A line that's being typed, and why it was last refused.
+pub data Prompt { purpose: Purpose, text: Text = "", mistake: Text = "" }
 
 // A page that has been opened, and the entry that's selected on it.
 pub data Visit { page: Frozen<Page>, row: Size = 0 }
@@ -13,21 +26,88 @@ pub data Visit { page: Frozen<Page>, row: Size = 0 }
 pub type App {
   pub readonly keymap: Frozen<Keymap>,
   pub readonly conflicts: Frozen<List<Conflict>>,
-  pub readonly trail: List<Visit> = [],  // The last one covers the rest of the screen.
+  pub readonly known_facts: Frozen<Text>,
+
+  pub readonly tab: Tab = :commands,
+  pub readonly trail: List<Visit> = [],  // The last one covers the tab.
+  pub prompt: Prompt? = none,
+
   pub readonly query: Text = "",
   pub readonly matches: Frozen<List<BindingId>>,
   pub match_row: Size = 0,
   pub is_searching: Bool = false,
+
+  pub readonly ticked: Set<Size> = Set(),  // These are positions in the keymap's contexts.
+  pub context_row: Size = 0,
 }
 
 pub fn App.new(take keymap: Keymap) -> App {
-  matches = Frozen.of(commands_matching(keymap, ""))
-  found = Frozen.of(conflicts.find_all(keymap))
-  App { keymap: Frozen.of(keymap), conflicts: found, matches }
+  App {
+    conflicts: Frozen.of(conflicts.find_all(keymap)),
+    known_facts: Frozen.of(condition_text.list_facts(keymap.names)),
+    matches: Frozen.of(commands_matching(keymap, "")),
+    keymap: Frozen.of(keymap),
+  }
 }
 
+// Closes the open pages, so none outlasts the selection of contexts that it was written for.
+pub fn App.show_tab(edit self, tab: Tab) {
+  @tab = tab
+  @trail.clear()
+  @is_searching = false
+}
+
+// With none ticked, that's all of them, and the situations that no context covers too.
 pub fn App.selected_contexts(self) -> Selected {
-  [Context { name: "Anywhere", condition: conditions.anywhere(), written_condition: "" }]
+  claim every at in 0..@keymap.contexts.size {
+    if @ticked.has(at) { result.has(@keymap.contexts[at]) }
+  }
+
+  claim if @ticked.is_empty() { result[0].condition == conditions.anywhere() }
+
+  var ticked = List<Context>()
+  for at, context in @keymap.contexts {
+    if @ticked.has(at) { ticked.push(context) }
+  }
+
+  if not ticked.is_empty() { return ticked }
+  anywhere = Context { name: "Anywhere", condition: conditions.anywhere(), written_condition: "" }
+  [anywhere] + @keymap.contexts
+}
+
+pub fn App.toggle_context(edit self) {
+  if @context_row >= @keymap.contexts.size { return }
+  if @ticked.has(@context_row) {
+    _ = @ticked.swap_remove(@context_row)
+  } else {
+    @ticked.add(@context_row)
+  }
+}
+
+pub fn App.untick_all(edit self) { @ticked.clear() }
+
+// The new context is named by its condition, and lasts until the program ends.
+fn App.add_context(edit self, text: Str) {
+  condition = condition_text.parse_known(text, @keymap.names)
+  @keymap.edit_value(keymap => keymap.add_context(Context {
+    name: text,
+    condition,
+    written_condition: text,
+  }))
+
+  @context_row = @keymap.contexts.size - 1
+  @ticked.add(@context_row)
+}
+
+pub fn App.submit_prompt(edit self) {
+  prompt = @prompt.take() else return
+  {
+    match prompt.purpose {
+      :new_context => @add_context(prompt.text.trim())
+    }
+  } catch e {
+    @prompt = Prompt { ..prompt, mistake: e.message }
+  }
 }
 
 fn App.page_about(self, subject: Subject) -> Frozen<Page> {

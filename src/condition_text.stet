@@ -17,6 +17,22 @@ pub fn parse(text: Str, edit names: Names) -> Condition {
   condition
 }
 
+// Accepts only the facts and values that are already known. A misspelled value in a context would
+// make the keys of the real one look free.
+pub fn parse_known(text: Str, known: Names) -> Condition {
+  var names = copy known
+  condition = parse(text, edit names)
+  for fact, values in names.values_of {
+    known_values = known.values_of.get(fact)
+      else fail Mistake { message: "no file has the fact '{names.text(fact)}'" }
+    if values.difference(known_values).keys().first() is some(value) {
+      fail Mistake { message: "no file gives {names.text(fact)} the value '{names.text(value)}'" }
+    }
+  }
+
+  condition
+}
+
 fn expected(what: Str, input: scan.Scanner) -> Mistake {
   rest = input.rest.trim()
   place = if rest.is_empty() { "at the end" } else { "before '{rest}'" }
@@ -49,11 +65,13 @@ fn parse_term(edit input: scan.Scanner, edit names: Names) -> Condition {
   }
 
   fact = names.add(parse_name("a fact", edit input))
+  _ = names.values_of.get_or_insert(fact, Set())
   is_opposite = input.eat_token("!=")
   if not is_opposite and not input.eat_token("==") { return :ask(Question { fact }) }
 
-  names.facts_with_values.add(fact)
-  question = Question { fact, value: names.add(parse_name("a value", edit input)) }
+  value = names.add(parse_name("a value", edit input))
+  names.values_of[fact].add(value)
+  question = Question { fact, value }
   if is_opposite { opposite_of(:ask(question)) } else { :ask(question) }
 }
 
@@ -77,7 +95,7 @@ pub fn describe(situation: Situation, names: Names) -> Text {
     match setting {
       :off => {}
       :value(value) => parts.push("{name} is {names.text(value)}")
-      :on if names.facts_with_values.has(fact) => parts.push("{name} has an unnamed value")
+      :on if not names.values_of[fact].is_empty() => parts.push("{name} has an unnamed value")
       :on => parts.push("{name} is on")
     }
   }
@@ -87,4 +105,14 @@ pub fn describe(situation: Situation, names: Names) -> Text {
   } else {
     "{parts.sorted().join(", ")}, and all else is off"
   }
+}
+
+// Returns a list such as "read_only, selection (image, table)".
+pub fn list_facts(names: Names) -> Text {
+  facts = names.values_of.map((fact, values) => {
+    listed = values.map(value => "{names.text(value)}").sorted().join(", ")
+    if values.is_empty() { "{names.text(fact)}" } else { "{names.text(fact)} ({listed})" }
+  })
+
+  facts.sorted().join(", ")
 }

@@ -61,7 +61,7 @@ pub fn anywhere() -> Condition { all_of([]) }
 pub type Names {
   by_text: Map<Text, Name> = Map(),
   texts: List<Text> = [],
-  pub facts_with_values: Set<Name> = Set(),
+  pub values_of: Map<Name, Set<Name>> = Map(),  // This has every fact, even one with no values.
 }
 
 pub fn Names.new() -> Names { Names {} }

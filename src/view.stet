@@ -1,9 +1,9 @@
 // What the screen shows, and what each key does.
-part view/commands, view/page
+part view/commands, view/contexts, view/page
 
 import extra/term_ui as ui
 import extra/tui { Run, Style }
-import ./app { App, Visit }
+import ./app { App, Prompt, Tab, Visit }
 import ./free_keys
 import ./pages { Entry, Line, Tone }
 import ./strokes
@@ -13,13 +13,59 @@ const muted = Style { dim: true }
 
 // This runs several times for each key, so it changes the state only inside a handler.
 pub fn show(edit app: App) {
+  header(edit app)
   if app.trail.last() is some(visit) {
     opened_page(edit app, visit)
   } else {
-    commands_tab(edit app)
+    match app.tab {
+      :commands => commands_tab(edit app)
+      :contexts => contexts_tab(edit app)
+    }
   }
 
   if ui.is_pressed(:char('q')) { ui.quit() }
+  prompt_dialog(edit app)
+}
+
+fn header(edit app: App) {
+  ui.row(gap: 1, () => {
+    for at, tab in Tab.all {
+      style = if tab == app.tab {
+        Style { color: :black, background: :cyan, bold: true, underline: true }
+      } else {
+        Style {}
+      }
+
+      ui.label(" {at + 1} {tab.title} ", style: style)
+      if ui.is_pressed(:char(Char(u8('1') + u8(at)))) { app.show_tab(tab) }
+    }
+
+    ui.label("What This Key Does", style: muted, align: :right, width: :fill)
+  })
+
+  names = if app.ticked.is_empty() {
+    "all"
+  } else {
+    app.selected_contexts().map(it => it.name).join(", ")
+  }
+
+  ui.styled_text(
+    [Run { text: "Selected contexts: ", style: muted }, Run { text: names }],
+    wraps: false,
+  )
+  ui.separator()
+}
+
+fn prompt_dialog(edit app: App) {
+  var prompt = app.prompt else return
+  ui.dialog("prompt", prompt.purpose.title, width: :fixed(70), () => {
+    is_submitted = ui.text_input("text", edit prompt.text, placeholder: prompt.purpose.example)
+    ui.text(prompt.mistake, style: tone_style(:bad))
+    app.prompt = prompt
+    if is_submitted { app.submit_prompt() }
+    if ui.is_pressed(:escape) { app.prompt = none }
+    hints([("enter", "accept"), ("esc", "cancel")])
+  })
 }
 
 // The last row, which has each key and what it does.

@@ -51,3 +51,25 @@ test "Enter opens a binding, a link leads to its rival, and Esc goes back" {
   expect ui.highlighted_text(frame_after(to_rival + escape)).contains("hidden by table.fill_down")
   expect screen_after(to_rival + escape + escape).contains("Search: dup")
 }
+
+test "ticking contexts narrows the answers, and unticking them all widens them again" {
+  expect screen_after("2 1").contains("Selected contexts: Table")
+  expect screen_after("2 1")
+    .contains("dialog.cancel escape dialog inactive edit.duplicate ctrl+d selection never")
+  expect screen_after("2 {down} 1").contains("Selected contexts: Table, Dialog")
+  expect screen_after(each("2  1", "2 {down} x1")) == screen_after("")
+}
+
+test "a context can be typed, and is ticked at once" {
+  expect screen_after("2nselection == image\r").contains("[x] selection == image")
+  expect screen_after("2nselection == image\r1").contains("edit.duplicate ctrl+d selection always")
+  expect screen_after("2ndialog{escape}") == screen_after("2")
+}
+
+test "a typed context that's misspelled or impossible is refused" {
+  expect screen_after("2").contains("Facts: dialog, selection (image, table)")
+  expect screen_after("2ntable\r").contains("no file has the fact 'table'")
+  expect screen_after("2nselection == tabel\r")
+    .contains("no file gives selection the value 'tabel'")
+  expect screen_after("2ndialog and not dialog\r").contains("this context can never happen")
+}
