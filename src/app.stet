@@ -9,6 +9,7 @@ import ./pages { Page, Sources, Subject }
 
 pub table Tab | title: Str {
   commands    | "Commands"
+  clashes     | "Clashes"
   contexts    | "Contexts"
 }
 
@@ -36,6 +37,8 @@ pub type App {
   pub readonly matches: Frozen<List<BindingId>>,
   pub match_row: Size = 0,
   pub is_searching: Bool = false,
+
+  pub conflict_row: Size = 0,
 
   pub readonly ticked: Set<Size> = Set(),  // These are positions in the keymap's contexts.
   pub context_row: Size = 0,

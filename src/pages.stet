@@ -55,8 +55,19 @@ fn full_name(binding: Binding) -> Text {
   "{binding.command} on {spell(binding.keys)} ({binding.source.text()})"
 }
 
+// Names both bindings, and gives an example.
+pub fn conflict_lines(keymap: Keymap, conflict: Conflict) -> List<Line> {
+  (ahead, behind) = (keymap.bindings[conflict.ahead], keymap.bindings[conflict.behind])
+  pair: List<Line> = [
+    Line { text: full_name(ahead) },
+    Line { label: relation(ahead.keys == behind.keys, is_ahead: true), text: full_name(behind) },
+  ]
+
+  pair + example_lines(keymap, conflict)
+}
+
 // Returns an example of the clash, or says that there's none.
-pub fn example_lines(keymap: Keymap, conflict: Conflict) -> List<Line> {
+fn example_lines(keymap: Keymap, conflict: Conflict) -> List<Line> {
   example = conflicts.example_of(keymap, conflict) else return [
     Line { text: "They're never active together, so neither hides the other.", tone: :muted },
   ]

@@ -1,15 +1,18 @@
 // What the screen shows, and what each key does.
-part view/commands, view/contexts, view/page
+part view/clashes, view/commands, view/contexts, view/page
 
 import extra/term_ui as ui
 import extra/tui { Run, Style }
 import ./app { App, Prompt, Tab, Visit }
+import ./conflicts { Conflict }
 import ./free_keys
+import ./keymap { Keymap }
 import ./pages { Entry, Line, Tone }
 import ./strokes
 import ./winners { Standing }
 
 const muted = Style { dim: true }
+const keys_style = Style { color: :cyan }
 
 // This runs several times for each key, so it changes the state only inside a handler.
 pub fn show(edit app: App) {
@@ -19,6 +22,7 @@ pub fn show(edit app: App) {
   } else {
     match app.tab {
       :commands => commands_tab(edit app)
+      :clashes => clashes_tab(edit app)
       :contexts => contexts_tab(edit app)
     }
   }
@@ -36,7 +40,8 @@ fn header(edit app: App) {
         Style {}
       }
 
-      ui.label(" {at + 1} {tab.title} ", style: style)
+      count = if tab == :clashes { " ({app.conflicts.size})" } else { "" }
+      ui.label(" {at + 1} {tab.title}{count} ", style: style)
       if ui.is_pressed(:char(Char(u8('1') + u8(at)))) { app.show_tab(tab) }
     }
 

@@ -53,23 +53,32 @@ test "Enter opens a binding, a link leads to its rival, and Esc goes back" {
 }
 
 test "ticking contexts narrows the answers, and unticking them all widens them again" {
-  expect screen_after("2 1").contains("Selected contexts: Table")
-  expect screen_after("2 1")
+  expect screen_after("3 1").contains("Selected contexts: Table")
+  expect screen_after("3 1")
     .contains("dialog.cancel escape dialog inactive edit.duplicate ctrl+d selection never")
-  expect screen_after("2 {down} 1").contains("Selected contexts: Table, Dialog")
-  expect screen_after(each("2  1", "2 {down} x1")) == screen_after("")
+  expect screen_after("3 {down} 1").contains("Selected contexts: Table, Dialog")
+  expect screen_after(each("3  1", "3 {down} x1")) == screen_after("")
 }
 
 test "a context can be typed, and is ticked at once" {
-  expect screen_after("2nselection == image\r").contains("[x] selection == image")
-  expect screen_after("2nselection == image\r1").contains("edit.duplicate ctrl+d selection always")
-  expect screen_after("2ndialog{escape}") == screen_after("2")
+  expect screen_after("3nselection == image\r").contains("[x] selection == image")
+  expect screen_after("3nselection == image\r1").contains("edit.duplicate ctrl+d selection always")
+  expect screen_after("3ndialog{escape}") == screen_after("3")
 }
 
 test "a typed context that's misspelled or impossible is refused" {
-  expect screen_after("2").contains("Facts: dialog, selection (image, table)")
-  expect screen_after("2ntable\r").contains("no file has the fact 'table'")
-  expect screen_after("2nselection == tabel\r")
+  expect screen_after("3").contains("Facts: dialog, selection (image, table)")
+  expect screen_after("3ntable\r").contains("no file has the fact 'table'")
+  expect screen_after("3nselection == tabel\r")
     .contains("no file gives selection the value 'tabel'")
-  expect screen_after("2ndialog and not dialog\r").contains("this context can never happen")
+  expect screen_after("3ndialog and not dialog\r").contains("this context can never happen")
+}
+
+test "every clash and shared start is listed, whichever contexts are selected" {
+  screen = screen_after(each("2", "3{down} 2"))
+  expect screen.contains("Clashes (2)")
+  expect screen.contains("ctrl+d table.fill_down hides edit.duplicate")
+  expect screen.contains("ctrl+t image.transform starts table.delete_row ctrl+t d r")
+  expect screen.contains("for example selection is table, and all else is off")
+  expect screen_after("2{down}\r").contains("table.delete_row on ctrl+t d r When")
 }

@@ -66,7 +66,7 @@ fn command_table(edit app: App) {
       binding = app.keymap.bindings[id]
       match column {
         0 => ui.label(binding.command)
-        1 => ui.label(strokes.spell(binding.keys), style: Style { color: :cyan })
+        1 => ui.label(strokes.spell(binding.keys), style: keys_style)
         2 => ui.label(binding.written_condition)
         else => {
           (label, style) = standing_label(winners.standing(app.keymap, id, selected))

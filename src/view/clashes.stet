@@ -1,0 +1,54 @@
+// The list of every clash, and of every shortcut that starts a longer one.
+part of view
+
+const conflict_columns = [
+  ui.TableColumn { title: "Keys", width: :weighted(3) },
+  ui.TableColumn { title: "This", width: :weighted(4) },
+  ui.TableColumn { title: "", width: :fixed(6) },
+  ui.TableColumn { title: "That", width: :weighted(4) },
+  ui.TableColumn { title: "Longer keys", width: :weighted(3) },
+]
+
+fn clashes_tab(edit app: App) {
+  if app.conflicts.is_empty() {
+    ui.text(
+      "No bindings clash, and no shortcut is the start of a longer one.",
+      style: tone_style(:good),
+    )
+    ui.spacer()
+    return hints([("q", "quit")])
+  }
+
+  ui.label("These are listed whichever contexts are selected.", style: muted)
+  app.conflict_row = ui.table_list(
+    "clashes",
+    conflict_columns,
+    app.conflicts.size,
+    app.conflict_row,
+    (row, column) => conflict_cell(app.keymap.value, app.conflicts[row], column),
+  )
+
+  conflict = app.conflicts[app.conflict_row]
+  ui.separator()
+  ui.column(height: :fixed(6), () => {
+    for line in pages.conflict_lines(app.keymap.value, conflict) { line_rows(line) }
+  })
+
+  if ui.is_pressed(:enter) { app.open(:binding(conflict.behind)) }
+  hints([("↑↓", "move"), ("enter", "open"), ("q", "quit")])
+}
+
+fn conflict_cell(keymap: Keymap, conflict: Conflict, column: Size) {
+  (ahead, behind) = (keymap.bindings[conflict.ahead], keymap.bindings[conflict.behind])
+  match column {
+    0 => ui.label(strokes.spell(ahead.keys), style: keys_style)
+    1 => ui.label(ahead.command)
+    2 if conflict.is_clash => ui.label("hides", style: tone_style(:bad))
+    2 => ui.label("starts", style: tone_style(:warning))
+    3 => ui.label(behind.command)
+    else => ui.label(
+      if ahead.keys == behind.keys { "" } else { strokes.spell(behind.keys) },
+      style: keys_style,
+    )
+  }
+}
