@@ -1,15 +1,15 @@
 // Puts the answers into words, as pages that the screen can show.
-part pages/binding
+part pages/binding, pages/keys
 
 import ./condition_text
 import ./conflicts { Conflict }
-import ./conditions { all_of }
-import ./free_keys { Selected }
-import ./keymap { Binding, BindingId, Keymap }
+import ./conditions { Condition, all_of, any_of, opposite_of }
+import ./free_keys { Selected, Usage }
+import ./keymap { Binding, BindingId, Context, Keymap }
 import ./strokes { Stroke, spell }
 import ./winners
 
-pub type Subject = binding(BindingId)
+pub type Subject = binding(BindingId) | keys(List<Stroke>)
 
 pub type Tone = plain | heading | good | warning | bad | muted
 
@@ -28,6 +28,7 @@ const nearby_count = 8
 pub fn about(subject: Subject, sources: Sources) -> Page {
   match subject {
     :binding(id) => binding_page(id, sources)
+    :keys(keys) => keys_page(keys, sources)
   }
 }
 

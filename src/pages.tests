@@ -1,4 +1,4 @@
-import ./model { Application, keymap_of, world_from }
+import ./model { Application, Sequence, When, keymap_of, world_from }
 
 // Returns a page's lines, with the file's contexts selected.
 fn lines_about(subject: Subject, text: Str) -> List<Text> {
@@ -21,6 +21,7 @@ const crowded = """
 test "a binding's page says where it wins, what hides it, and what's free nearby" {
   expect lines_about(:binding(0), crowded) == [
     "When|selection",
+    "Keys|ctrl+d",
     "From|a.keys:4, with priority 0",
     "|Where it wins",
     "Table|never wins",
@@ -62,4 +63,73 @@ test "each example, read back from its words, plays out in the model" (applicati
       if runs == conflict.ahead { "There command{runs} runs" } else { "Wherever" }
     )
   }
+}
+
+fn keys_lines(keys: Str, text: Str) -> List<Text> {
+  lines_about(:keys(strokes.parse_keys(keys)), text)
+}
+
+test "a key's page says what wins in each context" {
+  expect keys_lines("ctrl+d", crowded + "\ncontext Open: not dialog").first_items(15) == [
+    "|A complete shortcut that conflicts with another.",
+    "|It's bound by itself, and is also the start of 1 longer shortcut.",
+    "|What wins",
+    "Table|fill when selection == table",
+    "Image|duplicate when selection",
+    "Idle|waits for another key",
+    "Open|fill when selection == table",
+    "|or else duplicate when selection",
+    "|or else waits for another key",
+    "|On these keys, in any context",
+    "ctrl+d|fill when selection == table",
+    "ctrl+d|duplicate when selection",
+    "|On longer sequences, in any context",
+    "ctrl+d x|debug when not selection",
+    "|Nearby, and free in every selected context",
+  ]
+}
+
+test "a sequence that starts with a shortcut isn't free" {
+  lines = keys_lines("ctrl+d y", crowded)
+  expect lines[0] == "|Not free, since it starts with a complete shortcut."
+  expect lines.has("Image|duplicate when selection, already at ctrl+d") and lines.has("Idle|free")
+}
+
+test "a shared start is reported even on a key that's free in the selected contexts" {
+  expect keys_lines("f1", "context Calm: not busy\nf1 -> a when busy\nf1 x -> b when busy")
+      .first_items(2)
+    == [
+      "|Free in every selected context.",
+      "|It's bound by itself, and is also the start of 1 longer shortcut.",
+    ]
+}
+
+test "the first outcome that applies is what the model does" (
+  application: Application,
+  context: When,
+  keys: Sequence,
+) {
+  loaded = application.load([context])
+  selected = Selected.of(loaded.contexts) else return
+  page =
+    keys_page(strokes.parse_keys(keys.text()), Sources { keymap: loaded, conflicts: [], selected })
+  start = page.entries.find_where(entry => entry.lines[0].label == selected[0].name)
+    else panic("no context")
+  outcomes = page.entries[start..].split_where(entry => entry.lines[0].tone == :heading)[0]
+
+  var seen = Set<Size>()
+  for world in application.worlds().filter(world => world.meets(context)) {
+    is_waiting = application.lines.any(
+      line => line.keys.letters().starts_with(keys.letters()) and world.meets(line.when)
+    )
+    at = outcomes.find_where(entry => match entry.link {
+      some(:binding(id)) => world.meets(application.lines[id].when)
+      else => entry.lines[0].text.contains("waits") == is_waiting
+    }) else panic("no outcome applies")
+
+    expect outcomes[at].link == application.press(keys, world).map(id => Subject.binding(id))
+    seen.add(at)
+  }
+
+  expect seen.size == outcomes.size
 }

@@ -45,7 +45,7 @@ test "q is a letter while searching, and Esc clears the search" {
 }
 
 test "Enter opens a binding, a link leads to its rival, and Esc goes back" {
-  to_rival = "/dup\r{down.repeat(4)}\r"
+  to_rival = "/dup\r{down.repeat(5)}\r"
   expect screen_after("/dup\r").contains("edit.duplicate on ctrl+d When selection")
   expect screen_after(to_rival).contains("table.fill_down on ctrl+d When selection == table")
   expect ui.highlighted_text(frame_after(to_rival + escape)).contains("hidden by table.fill_down")

@@ -6,6 +6,7 @@ fn binding_page(id: BindingId, sources: Sources) -> Page {
   var page = Page { title: "{binding.command} on {spell(binding.keys)}" }
   when = if binding.written_condition.is_empty() { "always" } else { binding.written_condition }
   page.add(Line { label: "When", text: when })
+  page.add(Line { label: "Keys", text: spell(binding.keys) }, :keys(binding.keys))
   page.add(Line {
     label: "From",
     text: "{binding.source.text()}, with priority {binding.priority}",
@@ -32,11 +33,7 @@ fn binding_page(id: BindingId, sources: Sources) -> Page {
 }
 
 // Says whether the binding wins in the context, and what runs in its place where it doesn't.
-fn results_in(
-  context: conditions.Condition,
-  id: BindingId,
-  keymap: Keymap,
-) -> List<(Line, Subject?)> {
+fn results_in(context: Condition, id: BindingId, keymap: Keymap) -> List<(Line, Subject?)> {
   binding = keymap.bindings[id]
   var lines = List<(Line, Subject?)>()
   standing = winners.standing(keymap, id, context)

@@ -1,0 +1,96 @@
+// The page about a sequence of keys.
+part of pages
+
+table usage_line(usage: Usage) -> Line {
+  :free      => Line { text: "Free in every selected context.", tone: :good }
+  :bound     => Line { text: "A complete shortcut." }
+  :conflict  => Line { text: "A complete shortcut that conflicts with another.", tone: :bad }
+  :leads_on  => Line { text: "The start of longer shortcuts." }
+  :cut_short => Line { text: "Not free, since it starts with a complete shortcut.", tone: :warning }
+}
+
+fn keys_page(keys: [Stroke], sources: Sources) -> Page {
+  keymap = sources.keymap
+  var page = Page { title: spell(keys) }
+  page.add(usage_line(free_keys.usage(keymap, keys, sources.selected)))
+
+  related = keymap.overlapping(keys).sorted_by(id => rank(keymap.bindings[id], id))
+  shorter = related.filter(id => keymap.bindings[id].keys.size < keys.size)
+  exact = related.filter(id => keymap.bindings[id].keys.size == keys.size)
+  longer = related.filter(id => keymap.bindings[id].keys.size > keys.size)
+  if not exact.is_empty() and not longer.is_empty() {
+    text = "It's bound by itself, and is also the start of {longer.size.with_noun("longer shortcut", "longer shortcuts")}."
+    page.add(Line { text, tone: :bad })
+  }
+
+  page.add_heading("What wins")
+  complete = shorter + exact
+  for context in sources.selected {
+    page.add_group(context.name, outcomes_in(context, keys, complete, longer, keymap))
+  }
+
+  page.add_bindings("On these keys, in any context", exact, keymap)
+  page.add_bindings("On a start of these keys, in any context", shorter, keymap)
+  page.add_bindings("On longer sequences, in any context", longer, keymap)
+  page.add_free_nearby(keys, sources)
+  page
+}
+
+// Sorts a binding before those that it would hide.
+fn rank(binding: Binding, id: BindingId) -> (Int, i128, Int) {
+  (binding.keys.size, -i128(binding.priority), -id)
+}
+
+// Lists all that pressing the keys can do in a context. The first line that applies is what
+// happens.
+fn outcomes_in(
+  context: Context,
+  keys: [Stroke],
+  complete: [BindingId],
+  longer: [BindingId],
+  keymap: Keymap,
+) -> List<(Line, Subject?)> {
+  if free_keys.is_free(keymap, keys, [context]) {
+    return [(Line { text: "free", tone: :good }, none)]
+  }
+
+  var lines = List<(Line, Subject?)>()
+  for id in winners.winners_of(keymap, keys, context.condition)
+      .sorted_by(id => rank(keymap.bindings[id], id)) {
+    binding = keymap.bindings[id]
+    early = if binding.keys.size < keys.size { ", already at {spell(binding.keys)}" } else { "" }
+    lines.push(
+      (Line { text: "{or_else(lines.size)}{with_condition(binding)}{early}" }, :binding(id))
+    )
+  }
+
+  nothing_runs = all_of([context.condition, opposite_of(any_is_active(complete, keymap))])
+  if longer.any(
+    id => keymap.example_of([nothing_runs, keymap.bindings[id].condition]) is not none
+  ) {
+    lines.push((Line { text: "{or_else(lines.size)}waits for another key" }, none))
+  }
+
+  if keymap.example_of([nothing_runs, opposite_of(any_is_active(longer, keymap))]) is not none {
+    lines.push((Line { text: "or else nothing", tone: :muted }, none))
+  }
+
+  lines
+}
+
+fn or_else(earlier_lines: Size) -> Str {
+  if earlier_lines == 0 { "" } else { "or else " }
+}
+
+fn any_is_active(ids: [BindingId], keymap: Keymap) -> Condition {
+  any_of(ids.map(id => keymap.bindings[id].condition))
+}
+
+fn Page.add_bindings(edit self, heading: Str, ids: [BindingId], keymap: Keymap) {
+  if ids.is_empty() { return }
+  @add_heading(heading)
+  for id in ids {
+    binding = keymap.bindings[id]
+    @add(Line { label: spell(binding.keys), text: with_condition(binding) }, :binding(id))
+  }
+}
