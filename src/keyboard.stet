@@ -43,6 +43,25 @@ fn distance(a: Keycap, b: Keycap) -> Int {
   (a.column - b.column).abs() + columns_per_key * (a.row - b.row).abs()
 }
 
+pub type Direction = left | right | up | down
+
+// Stays on the key at an edge, and goes to the first one from a key that isn't drawn.
+pub fn key_beside(key: Str, direction: Direction) -> Text {
+  start = keycap_of(key) else return keycaps[0].key
+  candidates = keycaps.filter(keycap => match direction {
+    :left => keycap.row == start.row and keycap.column < start.column
+    :right => keycap.row == start.row and keycap.column > start.column
+    :up => keycap.row == start.row - 1
+    :down => keycap.row == start.row + 1
+  })
+
+  if candidates.min_by(keycap => distance(start, keycap)) is some(nearest) {
+    nearest.key
+  } else {
+    key
+  }
+}
+
 // Returns the other strokes, the most alike first. Changing a modifier counts as a little more
 // than moving by one key.
 pub fn strokes_near(stroke: Stroke) -> List<Stroke> {

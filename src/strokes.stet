@@ -35,14 +35,12 @@ pub fn Modifiers.set(edit self, modifier: Modifier, is_held: Bool) {
   }
 }
 
-pub fn Stroke.text(self) -> Text {
-  var text = ""
-  for modifier in Modifier.all {
-    if @modifiers.has(modifier) { text.add("{modifier.name}+") }
-  }
-
-  text + @key
+// Returns a text such as "ctrl+shift+", which is empty if none is held.
+pub fn Modifiers.text(self) -> Text {
+  Modifier.all.filter(it => @has(it)).map(it => "{it.name}+").join("")
 }
+
+pub fn Stroke.text(self) -> Text { @modifiers.text() + @key }
 
 pub fn spell(keys: [Stroke]) -> Text { keys.map(stroke => stroke.text()).join(" ") }
 

@@ -1,0 +1,73 @@
+// A walk through the key sequences, a stroke at a time.
+import ./free_keys { Selected, Usage }
+import ./keyboard { Direction }
+import ./keymap { Keymap, Keys }
+import ./strokes { Modifier, Modifiers, Stroke }
+
+pub data Explorer {
+  path: List<Stroke> = [],  // the strokes that have been entered
+  cursor: Stroke = Stroke { modifiers: Modifiers { ctrl: true }, key: "a" },
+}
+
+pub fn Explorer.keys(self) -> List<Stroke> { @path + [@cursor] }
+
+pub fn Explorer.move(edit self, direction: Direction) {
+  @cursor.key = keyboard.key_beside(@cursor.key, direction)
+}
+
+pub fn Explorer.toggle(edit self, modifier: Modifier) {
+  @cursor.modifiers.set(modifier, not @cursor.modifiers.has(modifier))
+}
+
+pub fn Explorer.go_to(edit self, keys: Keys) {
+  @cursor = keys[keys.size - 1]
+  @path = copy keys[..keys.size - 1]
+}
+
+// Enters the stroke under the cursor. Returns false if no longer shortcut starts with it.
+pub fn Explorer.descend(edit self, keymap: Keymap, contexts: Selected) -> Bool {
+  keys = @keys()
+  next = next_strokes(keymap, keys)
+  first = next.first() else return false
+  @cursor =
+    next.first_where(stroke => not free_keys.is_free(keymap, keys + [stroke], contexts)) else first
+  @path = keys
+  true
+}
+
+pub fn Explorer.ascend(edit self) {
+  if @path.pop() is some(stroke) { @cursor = stroke }
+}
+
+// Returns the strokes that follow the path in some binding and aren't free, whether or not their
+// keys are drawn.
+pub fn Explorer.strokes_in_use(self, keymap: Keymap, contexts: Selected) -> List<Stroke> {
+  next_strokes(keymap, @path)
+    .filter(stroke => not free_keys.is_free(keymap, @path + [stroke], contexts))
+}
+
+// Moves to the next or the previous of those strokes, and goes round at the ends.
+pub fn Explorer.skip(edit self, in_use: [Stroke], is_forward: Bool) {
+  here = order_of(@cursor)
+  target = if is_forward {
+    in_use.first_where(stroke => order_of(stroke) > here) else in_use.first()
+  } else {
+    in_use.last_where(stroke => order_of(stroke) < here) else in_use.last()
+  }
+
+  if target is some(stroke) { @cursor = stroke }
+}
+
+// Returns how each keycap is used, after the path and with the cursor's modifiers held.
+pub fn Explorer.usages(self, keymap: Keymap, contexts: Selected) -> List<Usage> {
+  keyboard.keycaps.map(
+    keycap => free_keys.usage(keymap, @path + [Stroke { ..@cursor, key: keycap.key }], contexts)
+  )
+}
+
+fn next_strokes(keymap: Keymap, path: [Stroke]) -> List<Stroke> {
+  following = keymap.overlapping(path).filter_map(id => keymap.bindings[id].keys.get(path.size))
+  Set.of(following).keys().sorted_by(stroke => order_of(stroke))
+}
+
+fn order_of(stroke: Stroke) -> (Text, Text) { (stroke.modifiers.text(), stroke.key) }
