@@ -3,17 +3,22 @@ import unicode
 import ./condition_text
 import ./conditions
 import ./conflicts { Conflict }
-import ./free_keys { Selected }
-import ./keymap { BindingId, Context, Keymap }
+import ./explorer { Explorer }
+import ./free_keys { Selected, Usage }
+import ./keyboard { Direction }
+import ./keymap { BindingId, Context, Keymap, Keys }
 import ./pages { Page, Sources, Subject }
+import ./strokes { Mistake, Modifier, Stroke }
 
 pub table Tab | title: Str {
   commands    | "Commands"
+  keys        | "Keys"
   clashes     | "Clashes"
   contexts    | "Contexts"
 }
 
 pub table Purpose | title: Str    | example: Str {
+  go_to_keys      | "Go to keys"  | "ctrl+k ctrl+s"
   new_context     | "New context" | "selection == table and not dialog"
 }
 
@@ -22,6 +27,17 @@ pub data Prompt { purpose: Purpose, text: Text = "", mistake: Text = "" }
 
 // A page that has been opened, and the entry that's selected on it.
 pub data Visit { page: Frozen<Page>, row: Size = 0 }
+
+// What the keyboard's tab shows. It takes too long to work out in each pass of the view.
+pub data Board { usages: List<Usage>, in_use: List<Stroke>, preview: Frozen<Page> }
+
+pub type Step =
+  | move(Direction)
+  | toggle(Modifier)
+  | skip(is_forward: Bool)
+  | go_to(Keys)
+  | descend
+  | ascend
 
 // The state is copied for each key, so its large parts are shared.
 pub type App {
@@ -38,6 +54,9 @@ pub type App {
   pub match_row: Size = 0,
   pub is_searching: Bool = false,
 
+  pub readonly explorer: Explorer = Explorer {},
+  pub readonly board: Frozen<Board>? = none,  // This is there only while its tab is showing.
+
   pub conflict_row: Size = 0,
 
   pub readonly ticked: Set<Size> = Set(),  // These are positions in the keymap's contexts.
@@ -53,11 +72,44 @@ pub fn App.new(take keymap: Keymap) -> App {
   }
 }
 
-// Closes the open pages, so none outlasts the selection of contexts that it was written for.
+// Drops the open pages and the board, so that none outlasts the selection of contexts that it was
+// made for.
 pub fn App.show_tab(edit self, tab: Tab) {
   @tab = tab
   @trail.clear()
   @is_searching = false
+  @board = none
+  if tab == :keys { @update_board() }
+}
+
+fn App.update_board(edit self) {
+  contexts = @selected_contexts()
+  @board = Frozen.of(Board {
+    usages: @explorer.usages(@keymap.value, contexts),
+    in_use: @explorer.strokes_in_use(@keymap.value, contexts),
+    preview: @page_about(:keys(@explorer.keys())),
+  })
+}
+
+pub fn App.explore(edit self, step: Step) {
+  match step {
+    :move(direction) => @explorer.move(direction)
+    :toggle(modifier) => @explorer.toggle(modifier)
+    :skip(is_forward) =>
+      @explorer.skip(@explorer.strokes_in_use(@keymap.value, @selected_contexts()), is_forward)
+    :go_to(keys) => @explorer.go_to(keys)
+    :ascend => @explorer.ascend()
+    :descend => if not @explorer.descend(@keymap.value, @selected_contexts()) {
+      @open(:keys(@explorer.keys()))
+    }
+  }
+
+  @update_board()
+}
+
+fn App.go_to_keys(edit self, text: Str) {
+  keys = Keys.of(strokes.parse_keys(text)) else fail Mistake { message: "expected some keys" }
+  @explore(:go_to(keys))
 }
 
 // With none ticked, that's all of them, and the situations that no context covers too.
@@ -106,6 +158,7 @@ pub fn App.submit_prompt(edit self) {
   prompt = @prompt.take() else return
   {
     match prompt.purpose {
+      :go_to_keys => @go_to_keys(prompt.text)
       :new_context => @add_context(prompt.text.trim())
     }
   } catch e {

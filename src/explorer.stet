@@ -9,7 +9,7 @@ pub data Explorer {
   cursor: Stroke = Stroke { modifiers: Modifiers { ctrl: true }, key: "a" },
 }
 
-pub fn Explorer.keys(self) -> List<Stroke> { @path + [@cursor] }
+pub fn Explorer.keys(self) -> List<Stroke> { extended(@path, @cursor) }
 
 pub fn Explorer.move(edit self, direction: Direction) {
   @cursor.key = keyboard.key_beside(@cursor.key, direction)
@@ -29,8 +29,9 @@ pub fn Explorer.descend(edit self, keymap: Keymap, contexts: Selected) -> Bool {
   keys = @keys()
   next = next_strokes(keymap, keys)
   first = next.first() else return false
-  @cursor =
-    next.first_where(stroke => not free_keys.is_free(keymap, keys + [stroke], contexts)) else first
+  @cursor = next.first_where(
+    stroke => not free_keys.is_free(keymap, extended(keys, stroke), contexts)
+  ) else first
   @path = keys
   true
 }
@@ -43,7 +44,7 @@ pub fn Explorer.ascend(edit self) {
 // keys are drawn.
 pub fn Explorer.strokes_in_use(self, keymap: Keymap, contexts: Selected) -> List<Stroke> {
   next_strokes(keymap, @path)
-    .filter(stroke => not free_keys.is_free(keymap, @path + [stroke], contexts))
+    .filter(stroke => not free_keys.is_free(keymap, extended(@path, stroke), contexts))
 }
 
 // Moves to the next or the previous of those strokes, and goes round at the ends.
@@ -61,9 +62,15 @@ pub fn Explorer.skip(edit self, in_use: [Stroke], is_forward: Bool) {
 // Returns how each keycap is used, after the path and with the cursor's modifiers held.
 pub fn Explorer.usages(self, keymap: Keymap, contexts: Selected) -> List<Usage> {
   keyboard.keycaps.map(
-    keycap => free_keys.usage(keymap, @path + [Stroke { ..@cursor, key: keycap.key }], contexts)
+    keycap => free_keys.usage(
+      keymap,
+      extended(@path, Stroke { ..@cursor, key: keycap.key }),
+      contexts,
+    )
   )
 }
+
+fn extended(path: [Stroke], stroke: Stroke) -> List<Stroke> { path + [stroke] }
 
 fn next_strokes(keymap: Keymap, path: [Stroke]) -> List<Stroke> {
   following = keymap.overlapping(path).filter_map(id => keymap.bindings[id].keys.get(path.size))

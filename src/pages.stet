@@ -13,7 +13,8 @@ pub type Subject = binding(BindingId) | keys(List<Stroke>)
 
 pub type Tone = plain | heading | good | warning | bad | muted
 
-pub data Line { label: Text = "", text: Text, tone: Tone = :plain }
+// A line with no label takes the full width, and one with an empty label lines up with the others.
+pub data Line { label: Text? = none, text: Text, tone: Tone = :plain }
 
 // Lines that are selected together. Opening them leads to `link`.
 pub data Entry { lines: List<Line>, link: Subject? = none }
@@ -60,7 +61,7 @@ fn full_name(binding: Binding) -> Text {
 pub fn conflict_lines(keymap: Keymap, conflict: Conflict) -> List<Line> {
   (ahead, behind) = (keymap.bindings[conflict.ahead], keymap.bindings[conflict.behind])
   pair: List<Line> = [
-    Line { text: full_name(ahead) },
+    Line { label: "", text: full_name(ahead) },
     Line { label: relation(ahead.keys == behind.keys, is_ahead: true), text: full_name(behind) },
   ]
 
@@ -70,7 +71,11 @@ pub fn conflict_lines(keymap: Keymap, conflict: Conflict) -> List<Line> {
 // Returns an example of the clash, or says that there's none.
 fn example_lines(keymap: Keymap, conflict: Conflict) -> List<Line> {
   example = conflicts.example_of(keymap, conflict) else return [
-    Line { text: "They're never active together, so neither hides the other.", tone: :muted },
+    Line {
+      label: "",
+      text: "They're never active together, so neither hides the other.",
+      tone: :muted,
+    },
   ]
 
   situation = condition_text.describe(example.situation, keymap.names)
@@ -81,7 +86,10 @@ fn example_lines(keymap: Keymap, conflict: Conflict) -> List<Line> {
     "There {ahead.command} runs, {advantage(ahead, keymap.bindings[conflict.behind])}."
   }
 
-  [Line { label: "  for example", text: situation }, Line { text: outcome, tone: :muted }]
+  [
+    Line { label: "  for example", text: situation },
+    Line { label: "", text: outcome, tone: :muted },
+  ]
 }
 
 fn advantage(ahead: Binding, behind: Binding) -> Str {

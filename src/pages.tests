@@ -6,7 +6,9 @@ fn lines_about(subject: Subject, text: Str) -> List<Text> {
   selected = Selected.of(loaded.contexts) else panic("the file needs a context")
   found = conflicts.find_all(loaded)
   page = about(subject, Sources { keymap: loaded, conflicts: found, selected })
-  page.entries.flat_map(entry => entry.lines).map(line => "{line.label.trim()}|{line.text}")
+  page.entries
+    .flat_map(entry => entry.lines)
+    .map(line => "{line.label?.trim() else ""}|{line.text}")
 }
 
 const crowded = """

@@ -1,14 +1,16 @@
 // What the screen shows, and what each key does.
-part view/clashes, view/commands, view/contexts, view/page
+part view/clashes, view/commands, view/contexts, view/keys, view/page
 
 import extra/term_ui as ui
 import extra/tui { Run, Style }
-import ./app { App, Prompt, Tab, Visit }
+import ./app { App, Board, Prompt, Tab, Visit }
 import ./conflicts { Conflict }
-import ./free_keys
+import ./explorer { Explorer }
+import ./free_keys { Usage }
+import ./keyboard
 import ./keymap { Keymap }
 import ./pages { Entry, Line, Tone }
-import ./strokes
+import ./strokes { Modifier, Stroke }
 import ./winners { Standing }
 
 const muted = Style { dim: true }
@@ -22,6 +24,7 @@ pub fn show(edit app: App) {
   } else {
     match app.tab {
       :commands => commands_tab(edit app)
+      :keys => keys_tab(edit app, copy app.board else panic("showing the tab makes its board"))
       :clashes => clashes_tab(edit app)
       :contexts => contexts_tab(edit app)
     }

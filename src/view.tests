@@ -53,32 +53,76 @@ test "Enter opens a binding, a link leads to its rival, and Esc goes back" {
 }
 
 test "ticking contexts narrows the answers, and unticking them all widens them again" {
-  expect screen_after("3 1").contains("Selected contexts: Table")
-  expect screen_after("3 1")
+  expect screen_after("4 1").contains("Selected contexts: Table")
+  expect screen_after("4 1")
     .contains("dialog.cancel escape dialog inactive edit.duplicate ctrl+d selection never")
-  expect screen_after("3 {down} 1").contains("Selected contexts: Table, Dialog")
-  expect screen_after(each("3  1", "3 {down} x1")) == screen_after("")
+  expect screen_after("4 {down} 1").contains("Selected contexts: Table, Dialog")
+  expect screen_after(each("4  1", "4 {down} x1")) == screen_after("")
 }
 
 test "a context can be typed, and is ticked at once" {
-  expect screen_after("3nselection == image\r").contains("[x] selection == image")
-  expect screen_after("3nselection == image\r1").contains("edit.duplicate ctrl+d selection always")
-  expect screen_after("3ndialog{escape}") == screen_after("3")
+  expect screen_after("4nselection == image\r").contains("[x] selection == image")
+  expect screen_after("4nselection == image\r1").contains("edit.duplicate ctrl+d selection always")
+  expect screen_after("4ndialog{escape}") == screen_after("4")
 }
 
 test "a typed context that's misspelled or impossible is refused" {
-  expect screen_after("3").contains("Facts: dialog, selection (image, table)")
-  expect screen_after("3ntable\r").contains("no file has the fact 'table'")
-  expect screen_after("3nselection == tabel\r")
+  expect screen_after("4").contains("Facts: dialog, selection (image, table)")
+  expect screen_after("4ntable\r").contains("no file has the fact 'table'")
+  expect screen_after("4nselection == tabel\r")
     .contains("no file gives selection the value 'tabel'")
-  expect screen_after("3ndialog and not dialog\r").contains("this context can never happen")
+  expect screen_after("4ndialog and not dialog\r").contains("this context can never happen")
 }
 
 test "every clash and shared start is listed, whichever contexts are selected" {
-  screen = screen_after(each("2", "3{down} 2"))
+  screen = screen_after(each("3", "4{down} 3"))
   expect screen.contains("Clashes (2)")
   expect screen.contains("ctrl+d table.fill_down hides edit.duplicate")
   expect screen.contains("ctrl+t image.transform starts table.delete_row ctrl+t d r")
   expect screen.contains("for example selection is table, and all else is off")
-  expect screen_after("2{down}\r").contains("table.delete_row on ctrl+t d r When")
+  expect screen_after("3{down}\r").contains("table.delete_row on ctrl+t d r When")
+}
+
+test "the keyboard marks the keys that are in use with the held modifiers" {
+  expect screen_after("2").contains("r t! y") and screen_after("2").contains("s d! f")
+  expect screen_after("2").contains("In use: 1 plain, 2 ctrl")
+  expect screen_after("2c").contains("esc• f1") and screen_after("2c").contains("r t y")
+}
+
+test "a key becomes free once the contexts that use it aren't selected" {
+  expect screen_after("2/escape\r").contains("A complete shortcut.")
+  expect screen_after("2/escape\r4 2").contains("esc f1")
+  expect screen_after("2/escape\r4 2").contains("Free in every selected context.")
+  expect screen_after("2/escape\r4 {down} 2")
+    .contains("Table free Dialog dialog.cancel when dialog")
+}
+
+test "Enter descends key by key, then opens the last, and Esc climbs back" {
+  expect screen_after("2nn\r").contains("ctrl+t d c ctrl")
+  expect screen_after("2nn\r").contains("a× s× d› f×")
+  expect screen_after("4 2nn\r\r").contains("e r• t")
+  expect screen_after("2nn\r\r\r")
+    .contains("On these keys, in any context ctrl+t d r › table.delete_row")
+  expect screen_after("2nn\r\r\r{escape.repeat(3)}") == screen_after("2nn")
+}
+
+test "typed keys that aren't keys are refused" {
+  expect screen_after("2/ctrl+tt\r").contains("'ctrl+tt' doesn't name a key")
+  expect screen_after("2/\r").contains("expected some keys")
+}
+
+test "no keys make it panic, at any size" (
+  choices: List<u8>,
+  columns: u8,
+  rows: u8,
+  is_empty: Bool,
+) {
+  var app = App.new(keymap_of(if is_empty { "" } else { bindings }))
+  var session = ui.Session.new((Int(columns / 2), Int(rows / 8)))
+  _ = render(edit session, edit app)
+  for choice in choices.first_items(40) {
+    events = session.active_events()
+    session.send_event(events[choice % events.size])
+    _ = render(edit session, edit app)
+  }
 }

@@ -33,11 +33,12 @@ fn entry_rows(entry: Entry) {
 }
 
 fn line_rows(line: Line, has_link: Bool = false) {
-  if line.tone == :heading { return ui.text(line.text, style: tone_style(line.tone)) }
+  ui.row(gap: 1, padding: (if line.tone == :heading { 0 } else { 1 }, 0), () => {
+    if line.label is some(label) {
+      ui.text(label, width: :fixed(label_columns))
+      ui.label(if has_link { "›" } else { " " }, style: muted)
+    }
 
-  ui.row(gap: 1, padding: (1, 0), () => {
-    ui.text(line.label, width: :fixed(label_columns))
-    ui.label(if has_link { "›" } else { " " }, style: muted)
     ui.text(line.text, style: tone_style(line.tone), width: :fill)
   })
 }
