@@ -35,6 +35,7 @@ pub type Step =
   | move(Direction)
   | toggle(Modifier)
   | skip(is_forward: Bool)
+  | point_at(Stroke)
   | go_to(Keys)
   | descend
   | ascend
@@ -97,6 +98,7 @@ pub fn App.explore(edit self, step: Step) {
     :toggle(modifier) => @explorer.toggle(modifier)
     :skip(is_forward) =>
       @explorer.skip(@explorer.strokes_in_use(@keymap.value, @selected_contexts()), is_forward)
+    :point_at(stroke) => @explorer.cursor = stroke
     :go_to(keys) => @explorer.go_to(keys)
     :ascend => @explorer.ascend()
     :descend => if not @explorer.descend(@keymap.value, @selected_contexts()) {

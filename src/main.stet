@@ -23,10 +23,14 @@ Options is cli.Cli { files as "FILE" }
 // How long the program has to finish after a signal such as SIGTERM.
 const time_to_stop = 5s
 
+// With kitty's protocol, a terminal can tell Ctrl-Shift-K from Ctrl-K. Without the mouse, a command
+// can be selected and copied as usual.
+fn screen_options() -> ui.Options { ui.Options { kitty_keyboard: true, uses_mouse: false } }
+
 // Takes over the terminal, runs the view until it ends, and then puts the terminal back.
 fn run_on_screen(edit app: App) -> ui.Ending {
   (ending, received) = terminal.full_screen(time_to_stop, screen => with ScreenIo = screen.io() {
-    ui.run(edit app, (edit draft, edit provider) => with ui.View = edit provider {
+    ui.run(edit app, screen_options(), (edit draft, edit provider) => with ui.View = edit provider {
       view.show(edit draft)
     })
   })

@@ -10,6 +10,7 @@ import ./free_keys { Usage }
 import ./keyboard
 import ./keymap { Keymap }
 import ./pages { Entry, Line, Tone }
+import ./pressed
 import ./strokes { Modifier, Stroke }
 import ./winners { Standing }
 

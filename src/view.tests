@@ -126,3 +126,17 @@ test "no keys make it panic, at any size" (
     _ = render(edit session, edit app)
   }
 }
+
+test "pressing a shortcut itself shows what it does" {
+  expect screen_after("2\x04").contains("Table table.fill_down when selection == table")
+  expect screen_after("2\x14\r\x13").contains("ctrl+t ctrl+s c ctrl")
+  expect screen_after("2\x1a").contains("ctrl+z c ctrl")
+  expect screen_after("2\x1b[100;6u").contains("ctrl+shift+d c ctrl")
+}
+
+test "q and Ctrl-C quit from every tab" {
+  var app = App.new(keymap_of(bindings)), session = ui.Session.new((80, 24))
+  session.send_keys("{each(1..=4)}{each("q", "\x03")}")
+  _ = render(edit session, edit app)
+  expect session.has_quit()
+}

@@ -112,4 +112,18 @@ fn keyboard_keys(edit app: App) {
   if ui.is_pressed(:escape) or ui.is_pressed(:backspace) { app.explore(:ascend) }
   if ui.is_pressed(:char(' ')) { app.open(:keys(app.explorer.keys())) }
   if ui.is_pressed(:char('/')) { app.prompt = Prompt { purpose: :go_to_keys } }
+
+  // Any key that has no job here is one that the designer is asking about.
+  ui.on_event(event => {
+    :key(key, mods) = event else return false
+    if is_reserved(key, mods) { return false }
+    stroke = pressed.stroke_of(key, mods) else return false
+    app.explore(:point_at(stroke))
+    true
+  })
+}
+
+// Plain characters are the program's own commands, and Ctrl-C still quits.
+fn is_reserved(key: tui.Key, mods: tui.Mods) -> Bool {
+  (key is :char(_) and mods is :plain | :shift) or (key == :char('c') and mods == :ctrl)
 }

@@ -1,0 +1,45 @@
+// Turns a key that the terminal reports into a stroke.
+import extra/tui { Key, Mods }
+import ./strokes { Stroke }
+
+// Returns none for a key that a binding file couldn't name.
+pub fn stroke_of(key: Key, mods: Mods) -> Stroke? {
+  var stroke = strokes.parse_stroke(name_of(key)) catch _ { return none }
+
+  // A terminal often reports Shift only by the character that it typed.
+  is_capital = key is :char(char) and char is 'A'..='Z'
+  stroke.modifiers.shift = stroke.modifiers.shift or is_capital or mods.has_shift
+  stroke.modifiers.ctrl = mods.has_ctrl
+  stroke.modifiers.alt = mods.has_alt
+  stroke.modifiers.cmd = mods.has_super
+  stroke
+}
+
+fn name_of(key: Key) -> Text {
+  match key {
+    :char(' ') => "space"
+    :char(char) => "{char}"
+    :function(number) => "f{number}"
+    :enter => "enter"
+    :tab => "tab"
+    :backspace => "backspace"
+    :escape => "escape"
+    :up => "up"
+    :down => "down"
+    :left => "left"
+    :right => "right"
+    :home => "home"
+    :end => "end"
+    :page_up => "pageup"
+    :page_down => "pagedown"
+    :insert => "insert"
+    :delete => "delete"
+  }
+}
+
+test "a pressed key is spelled as a file would spell it" {
+  expect stroke_of(:char('K'), :alt)?.text() == "alt+shift+k"
+  expect stroke_of(:char('?'), :ctrl)?.text() == "ctrl+shift+/"
+  expect stroke_of(:page_up, :super_shift)?.text() == "shift+cmd+pageup"
+  expect stroke_of(:function(35), :plain) is none
+}
