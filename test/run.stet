@@ -1,0 +1,109 @@
+// Types into the built program, PROGRAM, on a terminal of its own: first on the demo, and then on
+// an application with 10,000 bindings from 40 teams.
+import exec
+import io
+import net
+import random
+import settings
+import tasks
+import extra/tui
+
+const demo_files = embed "../demo/"
+
+// Plays the program's output on `screen`, which is a terminal emulator, until that shows `text`.
+fn wait_for(terminal: net.Conn, edit screen: tui.Pane, text: Str) {
+  while not screen.frame(0).text().contains(text) {
+    output = tasks.limit_waits(30s, () => terminal.next()) catch _ { none }
+    _ = screen.push(output else panic("it didn't show {text}, but {screen.frame(0).text()}"))
+  }
+}
+
+// Each step has the keys to type, and a text that they have to bring up.
+fn play(files: [Text], steps: [(Str, Str)]) {
+  program = settings.program("PROGRAM") else panic("PROGRAM isn't set")
+  options = exec.Start {
+    input: :terminal,
+    output: :terminal,
+    rows: 24,
+    columns: 80,
+    input_permit: exec.any_input(),
+  }
+
+  :started(child) =
+    exec.start("{program} {exec.any_argument(files)}", options) else panic("it didn't start")
+  terminal = Exec.stream(child, :input) else panic("it has no terminal")
+
+  var screen = tui.Pane.new(80, 24, 0)
+  for (keys, text) in steps {
+    start = Clock.monotonic()
+    terminal.add(keys.bytes)
+    wait_for(terminal, edit screen, text)
+    Console.print("{(Clock.monotonic() - start).ms()} ms until: {text}")
+  }
+
+  // Read to the end, since it can't end while the terminal's buffer is full.
+  terminal.add("q".bytes)
+  while tasks.limit_waits(30s, () => terminal.next()) is not none {}
+  if not exec.wait_for_end(child) is :exited(0) { panic("it didn't end cleanly") }
+}
+
+fn browse_the_demo() {
+  for (name, bytes) in demo_files { io.save("./{name}", bytes) }
+  play(demo_files.map(file => "{file.0}"), [
+    ("", "Clashes (13)"),
+    ("/dup\r", "hidden by table.fill_down"),
+    ("2\x14", "also the start of 5 longer shortcuts"),
+    ("\r", "ctrl+t c "),
+    ("3", "for example"),
+    ("4 2/ctrl+r\r", "Free in every selected context."),
+  ])
+}
+
+// A team has a panel and ten facts of its own. It takes five bindings on Esc, fifty after Ctrl-K,
+// and the rest anywhere.
+fn team_file(team: Int, edit rng: random.Rng) -> Text {
+  var text = "context Panel {team}: panel == p{team} and not dialog\n"
+  text.add("never t{team}.f0 and dialog\nalways not t{team}.f1 or panel == p{team}\n")
+  text.add("never t{team}.f2 and t{team}.f3\n")
+  for number in 0..250 {
+    modifiers = ["ctrl", "alt", "ctrl+shift", "ctrl+alt", "alt+shift", "cmd"][rng.below(6)]
+    at = rng.below(36)
+    stroke = "{modifiers}+{"abcdefghijklmnopqrstuvwxyz0123456789"[at..at + 1]}"
+    keys = if number < 5 { "escape" } else if number < 55 { "ctrl+k {stroke}" } else { stroke }
+    (a, b) = ("t{team}.f{rng.below(10)}", "t{team}.f{rng.below(10)}")
+    condition = match rng.below(10) {
+      0 => "{a} and not dialog"
+      1 => "({a} or {b}) and dialog == d{rng.below(30)}"
+      else => "panel == p{team} and ({a} or not {b})"
+    }
+
+    text.add("{keys} -> team{team}.command{number} when {condition}\n")
+  }
+
+  text
+}
+
+fn browse_a_large_application() {
+  var rng = random.new(1)
+  names = List.filled_by(40, team => "team{team}.keys")
+  for team, name in names {
+    io.save("./{name}", team_file(team, edit rng), durable: false)
+  }
+
+  play(names, [
+    ("", "10000 of 10000"),
+    ("/team0.command0\r", "Where it wins"),
+    ("2", "What wins"),
+    ("\x1b[C", "ctrl+s "),
+    ("\x0b", "longer shortcuts."),
+    ("\r", "ctrl+k alt+0"),
+    ("/escape\r", "escape          "),
+    ("3", "for example"),
+    ("4 2", "Selected contexts: Panel 0"),
+  ])
+}
+
+fn main() {
+  browse_the_demo()
+  browse_a_large_application()
+}
