@@ -37,7 +37,8 @@ pub fn parse(files: [BindingFile]) -> Keymap {
     }
   }
 
-  var loaded = Keymap { bindings, contexts: [], rules: all_of(rules.map(rule => rule.1)), names }
+  var loaded = Keymap.new(all_of(rules.map(rule => rule.1)), names)
+  for binding in take bindings { loaded.add_binding(binding) }
   if first_contradiction(rules) is some(source) {
     mistakes.push("{source.text()}: with this rule, no situation could ever happen")
     fail Unreadable { mistakes }

@@ -22,11 +22,28 @@ pub data Binding {
 // A named set of situations, such as editing a table.
 pub data Context { name: Text, condition: Condition, written_condition: Text }
 
-pub data Keymap {
-  bindings: List<Binding>,  // These are in the order in which they were loaded.
-  contexts: List<Context>,
-  rules: Condition,  // A situation can happen only if this is true.
-  names: Names,
+// The position of a binding in its keymap.
+pub type BindingId = Size
+
+pub type Keymap {
+  pub readonly bindings: List<Binding> = [],  // These are in the order in which they were loaded.
+  pub readonly contexts: List<Context> = [],
+  pub readonly rules: Condition,  // A situation can happen only if this is true.
+  pub readonly names: Names,
+  by_first_stroke: Map<Stroke, List<BindingId>> = Map(),
+}
+  claim every _, ids in @by_first_stroke {
+    every id in ids { id < @bindings.size }
+  }
+  claim every id, binding in @bindings {
+    @by_first_stroke.get(binding.keys[0]) is some(ids) and ids.has(id)
+  }
+
+pub fn Keymap.new(take rules: Condition, take names: Names) -> Keymap { Keymap { rules, names } }
+
+pub fn Keymap.add_binding(edit self, take binding: Binding) {
+  @by_first_stroke.get_or_insert(binding.keys[0], []).push(@bindings.size)
+  @bindings.push(binding)
 }
 
 // Returns a situation that can happen, and meets all of these conditions.
@@ -57,9 +74,6 @@ pub fn Keymap.add_context(edit self, take context: Context) {
   @contexts.push(context)
 }
 
-// The position of a binding in its keymap.
-pub type BindingId = Size
-
 // Whether the sequences are the same, or one is the start of the other.
 pub spec fn overlap(a: [Stroke], b: [Stroke]) -> Bool { a.is_prefix_of(b) or b.is_prefix_of(a) }
 
@@ -70,11 +84,10 @@ pub fn Keymap.overlapping(self, keys: [Stroke]) -> List<BindingId> {
     if overlap(@bindings[id].keys, keys) { result.has(id) }
   }
 
-  var found = List<BindingId>()
-  for id, binding in @bindings {
-    shared = min(binding.keys.size, keys.size)
-    if binding.keys[..shared] == keys[..shared] { found.push(id) }
-  }
-
-  found
+  first = keys.first() else return List.filled_by(@bindings.size, id => id)
+  ids = @by_first_stroke.get(first) else return []
+  ids.filter(id => {
+    shared = min(@bindings[id].keys.size, keys.size)
+    @bindings[id].keys[..shared] == keys[..shared]
+  })
 }

@@ -107,5 +107,7 @@ fn can_win(keymap: Keymap, id: BindingId, context: Condition) -> Bool {
     is_in(keymap, context, situation) and wins(keymap, id, situation)
   }
 
-  keymap.example_of([context, where_it_wins(keymap, id)]) is not none
+  // Most bindings aren't active in a given context, which is much quicker to find out.
+  keymap.example_of([context, keymap.bindings[id].condition]) is not none
+    and keymap.example_of([context, where_it_wins(keymap, id)]) is not none
 }
