@@ -83,7 +83,8 @@ fn against(keymap: Keymap, behind: BindingId) -> List<Conflict> {
 
   var found = List<Conflict>()
   for ahead in winners.ahead_of(keymap, behind) {
-    is_clash = meeting(keymap, ahead, behind) is not none
+    is_clash =
+      keymap.can_happen([keymap.bindings[ahead].condition, keymap.bindings[behind].condition])
     if is_clash or keymap.bindings[ahead].keys.size < keymap.bindings[behind].keys.size {
       found.push(Conflict { ahead, behind, is_clash })
     }

@@ -37,9 +37,7 @@ fn can_be_active(keymap: Keymap, id: BindingId, contexts: Selected) -> Bool {
   require id < keymap.bindings.size
   claim result == is_used(keymap, id, contexts)
 
-  contexts.any(
-    context => keymap.example_of([context.condition, keymap.bindings[id].condition]) is not none
-  )
+  contexts.any(context => keymap.can_happen([context.condition, keymap.bindings[id].condition]))
 }
 
 pub fn is_free(keymap: Keymap, keys: [Stroke], contexts: Selected) -> Bool {

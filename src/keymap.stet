@@ -46,19 +46,25 @@ pub fn Keymap.add_binding(edit self, take binding: Binding) {
   @bindings.push(binding)
 }
 
-// Returns a situation that can happen, and meets all of these conditions.
-pub fn Keymap.example_of(self, wanted: [Condition]) -> Situation? {
-  claim if result is some(example) {
-    holds(@rules, example) and every part in wanted { holds(part, example) }
-  }
+pub spec fn Keymap.allows(self, wanted: [Condition], situation: Situation) -> Bool {
+  holds(@rules, situation) and every part in wanted { holds(part, situation) }
+}
 
-  claim if result is none {
-    every situation: Situation {
-      not (holds(@rules, situation) and every part in wanted { holds(part, situation) })
-    }
-  }
+// Whether a situation can happen that meets all of these conditions.
+pub fn Keymap.can_happen(self, wanted: [Condition]) -> Bool {
+  claim result == any situation: Situation { @allows(wanted, situation) }
 
   // The rules come last, so that the search begins with the facts that were asked about.
+  solver.can_be_true(all_of(wanted + [@rules]))
+}
+
+// Returns such a situation.
+pub fn Keymap.example_of(self, wanted: [Condition]) -> Situation? {
+  claim if result is some(example) { @allows(wanted, example) }
+  claim if result is none {
+    every situation: Situation { not @allows(wanted, situation) }
+  }
+
   solver.example_of(all_of(wanted + [@rules]))
 }
 
@@ -67,7 +73,7 @@ pub fn Keymap.add_context(edit self, take context: Context) {
     fail Mistake { message: "there's already a context named '{context.name}'" }
   }
 
-  if @example_of([context.condition]) is none {
+  if not @can_happen([context.condition]) {
     fail Mistake { message: "this context can never happen, so every key would look free in it" }
   }
 

@@ -1,10 +1,16 @@
 // Finds a situation in which a condition is true, or shows that there's none.
 //
-// The search starts with every fact off, and only chooses facts that make the condition false, so
-// its examples have little in them. A dead end says which questions are to blame. If none is about
-// the latest choice, its other settings are skipped. Without that, each unrelated binding on a
-// crowded key would double the time.
+// The search starts with every fact off, and only chooses facts that make the condition false. A
+// dead end says which questions are to blame. If none is about the latest choice, its other
+// settings are skipped. Without that, each unrelated binding on a crowded key would double the
+// time.
 import ./conditions { Condition, Name, Question, Setting, Situation, holds }
+
+pub fn can_be_true(goal: Condition) -> Bool {
+  claim result == any situation: Situation { holds(goal, situation) }
+
+  search(goal, Situation {}) is :found(_)
+}
 
 pub fn example_of(goal: Condition) -> Situation? {
   claim if result is some(example) { holds(goal, example) }
@@ -13,15 +19,22 @@ pub fn example_of(goal: Condition) -> Situation? {
   }
 
   match take search(goal, Situation {}) {
-    :found(example) => example
+    :found(example) => simplified(example, goal)
     :dead_end(_) => none
   }
 }
 
-pub fn can_be_true(goal: Condition) -> Bool {
-  claim result == any situation: Situation { holds(goal, situation) }
+// Turns facts off for as long as the goal stays true, so that a reader isn't misled by them.
+fn simplified(take example: Situation, goal: Condition) -> Situation {
+  claim if holds(goal, old example) { holds(goal, result) }
 
-  example_of(goal) is not none
+  loop {
+    needless = example.settings.keys().first_where(
+      fact => example.setting(fact) != :off
+        and goal.is_true_in(with_setting(copy example, fact, :off))
+    ) else return example
+    example = with_setting(example, needless, :off)
+  }
 }
 
 type Outcome = found(Situation) | dead_end(List<Question>)
@@ -99,13 +112,17 @@ fn search(goal: Condition, chosen: Situation) -> Outcome {
     else return :dead_end(deciding)
   fact = open.fact
 
+  // The fact is off so far, and that's part of why the goal is false, so a change is tried first.
   // A value that no dead end asks about would fail just as `on` did, so it needn't be tried.
-  var settings: List<Setting> = [:off, :on], blamed = List<Question>(), tried: Size = 0
+  var settings: List<Setting> = if open.value is some(value) {
+    [:value(value), :off, :on]
+  } else {
+    [:on, :off]
+  }
+
+  var blamed = List<Question>(), tried: Size = 0
   while tried < settings.size {
-    invariant tried <= settings.size
-      and settings.size >= 2
-      and settings[0] == :off
-      and settings[1] == :on
+    invariant tried <= settings.size and settings.has(:off) and settings.has(:on)
     invariant every question in blamed { chosen.settings.has(question.fact) }
     invariant every other: Situation {
       if answer_alike(chosen, other, blamed) and is_covered(other.setting(fact), settings, tried) {
@@ -138,11 +155,11 @@ fn search(goal: Condition, chosen: Situation) -> Outcome {
   :dead_end(blamed)
 }
 
-// Whether the first `tried` settings account for this one. `on`, which is second, stands for all
-// that aren't listed.
+// Whether the first `tried` settings account for this one. `on` stands for all that aren't listed.
 spec fn is_covered(setting: Setting, settings: [Setting], tried: Int) -> Bool {
-  (any at in 0..settings.size { at < tried and settings[at] == setting })
-    or (tried > 1 and not settings.has(setting))
+  any at in 0..settings.size {
+    at < tried and (settings[at] == setting or (settings[at] == :on and not settings.has(setting)))
+  }
 }
 
 // Sorts a dead end's questions into values to try for this fact, and blame for earlier choices.

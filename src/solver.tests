@@ -32,7 +32,8 @@ test "conditions that can't" {
 
 test "an example turns on only what it needs" {
   var names = Names.new()
-  example = example_of(condition_text.parse("(a and b) or c", edit names)) else panic("no example")
+  goal = condition_text.parse("(a or b) and (not a or c) and b", edit names)
+  example = example_of(goal) else panic("no example")
   expect example.settings.count((_, setting) => setting != :off) == 1
 }
 

@@ -75,9 +75,9 @@ pub fn standing(keymap: Keymap, id: BindingId, context: Condition) -> Standing {
   }
 
   winning = where_it_wins(keymap, id)
-  wins_somewhere = keymap.example_of([context, winning]) is not none
+  wins_somewhere = keymap.can_happen([context, winning])
   loses_somewhere =
-    keymap.example_of([context, keymap.bindings[id].condition, opposite_of(winning)]) is not none
+    keymap.can_happen([context, keymap.bindings[id].condition, opposite_of(winning)])
   match (wins_somewhere, loses_somewhere) {
     (true, false) => :always_wins
     (true, true) => :sometimes_hidden
@@ -108,6 +108,6 @@ fn can_win(keymap: Keymap, id: BindingId, context: Condition) -> Bool {
   }
 
   // Most bindings aren't active in a given context, which is much quicker to find out.
-  keymap.example_of([context, keymap.bindings[id].condition]) is not none
-    and keymap.example_of([context, where_it_wins(keymap, id)]) is not none
+  keymap.can_happen([context, keymap.bindings[id].condition])
+    and keymap.can_happen([context, where_it_wins(keymap, id)])
 }

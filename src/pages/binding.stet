@@ -12,7 +12,7 @@ fn binding_page(id: BindingId, sources: Sources) -> Page {
     text: "{binding.source.text()}, with priority {binding.priority}",
   })
 
-  if sources.keymap.example_of([binding.condition]) is none {
+  if not sources.keymap.can_happen([binding.condition]) {
     page.add(Line { text: "Its condition can never be true.", tone: :bad })
   }
 

@@ -65,13 +65,11 @@ fn outcomes_in(
   }
 
   nothing_runs = all_of([context.condition, opposite_of(any_is_active(complete, keymap))])
-  if longer.any(
-    id => keymap.example_of([nothing_runs, keymap.bindings[id].condition]) is not none
-  ) {
+  if longer.any(id => keymap.can_happen([nothing_runs, keymap.bindings[id].condition])) {
     lines.push((Line { text: "{or_else(lines.size)}waits for another key" }, none))
   }
 
-  if keymap.example_of([nothing_runs, opposite_of(any_is_active(longer, keymap))]) is not none {
+  if keymap.can_happen([nothing_runs, opposite_of(any_is_active(longer, keymap))]) {
     lines.push((Line { text: "or else nothing", tone: :muted }, none))
   }
 
