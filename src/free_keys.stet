@@ -71,7 +71,7 @@ pub fn usage(keymap: Keymap, keys: [Stroke], contexts: Selected) -> Usage {
 }
 
 // Returns up to `count` free sequences that differ from this one by a stroke. The last stroke is
-// changed first, and an earlier one only if that isn't enough.
+// changed first, and the first one only if that isn't enough.
 pub fn free_near(
   keymap: Keymap,
   keys: [Stroke],
@@ -82,6 +82,7 @@ pub fn free_near(
 
   var free = List<List<Stroke>>()
   for at, stroke in reverse keys {
+    if 0 < at < keys.size - 1 { continue }
     for other in keyboard.strokes_near(stroke) {
       if free.size == count { return free }
       if at == 0 and types_text(other) and not types_text(stroke) { continue }

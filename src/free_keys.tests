@@ -57,3 +57,8 @@ test "a key is free just when the model can't use it" (
 
   expect (usage(loaded, parse_keys(keys.text()), selected) == :free) == not is_taken
 }
+
+test "a very long sequence doesn't have each of its strokes tried" {
+  rest = " s".repeat(3000)
+  expect offers("ctrl+k{rest}", "ctrl+k -> a", 1) == ["ctrl+j{rest}"]
+}
