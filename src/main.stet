@@ -40,13 +40,30 @@ fn run_on_screen(edit app: App) -> ui.Ending {
   ending
 }
 
+// Each of the file's bindings would clash with itself.
+type GivenTwice { name: Text }
+
+fn read_files(given: [cli.File]) -> List<BindingFile> {
+  var files = List<BindingFile>(), seen = Set<(Int, Int)>()
+  for file in given {
+    if io.stat(file.path()) is some(stat) {
+      if seen.has((stat.device, stat.inode)) { fail GivenTwice { name: file.text() } }
+      seen.add((stat.device, stat.inode))
+    }
+
+    files.push(BindingFile { name: file.text(), text: io.read_text(file.path()) })
+  }
+
+  files
+}
+
 fn main() -> u8 {
   options = cli.read<Options>("whatkey") catch e { return cli.report(e) }
-  files = options.files.map(file => BindingFile {
-    name: file.text(),
-    text: io.read_text(file.path()),
-  }) catch e {
-    return io.report(1, "whatkey: {e}")
+  files = read_files(options.files) catch e {
+    return match e {
+      io.Error(reason) => io.report(1, "whatkey: {reason}")
+      GivenTwice(file) => io.report(1, "whatkey: {file.name} is given twice")
+    }
   }
 
   keymap = binding_files.parse(files) catch e {

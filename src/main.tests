@@ -54,3 +54,17 @@ test "so does a file that's missing" {
   expect main() == 1 and Stdout.out.is_empty()
   expect Log.lines == [`whatkey: "gone.keys": no such file or folder`]
 }
+
+test "so does a file that's given twice, under any name" {
+  Env.arguments = ["core.keys", "./core.keys"]
+  expect main() == 1 and Log.lines == ["whatkey: ./core.keys is given twice"]
+}
+
+test "a later file wins a tie" {
+  run_as_written()
+  Fs.files["team.keys"] = copy "ctrl+s -> sort".bytes
+  Env.arguments = ["team.keys", "core.keys"]
+  Stdin.after(1s, "3")
+  Stdin.after(2s, "q")
+  expect main() == 0 and Stdout.out.contains("There file.save runs, as it was loaded later.")
+}
