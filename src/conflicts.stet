@@ -1,6 +1,7 @@
 // Pairs of bindings that get in each other's way. These don't depend on the selected contexts.
 import ./conditions { Situation, holds }
 import ./keymap { BindingId, Keymap }
+import ./strokes
 import ./winners { hides, is_active, wins }
 
 // `ahead` has the same keys as `behind` and outranks it, or else its keys are the start of the
@@ -34,6 +35,7 @@ pub spec fn lists(conflicts: [Conflict], ahead: Int, behind: Int) -> Bool {
   any conflict in conflicts { conflict.ahead == ahead and conflict.behind == behind }
 }
 
+// The conflicts are in the order of their keys.
 pub fn find_all(keymap: Keymap) -> List<Conflict> {
   claim every conflict in result { is_real(keymap, conflict) }
 
@@ -64,6 +66,8 @@ pub fn find_all(keymap: Keymap) -> List<Conflict> {
     every b in 0..keymap.bindings.size { can_meet(keymap, a, b) == can_meet(keymap, b, a) }
   }
 
+  spelled = keymap.bindings.map(binding => strokes.spell(binding.keys))
+  found.sort_by(conflict => spelled[conflict.behind][..])
   found
 }
 

@@ -42,3 +42,8 @@ test "the conflicts are those that the model finds" (application: Application) {
     .map(it => (min(it.ahead, it.behind), max(it.ahead, it.behind), it.is_clash))
   expect found.sorted() == expected.sorted()
 }
+
+test "conflicts on the same keys are listed together" {
+  found = find_all(keymap_of("f2 -> a\nf1 -> b\nf2 -> c\nf1 -> d\nf2 -> e"))
+  expect found.map(conflict => conflict.behind) == [1, 0, 0, 2]
+}
