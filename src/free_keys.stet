@@ -83,20 +83,21 @@ pub fn free_near(
   var free = List<List<Stroke>>()
   for at, stroke in reverse keys {
     if 0 < at < keys.size - 1 { continue }
+
+    var candidate = copy keys
     for other in keyboard.strokes_near(stroke) {
       if free.size == count { return free }
       if at == 0 and types_text(other) and not types_text(stroke) { continue }
 
-      var candidate = copy keys
       candidate[at] = other
-      if is_free(keymap, candidate, contexts) { free.push(candidate) }
+      if is_free(keymap, candidate, contexts) { free.push(copy candidate) }
     }
   }
 
   free
 }
 
-// No binding may use the letter J, but it would be a poor offer in place of Ctrl-K.
+// Even if no binding uses the letter J, it would be a poor offer in place of Ctrl-K.
 fn types_text(stroke: Stroke) -> Bool {
   is_held = stroke.modifiers.ctrl or stroke.modifiers.alt or stroke.modifiers.cmd
   not is_held
