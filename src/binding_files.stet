@@ -18,7 +18,7 @@ pub fn parse(files: [BindingFile]) -> Keymap {
   var contexts = List<(Source, Context)>(), rules = List<(Source, Condition)>()
   for file in files {
     var priority = 0
-    for index, line in file.text.trim_prefix("\u{feff}").lines() {
+    for index, line in lines_of(file.text) {
       source = Source { file: file.name, line: index + 1 }
       text = without_comment(line).trim()
       if text.is_empty() { continue }
@@ -58,6 +58,11 @@ fn first_contradiction(rules: [(Source, Condition)]) -> Source? {
   if solver.can_be_true(all_of(all_rules)) { return none }
   counts = List.filled_by(rules.size, at => at + 1)
   rules[counts.partition_point(count => solver.can_be_true(all_of(copy all_rules[..count])))].0
+}
+
+// A CR by itself ends a line too, or a comment would swallow the bindings after it.
+fn lines_of(text: Str) -> List<Str> {
+  text.trim_prefix("\u{feff}").lines().flat_map(line => line.split('\r').list())
 }
 
 // A // inside a word isn't a comment, since a command may hold a URL.

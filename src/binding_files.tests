@@ -11,6 +11,11 @@ test "each binding keeps its keys, its command and its line" {
     == ["ctrl+k s save a.keys:3", "shift+3 open:https://help a.keys:4"]
 }
 
+test "a comment ends with its line, however that ends" {
+  expect parse_one("// Help{each("\n", "\r\n", "\r")}f1 -> help").bindings.map(it => it.source.line)
+    == [2]
+}
+
 test "every mistake is reported with its line" {
   expect mistakes_in("ctrl+s save\nf1 -> help\n-> save\nctrl+s ->\nctrl+sss -> save") == [
     "a.keys:1: expected KEYS -> COMMAND",
