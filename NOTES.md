@@ -13,3 +13,16 @@
 4. Every example situation could really happen, and shows what it's said to show.
 5. A binding is said to win only where pressing its keys would run it, and two bindings never win the same keys at once.
 6. No binding is silently left out. If a file or a line can't be read, I'm told where, and get no answers from the rest.
+
+## Other rules
+- A context leaves open every fact that it doesn't mention. So a binding for dialogs counts as used in "selection == table", unless the context or a rule excludes dialogs.
+- Two bindings clash even if they run the same command, or a third hides them both.
+- Keys ignore case, so `K` is `k` and not `shift+k`. Facts, values and contexts don't.
+- `control`, `option`, `command`, `meta`, `super`, `win`, `esc`, `return`, `bksp`, `ins`, `del`, `pgup` and `pgdn` are accepted as other names.
+- A command is one word. A fact or a value is made of ASCII letters, digits, `_`, `.` and `-`, and can't be `true` or `false`.
+- Loading is refused if the rules leave no situation possible, a context can never happen, two contexts share a name, a file is given twice, or a condition nests more than 1,000 deep. A binding that can never be active is accepted, and its page says so.
+- A typed context may use only the facts and values that the files have, and isn't saved.
+- A search looks for each of its words in the command's name, in any case.
+- Up to eight nearby keys are offered. They change the last stroke, or else the first, and never swap a first stroke such as `ctrl+k` for one that types text.
+- Changing tabs closes any open pages.
+- It exits with 0 after `q`, 130 after Ctrl-C, 1 if the files or the terminal can't be used, and 2 for a wrong command line.
