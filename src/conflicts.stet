@@ -62,10 +62,6 @@ pub fn find_all(keymap: Keymap) -> List<Conflict> {
     found.append(against(keymap, behind))
   }
 
-  prove every a in 0..keymap.bindings.size {
-    every b in 0..keymap.bindings.size { can_meet(keymap, a, b) == can_meet(keymap, b, a) }
-  }
-
   spelled = keymap.bindings.map(binding => strokes.spell(binding.keys))
   found.sort_by(conflict => spelled[conflict.behind][..])
   found

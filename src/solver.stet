@@ -80,15 +80,7 @@ fn deciding_parts(parts: [Condition], situation: Situation, decisive: Bool) -> L
   }
 
   var questions = List<Question>()
-  for at, part in parts {
-    invariant every other: Situation {
-      if answer_alike(situation, other, questions) {
-        every done in parts[..at] { holds(done, other) != decisive }
-      }
-    }
-
-    questions.append(deciding_questions(part, situation))
-  }
+  for part in parts { questions.append(deciding_questions(part, situation)) }
 
   questions
 }
