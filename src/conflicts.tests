@@ -1,4 +1,5 @@
-import ./model { Application, keymap_of }
+import ./model { keymap_of }
+import ./samples { Sample }
 
 test "bindings clash only if their conditions can be true together" {
   expect find_all(keymap_of("f1 -> a when dialog\nf1 -> b when selection == table"))
@@ -27,13 +28,20 @@ test "an example avoids a third binding if it can, and otherwise says so" {
   expect example_of(keymap_of("f1 -> a\nf1 -> b\nf1 -> c"), conflict)?.is_won_by_another == true
 }
 
-test "the conflicts are those that the model finds" (application: Application) {
+test "the conflicts are those that the model finds" (sample: Sample) {
+  application = sample.application()
   var expected = List<(Int, Int, Bool)>()
-  for later, b in application.lines {
-    for earlier, a in application.lines[..later] {
-      (x, y) = (a.keys.letters(), b.keys.letters())
-      do_meet = application.worlds().any(world => world.meets(a.when) and world.meets(b.when))
-      is_reported = if x == y { do_meet } else { x.starts_with(y) or y.starts_with(x) }
+  (bindings, worlds) = (application.bindings(), application.worlds())
+  for later, b in bindings {
+    for earlier, a in bindings[..later] {
+      (x, y) = (a.keys, b.keys)
+      do_meet = worlds.any(world => world.meets(a.when) and world.meets(b.when))
+      is_reported = if x.presses() == y.presses() {
+        do_meet
+      } else {
+        x.starts_with(y) or y.starts_with(x)
+      }
+
       if is_reported { expected.push((earlier, later, do_meet)) }
     }
   }

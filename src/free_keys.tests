@@ -1,5 +1,6 @@
 import ./conditions
-import ./model { Application, Sequence, When, keymap_of }
+import ./model { Sequence, When, keymap_of }
+import ./samples { Sample }
 import ./strokes { parse_keys, spell }
 
 fn everywhere() -> Selected {
@@ -42,18 +43,19 @@ test "if a start is taken, that stroke is changed" {
 }
 
 test "a key is free just when the model can't use it" (
-  application: Application,
+  sample: Sample,
   first: When,
   second: When,
   keys: Sequence,
 ) {
+  application = sample.application()
   loaded = application.load([first, second])
   selected = Selected.of(loaded.contexts) else return
-  worlds = application.worlds().filter(world => world.meets(first) or world.meets(second))
-  is_taken = application.lines.any(line => {
-    (a, b) = (line.keys.letters(), keys.letters())
-    (a.starts_with(b) or b.starts_with(a)) and worlds.any(world => world.meets(line.when))
-  })
+  worlds = application.worlds_in([first, second])
+  is_taken = application.bindings().any(
+    binding => (binding.keys.starts_with(keys) or keys.starts_with(binding.keys))
+      and worlds.any(world => world.meets(binding.when))
+  )
 
   expect (usage(loaded, parse_keys(keys.text()), selected) == :free) == not is_taken
 }

@@ -3,90 +3,144 @@
 import ./binding_files { BindingFile }
 import ./keymap { Keymap }
 
-pub type Selection = nothing | table | image | other
-pub data World { dialog: Bool, locked: Bool, selection: Selection }
+// One fact begins like a keyword, and all of them share their values.
+pub type Fact = dialog | selection | notes
+pub type Value = table | image
+pub type State = off | unnamed | table | image
+pub data World { states: [State; 3] }
 
-pub type Atom = dialog | locked | selected | table | image
-pub data Literal { atom: Atom, is_wanted: Bool }
-pub type When = one(Literal) | both(Literal, Literal) | either(Literal, Literal)
+pub type When =
+  | on(Fact)
+  | equals(Fact, Value)
+  | differs(Fact, Value)
+  | opposite(When)
+  | both(When, When)
+  | either(When, When)
+  | in_parentheses(When)
 
-// With so few keys, sequences often overlap.
-pub type Press = j | k
+// With so few strokes, sequences often overlap. The first spelling is the one that's shown.
+pub table Press | spellings: List<Text> {
+  plain         | ["j", "J"]
+  with_ctrl     | ["ctrl+j", "Control+J", "CTRL+j"]
+  shifted       | ["ctrl+shift+/", "ctrl+?", "shift+control+/", "Shift+Ctrl+?"]
+  named         | ["alt+cmd+escape", "meta+option+Esc", "Alt+Win+ESCAPE", "super+alt+esc"]
+}
+
 pub data Sequence { first: Press, second: Press?, third: Press? }
 
-pub data Line { keys: Sequence, when: When?, is_urgent: Bool }
+pub type Priority = Int where -1 <= it <= 2
+
+// `priority` is written on a line above the binding. `style` chooses its spelling and its layout.
+pub data Line { priority: Priority?, keys: Sequence, when: When?, style: u8 }
 pub type Lines = List<Line> where it.size <= 8
-pub data Application { lines: Lines, never_both: (Atom, Atom)? }
+pub type Rule = always(When) | forbids(When)
 
-table Atom.text(self) -> Str {
-  :dialog   => "dialog"
-  :locked   => "locked"
-  :selected => "selection"
-  :table    => "selection == table"
-  :image    => "selection == image"
+pub table Ending | text: Str {
+  lf             | "\n"
+  cr_lf          | "\r\n"
+  cr             | "\r"
 }
 
-fn Literal.text(self) -> Text {
-  if @is_wanted { @atom.text() } else { "not {@atom.text()}" }
-}
+pub data File { lines: Lines, rule: Rule?, ending: Ending, has_byte_order_mark: Bool }
+pub type Files = List<File> where it.size <= 4
 
+// Files whose rules leave nothing possible are refused, which binding_files.tests covers.
+pub data Application { files: Files } where not worlds_allowed_by(files).is_empty()
+
+pub data Binding { keys: Sequence, when: When?, priority: Int }
+
+// Has just the parentheses that it needs, apart from those of `in_parentheses`.
 pub fn When.text(self) -> Text {
   match self {
-    :one(a) => a.text()
-    :both(a, b) => "{a.text()} and {b.text()}"
+    :on(fact) => fact.name
+    :equals(fact, value) => "{fact.name} == {value.name}"
+    :differs(fact, value) => "{fact.name} != {value.name}"
+    :opposite(a) => if a is :both(_, _) { "not ({a.text()})" } else { "not {a.operand()}" }
+    :both(a, b) => "{a.operand()} and {b.operand()}"
     :either(a, b) => "{a.text()} or {b.text()}"
+    :in_parentheses(a) => "( {a.text()} )"
   }
 }
 
-fn World.has(self, atom: Atom) -> Bool {
-  match atom {
-    :dialog => @dialog
-    :locked => @locked
-    :selected => @selection != :nothing
-    :table => @selection == :table
-    :image => @selection == :image
-  }
+fn When.operand(self) -> Text {
+  if self is :either(_, _) { "({@text()})" } else { @text() }
 }
 
 pub fn World.meets(self, when: When?) -> Bool {
   match when else return true {
-    :one(a) => @has(a.atom) == a.is_wanted
-    :both(a, b) => @has(a.atom) == a.is_wanted and @has(b.atom) == b.is_wanted
-    :either(a, b) => @has(a.atom) == a.is_wanted or @has(b.atom) == b.is_wanted
+    :on(fact) => @states[Int(fact)] != :off
+    :equals(fact, value) => @states[Int(fact)].name == value.name
+    :differs(fact, value) => @states[Int(fact)].name != value.name
+    :opposite(a) => not @meets(a)
+    :both(a, b) => @meets(a) and @meets(b)
+    :either(a, b) => @meets(a) or @meets(b)
+    :in_parentheses(a) => @meets(a)
   }
 }
 
-// Each press is one letter, as in "jkj".
-pub fn Sequence.letters(self) -> Text {
-  "{@first.name}{@second?.name else ""}{@third?.name else ""}"
-}
-
-pub fn Sequence.text(self) -> Text { @letters().char_list().map(letter => "{letter}").join(" ") }
-
-pub fn Application.worlds(self) -> List<World> {
+pub fn worlds_allowed_by(files: [File]) -> List<World> {
   var worlds = List<World>()
-  for dialog in [false, true] {
-    for locked in [false, true] {
-      for selection in Selection.all { worlds.push(World { dialog, locked, selection }) }
+  for a in State.all {
+    for b in State.all {
+      for c in State.all { worlds.push(World { states: [a, b, c] }) }
     }
   }
 
-  worlds.filter(world => not (@never_both is some((a, b)) and world.has(a) and world.has(b)))
+  worlds.filter(world => files.all(file => match file.rule else return true {
+    :always(when) => world.meets(when)
+    :forbids(when) => not world.meets(when)
+  }))
 }
 
-// Returns the line whose command runs.
-pub fn Application.press(self, keys: Sequence, world: World) -> Size? {
-  letters = keys.letters()
-  for count in 1..=letters.size {
-    for is_urgent in [true, false] {
-      for at, line in reverse @lines {
-        if line.is_urgent == is_urgent
-            and line.keys.letters() == letters[..count]
-            and world.meets(line.when) {
-          return at
-        }
+pub fn Application.worlds(self) -> List<World> { worlds_allowed_by(@files) }
+
+pub fn Application.worlds_in(self, contexts: [When]) -> List<World> {
+  @worlds().filter(world => contexts.any(context => world.meets(context)))
+}
+
+pub fn Sequence.presses(self) -> List<Press> {
+  var presses: List<Press> = [@first]
+  if @second is some(press) { presses.push(press) }
+  if @third is some(press) { presses.push(press) }
+  presses
+}
+
+pub fn Sequence.text(self, style: Size = 0) -> Text {
+  @presses().map(press => press.spellings[style % press.spellings.size]).join(" ")
+}
+
+// A sequence starts with itself too.
+pub fn Sequence.starts_with(self, start: Sequence) -> Bool {
+  @presses().first_items(start.presses().size) == start.presses()
+}
+
+// The one at position 3 has the command "command3".
+pub fn Application.bindings(self) -> List<Binding> {
+  var bindings = List<Binding>()
+  for file in @files {
+    var priority = 0
+    for line in file.lines {
+      priority = line.priority else priority
+      bindings.push(Binding { keys: line.keys, when: line.when, priority })
+    }
+  }
+
+  bindings
+}
+
+// Returns the position of the binding whose command runs.
+pub fn press(bindings: [Binding], keys: Sequence, world: World) -> Size? {
+  presses = keys.presses()
+  for count in 1..=presses.size {
+    var best: Size? = none
+    for at, binding in bindings {
+      if world.meets(binding.when) and binding.keys.presses() == presses[..count] {
+        if best is some(rival) and bindings[rival].priority > binding.priority { continue }
+        best = at
       }
     }
+
+    if best is not none { return best }
   }
 
   none
@@ -94,37 +148,73 @@ pub fn Application.press(self, keys: Sequence, world: World) -> Size? {
 
 // Reads an example situation, as the program words it.
 pub fn world_from(words: Str) -> World {
-  selection: Selection = if words.contains("selection is table") {
-    :table
-  } else if words.contains("selection is image") {
-    :image
-  } else if words.contains("selection") {
-    :other
-  } else {
-    :nothing
+  var world = World { states: [:off; 3] }
+  if words == "everything is off" { return world }
+  listed = words.strip_suffix(", and all else is off") else panic("can't read {words}")
+  for part in listed.split_text(", ") {
+    (name, rest) = part.cut(' ')
+    fact = Fact.from_name(name) else panic("can't read {words}")
+    world.states[Int(fact)] = match rest else "" {
+      "is table" => :table
+      "is image" => :image
+      "is on" | "has an unnamed value" => :unnamed
+      else => panic("can't read {words}")
+    }
   }
 
-  World {
-    dialog: words.contains("dialog is on"),
-    locked: words.contains("locked is on"),
-    selection,
-  }
+  world
 }
 
-// The keymap has those of the contexts that can happen, each named by its position.
+fn Line.text(self, number: Int) -> Text {
+  (indent, arrow, comment) = match @style / 4 % 3 {
+    0 => ("", " -> ", "")
+    1 => ("\t", "->", " // j -> nothing when notes")
+    else => ("  ", "\t->  ", "  ")
+  }
+
+  condition = if @when is some(when) { " when {when.text()}" } else { "" }
+  "{indent}{@keys.text(@style)}{arrow}command{number}{condition}{comment}"
+}
+
+// Returns the lines of each file.
+pub fn written(files: [File]) -> List<List<Text>> {
+  var written_files = List<List<Text>>(), number = 0
+  for file in files {
+    var lines = List<Text>()
+    for line in file.lines {
+      if line.style % 5 == 1 { lines.extend(["", "// j -> nothing"]) }
+      if line.priority is some(priority) { lines.push("priority {priority}") }
+      lines.push(line.text(number))
+      number += 1
+    }
+
+    if file.rule is some(:always(when)) { lines.push("always {when.text()}") }
+    if file.rule is some(:forbids(when)) { lines.push("never {when.text()}") }
+    written_files.push(lines)
+  }
+
+  written_files
+}
+
+// The file at position 2 is named "2.keys".
+pub fn saved(files: [File], lines: [List<Text>]) -> List<BindingFile> {
+  List.filled_by(files.size, at => BindingFile {
+    name: "{at}.keys",
+    text: "{if files[at].has_byte_order_mark { "\u{feff}" } else { "" }}"
+      + lines[at].join(files[at].ending.text),
+  })
+}
+
+pub fn Application.possible(self, contexts: [When]) -> List<When> {
+  contexts.filter(context => not @worlds_in([context]).is_empty())
+}
+
+// The keymap has those of the contexts that can happen, named "C0", "C1" and so on.
 pub fn Application.load(self, contexts: [When] = []) -> Keymap {
   var text = ""
-  if @never_both is some((a, b)) { text.add("never {a.text()} and {b.text()}\n") }
-  for at, context in contexts {
-    if @worlds().any(world => world.meets(context)) { text.add("context {at}: {context.text()}\n") }
-  }
-
-  for at, line in @lines {
-    text.add("priority {if line.is_urgent { 1 } else { 0 }}\n{line.keys.text()} -> command{at}")
-    text.add(if line.when is some(when) { " when {when.text()}\n" } else { "\n" })
-  }
-
-  binding_files.parse([BindingFile { name: "model.keys", text }]) catch e { panic("{e.mistakes}") }
+  for at, context in @possible(contexts) { text.add("context C{at}: {context.text()}\n") }
+  files = [BindingFile { name: "contexts.keys", text }] + saved(@files, written(@files))
+  binding_files.parse(files) catch e { panic("{e.mistakes}") }
 }
 
 pub fn keymap_of(text: Str) -> Keymap {

@@ -1,4 +1,5 @@
-import ./model { Application, Sequence, When, keymap_of, world_from }
+import ./model { Sequence, When, keymap_of, press, world_from }
+import ./samples { Sample }
 
 // Returns a page's lines, with the file's contexts selected.
 fn lines_about(subject: Subject, text: Str) -> List<Text> {
@@ -51,15 +52,16 @@ test "an example says when a fact needs a value that no file names" {
     .has("for example|mode has an unnamed value, and all else is off")
 }
 
-test "each example, read back from its words, plays out in the model" (application: Application) {
-  loaded = application.load()
+test "each example, read back from its words, plays out in the model" (sample: Sample) {
+  application = sample.application()
+  (loaded, bindings) = (application.load(), application.bindings())
   for conflict in conflicts.find_all(loaded).filter(it => it.is_clash) {
     [example, outcome] = example_lines(loaded, conflict) else panic("a clash has no example")
-    (ahead, behind) = (application.lines[conflict.ahead], application.lines[conflict.behind])
+    (ahead, behind) = (bindings[conflict.ahead], bindings[conflict.behind])
     world = world_from(example.text)
     expect application.worlds().has(world) and world.meets(ahead.when) and world.meets(behind.when)
 
-    runs = application.press(behind.keys, world) else panic("nothing runs")
+    runs = press(bindings, behind.keys, world) else panic("nothing runs")
     expect runs != conflict.behind
     expect outcome.text.starts_with(
       if runs == conflict.ahead { "There command{runs} runs" } else { "Wherever" }
@@ -107,10 +109,11 @@ test "a shared start is reported even on a key that's free in the selected conte
 }
 
 test "the first outcome that applies is what the model does" (
-  application: Application,
+  sample: Sample,
   context: When,
   keys: Sequence,
 ) {
+  application = sample.application()
   loaded = application.load([context])
   selected = Selected.of(loaded.contexts) else return
   page =
@@ -119,17 +122,17 @@ test "the first outcome that applies is what the model does" (
     else panic("no context")
   outcomes = page.entries[start..].split_where(entry => entry.lines[0].tone == :heading)[0]
 
+  bindings = application.bindings()
   var seen = Set<Size>()
-  for world in application.worlds().filter(world => world.meets(context)) {
-    is_waiting = application.lines.any(
-      line => line.keys.letters().starts_with(keys.letters()) and world.meets(line.when)
-    )
+  for world in application.worlds_in([context]) {
+    is_waiting =
+      bindings.any(binding => binding.keys.starts_with(keys) and world.meets(binding.when))
     at = outcomes.find_where(entry => match entry.link {
-      some(:binding(id)) => world.meets(application.lines[id].when)
+      some(:binding(id)) => world.meets(bindings[id].when)
       else => entry.lines[0].text.contains("waits") == is_waiting
     }) else panic("no outcome applies")
 
-    expect outcomes[at].link == application.press(keys, world).map(id => Subject.binding(id))
+    expect outcomes[at].link == press(bindings, keys, world).map(id => Subject.binding(id))
     seen.add(at)
   }
 

@@ -1,6 +1,7 @@
 import ./conditions
 import ./strokes
-import ./model { Application, Sequence, When, keymap_of }
+import ./model { Sequence, When, keymap_of, press }
+import ./samples { Sample }
 
 fn standings(text: Str) -> List<Standing> {
   loaded = keymap_of(text)
@@ -26,23 +27,20 @@ test "a binding that the rules exclude hides nothing" {
   expect standings("never a and b\nf1 -> a\nf1 -> b when a and b") == [:always_wins, :inactive]
 }
 
-test "the winners are what the model runs" (
-  application: Application,
-  context: When,
-  keys: Sequence,
-) {
+test "the winners are what the model runs" (sample: Sample, context: When, keys: Sequence) {
+  application = sample.application()
   loaded = application.load([context])
   [selected] = loaded.contexts else return
-  worlds = application.worlds().filter(world => world.meets(context))
+  (bindings, worlds) = (application.bindings(), application.worlds_in([context]))
 
-  runs = worlds.filter_map(world => application.press(keys, world))
+  runs = worlds.filter_map(world => press(bindings, keys, world))
   expect Set.of(winners_of(loaded, strokes.parse_keys(keys.text()), selected.condition))
     == Set.of(runs)
 
-  for id, line in application.lines {
+  for id, binding in bindings {
     results = worlds
-      .filter(world => world.meets(line.when))
-      .map(world => application.press(line.keys, world))
+      .filter(world => world.meets(binding.when))
+      .map(world => press(bindings, binding.keys, world))
     expected: Standing = match results.count(result => result == id) {
       _ if results.is_empty() => :inactive
       0 => :always_hidden
