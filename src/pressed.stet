@@ -43,3 +43,26 @@ test "a pressed key is spelled as a file would spell it" {
   expect stroke_of(:page_up, :super_shift)?.text() == "shift+cmd+pageup"
   expect stroke_of(:function(35), :plain) is none
 }
+
+test "each key that isn't a character has its own name" {
+  keys: List<Key> = [
+    :char(' '),
+    :function(12),
+    :enter,
+    :tab,
+    :backspace,
+    :escape,
+    :up,
+    :down,
+    :left,
+    :right,
+    :home,
+    :end,
+    :page_up,
+    :page_down,
+    :insert,
+    :delete,
+  ]
+  expect strokes.spell(keys.filter_map(key => stroke_of(key, :plain)))
+    == "space f12 enter tab backspace escape up down left right home end pageup pagedown insert delete"
+}
