@@ -22,6 +22,13 @@ pub type Condition =
 pub fn Situation.setting(self, fact: Name) -> Setting { @settings.get(fact) else :off }
 
 pub fn Situation.answers_yes(self, question: Question) -> Bool {
+  claim result == match (@settings.get(question.fact), question.value) {
+    (none | some(:off), _) => false
+    (some(_), none) => true
+    (some(:on), some(_)) => false
+    (some(:value(actual)), some(asked)) => actual == asked
+  }
+
   match question.value {
     some(value) => @setting(question.fact) == :value(value)
     none => @setting(question.fact) != :off
@@ -55,7 +62,11 @@ pub fn any_of(take parts: List<Condition>) -> Condition { :either(Frozen.of(part
 
 pub fn opposite_of(take inner: Condition) -> Condition { :opposite(Frozen.of(inner)) }
 
-pub fn anywhere() -> Condition { all_of([]) }
+pub fn anywhere() -> Condition {
+  claim every situation: Situation { holds(result, situation) }
+
+  all_of([])
+}
 
 // Numbers the words that conditions use, so that a search doesn't compare text.
 pub type Names {
@@ -63,10 +74,15 @@ pub type Names {
   texts: List<Text> = [],
   pub values_of: Map<Name, Set<Name>> = Map(),  // This has every fact, even one with no values.
 }
+  // Two words never share a number, and no word has two.
+  claim every text, name in @by_text { 0 <= Int(name) < @texts.size and @texts[Int(name)] == text }
+  claim every at, text in @texts { @by_text.get(text) is some(name) and Int(name) == at }
 
 pub fn Names.new() -> Names { Names {} }
 
 pub fn Names.add(edit self, text: Str) -> Name {
+  claim (old @texts).is_prefix_of(@texts) and @texts.get(Int(result)) == text
+
   if @by_text.get(text) is some(known) { return known }
   name = Name(@texts.size)
   @by_text[text] = name

@@ -38,10 +38,28 @@ pub type Keymap {
   claim every id, binding in @bindings {
     @by_first_stroke.get(binding.keys[0]) is some(ids) and ids.has(id)
   }
+  // Every key would look free in a context that can't happen.
+  claim every context in @contexts { is_possible(@rules, context.condition) }
+  claim every later, context in @contexts {
+    every earlier in 0..later { @contexts[earlier].name != context.name }
+  }
 
-pub fn Keymap.new(take rules: Condition, take names: Names) -> Keymap { Keymap { rules, names } }
+pub spec fn is_possible(rules: Condition, condition: Condition) -> Bool {
+  any situation: Situation { holds(rules, situation) and holds(condition, situation) }
+}
+
+pub fn Keymap.new(take rules: Condition, take names: Names) -> Keymap {
+  claim result.bindings.is_empty() and result.contexts.is_empty()
+  claim identical(result.rules, old rules) and identical(result.names, old names)
+
+  Keymap { rules, names }
+}
 
 pub fn Keymap.add_binding(edit self, take binding: Binding) {
+  // No binding is lost or moved, since a later one wins a tie.
+  claim identical(@bindings, old @bindings + [old binding])
+  claim identical((@contexts, @rules, @names), old (@contexts, @rules, @names))
+
   @by_first_stroke.get_or_insert(binding.keys[0], []).push(@bindings.size)
   @bindings.push(binding)
 }
@@ -69,6 +87,14 @@ pub fn Keymap.example_of(self, wanted: [Condition]) -> Situation? {
 }
 
 pub fn Keymap.add_context(edit self, take context: Context) {
+  spec is_name_taken = any other in old @contexts { other.name == (old context).name }
+  claim succeeds == (not is_name_taken and is_possible(@rules, (old context).condition))
+  claim if succeeds {
+    identical(self, Keymap { ..old self, contexts: old @contexts + [old context] })
+  } else {
+    identical(self, old self)
+  }
+
   if @contexts.any(other => other.name == context.name) {
     fail Mistake { message: "there's already a context named '{context.name}'" }
   }
