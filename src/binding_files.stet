@@ -1,11 +1,10 @@
 // Turns the text of binding files into a keymap. README.md describes the format.
 import ./condition_text
 import ./conditions { Condition, Names, all_of, opposite_of }
+import ./file_lines { BindingFile, Line, split_word }
 import ./keymap { Binding, Context, Keymap, Keys, Source }
 import ./solver
 import ./strokes { Mistake }
-
-pub data BindingFile { name: Text, text: Text }
 
 // Has a line such as "tables.keys:3: …" for each mistake.
 pub data Unreadable { mistakes: List<Text> }
@@ -16,24 +15,19 @@ type Statement = binding(Binding) | context(Context) | rule(Condition) | priorit
 pub fn parse(files: [BindingFile]) -> Keymap {
   var bindings = List<Binding>(), names = Names.new(), mistakes = List<Text>()
   var contexts = List<(Source, Context)>(), rules = List<(Source, Condition)>()
-  for file in files {
-    var priority = 0
-    for index, line in lines_of(file.text) {
-      source = Source { file: file.name, line: index + 1 }
-      text = without_comment(line).trim()
-      if text.is_empty() { continue }
+  var file = 0, priority = 0
+  for line in file_lines.lines_in(files) {
+    if line.file != file { (file, priority) = (line.file, 0) }
+    statement = parse_statement(line, priority, edit names) catch e {
+      mistakes.push("{line.source.text()}: {e.message}")
+      continue
+    }
 
-      statement = parse_statement(text, source, priority, edit names) catch e {
-        mistakes.push("{source.text()}: {e.message}")
-        continue
-      }
-
-      match take statement {
-        :binding(binding) => bindings.push(binding)
-        :context(context) => contexts.push((source, context))
-        :rule(rule) => rules.push((source, rule))
-        :priority(number) => priority = number
-      }
+    match take statement {
+      :binding(binding) => bindings.push(binding)
+      :context(context) => contexts.push((line.source, context))
+      :rule(rule) => rules.push((line.source, rule))
+      :priority(number) => priority = number
     }
   }
 
@@ -60,38 +54,15 @@ fn first_contradiction(rules: [(Source, Condition)]) -> Source? {
   rules[counts.partition_point(count => solver.can_be_true(all_of(copy all_rules[..count])))].0
 }
 
-// A CR by itself ends a line too, or a comment would swallow the bindings after it.
-fn lines_of(text: Str) -> List<Str> {
-  text.trim_prefix("\u{feff}").lines().flat_map(line => line.split('\r').list())
-}
-
-// A // inside a word isn't a comment, since a command may hold a URL.
-fn without_comment(line: Str) -> Str {
-  for at in 0..line.size {
-    if line.bytes[at..].starts_with("//") and (at == 0 or line[at - 1].is_space()) {
-      return line[..at]
-    }
-  }
-
-  line
-}
-
-// Returns the first word, and what follows it.
-fn split_word(text: Str) -> (Str, Str) {
-  trimmed = text.trim()
-  end = trimmed.bytes.find_where(byte => byte.is_space()) else trimmed.size
-  (trimmed[..end], trimmed[end..].trim())
-}
-
-fn parse_statement(text: Str, source: Source, priority: Int, edit names: Names) -> Statement {
-  (keyword, rest) = split_word(text)
-  match keyword {
-    "always" => :rule(condition_text.parse(rest, edit names))
-    "never" => :rule(opposite_of(condition_text.parse(rest, edit names)))
-    "context" => :context(parse_context(rest, edit names))
-    "priority" => :priority(rest.to_int()
+fn parse_statement(line: Line, priority: Int, edit names: Names) -> Statement {
+  (keyword, rest) = split_word(line.text)
+  match line.kind {
+    :rule if keyword == "always" => :rule(condition_text.parse(rest, edit names))
+    :rule => :rule(opposite_of(condition_text.parse(rest, edit names)))
+    :context => :context(parse_context(rest, edit names))
+    :priority => :priority(rest.to_int()
       else fail Mistake { message: "expected a whole number after 'priority'" })
-    else => :binding(parse_binding(text, source, priority, edit names))
+    :binding => :binding(parse_binding(line.text, line.source, priority, edit names))
   }
 }
 

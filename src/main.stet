@@ -8,7 +8,8 @@ import system
 import terminal
 import extra/term_ui as ui
 import ./app { App }
-import ./binding_files { BindingFile }
+import ./binding_files
+import ./file_lines { BindingFile }
 import ./view
 
 // Browses an application's keyboard shortcuts.

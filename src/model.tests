@@ -1,6 +1,7 @@
 // A slow, plain model of a small application, which tries every situation and presses the keys one
 // at a time. The program gets the same application as text, so a comparison covers the parser too.
-import ./binding_files { BindingFile }
+import ./binding_files
+import ./file_lines { BindingFile }
 import ./keymap { Keymap }
 
 // One fact begins like a keyword, and all of them share their values.

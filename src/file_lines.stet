@@ -1,0 +1,93 @@
+// Finds the lines of binding files that say something.
+import ./keymap { Source }
+
+pub data BindingFile { name: Text, text: Text }
+
+pub type Kind = binding | context | rule | priority
+
+// `file` is a position among the files. `text` has no comment, and no spaces around it.
+pub data Line { file: Size, source: Source, kind: Kind, text: Text }
+
+// Any line that isn't something else has to be a binding, so none is passed over.
+table kind_of(first_word: Str) -> Kind {
+  "always" or "never" => :rule
+  "context"           => :context
+  "priority"          => :priority
+  else                => :binding
+}
+
+spec fn comes_before(a: Line, b: Line) -> Bool {
+  a.file < b.file or (a.file == b.file and a.source.line < b.source.line)
+}
+
+// Leaves out only the lines that are blank or just a comment.
+pub fn lines_in(files: [BindingFile]) -> List<Line> {
+  claim every at, file in files {
+    every index, written in split_lines(file.text) {
+      if line_from(written, at, file.name, index) is some(line) { result.has(line) }
+    }
+  }
+
+  claim every later, line in result {
+    every earlier in 0..later { comes_before(result[earlier], line) }
+  }
+
+  var lines = List<Line>()
+  for at, file in files {
+    for index, written in split_lines(file.text) {
+      if line_from(written, at, file.name, index) is some(line) { lines.push(line) }
+    }
+  }
+
+  lines
+}
+
+fn line_from(written: Str, file: Size, name: Str, index: Size) -> Line? {
+  claim (result is none) == without_comment(written).trim().is_empty()
+  claim if result is some(line) {
+    line.file == file
+      and line.source.file == name
+      and line.source.line == index + 1
+      and line.text == without_comment(written).trim()
+  }
+
+  text = without_comment(written).trim()
+  if text.is_empty() { return none }
+  source = Source { file: name, line: index + 1 }
+  Line { file, source, kind: kind_of(split_word(text).0), text }
+}
+
+// A CR by itself ends a line too, or a comment would swallow the bindings after it.
+fn split_lines(text: Str) -> List<Str> {
+  claim every line in result { not line.has('\n') and not line.has('\r') }
+
+  text.trim_prefix("\u{feff}").lines().flat_map(line => line.split('\r').list())
+}
+
+// A // inside a word isn't a comment, since a command may hold a URL.
+spec fn starts_comment(line: [u8], at: Int) -> Bool {
+  0 <= at < line.size - 1
+    and line[at] == '/'
+    and line[at + 1] == '/'
+    and (at == 0 or line[at - 1].is_space())
+}
+
+fn without_comment(line: Str) -> Str {
+  claim result.is_prefix_of(line) and (result == line or starts_comment(line, result.size))
+  claim every at in 0..result.size { not starts_comment(line, at) }
+
+  for at in 0..line.size {
+    if line.bytes[at..].starts_with("//") and (at == 0 or line[at - 1].is_space()) {
+      return line[..at]
+    }
+  }
+
+  line
+}
+
+// Returns the first word, and what follows it.
+pub fn split_word(text: Str) -> (Str, Str) {
+  trimmed = text.trim()
+  end = trimmed.bytes.find_where(byte => byte.is_space()) else trimmed.size
+  (trimmed[..end], trimmed[end..].trim())
+}
