@@ -1,53 +1,160 @@
 // Turns the text of binding files into a keymap. README.md describes the format.
 import ./condition_text
-import ./conditions { Condition, Names, all_of, opposite_of }
-import ./file_lines { BindingFile, Line, split_word }
+import ./conditions { Condition, Names, Situation, all_of, holds, opposite_of }
+import ./file_lines { BindingFile, Kind, Line, split_word }
 import ./keymap { Binding, Context, Keymap, Keys, Source }
 import ./solver
 import ./strokes { Mistake }
 
-// Has a line such as "tables.keys:3: …" for each mistake.
-pub data Unreadable { mistakes: List<Text> }
+// A mistake, and the line that it's on.
+pub data Problem { source: Source, message: Text }
+
+pub fn Problem.text(self) -> Text { "{@source.text()}: {@message}" }
+
+pub data Unreadable { problems: List<Problem> }
 
 type Statement = binding(Binding) | context(Context) | rule(Condition) | priority(Int)
 
+// What the lines say, before the rules and the contexts are checked against each other.
+data Draft {
+  bindings: List<Binding> = [],
+  contexts: List<(Source, Context)> = [],
+  rules: List<(Source, Condition)> = [],
+  problems: List<Problem> = [],
+  names: Names = Names.new(),
+}
+
+// Every line was read, some situation can happen, and so can each context, under a name of its own.
+spec fn is_sound(draft: Draft) -> Bool {
+  draft.problems.is_empty()
+    and (any situation: Situation { all_hold(draft.rules, situation) })
+    and every at, (_, context) in draft.contexts {
+      (every earlier in 0..at { draft.contexts[earlier].1.name != context.name })
+        and any situation: Situation {
+          all_hold(draft.rules, situation) and holds(context.condition, situation)
+        }
+    }
+}
+
+spec fn sources_of(lines: [Line], kind: Kind) -> [Source] {
+  lines.filter(line => line.kind == kind).map(line => line.source)
+}
+
 // Fails if any line is wrong, since a binding that was left out would make its key look free.
 pub fn parse(files: [BindingFile]) -> Keymap {
-  var bindings = List<Binding>(), names = Names.new(), mistakes = List<Text>()
-  var contexts = List<(Source, Context)>(), rules = List<(Source, Condition)>()
-  var file = 0, priority = 0
-  for line in file_lines.lines_in(files) {
+  spec lines = file_lines.lines_in(files)
+  spec said = read_lines(lines)
+
+  // There's a binding for each line that has one, in their order, and likewise a context.
+  claim if succeeds {
+    result.bindings.map(binding => binding.source) == sources_of(lines, :binding)
+      and result.contexts.size == sources_of(lines, :context).size
+  }
+
+  // The keymap has just what the lines say, and none of them was wrong.
+  claim if succeeds {
+    said.problems.is_empty()
+      and identical(result.bindings, said.bindings)
+      and identical(result.contexts, said.contexts.map(context => context.1))
+      and every situation: Situation {
+        holds(result.rules, situation) == all_hold(said.rules, situation)
+      }
+  }
+
+  // If the rules allowed no situation, every key would look free.
+  claim if succeeds {
+    any situation: Situation { holds(result.rules, situation) }
+  }
+
+  // Files with nothing wrong are never refused.
+  claim if is_sound(said) { succeeds }
+
+  // A refusal names a line, and each one that couldn't be read.
+  claim if fails Unreadable { problems } {
+    not problems.is_empty() and said.problems.is_prefix_of(problems)
+  }
+
+  Draft { bindings, contexts, rules, problems: misread, names } =
+    read_lines(file_lines.lines_in(files))
+  var problems = misread
+  if first_contradiction(rules) is some(source) {
+    problems.push(Problem { source, message: "with this rule, no situation could ever happen" })
+    fail Unreadable { problems }
+  }
+
+  var loaded = Keymap.new(all_of(rules.map(rule => rule.1)), names)
+  spec all_rules = loaded.rules
+  for at, binding in take bindings {
+    invariant identical(loaded.bindings, said.bindings[..at])
+    invariant identical(loaded.rules, all_rules) and loaded.contexts.is_empty()
+
+    loaded.add_binding(binding)
+  }
+
+  for at, (source, context) in contexts {
+    invariant identical(loaded.bindings, said.bindings) and identical(loaded.rules, all_rules)
+    invariant said.problems.is_prefix_of(problems)
+    invariant if problems.is_empty() {
+      identical(loaded.contexts, contexts[..at].map(each => each.1))
+    }
+
+    invariant if is_sound(said) { problems.is_empty() }
+
+    loaded.add_context(context) catch e { problems.push(Problem { source, message: e.message }) }
+  }
+
+  if not problems.is_empty() { fail Unreadable { problems } }
+  loaded
+}
+
+spec fn Draft.has_taken(self, line: Line) -> Bool {
+  match line.kind {
+    :binding => any binding in @bindings { binding.source == line.source }
+    :context => any context in @contexts { context.0 == line.source }
+    :rule => any rule in @rules { rule.0 == line.source }
+    :priority => split_word(line.text).1.to_int() is not none
+  }
+}
+
+fn read_lines(lines: [Line]) -> Draft {
+  // Each line is either taken or reported.
+  claim every line in lines {
+    result.has_taken(line) or any problem in result.problems { problem.source == line.source }
+  }
+
+  claim if result.problems.is_empty() {
+    result.bindings.map(binding => binding.source) == sources_of(lines, :binding)
+      and result.contexts.map(context => context.0) == sources_of(lines, :context)
+      and result.rules.map(rule => rule.0) == sources_of(lines, :rule)
+  }
+
+  var draft = Draft {}, file = 0, priority = 0
+  for line in lines {
     if line.file != file { (file, priority) = (line.file, 0) }
-    statement = parse_statement(line, priority, edit names) catch e {
-      mistakes.push("{line.source.text()}: {e.message}")
+    statement = parse_statement(line, priority, edit draft.names) catch e {
+      draft.problems.push(Problem { source: line.source, message: e.message })
       continue
     }
 
     match take statement {
-      :binding(binding) => bindings.push(binding)
-      :context(context) => contexts.push((line.source, context))
-      :rule(rule) => rules.push((line.source, rule))
+      :binding(binding) => draft.bindings.push(binding)
+      :context(context) => draft.contexts.push((line.source, context))
+      :rule(rule) => draft.rules.push((line.source, rule))
       :priority(number) => priority = number
     }
   }
 
-  var loaded = Keymap.new(all_of(rules.map(rule => rule.1)), names)
-  for binding in take bindings { loaded.add_binding(binding) }
-  if first_contradiction(rules) is some(source) {
-    mistakes.push("{source.text()}: with this rule, no situation could ever happen")
-    fail Unreadable { mistakes }
-  }
+  draft
+}
 
-  for (source, context) in contexts {
-    loaded.add_context(context) catch e { mistakes.push("{source.text()}: {e.message}") }
-  }
-
-  if not mistakes.is_empty() { fail Unreadable { mistakes } }
-  loaded
+spec fn all_hold(rules: [(Source, Condition)], situation: Situation) -> Bool {
+  every rule in rules { holds(rule.1, situation) }
 }
 
 // Rules that can't all hold would make every key look free.
 fn first_contradiction(rules: [(Source, Condition)]) -> Source? {
+  claim (result is none) == any situation: Situation { all_hold(rules, situation) }
+
   all_rules = rules.map(rule => rule.1)
   if solver.can_be_true(all_of(all_rules)) { return none }
   counts = List.filled_by(rules.size, at => at + 1)
@@ -55,6 +162,15 @@ fn first_contradiction(rules: [(Source, Condition)]) -> Source? {
 }
 
 fn parse_statement(line: Line, priority: Int, edit names: Names) -> Statement {
+  claim if succeeds {
+    match result {
+      :binding(binding) => line.kind == :binding and binding.source == line.source
+      :context(_) => line.kind == :context
+      :rule(_) => line.kind == :rule
+      :priority(number) => line.kind == :priority and split_word(line.text).1.to_int() == number
+    }
+  }
+
   (keyword, rest) = split_word(line.text)
   match line.kind {
     :rule if keyword == "always" => :rule(condition_text.parse(rest, edit names))

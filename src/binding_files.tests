@@ -1,7 +1,7 @@
 fn parse_one(text: Str) -> Keymap { parse([BindingFile { name: "a.keys", text }]) }
 
 fn mistakes_in(text: Str) -> List<Text> {
-  _ = parse_one(text) catch e { return e.mistakes }
+  _ = parse_one(text) catch e { return e.problems.map(problem => problem.text()) }
   []
 }
 

@@ -68,7 +68,7 @@ fn main() -> u8 {
   }
 
   keymap = binding_files.parse(files) catch e {
-    for mistake in e.mistakes { Log.line(system.unquoted_line(mistake)) }
+    for problem in e.problems { Log.line(system.unquoted_line(problem.text())) }
     return 1
   }
 

@@ -215,9 +215,9 @@ pub fn Application.load(self, contexts: [When] = []) -> Keymap {
   var text = ""
   for at, context in @possible(contexts) { text.add("context C{at}: {context.text()}\n") }
   files = [BindingFile { name: "contexts.keys", text }] + saved(@files, written(@files))
-  binding_files.parse(files) catch e { panic("{e.mistakes}") }
+  binding_files.parse(files) catch e { panic("{e.problems}") }
 }
 
 pub fn keymap_of(text: Str) -> Keymap {
-  binding_files.parse([BindingFile { name: "a.keys", text }]) catch e { panic("{e.mistakes}") }
+  binding_files.parse([BindingFile { name: "a.keys", text }]) catch e { panic("{e.problems}") }
 }
