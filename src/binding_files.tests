@@ -1,3 +1,6 @@
+import ./model { Fact, Files, World }
+import ./samples { Sample }
+
 fn parse_one(text: Str) -> Keymap { parse([BindingFile { name: "a.keys", text }]) }
 
 fn mistakes_in(text: Str) -> List<Text> {
@@ -70,3 +73,104 @@ test "a context has a name of its own, and can happen" {
 }
 
 test "any file is read or refused" (text: Text) { _ = mistakes_in(text) }
+
+fn situation_of(world: World, known: Names) -> Situation {
+  var names = copy known, situation = Situation {}
+  for fact in Fact.all {
+    situation.settings[names.add(fact.name)] = match world.states[Int(fact)] {
+      :off => :off
+      :unnamed => :on
+      value => :value(names.add(value.name))
+    }
+  }
+
+  situation
+}
+
+// Returns the places of the lines that pass the test, in order.
+fn sources_where(written: [List<Text>], is_wanted: fn(Str) -> Bool) -> List<Source> {
+  var sources = List<Source>()
+  for at, lines in written {
+    for index, line in lines {
+      if is_wanted(line) { sources.push(Source { file: "{at}.keys", line: index + 1 }) }
+    }
+  }
+
+  sources
+}
+
+test "every binding and rule is read back as it was written" (sample: Sample) {
+  application = sample.application()
+  (loaded, bindings) = (application.load(), application.bindings())
+  expect loaded.bindings.map(it => it.source)
+    == sources_where(model.written(application.files), line => line.contains("command"))
+  for at, binding in loaded.bindings {
+    expect strokes.spell(binding.keys) == bindings[at].keys.text()
+    expect binding.command == "command{at}" and binding.priority == bindings[at].priority
+    expect binding.written_condition == (bindings[at].when?.text() else "")
+  }
+
+  allowed = application.worlds()
+  for world in model.worlds_allowed_by([]) {
+    situation = situation_of(world, loaded.names)
+    expect loaded.rules.is_true_in(situation) == allowed.has(world)
+    expect loaded.bindings.map(it => it.condition.is_true_in(situation))
+      == bindings.map(it => world.meets(it.when))
+  }
+}
+
+table Slip           | line: Str {
+  no_arrow           | "ctrl+j save"
+  no_keys            | "-> save"
+  no_command         | "ctrl+j -> // save"
+  unknown_key        | "j ctrl+jj -> save"
+  unknown_modifier   | "ctl+j -> save"
+  two_bindings       | "j -> save ctrl+j -> open"
+  two_conditions     | "j -> save when dialog notes"
+  unfinished         | "j -> save when (dialog or"
+  single_equals      | "j -> save when dialog = table"
+  other_comment      | "# Saving"
+  misspelled_keyword | "Never dialog"
+  empty_rule         | "always"
+  bound_keyword      | "never -> save"
+  unnamed_context    | "context dialog"
+  impossible_context | "context Nowhere: dialog and not dialog"
+  wordy_priority     | "priority 1 j -> save"
+}
+
+test "just the wrong lines are reported, wherever they are" (
+  sample: Sample,
+  first: (Slip, u8),
+  others: List<(Slip, u8)>,
+) {
+  files = sample.application().files
+  if files.is_empty() { return }
+  var written = model.written(files)
+  for (slip, place) in [first] + others.first_items(3) {
+    edit lines = written[place % files.size]
+    lines.insert(place / 4 % (lines.size + 1), slip.line)
+  }
+
+  _ = parse(model.saved(files, written)) catch e {
+    expect e.problems.map(it => it.source).sorted_by(source => (source.file[..], source.line))
+      == sources_where(written, line => Slip.all.any(slip => slip.line == line))
+    return
+  }
+
+  panic("the files were loaded")
+}
+
+test "the rule that's named is the first that leaves the model no situation" (files: Files) {
+  written = model.written(files)
+  rules = sources_where(written, line => line.starts_with("always") or line.starts_with("never"))
+  var expected = List<Source>()
+  for count in reverse 1..=files.size {
+    if model.worlds_allowed_by(files[..count]).is_empty() {
+      expected = rules.filter(source => source.file == "{count - 1}.keys")
+    }
+  }
+
+  var reported = List<Source>()
+  _ = parse(model.saved(files, written)) catch e { reported = e.problems.map(it => it.source) }
+  expect reported == expected
+}

@@ -45,6 +45,11 @@ fn run_on_screen(edit app: App) -> ui.Ending {
 type GivenTwice { name: Text }
 
 fn read_files(given: [cli.File]) -> List<BindingFile> {
+  // No file is skipped or moved.
+  claim if succeeds {
+    result.map(file => file.name) == given.map(file => file.text())
+  }
+
   var files = List<BindingFile>(), seen = Set<(Int, Int)>()
   for file in given {
     if io.stat(file.path()) is some(stat) {

@@ -55,7 +55,31 @@ test "so does a file that's missing" {
   expect Log.lines == [`whatkey: "gone.keys": no such file or folder`]
 }
 
-test "so does a file that's given twice, under any name" {
+test "so does a later file that isn't text, such as one in UTF-16" {
+  Fs.files["team.keys"] = [0xff, 0xfe, 'f', 0, '1', 0]
+  Env.arguments = ["core.keys", "team.keys"]
+  expect main() == 1 and Stdout.out.is_empty()
+  expect Log.lines is [line] and line.starts_with(`whatkey: "team.keys": `)
+}
+
+test "the mistakes of all the files are listed" {
+  Fs.files["a.keys"] = copy "f1 help\nf2 -> rename\nf3 ->".bytes
+  Fs.files["b.keys"] = copy "\nnever".bytes
+  Env.arguments = ["a.keys", "core.keys", "b.keys"]
+  expect main() == 1 and Stdout.out.is_empty()
+  expect Log.lines == [
+    "a.keys:1: expected KEYS -> COMMAND",
+    "a.keys:3: expected a command after the ->",
+    "b.keys:2: expected a fact at the end",
+  ]
+}
+
+test "with no files, it doesn't call every key free" {
+  Env.arguments = []
+  expect main() == 2 and Stdout.out.is_empty()
+}
+
+test "a file can't be given twice, under any name" {
   Env.arguments = ["core.keys", "./core.keys"]
   expect main() == 1 and Log.lines == ["whatkey: ./core.keys is given twice"]
 }
