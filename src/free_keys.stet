@@ -3,7 +3,7 @@ import ./conditions { Condition, Situation, any_of, holds }
 import ./keyboard
 import ./keymap { BindingId, Context, Keymap, overlap }
 import ./strokes { Stroke }
-import ./winners { is_active, is_in }
+import ./winners { is_active, is_in, wins }
 
 // With no contexts at all, every key would be free.
 pub type Selected = List<Context> where it.size > 0
@@ -53,8 +53,52 @@ pub type Usage =
   | leads_on   // Longer shortcuts start with it.
   | cut_short  // A start of it is a complete shortcut.
 
+spec fn starts(short: [Stroke], long: [Stroke]) -> Bool {
+  short.size < long.size and short.is_prefix_of(long)
+}
+
+// The keys are a complete shortcut and also the start of a longer one, whatever their conditions.
+spec fn is_shared_start(keymap: Keymap, keys: [Stroke]) -> Bool {
+  (any binding in keymap.bindings { binding.keys == keys })
+    and any binding in keymap.bindings { starts(keys, binding.keys) }
+}
+
+// Somewhere in the contexts, a binding on these keys is active and doesn't win.
+spec fn is_hidden(keymap: Keymap, keys: [Stroke], contexts: [Context]) -> Bool {
+  any id, binding in keymap.bindings {
+    binding.keys == keys and any context in contexts {
+      any situation: Situation {
+        is_in(keymap, context.condition, situation)
+          and is_active(keymap, id, situation)
+          and not wins(keymap, id, situation)
+      }
+    }
+  }
+}
+
 pub fn usage(keymap: Keymap, keys: [Stroke], contexts: Selected) -> Usage {
   claim (result == :free) == is_unused(keymap, keys, contexts)
+
+  // A shortcut that starts a longer one is marked, unless none of the contexts uses the keys.
+  claim (result == :conflict)
+    == (result != :free and (is_shared_start(keymap, keys) or is_hidden(keymap, keys, contexts)))
+
+  // The other marks say where the bindings are that the contexts use.
+  spec is_bound = any id, binding in keymap.bindings {
+    binding.keys == keys and is_used(keymap, id, contexts)
+  }
+
+  spec leads_on = any id, binding in keymap.bindings {
+    starts(keys, binding.keys) and is_used(keymap, id, contexts)
+  }
+
+  spec is_cut_short = any id, binding in keymap.bindings {
+    starts(binding.keys, keys) and is_used(keymap, id, contexts)
+  }
+
+  claim if result == :bound { is_bound and not leads_on }
+  claim if result == :leads_on { leads_on and not is_bound }
+  claim if result == :cut_short { is_cut_short and not is_bound and not leads_on }
 
   if is_free(keymap, keys, contexts) { return :free }
   related = keymap.overlapping(keys)
@@ -65,9 +109,9 @@ pub fn usage(keymap: Keymap, keys: [Stroke], contexts: Selected) -> Usage {
   if not exact.any(id => can_be_active(keymap, id, contexts)) { return :cut_short }
 
   union = union_of(contexts)
-  is_hidden =
+  has_hidden =
     exact.any(id => winners.standing(keymap, id, union) is :sometimes_hidden | :always_hidden)
-  if is_hidden { :conflict } else { :bound }
+  if has_hidden { :conflict } else { :bound }
 }
 
 // Returns up to `count` free sequences that differ from this one by a stroke. The last stroke is

@@ -42,7 +42,7 @@ test "if a start is taken, that stroke is changed" {
   expect offers("ctrl+k s", "ctrl+k -> a", 2) == ["ctrl+j s", "ctrl+l s"]
 }
 
-test "a key is free just when the model can't use it" (
+test "a key has the mark that the model gives it" (
   sample: Sample,
   first: When,
   second: When,
@@ -51,13 +51,15 @@ test "a key is free just when the model can't use it" (
   application = sample.application()
   loaded = application.load([first, second])
   selected = Selected.of(loaded.contexts) else return
-  worlds = application.worlds_in([first, second])
-  is_taken = application.bindings().any(
-    binding => (binding.keys.starts_with(keys) or keys.starts_with(binding.keys))
-      and worlds.any(world => world.meets(binding.when))
-  )
+  expect usage(loaded, parse_keys(keys.text()), selected)
+    == model.mark(application.bindings(), keys, application.worlds_in([first, second]))
+}
 
-  expect (usage(loaded, parse_keys(keys.text()), selected) == :free) == not is_taken
+test "a shared start is marked if the contexts use either of its bindings" {
+  loaded = keymap_of(
+    "context A: mode == a\ncontext B: mode == b\nf1 -> a when mode == a\nf1 x -> b when mode == b"
+  )
+  expect usage(loaded, parse_keys("f1"), [loaded.contexts[each(0, 1)]]) == :conflict
 }
 
 test "a very long sequence doesn't have each of its strokes tried" {

@@ -2,6 +2,7 @@
 // at a time. The program gets the same application as text, so a comparison covers the parser too.
 import ./binding_files
 import ./file_lines { BindingFile }
+import ./free_keys { Usage }
 import ./keymap { Keymap }
 
 // One fact begins like a keyword, and all of them share their values.
@@ -145,6 +146,30 @@ pub fn press(bindings: [Binding], keys: Sequence, world: World) -> Size? {
   }
 
   none
+}
+
+// Returns what the keyboard should show for the keys, if these are the selected contexts' worlds.
+pub fn mark(bindings: [Binding], keys: Sequence, worlds: [World]) -> Usage {
+  var is_exact = false, is_start = false, is_hidden = false, used = Set<Usage>()
+  for at, binding in bindings {
+    place: Usage = match (binding.keys.starts_with(keys), keys.starts_with(binding.keys)) {
+      (true, true) => :bound
+      (true, false) => :leads_on
+      (false, true) => :cut_short
+      (false, false) => continue
+    }
+
+    if place == :bound { is_exact = true }
+    if place == :leads_on { is_start = true }
+    for world in worlds.filter(world => world.meets(binding.when)) {
+      used.add(place)
+      if place == :bound and press(bindings, keys, world) != at { is_hidden = true }
+    }
+  }
+
+  if used.is_empty() { return :free }
+  if is_hidden or (is_exact and is_start) { return :conflict }
+  [Usage.bound, :leads_on].first_where(place => used.has(place)) else :cut_short
 }
 
 // Reads an example situation, as the program words it.
