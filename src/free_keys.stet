@@ -114,6 +114,28 @@ pub fn usage(keymap: Keymap, keys: [Stroke], contexts: Selected) -> Usage {
   if has_hidden { :conflict } else { :bound }
 }
 
+// The free sequences that have another stroke at this position, the nearest first.
+spec fn offers_at(
+  keymap: Keymap,
+  keys: [Stroke],
+  at: Int,
+  contexts: [Context],
+  others: [Stroke],
+) -> [[Stroke]] {
+  require 0 <= at < keys.size
+
+  others
+    .filter(
+      other => may_replace(keys[at], other, at)
+        and is_unused(keymap, keys.with_item_at(at, other), contexts)
+    )
+    .map(other => keys.with_item_at(at, other))
+}
+
+spec fn differs_only_at(a: [Stroke], b: [Stroke], at: Int) -> Bool {
+  a.size == b.size and every each in 0..a.size { (a[each] != b[each]) == (each == at) }
+}
+
 // Returns up to `count` free sequences that differ from this one by a stroke. The last stroke is
 // changed first, and the first one only if that isn't enough.
 pub fn free_near(
@@ -122,23 +144,79 @@ pub fn free_near(
   contexts: Selected,
   count: Size,
 ) -> List<List<Stroke>> {
+  require not keys.is_empty()
+  spec last = keys.size - 1
   claim every found in result { is_unused(keymap, found, contexts) }
+  claim every found in result {
+    differs_only_at(found, keys, last) or differs_only_at(found, keys, 0)
+  }
 
-  var free = List<List<Stroke>>()
-  for at, stroke in reverse keys {
-    if 0 < at < keys.size - 1 { continue }
+  claim every found in result { types_text(keys[0]) or not types_text(found[0]) }
+  claim result.all_distinct(found => found)
 
-    var candidate = copy keys
-    for other in keyboard.strokes_near(stroke) {
-      if free.size == count { return free }
-      if at == 0 and types_text(other) and not types_text(stroke) { continue }
+  // They're the nearest, and there are fewer than `count` only if no more are free.
+  claim result
+    == (
+      offers_at(keymap, keys, last, contexts, keyboard.strokes_near(keys[last]))
+        + if last == 0 {
+          []
+        } else {
+          offers_at(keymap, keys, 0, contexts, keyboard.strokes_near(keys[0]))
+        }
+    ).first_items(count)
 
-      candidate[at] = other
-      if is_free(keymap, candidate, contexts) { free.push(copy candidate) }
-    }
+  var free = free_at(keymap, keys, keys.size - 1, contexts, count)
+  if keys.size > 1 and free.size < count {
+    free.append(free_at(keymap, keys, 0, contexts, count - free.size))
   }
 
   free
+}
+
+fn free_at(
+  keymap: Keymap,
+  keys: [Stroke],
+  at: Size,
+  contexts: Selected,
+  count: Size,
+) -> List<List<Stroke>> {
+  require at < keys.size
+  claim result
+    == offers_at(keymap, keys, at, contexts, keyboard.strokes_near(keys[at])).first_items(count)
+  claim every found in result {
+    is_unused(keymap, found, contexts)
+      and differs_only_at(found, keys, at)
+      and may_replace(keys[at], found[at], at)
+  }
+
+  claim result.all_distinct(found => found)
+
+  others = keyboard.strokes_near(keys[at])
+  var free = List<List<Stroke>>(), candidate: List<Stroke> = copy keys
+  for tried, other in others {
+    invariant candidate.size == keys.size and candidate == keys.with_item_at(at, candidate[at])
+    invariant free.size <= count and free == offers_at(keymap, keys, at, contexts, others[..tried])
+    invariant every found in free {
+      is_unused(keymap, found, contexts)
+        and differs_only_at(found, keys, at)
+        and may_replace(keys[at], found[at], at)
+        and others[..tried].has(found[at])
+    }
+
+    invariant free.all_distinct(found => found)
+
+    if free.size == count { return free }
+    if at == 0 and types_text(other) and not types_text(keys[at]) { continue }
+
+    candidate[at] = other
+    if is_free(keymap, candidate, contexts) { free.push(copy candidate) }
+  }
+
+  free
+}
+
+spec fn may_replace(stroke: Stroke, other: Stroke, at: Int) -> Bool {
+  at != 0 or types_text(stroke) or not types_text(other)
 }
 
 // Even if no binding uses the letter J, it would be a poor offer in place of Ctrl-K.

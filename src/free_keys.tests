@@ -42,6 +42,13 @@ test "if a start is taken, that stroke is changed" {
   expect offers("ctrl+k s", "ctrl+k -> a", 2) == ["ctrl+j s", "ctrl+l s"]
 }
 
+test "the first stroke is changed once the last has run out, and a middle one never is" {
+  offered = offers("ctrl+k x numpad1", "ctrl+k x alt+numpad1 -> a\nctrl+j -> b", 16)
+  expect offered[..14].all(keys => keys.starts_with("ctrl+k x ") and keys.ends_with("+numpad1"))
+  expect not offered.has("ctrl+k x alt+numpad1")
+  expect offered[14..] == ["ctrl+l x numpad1", "ctrl+i x numpad1"]
+}
+
 test "a key has the mark that the model gives it" (
   sample: Sample,
   first: When,

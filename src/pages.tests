@@ -1,3 +1,4 @@
+import ./keyboard
 import ./model { Sequence, When, keymap_of, press, world_from }
 import ./samples { Sample }
 
@@ -97,6 +98,15 @@ test "a sequence that starts with a shortcut isn't free" {
   lines = keys_lines("ctrl+d y", crowded)
   expect lines[0] == "|Not free, since it starts with a complete shortcut."
   expect lines.has("Image|duplicate when selection, already at ctrl+d") and lines.has("Idle|free")
+}
+
+test "a page says so if no key nearby is free" {
+  var text = "context A: a\n"
+  for stroke in keyboard.strokes_near(Stroke { key: "numpad1" }) {
+    text.add("{stroke.text()} -> x\n")
+  }
+
+  expect keys_lines("numpad1", text).last() == "|Nothing is free."
 }
 
 test "a shared start is reported even on a key that's free in the selected contexts" {
