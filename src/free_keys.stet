@@ -223,5 +223,7 @@ spec fn may_replace(stroke: Stroke, other: Stroke, at: Int) -> Bool {
 fn types_text(stroke: Stroke) -> Bool {
   is_held = stroke.modifiers.ctrl or stroke.modifiers.alt or stroke.modifiers.cmd
   not is_held
-    and (stroke.key.char_count() == 1 or stroke.key is "space" | "enter" | "tab" | "backspace")
+    and (stroke.key.char_count() == 1
+      or stroke.key is "space" | "enter" | "tab" | "backspace"
+      or stroke.key.starts_with("numpad"))
 }

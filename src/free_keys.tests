@@ -38,6 +38,11 @@ test "the nearest free keys come first, and none of them types text" {
   expect offers("numpad1", "", 2) == ["shift+numpad1", "alt+numpad1"]
 }
 
+test "the number pad types text too" {
+  expect not offers("ctrl+{each("numpad1", "numpad_add")}", "", 16)
+    .any(keys => keys.starts_with("numpad"))
+}
+
 test "if a start is taken, that stroke is changed" {
   expect offers("ctrl+k s", "ctrl+k -> a", 2) == ["ctrl+j s", "ctrl+l s"]
 }
