@@ -7,7 +7,7 @@ import ./conditions { Condition, all_of, any_of, opposite_of }
 import ./free_keys { Selected, Usage }
 import ./keymap { Binding, BindingId, Context, Keymap }
 import ./strokes { Stroke, spell }
-import ./winners
+import ./winners { Standing }
 
 pub type Subject = binding(BindingId) | keys(List<Stroke>)
 

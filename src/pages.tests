@@ -148,3 +148,48 @@ test "the first outcome that applies is what the model does" (
 
   expect seen.size == outcomes.size
 }
+
+// Returns the entries from the one with this label, up to the next with a label or a heading.
+fn Page.group(self, label: Str) -> List<Entry> {
+  start = @entries.find_where(entry => entry.lines[0].label == label) else panic("no {label}")
+  rest = @entries[start + 1..].split_where(entry => entry.lines[0].label != "")[0]
+  [@entries[start]] + rest
+}
+
+test "a binding's page says what the model runs in its place, in each context" (
+  sample: Sample,
+  first: When,
+  second: When,
+  choice: u8,
+) {
+  application = sample.application()
+  (loaded, bindings) = (application.load([first, second]), application.bindings())
+  selected = Selected.of(loaded.contexts) else return
+  if bindings.is_empty() { return }
+  id = choice % bindings.size
+  page = binding_page(id, Sources { keymap: loaded, conflicts: [], selected })
+
+  for at, context in application.possible([first, second]) {
+    runs = Set.of(
+      application.worlds_in([context])
+        .filter(world => world.meets(bindings[id].when))
+        .map(world => press(bindings, bindings[id].keys, world) else panic("nothing runs"))
+    )
+    hiders = runs.keys().filter(other => other != id).sorted()
+    verdict = match (runs.has(id), hiders.is_empty()) {
+      (true, true) => "wins whenever it's active"
+      (true, false) => "wins sometimes"
+      (false, false) => "never wins"
+      (false, true) => "isn't active"
+    }
+
+    group = page.group("C{at}")
+    expect group.map(entry => entry.lines[0].text)
+      == [verdict] + hiders.map(other => {
+        condition = if bindings[other].when is some(when) { " when {when.text()}" } else { "" }
+        "hidden by command{other}{condition}"
+      })
+
+    expect group[1..].map(entry => entry.link) == hiders.map(other => some(Subject.binding(other)))
+  }
+}

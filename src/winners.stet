@@ -35,6 +35,23 @@ pub proof fn only_one_wins(keymap: Keymap, a: BindingId, b: BindingId, situation
   claim if wins(keymap, a, situation) and wins(keymap, b, situation) { a == b }
 }
 
+// A binding that's active and doesn't win is hidden by one that does, so its keys still run
+// something.
+pub proof fn a_winner_hides_it(keymap: Keymap, id: BindingId, situation: Situation) {
+  require id < keymap.bindings.size, is_active(keymap, id, situation)
+  claim wins(keymap, id, situation) or any other in 0..keymap.bindings.size {
+    hides(keymap, other, id) and wins(keymap, other, situation)
+  }
+
+  decreases range_list(0, keymap.bindings.size).count(other => hides(keymap, other, id))
+
+  if range_list(0, keymap.bindings.size)
+        .first_where(other => hides(keymap, other, id) and is_active(keymap, other, situation))
+      is some(ahead) {
+    a_winner_hides_it(keymap, ahead, situation)
+  }
+}
+
 // Returns the bindings that would hide this one, whether or not they can be active with it.
 pub fn ahead_of(keymap: Keymap, id: BindingId) -> List<BindingId> {
   require id < keymap.bindings.size
@@ -110,4 +127,25 @@ fn can_win(keymap: Keymap, id: BindingId, context: Condition) -> Bool {
   // Most bindings aren't active in a given context, which is much quicker to find out.
   keymap.can_happen([context, keymap.bindings[id].condition])
     and keymap.can_happen([context, where_it_wins(keymap, id)])
+}
+
+// Returns each binding that runs in place of this one, somewhere in the context where it's active.
+pub fn hiders_of(keymap: Keymap, id: BindingId, context: Condition) -> List<BindingId> {
+  require id < keymap.bindings.size
+  claim every other in result { other < keymap.bindings.size }
+  claim every other in 0..keymap.bindings.size {
+    result.has(other) == runs_in_place_of(keymap, other, id, context)
+  }
+
+  binding = keymap.bindings[id]
+  winners_of(keymap, binding.keys, all_of([context, binding.condition]))
+    .filter(other => other != id)
+}
+
+pub spec fn runs_in_place_of(keymap: Keymap, other: Int, id: Int, context: Condition) -> Bool {
+  hides(keymap, other, id) and any situation: Situation {
+    is_in(keymap, context, situation)
+      and is_active(keymap, id, situation)
+      and wins(keymap, other, situation)
+  }
 }

@@ -32,28 +32,44 @@ fn binding_page(id: BindingId, sources: Sources) -> Page {
   page
 }
 
+table standing_line(standing: Standing) -> Line {
+  :inactive         => Line { text: "isn't active", tone: :muted }
+  :always_wins      => Line { text: "wins whenever it's active", tone: :good }
+  :sometimes_hidden => Line { text: "wins sometimes", tone: :warning }
+  :always_hidden    => Line { text: "never wins", tone: :bad }
+}
+
 // Says whether the binding wins in the context, and what runs in its place where it doesn't.
 fn results_in(context: Condition, id: BindingId, keymap: Keymap) -> List<(Line, Subject?)> {
-  binding = keymap.bindings[id]
-  var lines = List<(Line, Subject?)>()
-  standing = winners.standing(keymap, id, context)
-  match standing {
-    :inactive => return [(Line { text: "isn't active", tone: :muted }, none)]
-    :always_wins => return [(Line { text: "wins whenever it's active", tone: :good }, none)]
-    :sometimes_hidden => lines.push((Line { text: "wins sometimes", tone: :warning }, none))
-    :always_hidden => lines.push((Line { text: "never wins", tone: :bad }, none))
+  require id < keymap.bindings.size
+  claim result.first() == (standing_line(winners.standing(keymap, id, context)), none)
+
+  // The other lines name just the bindings that run in its place, and lead to them.
+  claim every (line, link) in result[1..] {
+    link is some(:binding(other))
+      and other < keymap.bindings.size
+      and winners.runs_in_place_of(keymap, other, id, context)
+      and line == hidden_by(keymap.bindings[other])
   }
 
-  for other in winners.winners_of(keymap, binding.keys, all_of([context, binding.condition])) {
-    if other != id {
-      lines.push(
-        (Line { text: "hidden by {with_condition(keymap.bindings[other])}" }, :binding(other))
-      )
+  claim every other in 0..keymap.bindings.size {
+    if winners.runs_in_place_of(keymap, other, id, context) {
+      any (_, link) in result { link is some(:binding(linked)) and linked == other }
     }
+  }
+
+  standing = winners.standing(keymap, id, context)
+  var lines: List<(Line, Subject?)> = [(standing_line(standing), none)]
+  if standing is :inactive | :always_wins { return lines }
+
+  for other in winners.hiders_of(keymap, id, context) {
+    lines.push((hidden_by(keymap.bindings[other]), :binding(other)))
   }
 
   lines
 }
+
+fn hidden_by(binding: Binding) -> Line { Line { text: "hidden by {with_condition(binding)}" } }
 
 fn with_condition(binding: Binding) -> Text {
   if binding.written_condition.is_empty() { return binding.command }
