@@ -1,7 +1,7 @@
 // What the designer is looking at. This module knows nothing about the terminal.
 import unicode
 import ./condition_text
-import ./conditions
+import ./conditions { Situation, holds }
 import ./conflicts { Conflict }
 import ./explorer { Explorer }
 import ./free_keys { Selected, Usage }
@@ -26,7 +26,7 @@ pub table Purpose | title: Str    | example: Str {
 pub data Prompt { purpose: Purpose, text: Text = "", mistake: Text = "" }
 
 // A page that has been opened, and the entry that's selected on it.
-pub data Visit { page: Frozen<Page>, row: Size = 0 }
+pub data Visit { subject: Subject, page: Frozen<Page>, row: Size = 0 }
 
 // What the keyboard's tab shows. It takes too long to work out in each pass of the view.
 pub data Board { usages: List<Usage>, in_use: List<Stroke>, preview: Frozen<Page> }
@@ -63,6 +63,17 @@ pub type App {
   pub readonly ticked: Set<Size> = Set(),  // These are positions in the keymap's contexts.
   pub context_row: Size = 0,
 }
+  claim every at in @ticked { at < @keymap.contexts.size }
+
+  // The board and the open pages were made for the contexts that are ticked now.
+  claim (@board is not none) == (@tab == :keys)
+  claim if @board is some(board) {
+    board.value == board_for(@explorer, sources_for(@keymap.value, @conflicts.value, @ticked))
+  }
+  claim every visit in @trail {
+    visit.page.value
+      == pages.about(visit.subject, sources_for(@keymap.value, @conflicts.value, @ticked))
+  }
 
 pub fn App.new(take keymap: Keymap) -> App {
   App {
@@ -73,40 +84,46 @@ pub fn App.new(take keymap: Keymap) -> App {
   }
 }
 
-// Drops the open pages and the board, so that none outlasts the selection of contexts that it was
-// made for.
-pub fn App.show_tab(edit self, tab: Tab) {
-  @tab = tab
-  @trail.clear()
-  @is_searching = false
-  @board = none
-  if tab == :keys { @update_board() }
+fn sources_for(keymap: Keymap, conflicts: [Conflict], ticked: Set<Size>) -> Sources {
+  Sources { keymap, conflicts, selected: selection(keymap.contexts, ticked) }
 }
 
-fn App.update_board(edit self) {
-  contexts = @selected_contexts()
-  @board = Frozen.of(Board {
-    usages: @explorer.usages(@keymap.value, contexts),
-    in_use: @explorer.strokes_in_use(@keymap.value, contexts),
-    preview: @page_about(:keys(@explorer.keys())),
-  })
+fn App.sources(self) -> Sources { sources_for(@keymap.value, @conflicts.value, @ticked) }
+
+fn board_for(explorer: Explorer, sources: Sources) -> Board {
+  Board {
+    usages: explorer.usages(sources.keymap, sources.selected),
+    in_use: explorer.strokes_in_use(sources.keymap, sources.selected),
+    preview: Frozen.of(pages.about(:keys(explorer.keys()), sources)),
+  }
+}
+
+// Drops the open pages and the board. Whatever changes the ticks calls this first, so that none
+// outlasts the selection of contexts that it was made for.
+pub fn App.show_tab(edit self, tab: Tab) {
+  @trail.clear()
+  @is_searching = false
+  @board = if tab == :keys { Frozen.of(board_for(@explorer, @sources())) } else { none }
+  @tab = tab
 }
 
 pub fn App.explore(edit self, step: Step) {
+  var explorer = copy @explorer
   match step {
-    :move(direction) => @explorer.move(direction)
-    :toggle(modifier) => @explorer.toggle(modifier)
+    :move(direction) => explorer.move(direction)
+    :toggle(modifier) => explorer.toggle(modifier)
     :skip(is_forward) =>
-      @explorer.skip(@explorer.strokes_in_use(@keymap.value, @selected_contexts()), is_forward)
-    :point_at(stroke) => @explorer.cursor = stroke
-    :go_to(keys) => @explorer.go_to(keys)
-    :ascend => @explorer.ascend()
-    :descend => if not @explorer.descend(@keymap.value, @selected_contexts()) {
-      @open(:keys(@explorer.keys()))
+      explorer.skip(explorer.strokes_in_use(@keymap.value, @selected_contexts()), is_forward)
+    :point_at(stroke) => explorer.cursor = stroke
+    :go_to(keys) => explorer.go_to(keys)
+    :ascend => explorer.ascend()
+    :descend => if not explorer.descend(@keymap.value, @selected_contexts()) {
+      @open(:keys(explorer.keys()))
     }
   }
 
-  @update_board()
+  if @tab == :keys { @board = Frozen.of(board_for(explorer, @sources())) }
+  @explorer = explorer
 }
 
 fn App.go_to_keys(edit self, text: Str) {
@@ -115,25 +132,50 @@ fn App.go_to_keys(edit self, text: Str) {
 }
 
 // With none ticked, that's all of them, and the situations that no context covers too.
+fn selection(contexts: [Context], ticked: Set<Size>) -> Selected {
+  spec positions = range_list(0, contexts.size).filter(at => ticked.has(at))
+  claim if not positions.is_empty() { result == positions.map(at => contexts[at]) }
+  claim if positions.is_empty() {
+    result[1..] == contexts and every situation: Situation { holds(result[0].condition, situation) }
+  }
+
+  var selected = List<Context>()
+  for at, context in contexts {
+    if ticked.has(at) { selected.push(context) }
+  }
+
+  if not selected.is_empty() { return selected }
+  anywhere = Context { name: "Anywhere", condition: conditions.anywhere(), written_condition: "" }
+  [anywhere] + contexts
+}
+
 pub fn App.selected_contexts(self) -> Selected {
   claim every at in 0..@keymap.contexts.size {
     if @ticked.has(at) { result.has(@keymap.contexts[at]) }
   }
 
-  claim if @ticked.is_empty() { result[0].condition == conditions.anywhere() }
-
-  var ticked = List<Context>()
-  for at, context in @keymap.contexts {
-    if @ticked.has(at) { ticked.push(context) }
+  claim if not @ticked.is_empty() {
+    every context in result {
+      any at in @ticked { context == @keymap.contexts[at] }
+    }
   }
 
-  if not ticked.is_empty() { return ticked }
-  anywhere = Context { name: "Anywhere", condition: conditions.anywhere(), written_condition: "" }
-  [anywhere] + @keymap.contexts
+  claim if @ticked.is_empty() {
+    every situation: Situation { holds(result[0].condition, situation) }
+  }
+
+  spec positions = range_list(0, @keymap.contexts.size).filter(at => @ticked.has(at))
+  prove if @ticked.keys().first() is some(at) { @ticked.has(at) and positions.has(at) }
+  selection(@keymap.contexts, @ticked)
 }
 
 pub fn App.toggle_context(edit self) {
+  claim every at in 0..@keymap.contexts.size {
+    @ticked.has(at) == ((old @ticked).has(at) != (at == old @context_row))
+  }
+
   if @context_row >= @keymap.contexts.size { return }
+  @show_tab(:contexts)
   if @ticked.has(@context_row) {
     _ = @ticked.swap_remove(@context_row)
   } else {
@@ -141,10 +183,21 @@ pub fn App.toggle_context(edit self) {
   }
 }
 
-pub fn App.untick_all(edit self) { @ticked.clear() }
+pub fn App.untick_all(edit self) {
+  claim @ticked.is_empty()
+
+  @show_tab(:contexts)
+  @ticked.clear()
+}
 
 // The new context is named by its condition, and lasts until the program ends.
 fn App.add_context(edit self, text: Str) {
+  claim every at in old @ticked { @ticked.has(at) }
+  claim if succeeds {
+    @ticked.has(@keymap.contexts.size - 1) and @keymap.contexts.last()?.name == text
+  }
+
+  @show_tab(:contexts)
   condition = condition_text.parse_known(text, @keymap.names)
   @keymap.edit_value(keymap => keymap.add_context(Context {
     name: text,
@@ -168,17 +221,9 @@ pub fn App.submit_prompt(edit self) {
   }
 }
 
-fn App.page_about(self, subject: Subject) -> Frozen<Page> {
-  sources = Sources {
-    keymap: @keymap.value,
-    conflicts: @conflicts.value,
-    selected: @selected_contexts(),
-  }
-
-  Frozen.of(pages.about(subject, sources))
+pub fn App.open(edit self, subject: Subject) {
+  @trail.push(Visit { subject, page: Frozen.of(pages.about(subject, @sources())) })
 }
-
-pub fn App.open(edit self, subject: Subject) { @trail.push(Visit { page: @page_about(subject) }) }
 
 pub fn App.go_back(edit self) { _ = @trail.pop() }
 
