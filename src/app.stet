@@ -6,7 +6,7 @@ import ./conflicts { Conflict }
 import ./explorer { Explorer }
 import ./free_keys { Selected, Usage }
 import ./keyboard { Direction }
-import ./keymap { BindingId, Context, Keymap, Keys }
+import ./keymap { Binding, BindingId, Context, Keymap, Keys }
 import ./pages { Page, Sources, Subject }
 import ./strokes { Mistake, Modifier, Stroke }
 
@@ -65,6 +65,13 @@ pub type App {
 }
   claim every at in @ticked { at < @keymap.contexts.size }
 
+  // Nothing that she does, such as ticking or typing a context, drops a conflict from the list.
+  claim every conflict in @conflicts.value { conflicts.is_real(@keymap.value, conflict) }
+  claim conflicts.has_every_shared_start(@keymap.value, @conflicts.value)
+  claim conflicts.has_every_clash(@keymap.value, @conflicts.value)
+
+  claim @matches.value == commands_matching(@keymap.bindings, @query)
+
   // The board and the open pages were made for the contexts that are ticked now.
   claim (@board is not none) == (@tab == :keys)
   claim if @board is some(board) {
@@ -76,10 +83,14 @@ pub type App {
   }
 
 pub fn App.new(take keymap: Keymap) -> App {
+  claim identical(result.keymap.value, old keymap)
+    and result.ticked.is_empty()
+    and result.query.is_empty()
+
   App {
     conflicts: Frozen.of(conflicts.find_all(keymap)),
     known_facts: Frozen.of(condition_text.list_facts(keymap.names)),
-    matches: Frozen.of(commands_matching(keymap, "")),
+    matches: Frozen.of(commands_matching(keymap.bindings, "")),
     keymap: Frozen.of(keymap),
   }
 }
@@ -237,15 +248,30 @@ pub fn App.open_match(edit self) {
 pub fn App.search(edit self, query: Str) {
   if query == @query { return }
   @query = query
-  @matches = Frozen.of(commands_matching(@keymap, query))
+  @matches = Frozen.of(commands_matching(@keymap.bindings, query))
   @match_row = 0
 }
 
 // Returns the bindings whose command has every word of the query, in order of command.
-fn commands_matching(keymap: Keymap, query: Str) -> List<BindingId> {
+fn commands_matching(bindings: [Binding], query: Str) -> List<BindingId> {
+  // Until she searches, each binding is listed.
+  claim every id in result { id < bindings.size }
+  claim result.all_distinct(id => id)
+  claim if query.is_empty() {
+    every id in 0..bindings.size { result.has(id) }
+  }
+
   words = query.words().map(word => unicode.lower(word))
   var found = List<(Text, BindingId)>()
-  for id, binding in keymap.bindings {
+  prove if query.is_empty() { words.is_empty() }
+  for id, binding in bindings {
+    invariant found.all_distinct(it => it.1) and every it in found { it.1 < id }
+    invariant if words.is_empty() {
+      every done in 0..id {
+        any it in found { it.1 == done }
+      }
+    }
+
     command = unicode.lower(binding.command)
     if words.all(word => command.contains(word)) { found.push((command, id)) }
   }

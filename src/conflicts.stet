@@ -35,25 +35,31 @@ pub spec fn lists(conflicts: [Conflict], ahead: Int, behind: Int) -> Bool {
   any conflict in conflicts { conflict.ahead == ahead and conflict.behind == behind }
 }
 
-// The conflicts are in the order of their keys.
-pub fn find_all(keymap: Keymap) -> List<Conflict> {
-  claim every conflict in result { is_real(keymap, conflict) }
-
-  // A shortcut that starts a longer one is always reported.
-  claim every short in 0..keymap.bindings.size {
+// A shortcut that starts a longer one is always reported.
+pub spec fn has_every_shared_start(keymap: Keymap, conflicts: [Conflict]) -> Bool {
+  every short in 0..keymap.bindings.size {
     every long in 0..keymap.bindings.size {
-      if is_start_of(keymap, short, long) { lists(result, short, long) }
+      if is_start_of(keymap, short, long) { lists(conflicts, short, long) }
     }
   }
+}
 
-  // No clash is missed, whichever of the two is ahead.
-  claim every a in 0..keymap.bindings.size {
+// No clash is missed, whichever of the two is ahead.
+pub spec fn has_every_clash(keymap: Keymap, conflicts: [Conflict]) -> Bool {
+  every a in 0..keymap.bindings.size {
     every b in 0..keymap.bindings.size {
       if a != b and keymap.bindings[a].keys == keymap.bindings[b].keys and can_meet(keymap, a, b) {
-        lists(result, a, b) or lists(result, b, a)
+        lists(conflicts, a, b) or lists(conflicts, b, a)
       }
     }
   }
+}
+
+// The conflicts are in the order of their keys.
+pub fn find_all(keymap: Keymap) -> List<Conflict> {
+  claim every conflict in result { is_real(keymap, conflict) }
+  claim has_every_shared_start(keymap, result)
+  claim has_every_clash(keymap, result)
 
   var found = List<Conflict>()
   for behind in 0..keymap.bindings.size {
