@@ -8,6 +8,7 @@ import ./free_keys { Selected, Usage }
 import ./keyboard { Direction }
 import ./keymap { Binding, BindingId, Context, Keymap, Keys }
 import ./pages { Page, Sources, Subject }
+import ./selection
 import ./strokes { Mistake, Modifier, Stroke }
 
 pub table Tab | title: Str {
@@ -75,12 +76,30 @@ pub type App {
   // The board and the open pages were made for the contexts that are ticked now.
   claim (@board is not none) == (@tab == :keys)
   claim if @board is some(board) {
-    board.value == board_for(@explorer, sources_for(@keymap.value, @conflicts.value, @ticked))
+    board.value == board_for(@explorer, @keymap.value, @conflicts.value, @ticked)
   }
   claim every visit in @trail {
     visit.page.value
       == pages.about(visit.subject, sources_for(@keymap.value, @conflicts.value, @ticked))
   }
+
+  // So the keyboard shows as free just the keys that aren't taken in them.
+  claim if @board is some(board) {
+    shows_what_is_free(board.usages, @keymap.value, @ticked, @explorer)
+  }
+
+spec fn shows_what_is_free(
+  usages: [Usage],
+  keymap: Keymap,
+  ticked: Set<Size>,
+  explorer: Explorer,
+) -> Bool {
+  opaque
+
+  usages.size == keyboard.keycaps.size and every at, usage in usages {
+    (usage == :free) != selection.is_taken(keymap, ticked, explorer.keys_at(at))
+  }
+}
 
 pub fn App.new(take keymap: Keymap) -> App {
   claim identical(result.keymap.value, old keymap)
@@ -96,17 +115,34 @@ pub fn App.new(take keymap: Keymap) -> App {
 }
 
 fn sources_for(keymap: Keymap, conflicts: [Conflict], ticked: Set<Size>) -> Sources {
-  Sources { keymap, conflicts, selected: selection(keymap.contexts, ticked) }
+  Sources { keymap, conflicts, selected: selection.selected_of(keymap.contexts, ticked) }
 }
 
-fn App.sources(self) -> Sources { sources_for(@keymap.value, @conflicts.value, @ticked) }
+fn board_for(
+  explorer: Explorer,
+  keymap: Keymap,
+  conflicts: [Conflict],
+  ticked: Set<Size>,
+) -> Board {
+  claim shows_what_is_free(result.usages, keymap, ticked, explorer)
 
-fn board_for(explorer: Explorer, sources: Sources) -> Board {
+  sources = sources_for(keymap, conflicts, ticked)
+  usages = explorer.usages(keymap, sources.selected)
+  prove every at, usage in usages {
+    (usage == :free) != selection.is_taken(keymap, ticked, explorer.keys_at(at))
+  } by {
+    selection.unused_is_not_taken(keymap, ticked, sources.selected, explorer.keys_at(at))
+  }
+
   Board {
-    usages: explorer.usages(sources.keymap, sources.selected),
-    in_use: explorer.strokes_in_use(sources.keymap, sources.selected),
+    usages,
+    in_use: explorer.strokes_in_use(keymap, sources.selected),
     preview: Frozen.of(pages.about(:keys(explorer.keys()), sources)),
   }
+}
+
+fn App.board_at(self, explorer: Explorer) -> Frozen<Board> {
+  Frozen.of(board_for(explorer, @keymap.value, @conflicts.value, @ticked))
 }
 
 // Drops the open pages and the board. Whatever changes the ticks calls this first, so that none
@@ -114,7 +150,7 @@ fn board_for(explorer: Explorer, sources: Sources) -> Board {
 pub fn App.show_tab(edit self, tab: Tab) {
   @trail.clear()
   @is_searching = false
-  @board = if tab == :keys { Frozen.of(board_for(@explorer, @sources())) } else { none }
+  @board = if tab == :keys { @board_at(@explorer) } else { none }
   @tab = tab
 }
 
@@ -133,31 +169,13 @@ pub fn App.explore(edit self, step: Step) {
     }
   }
 
-  if @tab == :keys { @board = Frozen.of(board_for(explorer, @sources())) }
+  if @tab == :keys { @board = @board_at(explorer) }
   @explorer = explorer
 }
 
 fn App.go_to_keys(edit self, text: Str) {
   keys = Keys.of(strokes.parse_keys(text)) else fail Mistake { message: "expected some keys" }
   @explore(:go_to(keys))
-}
-
-// With none ticked, that's all of them, and the situations that no context covers too.
-fn selection(contexts: [Context], ticked: Set<Size>) -> Selected {
-  spec positions = range_list(0, contexts.size).filter(at => ticked.has(at))
-  claim if not positions.is_empty() { result == positions.map(at => contexts[at]) }
-  claim if positions.is_empty() {
-    result[1..] == contexts and every situation: Situation { holds(result[0].condition, situation) }
-  }
-
-  var selected = List<Context>()
-  for at, context in contexts {
-    if ticked.has(at) { selected.push(context) }
-  }
-
-  if not selected.is_empty() { return selected }
-  anywhere = Context { name: "Anywhere", condition: conditions.anywhere(), written_condition: "" }
-  [anywhere] + contexts
 }
 
 pub fn App.selected_contexts(self) -> Selected {
@@ -175,9 +193,15 @@ pub fn App.selected_contexts(self) -> Selected {
     every situation: Situation { holds(result[0].condition, situation) }
   }
 
-  spec positions = range_list(0, @keymap.contexts.size).filter(at => @ticked.has(at))
-  prove if @ticked.keys().first() is some(at) { @ticked.has(at) and positions.has(at) }
-  selection(@keymap.contexts, @ticked)
+  proof ticks_are_counted(@keymap.contexts, @ticked)
+  selection.selected_of(@keymap.contexts, @ticked)
+}
+
+proof fn ticks_are_counted(contexts: [Context], ticked: Set<Size>) {
+  require every at in ticked { at < contexts.size }
+  claim selection.has_ticks(contexts, ticked) != ticked.is_empty()
+
+  if not ticked.is_empty() { prove ticked.has(ticked.keys()[0]) }
 }
 
 pub fn App.toggle_context(edit self) {
@@ -233,7 +257,8 @@ pub fn App.submit_prompt(edit self) {
 }
 
 pub fn App.open(edit self, subject: Subject) {
-  @trail.push(Visit { subject, page: Frozen.of(pages.about(subject, @sources())) })
+  page = pages.about(subject, sources_for(@keymap.value, @conflicts.value, @ticked))
+  @trail.push(Visit { subject, page: Frozen.of(page) })
 }
 
 pub fn App.go_back(edit self) { _ = @trail.pop() }

@@ -59,8 +59,20 @@ pub fn Explorer.skip(edit self, in_use: [Stroke], is_forward: Bool) {
   if target is some(stroke) { @cursor = stroke }
 }
 
+// The sequence that a keycap stands for.
+pub spec fn Explorer.keys_at(self, at: Int) -> [Stroke] {
+  require 0 <= at < keyboard.keycaps.size
+
+  @path + [Stroke { modifiers: @cursor.modifiers, key: keyboard.keycaps[at].key }]
+}
+
 // Returns how each keycap is used, after the path and with the cursor's modifiers held.
 pub fn Explorer.usages(self, keymap: Keymap, contexts: Selected) -> List<Usage> {
+  claim result.size == keyboard.keycaps.size
+  claim every at, usage in result {
+    (usage == :free) == free_keys.is_unused(keymap, @keys_at(at), contexts)
+  }
+
   keyboard.keycaps.map(
     keycap => free_keys.usage(
       keymap,

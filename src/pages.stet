@@ -47,6 +47,8 @@ fn Page.add_group(edit self, label: Str, lines: [(Line, Subject?)]) {
 }
 
 fn Page.add_free_nearby(edit self, keys: [Stroke], sources: Sources) {
+  claim (old @entries).is_prefix_of(@entries)
+
   @add_heading("Nearby, and free in every selected context")
   free = free_keys.free_near(sources.keymap, keys, sources.selected, nearby_count)
   if free.is_empty() { return @add(Line { text: "Nothing is free.", tone: :muted }) }

@@ -2,6 +2,13 @@
 part of pages
 
 fn binding_page(id: BindingId, sources: Sources) -> Page {
+  // Each of its conflicts is there, whichever contexts are selected.
+  claim every conflict in sources.conflicts {
+    if conflict.ahead == id or conflict.behind == id {
+      any entry in result.entries { reports(entry, conflict, id) }
+    }
+  }
+
   binding = sources.keymap.bindings[id]
   var page = Page { title: "{binding.command} on {spell(binding.keys)}" }
   when = if binding.written_condition.is_empty() { "always" } else { binding.written_condition }
@@ -24,9 +31,7 @@ fn binding_page(id: BindingId, sources: Sources) -> Page {
   page.add_heading("Clashes and shared starts, in any context")
   own = sources.conflicts.filter(conflict => conflict.ahead == id or conflict.behind == id)
   if own.is_empty() { page.add(Line { text: "There are none.", tone: :good }) }
-  for conflict in own {
-    page.entries.push(conflict_entry(conflict, id, sources.keymap))
-  }
+  page.entries.append(own.map(conflict => conflict_entry(conflict, id, sources.keymap)))
 
   page.add_free_nearby(binding.keys, sources)
   page
@@ -76,7 +81,17 @@ fn with_condition(binding: Binding) -> Text {
   "{binding.command} when {binding.written_condition}"
 }
 
+// The entry leads to the other binding, and is shown as bad just if the two clash.
+spec fn reports(entry: Entry, conflict: Conflict, id: Int) -> Bool {
+  entry.link is some(:binding(other))
+    and other == (if conflict.ahead == id { conflict.behind } else { conflict.ahead })
+    and entry.lines.first() is some(heading)
+    and heading.tone == if conflict.is_clash { :bad } else { :warning }
+}
+
 fn conflict_entry(conflict: Conflict, id: BindingId, keymap: Keymap) -> Entry {
+  claim reports(result, conflict, id)
+
   is_ahead = conflict.ahead == id
   other = if is_ahead { conflict.behind } else { conflict.ahead }
   has_same_keys = keymap.bindings[other].keys == keymap.bindings[id].keys

@@ -10,6 +10,9 @@ table usage_line(usage: Usage) -> Line {
 }
 
 fn keys_page(keys: [Stroke], sources: Sources) -> Page {
+  claim result.entries.first() is some(entry)
+    and entry.lines == [usage_line(free_keys.usage(sources.keymap, keys, sources.selected))]
+
   keymap = sources.keymap
   var page = Page { title: spell(keys) }
   page.add(usage_line(free_keys.usage(keymap, keys, sources.selected)))
@@ -50,6 +53,10 @@ fn outcomes_in(
   longer: [BindingId],
   keymap: Keymap,
 ) -> List<(Line, Subject?)> {
+  // Only the word "free" is shown as good.
+  claim (any (line, _) in result { line.tone == :good })
+    == free_keys.is_unused(keymap, keys, [context])
+
   if free_keys.is_free(keymap, keys, [context]) {
     return [(Line { text: "free", tone: :good }, none)]
   }
