@@ -1,6 +1,8 @@
 // A Session runs the view with no terminal.
-import ./model { keymap_of }
+import ./model { Binding, Fact, Sequence, Value, When, World, keymap_of }
+import ./samples { Sample }
 
+const up = "\x1b[A"
 const down = "\x1b[B"
 const escape = "\x1b"
 
@@ -139,4 +141,141 @@ test "q and Ctrl-C quit from every tab" {
   session.send_keys("{each(1..=4)}{each("q", "\x03")}")
   _ = render(edit session, edit app)
   expect session.has_quit()
+}
+
+table expected_mark(usage: Usage) -> Char {
+  :free      => ' '
+  :bound     => '•'
+  :conflict  => '!'
+  :leads_on  => '›'
+  :cut_short => '×'
+}
+
+const rows_above_keyboard = 4
+
+fn mark_on(keycap: keyboard.Keycap, screen: Str) -> Char {
+  row = screen.lines()[rows_above_keyboard + keycap.row].char_list()
+  row.get(keycap.column + 1 + keycap.label.size) else ' '
+}
+
+test "each key that's drawn shows its own mark, on the smallest screen" {
+  bound = each(keyboard.keycaps)
+  var app = App.new(keymap_of("ctrl+{bound.label} -> a")), session = ui.Session.new((80, 24))
+  session.send_keys("2")
+  screen = render(edit session, edit app).text()
+  expect keyboard.keycaps.filter(keycap => mark_on(keycap, screen) != ' ') == [bound]
+}
+
+type Action =
+  | tick(row: u8)
+  | untick_all
+  | type_context(When)
+  | go_to(Sequence, style: u8)
+  | open_page
+
+type Actions = List<Action> where it.size <= 6
+
+// A typed context may use only what the files name, so this one names everything.
+fn every_value() -> When {
+  var when = When.on(:dialog)
+  for fact in Fact.all {
+    for value in Value.all { when = :either(when, :equals(fact, value)) }
+  }
+
+  when
+}
+
+fn screen_in(edit session: ui.Session, edit app: App, keys: Str) -> Text {
+  session.send_keys(keys, uses_alt: false)
+  render(edit session, edit app).text()
+}
+
+// Returns the last word of the binding's row on the Commands tab.
+fn expected_standing(lines: [Binding], id: Size, worlds: [World]) -> Str {
+  active = worlds.filter(world => world.meets(lines[id].when))
+  match active.count(world => model.press(lines, lines[id].keys, world) == id) {
+    _ if active.is_empty() => "inactive"
+    0 => "never"
+    count if count == active.size => "always"
+    else => "sometimes"
+  }
+}
+
+test "whatever she does, the screen answers for the contexts that are ticked" (
+  sample: Sample,
+  first: When,
+  start: Sequence,
+  actions: Actions,
+) {
+  application = sample.application()
+  lines = application.bindings()
+  var contexts = application.possible([first, every_value()]), ticked = Set<Size>()
+  if not contexts.has(every_value()) { return }
+  var app = App.new(application.load(contexts)), session = ui.Session.new((160, 48))
+  var keys = start, typed = List<Text>()
+  _ = screen_in(edit session, edit app, "2/{keys.text()}\r")
+
+  for action in actions {
+    _ = screen_in(edit session, edit app, match action {
+      :tick(row) => {
+        at = row % contexts.size
+        if ticked.has(at) { _ = ticked.swap_remove(at) } else { ticked.add(at) }
+        "4{up.repeat(contexts.size)}{down.repeat(at)} "
+      }
+      :untick_all => {
+        ticked.clear()
+        "4x"
+      }
+      :type_context(when) if typed.has(when.text()) or application.possible([when]).is_empty() =>
+        "4n{when.text()}\r{escape}"
+      :type_context(when) => {
+        ticked.add(contexts.size)
+        contexts.push(when)
+        typed.push(when.text())
+        "4n{when.text()}\r"
+      }
+      :go_to(sequence, style) => {
+        keys = sequence
+        "2/{keys.text(style)}\r"
+      }
+      :open_page => "2 "
+    })
+
+    worlds = if ticked.is_empty() {
+      application.worlds()
+    } else {
+      application.worlds_in(ticked.map(at => contexts[at]))
+    }
+
+    mark = model.mark(lines, keys, worlds)
+    board = screen_in(edit session, edit app, "2")
+    keycap = keyboard.keycaps.first_where(
+      it => keys.text().ends_with(it.key) and it.key is "j" | "/" | "escape"
+    ) else panic("it isn't drawn")
+    expect mark_on(keycap, board) == expected_mark(mark)
+    expect board.contains("Free in every selected context.") == (mark == :free)
+
+    rows =
+      screen_in(edit session, edit app, "1").lines().map(row => row.words().map(word => "{word}"))
+    for id in 0..lines.size {
+      expect rows.first_where(row => row.has("command{id}"))?.last()
+        == expected_standing(lines, id, worlds)
+    }
+  }
+}
+
+test "the Clashes tab has a row for each conflict, which says if it's a clash" (sample: Sample) {
+  var app = App.new(sample.application().load())
+  var session = ui.Session.new((160, app.conflicts.size + 20))
+  rows = screen_in(edit session, edit app, "3")
+    .lines()
+    .map(
+      row => row.words()
+        .filter(word => word.starts_with("command") or word is "hides" | "starts")
+        .join(" ")
+    )
+    .filter(row => row.words().count() == 3)
+  expect rows.first_items(app.conflicts.size) == app.conflicts.map(
+    it => "command{it.ahead} {if it.is_clash { "hides" } else { "starts" }} command{it.behind}"
+  )
 }
