@@ -43,6 +43,13 @@ pub fn Explorer.ascend(edit self) {
 // Returns the strokes that follow the path in some binding and aren't free, whether or not their
 // keys are drawn.
 pub fn Explorer.strokes_in_use(self, keymap: Keymap, contexts: Selected) -> List<Stroke> {
+  claim every stroke in result { not free_keys.is_unused(keymap, @path + [stroke], contexts) }
+  claim every binding in keymap.bindings {
+    if @path.is_prefix_of(binding.keys) and binding.keys.get(@path.size) is some(stroke) {
+      result.has(stroke) or free_keys.is_unused(keymap, @path + [stroke], contexts)
+    }
+  }
+
   next_strokes(keymap, @path)
     .filter(stroke => not free_keys.is_free(keymap, extended(@path, stroke), contexts))
 }
@@ -85,7 +92,20 @@ pub fn Explorer.usages(self, keymap: Keymap, contexts: Selected) -> List<Usage> 
 fn extended(path: [Stroke], stroke: Stroke) -> List<Stroke> { path + [stroke] }
 
 fn next_strokes(keymap: Keymap, path: [Stroke]) -> List<Stroke> {
+  // Descending can reach every binding.
+  claim every binding in keymap.bindings {
+    if path.is_prefix_of(binding.keys) and binding.keys.get(path.size) is some(stroke) {
+      result.has(stroke)
+    }
+  }
+
   following = keymap.overlapping(path).filter_map(id => keymap.bindings[id].keys.get(path.size))
+  prove every binding in keymap.bindings {
+    if path.is_prefix_of(binding.keys) and binding.keys.get(path.size) is some(stroke) {
+      following.has(stroke)
+    }
+  }
+
   Set.of(following).keys().sorted_by(stroke => order_of(stroke))
 }
 

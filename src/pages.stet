@@ -27,6 +27,16 @@ pub data Sources { keymap: read Keymap, conflicts: [Conflict], selected: Selecte
 const nearby_count = 8
 
 pub fn about(subject: Subject, sources: Sources) -> Page {
+  // The keys that a page offers are free in all of the selected contexts.
+  spec about_keys = match subject {
+    :binding(id) => sources.keymap.bindings[id].keys[..]
+    :keys(keys) => keys[..]
+  }
+
+  claim result.ends_with(
+    offer_line(free_keys.free_near(sources.keymap, about_keys, sources.selected, nearby_count))
+  )
+
   match subject {
     :binding(id) => binding_page(id, sources)
     :keys(keys) => keys_page(keys, sources)
@@ -46,13 +56,23 @@ fn Page.add_group(edit self, label: Str, lines: [(Line, Subject?)]) {
   }
 }
 
+spec fn Page.ends_with(self, line: Line) -> Bool {
+  @entries.last() is some(entry) and entry.lines == [line]
+}
+
 fn Page.add_free_nearby(edit self, keys: [Stroke], sources: Sources) {
   claim (old @entries).is_prefix_of(@entries)
+  claim @ends_with(
+    offer_line(free_keys.free_near(sources.keymap, keys, sources.selected, nearby_count))
+  )
 
   @add_heading("Nearby, and free in every selected context")
-  free = free_keys.free_near(sources.keymap, keys, sources.selected, nearby_count)
-  if free.is_empty() { return @add(Line { text: "Nothing is free.", tone: :muted }) }
-  @add(Line { text: free.map(found => spell(found)).join("  ·  "), tone: :good })
+  @add(offer_line(free_keys.free_near(sources.keymap, keys, sources.selected, nearby_count)))
+}
+
+fn offer_line(free: [List<Stroke>]) -> Line {
+  if free.is_empty() { return Line { text: "Nothing is free.", tone: :muted } }
+  Line { text: free.map(found => spell(found)).join("  ·  "), tone: :good }
 }
 
 fn full_name(binding: Binding) -> Text {

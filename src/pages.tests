@@ -193,3 +193,37 @@ test "a binding's page says what the model runs in its place, in each context" (
     expect group[1..].map(entry => entry.link) == hiders.map(other => some(Subject.binding(other)))
   }
 }
+
+test "both kinds of page answer for each selected context, and offer only keys that none uses" (
+  sample: Sample,
+  wanted: List<When>,
+  keys: Sequence,
+) {
+  application = sample.application()
+  contexts = application.possible(wanted.first_items(8))
+  (loaded, bindings) = (application.load(contexts), application.bindings())
+  selected = Selected.of(loaded.contexts) else return
+  sources = Sources { keymap: loaded, conflicts: [], selected }
+
+  page = about(:keys(strokes.parse_keys(keys.text())), sources)
+  for at, context in contexts {
+    is_free = model.mark(bindings, keys, application.worlds_in([context])) == :free
+    expect (page.group("C{at}").map(entry => entry.lines[0].text) == ["free"]) == is_free
+  }
+
+  worlds = application.worlds_in(contexts)
+  taken = bindings
+    .filter(binding => worlds.any(world => world.meets(binding.when)))
+    .map(binding => "{binding.keys.text()} ")
+  var pages: List<Page> = [page]
+  if not bindings.is_empty() { pages.push(about(:binding(bindings.size - 1), sources)) }
+  for each_page in pages {
+    expect each_page.entries
+        .filter_map(entry => entry.lines[0].label)
+        .filter(label => label.starts_with("C"))
+      == selected.map(context => context.name)
+    for offer in each_page.entries[each_page.entries.size - 1].lines[0].text.split_text("  ·  ") {
+      expect not taken.any(used => used.starts_with("{offer} ") or "{offer} ".starts_with(used))
+    }
+  }
+}
