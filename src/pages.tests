@@ -227,3 +227,35 @@ test "both kinds of page answer for each selected context, and offer only keys t
     }
   }
 }
+
+test "a conflict is put into the right words, from either side" (sample: Sample) {
+  application = sample.application()
+  (loaded, bindings) = (application.load(), application.bindings())
+  for conflict in conflicts.find_all(loaded) {
+    (ahead, behind) = (bindings[conflict.ahead], bindings[conflict.behind])
+    (relation, inverse, reason) = if ahead.keys.text() != behind.keys.text() {
+      ("Is the start of", "Starts with", "before the next key is pressed")
+    } else if ahead.priority > behind.priority {
+      ("Outranks", "Is outranked by", "as its priority is higher")
+    } else {
+      ("Outranks", "Is outranked by", "as it was loaded later")
+    }
+
+    lines = conflict_lines(loaded, conflict)
+    expect lines[0].text.starts_with("command{conflict.ahead} on {ahead.keys.text()} (")
+    expect lines[1].text.starts_with("command{conflict.behind} on {behind.keys.text()} (")
+    expect lines[1].label == relation
+
+    ending = lines[lines.size - 1].text
+    expect ending.starts_with("They're never active together") != conflict.is_clash
+    if ending.starts_with("There") {
+      expect ending == "There command{conflict.ahead} runs, {reason}."
+    }
+
+    from_ahead = conflict_entry(conflict, conflict.ahead, loaded).lines
+    from_behind = conflict_entry(conflict, conflict.behind, loaded).lines
+    expect from_ahead[0].label == relation and from_ahead[0].text == lines[1].text
+    expect from_behind[0].label == inverse and from_behind[0].text == lines[0].text
+    expect from_ahead[1..] == lines[2..] and from_behind[1..] == lines[2..]
+  }
+}
