@@ -74,6 +74,11 @@ test "the mistakes of all the files are listed" {
   ]
 }
 
+test "a long file is read to its end" {
+  Fs.files["core.keys"] = copy "{"// {"-".repeat(97)}\n".repeat(20_000)}f1 help".bytes
+  expect main() == 1 and Log.lines == ["core.keys:20001: expected KEYS -> COMMAND"]
+}
+
 test "with no files, it doesn't call every key free" {
   Env.arguments = []
   expect main() == 2 and Stdout.out.is_empty()
