@@ -130,8 +130,6 @@ fn board_for(
   usages = explorer.usages(keymap, sources.selected)
   prove every at, usage in usages {
     (usage == :free) != selection.is_taken(keymap, ticked, explorer.keys_at(at))
-  } by {
-    selection.unused_is_not_taken(keymap, ticked, sources.selected, explorer.keys_at(at))
   }
 
   Board {

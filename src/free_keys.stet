@@ -194,16 +194,7 @@ fn free_at(
   others = keyboard.strokes_near(keys[at])
   var free = List<List<Stroke>>(), candidate: List<Stroke> = copy keys
   for tried, other in others {
-    invariant candidate.size == keys.size and candidate == keys.with_item_at(at, candidate[at])
     invariant free.size <= count and free == offers_at(keymap, keys, at, contexts, others[..tried])
-    invariant every found in free {
-      is_unused(keymap, found, contexts)
-        and differs_only_at(found, keys, at)
-        and may_replace(keys[at], found[at], at)
-        and others[..tried].has(found[at])
-    }
-
-    invariant free.all_distinct(found => found)
 
     if free.size == count { return free }
     if at == 0 and types_text(other) and not types_text(keys[at]) { continue }

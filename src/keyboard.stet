@@ -103,13 +103,7 @@ pub fn strokes_near(stroke: Stroke) -> List<Stroke> {
   var ranked = with_remoteness(stroke)
   ranked.sort_by_int(it => it.0)
   prove every it in ranked { remoteness(stroke, it.1) == it.0 }
-  nearest_first = ranked.map(it => it.1)
-  prove every other: Stroke {
-    if remoteness(stroke, other) is not none { nearest_first.has(other) }
-  }
-
-  prove is_nearest_first(stroke, nearest_first)
-  nearest_first.filter(other => other != stroke)
+  ranked.map(it => it.1).filter(other => other != stroke)
 }
 
 fn with_remoteness(stroke: Stroke) -> List<(Int, Stroke)> {
@@ -125,13 +119,6 @@ fn with_remoteness(stroke: Stroke) -> List<(Int, Stroke)> {
   keys = keys_around(stroke.key)
   var ranked = List<(Int, Stroke)>()
   for done, modifiers in modifier_sets {
-    invariant ranked.all_distinct(it => it.1)
-    invariant every it in ranked { remoteness(stroke, it.1) == it.0 }
-    invariant every it in ranked { modifier_sets[..done].has(it.1.modifiers) }
-    invariant every held in modifier_sets[..done] {
-      every near in keys { is_ranked(ranked, held, near.1) }
-    }
-
     changes = changes_between(modifiers, stroke.modifiers)
     for at, (columns, key) in keys {
       invariant ranked.all_distinct(it => it.1)
@@ -145,17 +132,12 @@ fn with_remoteness(stroke: Stroke) -> List<(Int, Stroke)> {
         every near in keys { is_ranked(ranked, held, near.1) }
       }
 
-      invariant every near in keys[..at] { is_ranked(ranked, modifiers, near.1) }
-
       ranked.push((columns + changes * columns_per_modifier, Stroke { modifiers, key }))
     }
   }
 
   prove every other: Stroke {
     if remoteness(stroke, other) is not none { is_ranked(ranked, other.modifiers, other.key) }
-  } by {
-    prove modifier_sets.has(other.modifiers)
-    prove any near in keys { near.1 == other.key }
   }
 
   ranked

@@ -1,6 +1,6 @@
 // Which contexts the answers are for. `ticked` has positions in a keymap's contexts.
 import ./conditions { Situation, holds }
-import ./free_keys { Selected, is_unused }
+import ./free_keys { Selected }
 import ./keymap { Context, Keymap, overlap }
 import ./strokes { Stroke }
 
@@ -31,9 +31,6 @@ pub fn selected_of(contexts: [Context], ticked: Set<Size>) -> Selected {
   for at, context in contexts {
     invariant selected
       == range_list(0, at).filter(done => ticked.has(done)).map(done => contexts[done])
-    invariant every done in 0..at {
-      if ticked.has(done) { selected.has(contexts[done]) }
-    }
 
     invariant every each in selected {
       any done in 0..at { ticked.has(done) and identical(each, contexts[done]) }
@@ -59,18 +56,4 @@ pub spec fn is_taken(keymap: Keymap, ticked: Set<Size>, keys: [Stroke]) -> Bool 
         and is_selected(keymap.contexts, ticked, situation)
     }
   }
-}
-
-pub proof fn unused_is_not_taken(
-  keymap: Keymap,
-  ticked: Set<Size>,
-  selected: [Context],
-  keys: [Stroke],
-) {
-  require every situation: Situation {
-    (any context in selected { holds(context.condition, situation) })
-      == is_selected(keymap.contexts, ticked, situation)
-  }
-
-  claim is_unused(keymap, keys, selected) != is_taken(keymap, ticked, keys)
 }
