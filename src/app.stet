@@ -115,6 +115,9 @@ pub fn App.new(take keymap: Keymap) -> App {
 }
 
 fn sources_for(keymap: Keymap, conflicts: [Conflict], ticked: Set<Size>) -> Sources {
+  claim result.conflicts == conflicts
+    and result.selected == selection.selected_of(keymap.contexts, ticked)
+
   Sources { keymap, conflicts, selected: selection.selected_of(keymap.contexts, ticked) }
 }
 
@@ -124,7 +127,12 @@ fn board_for(
   conflicts: [Conflict],
   ticked: Set<Size>,
 ) -> Board {
+  spec selected = selection.selected_of(keymap.contexts, ticked)
   claim shows_what_is_free(result.usages, keymap, ticked, explorer)
+  claim result.usages == explorer.usages(keymap, selected)
+  claim result.in_use == explorer.strokes_in_use(keymap, selected)
+  claim result.preview.value
+    == pages.about(:keys(explorer.keys()), sources_for(keymap, conflicts, ticked))
 
   sources = sources_for(keymap, conflicts, ticked)
   usages = explorer.usages(keymap, sources.selected)

@@ -80,6 +80,11 @@ pub fn Explorer.usages(self, keymap: Keymap, contexts: Selected) -> List<Usage> 
     (usage == :free) == free_keys.is_unused(keymap, @keys_at(at), contexts)
   }
 
+  claim every at, keycap in keyboard.keycaps {
+    result[at]
+      == free_keys.usage(keymap, extended(@path, Stroke { ..@cursor, key: keycap.key }), contexts)
+  }
+
   keyboard.keycaps.map(
     keycap => free_keys.usage(
       keymap,
