@@ -3,7 +3,7 @@
 ## Open questions
 - **What does a binding file look like?** SPEC.md gives no format, so the program reads a plain one of its own, a binding to a line. An application's own files would have to be converted.
 - **Which binding wins?** SPEC.md doesn't say. A complete shortcut runs at once, so it hides any longer one that it starts, whatever their priorities. On the same keys, the higher priority wins, and then the binding that was loaded later. An application that waits to see if a sequence goes on would have the same clashes, but other winners.
-- **Does "always reported" cover conditions that exclude each other?** It's read that way. A shortcut that starts a longer one is reported even then, but it isn't called a clash.
+- **Does "always reported" cover conditions that exclude each other?** It's read that way. A shortcut that starts a longer one is reported even then, but it isn't called a clash. If no selected context uses the keys, the keyboard shows them as free, with no `!`, and the report is on their page and the Clashes tab.
 - **Which keyboard?** A US one. It decides which keys are nearby, and that `ctrl+?` is `ctrl+shift+/`.
 
 ## Rules that must always hold
@@ -24,6 +24,6 @@
 - Loading is refused if the rules leave no situation possible, a context can never happen, two contexts share a name, a file is given twice, or a condition nests more than 1,000 deep. A binding that can never be active is accepted, and its page says so.
 - A typed context may use only the facts and values that the files have, and isn't saved.
 - A search looks for each of its words in the command's name, in any case.
-- Up to eight nearby keys are offered. They change the last stroke, or else the first, and never swap a first stroke such as `ctrl+k` for one that types text.
+- Up to eight nearby keys are offered. They change the last stroke, or else the first, and never swap a first stroke such as `ctrl+k` for one that types text, as a plain key of the number pad does.
 - Changing tabs closes any open pages.
 - It exits with 0 after `q`, 130 after Ctrl-C, 1 if the files or the terminal can't be used, and 2 for a wrong command line.
