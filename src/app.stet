@@ -66,6 +66,12 @@ pub type App {
 }
   claim every at in @ticked { at < @keymap.contexts.size }
 
+  // What was loaded stays as it is, apart from the contexts that are typed after it.
+  claim every method {
+    identical((@keymap.bindings, @keymap.rules), old (@keymap.bindings, @keymap.rules))
+      and (old @keymap.contexts).is_prefix_of(@keymap.contexts)
+  }
+
   // Nothing that she does, such as ticking or typing a context, drops a conflict from the list.
   claim every conflict in @conflicts.value { conflicts.is_real(@keymap.value, conflict) }
   claim conflicts.has_every_shared_start(@keymap.value, @conflicts.value)
