@@ -43,3 +43,9 @@ test "unrelated choices aren't tried in every combination" {
     "{unrelated} and (x or y) and (not x or y) and (x or not y) and not (x and y)"
   )
 }
+
+test "one team's choice isn't made again for each of another's" {
+  modes = List.filled_by(24, team => "(t{team} == edit or t{team} == view)")
+  limits = List.filled_by(24, team => "not (read_only and t{team} == edit)")
+  expect is_possible("read_only and {(modes + limits.reversed()).join(" and ")}")
+}
