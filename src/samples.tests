@@ -49,7 +49,7 @@ fn random_line(edit rng: Rng) -> Line {
   }
 }
 
-fn random_when(depth: Int, edit rng: Rng) -> When {
+pub fn random_when(depth: Int, edit rng: Rng) -> When {
   (fact, value) = (one_of(Fact.all, edit rng), one_of(Value.all, edit rng))
   match rng.below(if depth == 0 { 3 } else { 8 }) {
     0 => :on(fact)

@@ -1,5 +1,8 @@
+import random
 import ./condition_text
 import ./conditions { Names }
+import ./model { When }
+import ./samples
 
 fn is_possible(text: Str) -> Bool {
   var names = Names.new()
@@ -48,4 +51,28 @@ test "one team's choice isn't made again for each of another's" {
   modes = List.filled_by(24, team => "(t{team} == edit or t{team} == view)")
   limits = List.filled_by(24, team => "not (read_only and t{team} == edit)")
   expect is_possible("read_only and {(modes + limits.reversed()).join(" and ")}")
+}
+
+// The teams share `dialog`, and each has the other facts to itself.
+fn for_team(team: Int, rule: When) -> Text {
+  "({rule.text().replace("selection", "t{team}.selection").replace("notes", "t{team}.notes")})"
+}
+
+test "forty teams can keep their rules just if one can, in whatever order they come" (seed: u64) {
+  var rng = random.new(seed), teams = List.filled_by(40, team => team), written = List<Text>()
+
+  // A rule gives a choice, and the next may take back one side of it.
+  var rules = List<When>()
+  for _ in 0..rng.between(1, 2) {
+    sides = List.filled_by(3, _ => samples.random_when(1, edit rng))
+    rules.extend([:either(sides[0], sides[1]), :opposite(:both(sides[0], sides[2]))])
+  }
+
+  for rule in rules {
+    if rng.chance(0.5) { teams.reverse() } else { rng.shuffle(edit teams) }
+    written.append(teams.map(team => for_team(team, rule)))
+  }
+
+  expect is_possible(written.join(" and "))
+    == model.worlds_allowed_by([]).any(world => rules.all(rule => world.meets(rule)))
 }
