@@ -3,13 +3,14 @@
 // The search starts with every fact off, and only chooses facts that make the condition false. A
 // dead end says which questions are to blame. If none is about the latest choice, its other
 // settings are skipped. Without that, each unrelated binding on a crowded key would double the
-// time.
+// time. A choice that's skipped keeps its setting, so that it needn't be worked out again.
 import ./conditions { Condition, Name, Question, Setting, Situation, holds }
 
 pub fn can_be_true(goal: Condition) -> Bool {
   claim result == any situation: Situation { holds(goal, situation) }
 
-  search(goal, Situation {}) is :found(_)
+  var situation = Situation {}
+  search(goal, edit situation, fixed: []) is :found
 }
 
 pub fn example_of(goal: Condition) -> Situation? {
@@ -18,8 +19,9 @@ pub fn example_of(goal: Condition) -> Situation? {
     every situation: Situation { not holds(goal, situation) }
   }
 
-  match take search(goal, Situation {}) {
-    :found(example) => simplified(example, goal)
+  var situation = Situation {}
+  match search(goal, edit situation, fixed: []) {
+    :found => simplified(situation, goal)
     :dead_end(_) => none
   }
 }
@@ -37,7 +39,7 @@ fn simplified(take example: Situation, goal: Condition) -> Situation {
   }
 }
 
-type Outcome = found(Situation) | dead_end(List<Question>)
+type Outcome = found | dead_end(List<Question>)
 
 spec fn answer_alike(a: Situation, b: Situation, questions: [Question]) -> Bool {
   every question in questions { a.answers_yes(question) == b.answers_yes(question) }
@@ -90,40 +92,45 @@ fn with_setting(take situation: Situation, fact: Name, setting: Setting) -> Situ
   situation
 }
 
-// The facts that `chosen` lists are fixed, and the others may be changed.
-fn search(goal: Condition, chosen: Situation) -> Outcome {
-  claim if result is :found(example) { holds(goal, example) }
+// Changes the situation until the goal is true in it, and leaves the fixed facts as they are.
+fn search(goal: Condition, edit situation: Situation, fixed: [Name]) -> Outcome {
+  claim every fact in fixed { situation.setting(fact) == (old situation).setting(fact) }
+  claim if result is :found { holds(goal, situation) }
   claim if result is :dead_end(blamed) {
-    rules_out(goal, chosen, blamed)
-      and every question in blamed { chosen.settings.has(question.fact) }
+    rules_out(goal, old situation, blamed) and every question in blamed { fixed.has(question.fact) }
   }
 
-  if goal.is_true_in(chosen) { return :found(chosen) }
-  deciding = deciding_questions(goal, chosen)
-  open = deciding.first_where(question => not chosen.settings.has(question.fact))
-    else return :dead_end(deciding)
+  if goal.is_true_in(situation) { return :found }
+  deciding = deciding_questions(goal, situation)
+  open =
+    deciding.first_where(question => not fixed.has(question.fact)) else return :dead_end(deciding)
   fact = open.fact
 
-  // The fact is off so far, and that's part of why the goal is false, so a change is tried first.
-  // A value that no dead end asks about would fail just as `on` did, so it needn't be tried.
-  var settings: List<Setting> = if open.value is some(value) {
+  // This answer is part of why the goal is false, so a setting that changes it is tried first. A
+  // value that no dead end asks about would fail just as `on` did, so it needn't be tried.
+  var settings: List<Setting> = if situation.answers_yes(open) {
+    [:off, :on]
+  } else if open.value is some(value) {
     [:value(value), :off, :on]
   } else {
     [:on, :off]
   }
 
+  spec chosen = situation
   var blamed = List<Question>(), tried: Size = 0
   while tried < settings.size {
     invariant tried <= settings.size and settings.has(:off) and settings.has(:on)
-    invariant every question in blamed { chosen.settings.has(question.fact) }
+    invariant every kept in fixed { situation.setting(kept) == chosen.setting(kept) }
+    invariant every question in blamed { fixed.has(question.fact) }
     invariant every other: Situation {
       if answer_alike(chosen, other, blamed) and is_covered(other.setting(fact), settings, tried) {
         not holds(goal, other)
       }
     }
 
-    attempt = with_setting(copy chosen, fact, settings[tried])
-    outcome = search(goal, attempt)
+    situation.settings[fact] = settings[tried]
+    spec attempt = situation
+    outcome = search(goal, edit situation, fixed + [fact])
     :dead_end(questions) = outcome else return outcome
     if questions.all(question => question.fact != fact) { return outcome }
 
