@@ -59,12 +59,16 @@ fn browse_the_demo() {
   ])
 }
 
-// A team has a panel and ten facts of its own. It takes five bindings on Esc, fifty after Ctrl-K,
-// and the rest anywhere.
+// A team has a panel, ten facts and four modes of its own. It takes five bindings on Esc, fifty
+// after Ctrl-K, and the rest anywhere.
 fn team_file(team: Int, edit rng: random.Rng) -> Text {
   var text = "context Panel {team}: panel == p{team} and not dialog\n"
   text.add("never t{team}.f0 and dialog\nalways not t{team}.f1 or panel == p{team}\n")
   text.add("never t{team}.f2 and t{team}.f3\n")
+  for mode in 0..4 {
+    text.add("always t{team}.m{mode} == a or t{team}.m{mode} == b\n")
+  }
+
   for number in 0..250 {
     modifiers = ["ctrl", "alt", "ctrl+shift", "ctrl+alt", "alt+shift", "cmd"][rng.below(6)]
     at = rng.below(36)
