@@ -59,15 +59,21 @@ fn browse_the_demo() {
   ])
 }
 
+// A mode is never off, and a fact that all the teams share may rule out one of its values.
+fn mode_rules(mode: Str, edit rng: random.Rng) -> Text {
+  choice = "always {mode} == a or {mode} == b\n"
+  if rng.chance(0.5) { return choice }
+  shared = ["panel", "dialog", "not panel", "not dialog"][rng.below(4)]
+  "{choice}never {shared} and {mode} == {["a", "b"][rng.below(2)]}\n"
+}
+
 // A team has a panel, ten facts and four modes of its own. It takes five bindings on Esc, fifty
 // after Ctrl-K, and the rest anywhere.
 fn team_file(team: Int, edit rng: random.Rng) -> Text {
   var text = "context Panel {team}: panel == p{team} and not dialog\n"
   text.add("never t{team}.f0 and dialog\nalways not t{team}.f1 or panel == p{team}\n")
   text.add("never t{team}.f2 and t{team}.f3\n")
-  for mode in 0..4 {
-    text.add("always t{team}.m{mode} == a or t{team}.m{mode} == b\n")
-  }
+  for mode in 0..4 { text.add(mode_rules("t{team}.m{mode}", edit rng)) }
 
   for number in 0..250 {
     modifiers = ["ctrl", "alt", "ctrl+shift", "ctrl+alt", "alt+shift", "cmd"][rng.below(6)]
