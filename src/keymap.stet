@@ -1,6 +1,6 @@
 // All that the binding files say about an application.
 import ./conditions { Condition, Names, Situation, all_of, holds }
-import ./solver
+import ./solver { Solver }
 import ./strokes { Mistake, Stroke }
 
 pub type Keys = List<Stroke> where it.size > 0
@@ -31,7 +31,9 @@ pub type Keymap {
   pub readonly rules: Condition,  // A situation can happen only if this is true.
   pub readonly names: Names,
   by_first_stroke: Map<Stroke, List<BindingId>> = Map(),
+  solver: Solver,
 }
+  claim identical(@solver.rules.whole, @rules)
   claim every _, ids in @by_first_stroke {
     every id in ids { id < @bindings.size }
   }
@@ -52,7 +54,7 @@ pub fn Keymap.new(take rules: Condition, take names: Names) -> Keymap {
   claim result.bindings.is_empty() and result.contexts.is_empty()
   claim identical(result.rules, old rules) and identical(result.names, old names)
 
-  Keymap { rules, names }
+  Keymap { solver: Solver.new(rules), rules, names }
 }
 
 pub fn Keymap.add_binding(edit self, take binding: Binding) {
@@ -72,8 +74,7 @@ pub spec fn Keymap.allows(self, wanted: [Condition], situation: Situation) -> Bo
 pub fn Keymap.can_happen(self, wanted: [Condition]) -> Bool {
   claim result == any situation: Situation { @allows(wanted, situation) }
 
-  // The rules come last, so that the search begins with the facts that were asked about.
-  solver.can_be_true(all_of(wanted + [@rules]))
+  @solver.can_be_true(all_of(wanted))
 }
 
 // Returns such a situation.
@@ -83,7 +84,7 @@ pub fn Keymap.example_of(self, wanted: [Condition]) -> Situation? {
     every situation: Situation { not @allows(wanted, situation) }
   }
 
-  solver.example_of(all_of(wanted + [@rules]))
+  @solver.example_of(all_of(wanted))
 }
 
 pub fn Keymap.add_context(edit self, take context: Context) {

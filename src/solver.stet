@@ -1,27 +1,52 @@
-// Finds a situation in which a condition is true, or shows that there's none.
+// Finds a situation in which a condition is true under some rules, or shows that there's none.
 //
-// The search starts with every fact off, and only chooses facts that make the condition false. A
-// dead end says which questions are to blame. If none is about the latest choice, its other
-// settings are skipped. Without that, each unrelated binding on a crowded key would double the
-// time. A choice that's skipped keeps its setting, so that it needn't be worked out again.
-import ./conditions { Condition, Name, Question, Setting, Situation, holds }
+// The search only chooses facts that make the condition or a rule false. A dead end says which
+// questions are to blame. If none is about the latest choice, its other settings are skipped.
+// Without that, each unrelated binding on a crowded key would double the time. A choice that's
+// skipped keeps its setting, so that it needn't be worked out again.
+import ./conditions { Condition, Name, Question, Setting, Situation, all_of, anywhere, holds }
+import ./rules { Rules, Trial }
 
+// The rules are solved once, and each search begins from there.
+pub type Solver { pub readonly rules: Rules, start: Trial }
+  claim @start.is_for(@rules)
+
+pub fn Solver.new(whole: Condition) -> Solver {
+  claim identical(result.rules.whole, whole)
+
+  rules = Rules.new(whole)
+  var start = Trial.new(rules)
+  _ = search(anywhere(), rules, edit start, fixed: [])
+  Solver { rules, start }
+}
+
+pub spec fn meets(goal: Condition, rules: Rules, situation: Situation) -> Bool {
+  holds(goal, situation) and holds(rules.whole, situation)
+}
+
+pub fn Solver.can_be_true(self, goal: Condition) -> Bool {
+  claim result == any situation: Situation { meets(goal, @rules, situation) }
+
+  var trial = copy @start
+  search(goal, @rules, edit trial, fixed: []) is :found
+}
+
+// The same, with no rules.
 pub fn can_be_true(goal: Condition) -> Bool {
   claim result == any situation: Situation { holds(goal, situation) }
 
-  var situation = Situation {}
-  search(goal, edit situation, fixed: []) is :found
+  Solver.new(anywhere()).can_be_true(goal)
 }
 
-pub fn example_of(goal: Condition) -> Situation? {
-  claim if result is some(example) { holds(goal, example) }
+pub fn Solver.example_of(self, goal: Condition) -> Situation? {
+  claim if result is some(example) { meets(goal, @rules, example) }
   claim if result is none {
-    every situation: Situation { not holds(goal, situation) }
+    every situation: Situation { not meets(goal, @rules, situation) }
   }
 
-  var situation = Situation {}
-  match search(goal, edit situation, fixed: []) {
-    :found => simplified(situation, goal)
+  var trial = copy @start
+  match search(goal, @rules, edit trial, fixed: []) {
+    :found => simplified(trial.situation, all_of([goal, @rules.whole]))
     :dead_end(_) => none
   }
 }
@@ -45,10 +70,10 @@ spec fn answer_alike(a: Situation, b: Situation, questions: [Question]) -> Bool 
   every question in questions { a.answers_yes(question) == b.answers_yes(question) }
 }
 
-// The goal is false wherever the blamed questions have the answers that they have in `chosen`.
-spec fn rules_out(goal: Condition, chosen: Situation, blamed: [Question]) -> Bool {
+// The goal isn't met wherever the blamed questions have the answers that they have in `chosen`.
+spec fn rules_out(goal: Condition, rules: Rules, chosen: Situation, blamed: [Question]) -> Bool {
   every other: Situation {
-    if answer_alike(chosen, other, blamed) { not holds(goal, other) }
+    if answer_alike(chosen, other, blamed) { not meets(goal, rules, other) }
   }
 }
 
@@ -92,23 +117,35 @@ fn with_setting(take situation: Situation, fact: Name, setting: Setting) -> Situ
   situation
 }
 
-// Changes the situation until the goal is true in it, and leaves the fixed facts as they are.
-fn search(goal: Condition, edit situation: Situation, fixed: [Name]) -> Outcome {
-  claim every fact in fixed { situation.setting(fact) == (old situation).setting(fact) }
-  claim if result is :found { holds(goal, situation) }
-  claim if result is :dead_end(blamed) {
-    rules_out(goal, old situation, blamed) and every question in blamed { fixed.has(question.fact) }
+// Changes the trial until the goal and the rules are true, and leaves the fixed facts as they are.
+fn search(goal: Condition, rules: Rules, edit trial: Trial, fixed: [Name]) -> Outcome {
+  proved require trial.is_for(rules)
+  claim trial.is_for(rules)
+  claim every fact in fixed {
+    trial.situation.setting(fact) == (old trial).situation.setting(fact)
   }
 
-  if goal.is_true_in(situation) { return :found }
-  deciding = deciding_questions(goal, situation)
+  claim if result is :found { meets(goal, rules, trial.situation) }
+  claim if result is :dead_end(blamed) {
+    rules_out(goal, rules, (old trial).situation, blamed)
+      and every question in blamed { fixed.has(question.fact) }
+  }
+
+  // The rules come last, so that the search begins with the facts that were asked about.
+  deciding = if goal.is_true_in(trial.situation) {
+    broken = trial.broken_rule(rules) else return :found
+    deciding_questions(broken, trial.situation)
+  } else {
+    deciding_questions(goal, trial.situation)
+  }
+
   open =
     deciding.first_where(question => not fixed.has(question.fact)) else return :dead_end(deciding)
   fact = open.fact
 
   // This answer is part of why the goal is false, so a setting that changes it is tried first. A
   // value that no dead end asks about would fail just as `on` did, so it needn't be tried.
-  var settings: List<Setting> = if situation.answers_yes(open) {
+  var settings: List<Setting> = if trial.situation.answers_yes(open) {
     [:off, :on]
   } else if open.value is some(value) {
     [:value(value), :off, :on]
@@ -116,21 +153,21 @@ fn search(goal: Condition, edit situation: Situation, fixed: [Name]) -> Outcome 
     [:on, :off]
   }
 
-  spec chosen = situation
+  spec chosen = trial.situation
   var blamed = List<Question>(), tried: Size = 0
   while tried < settings.size {
     invariant tried <= settings.size and settings.has(:off) and settings.has(:on)
-    invariant every kept in fixed { situation.setting(kept) == chosen.setting(kept) }
+    invariant every kept in fixed { trial.situation.setting(kept) == chosen.setting(kept) }
     invariant every question in blamed { fixed.has(question.fact) }
     invariant every other: Situation {
       if answer_alike(chosen, other, blamed) and is_covered(other.setting(fact), settings, tried) {
-        not holds(goal, other)
+        not meets(goal, rules, other)
       }
     }
 
-    situation.settings[fact] = settings[tried]
-    spec attempt = situation
-    outcome = search(goal, edit situation, fixed + [fact])
+    trial.set(fact, settings[tried], rules)
+    spec attempt = trial.situation
+    outcome = search(goal, rules, edit trial, fixed + [fact])
     :dead_end(questions) = outcome else return outcome
     if questions.all(question => question.fact != fact) { return outcome }
 
@@ -140,7 +177,7 @@ fn search(goal: Condition, edit situation: Situation, fixed: [Name]) -> Outcome 
     prove every other: Situation {
       if answer_alike(chosen, other, blamed)
           and is_covered(other.setting(fact), settings, tried + 1) {
-        not holds(goal, other)
+        not meets(goal, rules, other)
       }
     } by {
       prove answer_alike(chosen, other, earlier_blamed)

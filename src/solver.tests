@@ -4,9 +4,13 @@ import ./conditions { Names }
 import ./model { When }
 import ./samples
 
+// Tries the text both as a goal and as the rules.
 fn is_possible(text: Str) -> Bool {
   var names = Names.new()
-  can_be_true(condition_text.parse(text, edit names))
+  condition = condition_text.parse(text, edit names)
+  answer = can_be_true(condition)
+  if Solver.new(condition).can_be_true(anywhere()) != answer { panic("the two ways disagree") }
+  answer
 }
 
 test "conditions that can be true" {
@@ -36,7 +40,7 @@ test "conditions that can't" {
 test "an example turns on only what it needs" {
   var names = Names.new()
   goal = condition_text.parse("(a or b) and (not a or c) and b", edit names)
-  example = example_of(goal) else panic("no example")
+  example = Solver.new(anywhere()).example_of(goal) else panic("no example")
   expect example.settings.count((_, setting) => setting != :off) == 1
 }
 
