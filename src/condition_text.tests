@@ -48,3 +48,7 @@ test "a mistake says what was expected" {
 }
 
 test "any text is read or refused" (text: Text) { _ = mistake_in(text) }
+
+test "a fact that's said to equal off isn't taken to be on" {
+  expect mistake_in("wrap == off") == "in place of 'off', write a fact by itself or after 'not'"
+}
