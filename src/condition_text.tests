@@ -1,4 +1,4 @@
-import ./conditions { Situation }
+import ./conditions { Setting, Situation }
 
 // The facts that are on are written as in "dialog selection=table".
 fn is_true(text: Str, facts: Str) -> Bool {
@@ -51,4 +51,20 @@ test "any text is read or refused" (text: Text) { _ = mistake_in(text) }
 
 test "a fact that's said to equal off isn't taken to be on" {
   expect mistake_in("wrap == off") == "in place of 'off', write a fact by itself or after 'not'"
+}
+
+test "no value reads like a fact that's just on or off" {
+  var names = Names.new()
+  :ask(question) = parse("wrap", edit names) else panic("it isn't a question")
+  setting: Setting = each(:on, :off)
+  said = describe(Situation { settings: Map.of_pairs([(question.fact, setting)]) }, names)
+
+  for phrase in said.split(',') {
+    word = phrase.words().last() else panic("the phrase is empty")
+    for value in ["{word}", word.upper_ascii()] {
+      expect mistake_in("wrap == {value}") != "" and mistake_in("wrap != {value}") != ""
+    }
+
+    expect is_true(word, word)  // It's still a good name for a fact.
+  }
 }
