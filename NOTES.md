@@ -19,7 +19,7 @@
 - Two bindings clash even if they run the same command, or a third hides them both.
 - Keys ignore case, so `K` is `k` and not `shift+k`. Facts, values and contexts don't.
 - `control`, `option`, `command`, `meta`, `super`, `win`, `esc`, `return`, `bksp`, `ins`, `del`, `pgup` and `pgdn` are accepted as other names.
-- A command is one word. A fact or a value is made of ASCII letters, digits, `_`, `.` and `-`, and can't be `true` or `false`.
+- A command is one word. A fact or a value is made of ASCII letters, digits, `_`, `.` and `-`, and can't be `true` or `false`. A value can't be `on` or `off` either.
 - Only `//` starts a comment. `#` is a key, so `# j -> save` binds the sequence `shift+3 j`.
 - Loading is refused if the rules leave no situation possible, a context can never happen, two contexts share a name, a file is given twice, or a condition nests more than 1,000 deep. A binding that can never be active is accepted, and its page says so.
 - A typed context may use only the facts and values that the files have, and isn't saved.

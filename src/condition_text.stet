@@ -69,7 +69,7 @@ fn parse_term(edit input: scan.Scanner, edit names: Names) -> Condition {
   is_opposite = input.eat_token("!=")
   if not is_opposite and not input.eat_token("==") { return :ask(Question { fact }) }
 
-  value = names.add(parse_name("a value", edit input))
+  value = names.add(parse_value(edit input))
   names.values_of[fact].add(value)
   question = Question { fact, value }
   if is_opposite { opposite_of(:ask(question)) } else { :ask(question) }
@@ -79,13 +79,19 @@ fn parse_name(what: Str, edit input: scan.Scanner) -> Text {
   start = input
   word = input.eat_word(name_characters)
   if word is "" | "and" | "or" | "not" { fail expected(what, start) }
-
-  // As a value like any other, `x == false` would mean that x is on.
-  if word.lower_ascii() is "true" | "false" {
-    fail Mistake { message: "in place of '{word}', write a fact by itself or after 'not'" }
-  }
-
+  if word.lower_ascii() is "true" | "false" { fail misleading(word) }
   word
+}
+
+fn parse_value(edit input: scan.Scanner) -> Text {
+  word = parse_name("a value", edit input)
+  if word.lower_ascii() is "on" | "off" { fail misleading(word) }
+  word
+}
+
+// As a value like any other, `x == false` or `x == off` would mean that x is on.
+fn misleading(word: Str) -> Mistake {
+  Mistake { message: "in place of '{word}', write a fact by itself or after 'not'" }
 }
 
 pub fn describe(situation: Situation, names: Names) -> Text {
