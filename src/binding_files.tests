@@ -174,3 +174,16 @@ test "the rule that's named is the first that leaves the model no situation" (fi
   _ = parse(model.saved(files, written)) catch e { reported = e.problems.map(it => it.source) }
   expect reported == expected
 }
+
+test "a comment doesn't swallow the binding after a Unicode line separator" {
+  expect parse_one("// Help\u{2028}f1 -> help").bindings.size == 1
+}
+
+test "an invisible mark before a key doesn't make a longer sequence" {
+  expect mistakes_in("\u{fe0f} f1 -> help") == ["a.keys:1: '\u{fe0f}' doesn't name a key"]
+}
+
+test "no-break spaces don't make a condition part of the command" {
+  expect mistakes_in("f1 -> help\u{a0}when\u{a0}dialog")
+    == ["a.keys:1: expected plain spaces in 'help\u{a0}when\u{a0}dialog'"]
+}
