@@ -1,3 +1,4 @@
+import unicode
 import ./model { Fact, Files, World }
 import ./samples { Sample }
 
@@ -186,4 +187,39 @@ test "an invisible mark before a key doesn't make a longer sequence" {
 test "no-break spaces don't make a condition part of the command" {
   expect mistakes_in("f1 -> help\u{a0}when\u{a0}dialog")
     == ["a.keys:1: expected plain spaces in 'help\u{a0}when\u{a0}dialog'"]
+}
+
+fn characters_that_are(property: Str) -> List<Char> {
+  ranges = unicode.property_ranges(property) else panic("there's no such property")
+  var found = List<Char>()
+  for range in ranges.chunks(2) {
+    for code in range[0]..=range[1] {
+      found.push(Char.of(u32(code)) else panic("it's no character"))
+    }
+  }
+
+  found
+}
+
+fn is_refused_or_saves(text: Str) -> Bool {
+  loaded = parse_one(text) catch _ { return true }
+  loaded.bindings.map(it => "{strokes.spell(it.keys)}/{it.written_condition}")
+    == ["ctrl+k s/dialog"]
+}
+
+test "a line with characters that can't be seen is read as it looks, or refused" {
+  words = "ctrl+k s -> save when dialog".words().list()
+  var lines = List<Text>()
+  for at in 0..=words.size {
+    (before, after) = (words[..at].join(" "), words[at..])
+    for space in characters_that_are("White_Space") {
+      if not space.is_unsafe_to_print() { lines.push("{before} {after.join("{space}")}") }
+    }
+
+    for mark in characters_that_are("Default_Ignorable_Code_Point") {
+      lines.push("{before} {mark} {after.join(" ")}")
+    }
+  }
+
+  expect lines.first_where(line => not is_refused_or_saves(line)) is none
 }

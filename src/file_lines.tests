@@ -6,6 +6,9 @@ table Piece | text: Str {
   tab       | "\t"
   lf        | "\n"
   cr        | "\r"
+  next_line | "\u{85}"
+  separator | "\u{2028}"
+  paragraph | "\u{2029}"
   accented  | "é"
 }
 
@@ -14,7 +17,7 @@ fn plainly_read(text: Str) -> List<(Int, Text)> {
   chars = text.char_list()
   var lines: List<Text> = [""], is_comment = false, previous = ' '
   for at, char in chars {
-    if char is '\r' | '\n' {
+    if char is '\r' | '\n' | '\u{85}' | '\u{2028}' | '\u{2029}' {
       if previous != '\r' or char != '\n' { lines.push("") }
       is_comment = false
     } else {
