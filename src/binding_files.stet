@@ -1,4 +1,5 @@
 // Turns the text of binding files into a keymap. README.md describes the format.
+import unicode
 import ./condition_text
 import ./conditions { Condition, Names, Situation, all_of, holds, opposite_of }
 import ./file_lines { BindingFile, Kind, Line, split_word }
@@ -201,6 +202,9 @@ fn parse_binding(text: Str, source: Source, priority: Int, edit names: Names) ->
     else fail Mistake { message: "expected keys before the ->" }
   (command, rest) = split_word(action)
   if command.is_empty() { fail Mistake { message: "expected a command after the ->" } }
+  if unicode.words(command).size != 1 {
+    fail Mistake { message: "expected plain spaces in '{command}'" }
+  }
 
   (keyword, written_condition) = split_word(rest)
   condition = match keyword {

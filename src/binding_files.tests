@@ -1,4 +1,3 @@
-import unicode
 import ./model { Fact, Files, World }
 import ./samples { Sample }
 

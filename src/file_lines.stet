@@ -57,11 +57,14 @@ fn line_from(written: Str, file: Size, name: Str, index: Size) -> Line? {
   Line { file, source, kind: kind_of(split_word(text).0), text }
 }
 
-// A CR by itself ends a line too, or a comment would swallow the bindings after it.
-fn split_lines(text: Str) -> List<Str> {
+// A CR by itself ends a line too, as do Unicode's line endings, or a comment would swallow the
+// bindings after it.
+fn split_lines(text: Str) -> List<Text> {
   claim every line in result { not line.has('\n') and not line.has('\r') }
 
-  text.trim_prefix("\u{feff}").lines().flat_map(line => line.split('\r').list())
+  var plain = text.trim_prefix("\u{feff}").replace("\r\n", "\n")
+  for ending in ["\u{85}", "\u{2028}", "\u{2029}"] { plain = plain.replace(ending, "\n") }
+  plain.split('\n').list().flat_map(line => line.split('\r').list()).map(line => "{line}")
 }
 
 // A // inside a word isn't a comment, since a command may hold a URL.

@@ -89,7 +89,9 @@ pub fn parse_stroke(written: Str) -> Stroke {
   }
 
   key = usual_name(rest)
-  is_character = key.char_list() is [char] and unicode.is_printable(char)
+  is_character = key.char_list() is [char]
+    and unicode.is_printable(char)
+    and not unicode.is_default_ignorable(char)
   if not is_character and not named_keys.has(key) {
     fail Mistake { message: "'{written}' doesn't name a key" }
   }
