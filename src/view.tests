@@ -279,3 +279,10 @@ test "the Clashes tab has a row for each conflict, which says if it's a clash" (
     it => "command{it.ahead} {if it.is_clash { "hides" } else { "starts" }} command{it.behind}"
   )
 }
+
+test "a sequence that's offered isn't cut in two, so that its start looks free" {
+  var app = App.new(keymap_of("ctrl+shift+k ctrl+shift+b -> a")), session = ui.Session.new((80, 24))
+  rows = screen_in(edit session, edit app, "\r").lines().map(row => "{row.trim()}")
+  expect rows.first_where(row => row.ends_with("ctrl+shift+k")) is none
+  expect rows.any(row => row.contains("ctrl+shift+k shift+b"))
+}
