@@ -286,3 +286,17 @@ test "a sequence that's offered isn't cut in two, so that its start looks free" 
   expect rows.first_where(row => row.ends_with("ctrl+shift+k")) is none
   expect rows.any(row => row.contains("ctrl+shift+k shift+b"))
 }
+
+test "each row of offers has only whole ones" (keys: Sequence, extra_columns: u8) {
+  var app = App.new(keymap_of("{keys.text()} -> a"))
+  var session = ui.Session.new((80 + Int(extra_columns), 40))
+  screen = screen_in(edit session, edit app, "\r")
+  below = screen.cut_text("free in every selected context").1 else panic("there are no offers")
+  shown = below.cut_text("─").0
+    .lines()
+    .flat_map(row => row.split_text("·").list())
+    .map(part => "{part.trim()}")
+  expect shown.filter(part => part != "")
+    == free_keys.free_near(app.keymap, app.keymap.bindings[0].keys, app.selected_contexts(), 8)
+      .map(offer => strokes.spell(offer))
+}
