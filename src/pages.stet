@@ -34,7 +34,7 @@ pub fn about(subject: Subject, sources: Sources) -> Page {
   }
 
   claim result.ends_with(
-    offer_line(free_keys.free_near(sources.keymap, about_keys, sources.selected, nearby_count))
+    offer_lines(free_keys.free_near(sources.keymap, about_keys, sources.selected, nearby_count))
   )
 
   match subject {
@@ -56,23 +56,29 @@ fn Page.add_group(edit self, label: Str, lines: [(Line, Subject?)]) {
   }
 }
 
-spec fn Page.ends_with(self, line: Line) -> Bool {
-  @entries.last() is some(entry) and entry.lines == [line]
+spec fn Page.ends_with(self, lines: [Line]) -> Bool {
+  @entries.last() is some(entry) and entry.lines == lines
 }
 
 fn Page.add_free_nearby(edit self, keys: [Stroke], sources: Sources) {
   claim (old @entries).is_prefix_of(@entries)
   claim @ends_with(
-    offer_line(free_keys.free_near(sources.keymap, keys, sources.selected, nearby_count))
+    offer_lines(free_keys.free_near(sources.keymap, keys, sources.selected, nearby_count))
   )
 
   @add_heading("Nearby, and free in every selected context")
-  @add(offer_line(free_keys.free_near(sources.keymap, keys, sources.selected, nearby_count)))
+  free = free_keys.free_near(sources.keymap, keys, sources.selected, nearby_count)
+  @entries.push(Entry { lines: offer_lines(free) })
 }
 
-fn offer_line(free: [List<Stroke>]) -> Line {
-  if free.is_empty() { return Line { text: "Nothing is free.", tone: :muted } }
-  Line { text: free.map(found => spell(found)).join("  ·  "), tone: :good }
+// A sequence has a line to itself. If it were wrapped at a space, its start would look free.
+fn offer_lines(free: [List<Stroke>]) -> List<Line> {
+  first = free.first() else return [Line { text: "Nothing is free.", tone: :muted }]
+  if first.size > 1 {
+    return free.map(found => Line { text: spell(found), tone: :good })
+  }
+
+  [Line { text: free.map(found => spell(found)).join("  ·  "), tone: :good }]
 }
 
 fn full_name(binding: Binding) -> Text {

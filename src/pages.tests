@@ -222,7 +222,8 @@ test "both kinds of page answer for each selected context, and offer only keys t
         .filter_map(entry => entry.lines[0].label)
         .filter(label => label.starts_with("C"))
       == selected.map(context => context.name)
-    for offer in each_page.entries[each_page.entries.size - 1].lines[0].text.split_text("  ·  ") {
+    offered = each_page.entries[each_page.entries.size - 1].lines
+    for offer in offered.flat_map(line => line.text.split_text("  ·  ").map(part => "{part}")) {
       expect not taken.any(used => used.starts_with("{offer} ") or "{offer} ".starts_with(used))
     }
   }
