@@ -300,3 +300,27 @@ test "each row of offers has only whole ones" (keys: Sequence, extra_columns: u8
     == free_keys.free_near(app.keymap, app.keymap.bindings[0].keys, app.selected_contexts(), 8)
       .map(offer => strokes.spell(offer))
 }
+
+// Opens a page on the smallest screen, and returns the words that moving down it never shows.
+fn words_never_shown(text: Str, keys: Str) -> List<Text> {
+  var app = App.new(keymap_of(text)), session = ui.Session.new((80, 24))
+  var shown = screen_in(edit session, edit app, keys)
+  loop {
+    row = app.trail[0].row
+    shown.add(screen_in(edit session, edit app, down))
+    if app.trail[0].row == row { break }
+  }
+
+  app.trail[0].page.entries
+    .flat_map(entry => entry.lines)
+    .flat_map(line => line.text.words().map(word => "{word}"))
+    .filter(word => not shown.contains(word))
+}
+
+fn modes(count: Size) -> Text {
+  List.filled_by(count, n => "always team{n}.mode == view or team{n}.mode == edit\n").join("")
+}
+
+test "all of an example that's taller than the screen can be read" {
+  expect words_never_shown("{modes(120)}f1 -> a\nf1 -> b", "\r") == []
+}
