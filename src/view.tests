@@ -324,3 +324,13 @@ fn modes(count: Size) -> Text {
 test "all of an example that's taller than the screen can be read" {
   expect words_never_shown("{modes(120)}f1 -> a\nf1 -> b", "\r") == []
 }
+
+test "moving down a page shows all of it, whichever part is long" (
+  rules: u8,
+  facts: u8,
+  is_key_page: Bool,
+) {
+  condition = List.filled_by(Int(facts) + 1, n => "panel{n}.open").join(" or ")
+  text = "{modes(rules)}ctrl+a -> a when {condition}\nctrl+a -> b when {condition.replace("open", "busy")}"
+  expect words_never_shown(text, if is_key_page { "2 " } else { "\r" }) == []
+}
