@@ -3,6 +3,7 @@ part view/clashes, view/commands, view/contexts, view/keys, view/page
 
 import extra/term_ui as ui
 import extra/tui { Run, Style }
+import unicode/wrapping
 import ./app { App, Board, Prompt, Tab, Visit }
 import ./conflicts { Conflict }
 import ./explorer { Explorer }
