@@ -58,7 +58,7 @@ spec fn starts(short: [Stroke], long: [Stroke]) -> Bool {
 }
 
 // The keys are a complete shortcut and also the start of a longer one, whatever their conditions.
-spec fn is_shared_start(keymap: Keymap, keys: [Stroke]) -> Bool {
+pub spec fn is_shared_start(keymap: Keymap, keys: [Stroke]) -> Bool {
   (any binding in keymap.bindings { binding.keys == keys })
     and any binding in keymap.bindings { starts(keys, binding.keys) }
 }

@@ -37,6 +37,9 @@ pub fn about(subject: Subject, sources: Sources) -> Page {
     offer_lines(free_keys.free_near(sources.keymap, about_keys, sources.selected, nearby_count))
   )
 
+  claim if subject is :binding(id) { result.has_conflicts_of(id, sources) }
+  claim if subject is :keys(keys) { summary(keys, sources).is_prefix_of(result.entries) }
+
   match subject {
     :binding(id) => binding_page(id, sources)
     :keys(keys) => keys_page(keys, sources)
@@ -51,6 +54,8 @@ fn Page.add_heading(edit self, text: Str) { @add(Line { text, tone: :heading }) 
 
 // Adds an entry for each line, and labels the first.
 fn Page.add_group(edit self, label: Str, lines: [(Line, Subject?)]) {
+  claim (old @entries).is_prefix_of(@entries)
+
   for at, (line, link) in lines {
     @add(Line { ..line, label: if at == 0 { label } else { "" } }, link)
   }

@@ -1,13 +1,17 @@
 // The page about one binding.
 part of pages
 
-fn binding_page(id: BindingId, sources: Sources) -> Page {
-  // Each of its conflicts is there, whichever contexts are selected.
-  claim every conflict in sources.conflicts {
+// Each of its conflicts is there, whichever contexts are selected.
+spec fn Page.has_conflicts_of(self, id: Int, sources: Sources) -> Bool {
+  every conflict in sources.conflicts {
     if conflict.ahead == id or conflict.behind == id {
-      any entry in result.entries { reports(entry, conflict, id) }
+      any entry in @entries { reports(entry, conflict, id) }
     }
   }
+}
+
+fn binding_page(id: BindingId, sources: Sources) -> Page {
+  claim result.has_conflicts_of(id, sources)
 
   binding = sources.keymap.bindings[id]
   var page = Page { title: "{binding.command} on {spell(binding.keys)}" }

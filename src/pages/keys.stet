@@ -9,26 +9,40 @@ table usage_line(usage: Usage) -> Line {
   :cut_short => Line { text: "Not free, since it starts with a complete shortcut.", tone: :warning }
 }
 
-fn keys_page(keys: [Stroke], sources: Sources) -> Page {
-  claim result.entries.first() is some(entry)
+// Says how the keys are used. A shortcut that starts a longer one gets a warning too, even if it's
+// free in the selected contexts.
+fn summary(keys: [Stroke], sources: Sources) -> List<Entry> {
+  claim result.first() is some(entry)
     and entry.lines == [usage_line(free_keys.usage(sources.keymap, keys, sources.selected))]
+  claim (result is [_, warning] and warning.lines is [line] and line.tone == :bad)
+    == free_keys.is_shared_start(sources.keymap, keys)
 
   keymap = sources.keymap
-  var page = Page { title: spell(keys) }
-  page.add(usage_line(free_keys.usage(keymap, keys, sources.selected)))
+  usage = Entry { lines: [usage_line(free_keys.usage(keymap, keys, sources.selected))] }
+  related = keymap.overlapping(keys)
+  is_bound = related.any(id => keymap.bindings[id].keys.size == keys.size)
+  longer = related.filter(id => keymap.bindings[id].keys.size > keys.size)
+  if not is_bound or longer.is_empty() { return [usage] }
 
+  text = "It's bound by itself, and is also the start of {longer.size.with_noun("longer shortcut", "longer shortcuts")}."
+  [usage, Entry { lines: [Line { text, tone: :bad }] }]
+}
+
+fn keys_page(keys: [Stroke], sources: Sources) -> Page {
+  claim summary(keys, sources).is_prefix_of(result.entries)
+
+  keymap = sources.keymap
   related = keymap.overlapping(keys).sorted_by(id => rank(keymap.bindings[id], id))
   shorter = related.filter(id => keymap.bindings[id].keys.size < keys.size)
   exact = related.filter(id => keymap.bindings[id].keys.size == keys.size)
   longer = related.filter(id => keymap.bindings[id].keys.size > keys.size)
-  if not exact.is_empty() and not longer.is_empty() {
-    text = "It's bound by itself, and is also the start of {longer.size.with_noun("longer shortcut", "longer shortcuts")}."
-    page.add(Line { text, tone: :bad })
-  }
 
+  var page = Page { title: spell(keys), entries: summary(keys, sources) }
   page.add_heading("What wins")
   complete = shorter + exact
   for context in sources.selected {
+    invariant summary(keys, sources).is_prefix_of(page.entries)
+
     page.add_group(context.name, outcomes_in(context, keys, complete, longer, keymap))
   }
 
@@ -92,6 +106,8 @@ fn any_is_active(ids: [BindingId], keymap: Keymap) -> Condition {
 }
 
 fn Page.add_bindings(edit self, heading: Str, ids: [BindingId], keymap: Keymap) {
+  claim (old @entries).is_prefix_of(@entries)
+
   if ids.is_empty() { return }
   @add_heading(heading)
   for id in ids {
