@@ -4,6 +4,9 @@
 - **What does a binding file look like?** SPEC.md gives no format, so the program reads a plain one of its own, a binding to a line. An application's own files would have to be converted.
 - **Which binding wins?** SPEC.md doesn't say. A complete shortcut runs at once, so it hides any longer one that it starts, whatever their priorities. On the same keys, the higher priority wins, and then the binding that was loaded later. An application that waits to see if a sequence goes on would have the same clashes, but other winners.
 - **Does "always reported" cover conditions that exclude each other?** It's read that way. A shortcut that starts a longer one is reported even then, but it isn't called a clash. If no selected context uses the keys, the keyboard shows them as free, with no `!`, and the report is on their page and the Clashes tab.
+- **Should a misspelled context in a file be refused?** `context Table: selection == tabel` loads, and every table shortcut then looks free in it. A typed context like that is refused. Refusing it in a file would also refuse a real context that has no bindings yet, unless the files declared their facts and values.
+- **Should `#` start a comment?** It's a key, so someone who tries to comment a line out with `# j -> save` binds the sequence `shift+3 j`. Such a line could be refused, and the key spelled `shift+3` there.
+- **Should an example leave out facts that have no part in the clash?** It's a whole situation, so it lists every fact that an `always` rule keeps on. With such a rule from each team, the few that matter are hard to find, and the Clashes tab cuts the example short. The binding's page has all of it.
 - **Which keyboard?** A US one. It decides which keys are nearby, and that `ctrl+?` is `ctrl+shift+/`.
 
 ## Rules that must always hold
@@ -19,8 +22,8 @@
 - Two bindings clash even if they run the same command, or a third hides them both.
 - Keys ignore case, so `K` is `k` and not `shift+k`. Facts, values and contexts don't.
 - `control`, `option`, `command`, `meta`, `super`, `win`, `esc`, `return`, `bksp`, `ins`, `del`, `pgup` and `pgdn` are accepted as other names.
-- A command is one word. A fact or a value is made of ASCII letters, digits, `_`, `.` and `-`, and can't be `true` or `false`. A value can't be `on` or `off` either.
-- Only `//` starts a comment. `#` is a key, so `# j -> save` binds the sequence `shift+3 j`.
+- A command is one word, with no space of any kind inside it. An invisible character isn't a key. A fact or a value is made of ASCII letters, digits, `_`, `.` and `-`, and can't be `true` or `false`. A value can't be `on` or `off` either.
+- Only `//` starts a comment. A line ends at LF, CR, CR LF, U+0085, U+2028 or U+2029.
 - Loading is refused if the rules leave no situation possible, a context can never happen, two contexts share a name, a file is given twice, or a condition nests more than 1,000 deep. A binding that can never be active is accepted, and its page says so.
 - A typed context may use only the facts and values that the files have, and isn't saved.
 - A search looks for each of its words in the command's name, in any case.
