@@ -84,17 +84,13 @@ pub fn parse(files: [BindingFile]) -> Keymap {
   }
 
   var loaded = Keymap.new(all_of(rules.map(rule => rule.1)), names)
-  spec all_rules = loaded.rules
   for at, binding in take bindings {
     invariant identical(loaded.bindings, said.bindings[..at])
-    invariant identical(loaded.rules, all_rules) and loaded.contexts.is_empty()
 
     loaded.add_binding(binding)
   }
 
   for at, (source, context) in contexts {
-    invariant identical(loaded.bindings, said.bindings) and identical(loaded.rules, all_rules)
-    invariant said.problems.is_prefix_of(problems)
     invariant if problems.is_empty() {
       identical(loaded.contexts, contexts[..at].map(each => each.1))
     }

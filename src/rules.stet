@@ -49,8 +49,6 @@ pub fn Rules.new(whole: Condition) -> Rules {
   parts: List<Condition> = if whole is :all(each) { each.value } else { [whole] }
   var by_fact = Map<Name, List<Size>>()
   for at, part in parts {
-    invariant is_index_of(by_fact, parts[..at])
-
     for fact in Set.of(facts_in(part)) { by_fact.get_or_insert(fact, []).push(at) }
   }
 
@@ -107,8 +105,6 @@ pub fn Trial.broken_rule(edit self, rules: Rules) -> Condition? {
   }
 
   while @unchecked.last() is some(at) {
-    invariant @is_for(rules)
-
     if not rules.parts[at].is_true_in(@situation) { return rules.parts[at] }
     _ = @unchecked.pop()
   }

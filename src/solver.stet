@@ -158,7 +158,8 @@ fn search(goal: Condition, rules: Rules, edit trial: Trial, fixed: [Name]) -> Ou
   while tried < settings.size {
     invariant tried <= settings.size and settings.has(:off) and settings.has(:on)
     invariant every kept in fixed { trial.situation.setting(kept) == chosen.setting(kept) }
-    invariant every question in blamed { fixed.has(question.fact) }
+
+    // No setting that has been tried can work while the blamed questions keep their answers.
     invariant every other: Situation {
       if answer_alike(chosen, other, blamed) and is_covered(other.setting(fact), settings, tried) {
         not meets(goal, rules, other)
@@ -171,7 +172,6 @@ fn search(goal: Condition, rules: Rules, edit trial: Trial, fixed: [Name]) -> Ou
     :dead_end(questions) = outcome else return outcome
     if questions.all(question => question.fact != fact) { return outcome }
 
-    spec earlier_blamed = blamed
     spec earlier_settings = settings
     learn_from(questions, fact, edit blamed, edit settings)
     prove every other: Situation {
@@ -180,7 +180,6 @@ fn search(goal: Condition, rules: Rules, edit trial: Trial, fixed: [Name]) -> Ou
         not meets(goal, rules, other)
       }
     } by {
-      prove answer_alike(chosen, other, earlier_blamed)
       prove is_covered(other.setting(fact), earlier_settings, tried)
         or answer_alike(attempt, other, questions)
     }

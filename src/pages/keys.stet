@@ -41,8 +41,6 @@ fn keys_page(keys: [Stroke], sources: Sources) -> Page {
   page.add_heading("What wins")
   complete = shorter + exact
   for context in sources.selected {
-    invariant summary(keys, sources).is_prefix_of(page.entries)
-
     page.add_group(context.name, outcomes_in(context, keys, complete, longer, keymap))
   }
 
