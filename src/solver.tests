@@ -62,7 +62,7 @@ fn for_team(team: Int, rule: When) -> Text {
   "({rule.text().replace("selection", "t{team}.selection").replace("notes", "t{team}.notes")})"
 }
 
-test "forty teams can keep their rules just if one can, in whatever order they come" (seed: u64) {
+fn forty_teams_match_one(seed: u64) -> Bool {
   var rng = random.new(seed), teams = List.filled_by(40, team => team), written = List<Text>()
 
   // A rule gives a choice, and the next may take back one side of it.
@@ -77,6 +77,14 @@ test "forty teams can keep their rules just if one can, in whatever order they c
     written.append(teams.map(team => for_team(team, rule)))
   }
 
-  expect is_possible(written.join(" and "))
+  is_possible(written.join(" and "))
     == model.worlds_allowed_by([]).any(world => rules.all(rule => world.meets(rule)))
+}
+
+test "forty teams can keep their rules just if one can, in whatever order they come" (seed: u64) {
+  expect forty_teams_match_one(seed)
+}
+
+test "teams that pull a shared fact both ways don't undo each other's work for ever" {
+  expect forty_teams_match_one(11003012476438889021)
 }
