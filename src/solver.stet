@@ -3,7 +3,7 @@
 // The search only chooses facts that make the condition or a rule false. A dead end says which
 // questions are to blame. If none is about the latest choice, its other settings are skipped.
 // Without that, each unrelated binding on a crowded key would double the time. A choice that's
-// skipped keeps its setting, so that it needn't be worked out again.
+// skipped keeps its setting, and a dead end is remembered, so that neither is worked out again.
 import ./conditions { Condition, Name, Question, Setting, Situation, all_of, anywhere, holds }
 import ./rules { Rules, Trial }
 
@@ -15,8 +15,8 @@ pub fn Solver.new(whole: Condition) -> Solver {
   claim identical(result.rules.whole, whole)
 
   rules = Rules.new(whole)
-  var start = Trial.new(rules)
-  _ = search(anywhere(), rules, edit start, fixed: [])
+  var start = Trial.new(rules), lessons = List<Lesson>()
+  _ = search(anywhere(), rules, edit start, edit lessons, fixed: [])
   Solver { rules, start }
 }
 
@@ -27,8 +27,8 @@ pub spec fn meets(goal: Condition, rules: Rules, situation: Situation) -> Bool {
 pub fn Solver.can_be_true(self, goal: Condition) -> Bool {
   claim result == any situation: Situation { meets(goal, @rules, situation) }
 
-  var trial = copy @start
-  search(goal, @rules, edit trial, fixed: []) is :found
+  var trial = copy @start, lessons = List<Lesson>()
+  search(goal, @rules, edit trial, edit lessons, fixed: []) is :found
 }
 
 // The same, with no rules.
@@ -44,8 +44,8 @@ pub fn Solver.example_of(self, goal: Condition) -> Situation? {
     every situation: Situation { not meets(goal, @rules, situation) }
   }
 
-  var trial = copy @start
-  match search(goal, @rules, edit trial, fixed: []) {
+  var trial = copy @start, lessons = List<Lesson>()
+  match search(goal, @rules, edit trial, edit lessons, fixed: []) {
     :found => simplified(trial.situation, all_of([goal, @rules.whole]))
     :dead_end(_) => none
   }
@@ -75,6 +75,57 @@ spec fn rules_out(goal: Condition, rules: Rules, chosen: Situation, blamed: [Que
   every other: Situation {
     if answer_alike(chosen, other, blamed) { not meets(goal, rules, other) }
   }
+}
+
+// A dead end: the questions that were to blame, and those of them whose answer was yes.
+data Lesson { blamed: List<Question>, affirmed: List<Question> }
+
+fn Lesson.applies_to(self, situation: Situation) -> Bool {
+  @blamed.all(question => situation.answers_yes(question) == @affirmed.has(question))
+}
+
+fn Lesson.is_about(self, facts: [Name]) -> Bool {
+  @blamed.all(question => facts.has(question.fact))
+}
+
+spec fn are_sound(lessons: [Lesson], goal: Condition, rules: Rules) -> Bool {
+  every lesson in lessons {
+    every situation: Situation {
+      if lesson.applies_to(situation) { not meets(goal, rules, situation) }
+    }
+  }
+}
+
+// A longer lesson seldom applies again, and each one is read at every step.
+const max_lesson_size = 6
+
+fn remember(blamed: [Question], situation: Situation, edit lessons: List<Lesson>) {
+  claim every lesson in lessons {
+    (old lessons).has(lesson) or every other: Situation {
+      if lesson.applies_to(other) { answer_alike(situation, other, blamed) }
+    }
+  }
+
+  var questions = List<Question>()
+  for at, question in blamed {
+    invariant every each: Question { questions.has(each) == blamed[..at].has(each) }
+
+    questions.push_unique(question)
+    if questions.size > max_lesson_size { return }
+  }
+
+  affirmed = questions.filter(question => situation.answers_yes(question))
+  learned = Lesson { blamed: questions, affirmed }
+  prove every question in blamed {
+    learned.blamed.has(question)
+      and learned.affirmed.has(question) == situation.answers_yes(question)
+  }
+
+  prove every other: Situation {
+    if learned.applies_to(other) { answer_alike(situation, other, blamed) }
+  }
+
+  lessons.push_unique(learned)
 }
 
 // Returns questions whose answers in this situation are enough to decide the condition.
@@ -118,9 +169,15 @@ fn with_setting(take situation: Situation, fact: Name, setting: Setting) -> Situ
 }
 
 // Changes the trial until the goal and the rules are true, and leaves the fixed facts as they are.
-fn search(goal: Condition, rules: Rules, edit trial: Trial, fixed: [Name]) -> Outcome {
-  proved require trial.is_for(rules)
-  claim trial.is_for(rules)
+fn search(
+  goal: Condition,
+  rules: Rules,
+  edit trial: Trial,
+  edit lessons: List<Lesson>,
+  fixed: [Name],
+) -> Outcome {
+  proved require trial.is_for(rules) and are_sound(lessons, goal, rules)
+  claim trial.is_for(rules) and are_sound(lessons, goal, rules)
   claim every fact in fixed {
     trial.situation.setting(fact) == (old trial).situation.setting(fact)
   }
@@ -129,6 +186,11 @@ fn search(goal: Condition, rules: Rules, edit trial: Trial, fixed: [Name]) -> Ou
   claim if result is :dead_end(blamed) {
     rules_out(goal, rules, (old trial).situation, blamed)
       and every question in blamed { fixed.has(question.fact) }
+  }
+
+  if lessons.first_where(it => it.applies_to(trial.situation) and it.is_about(fixed))
+      is some(lesson) {
+    return :dead_end(lesson.blamed)
   }
 
   // The rules come last, so that the search begins with the facts that were asked about.
@@ -157,6 +219,8 @@ fn search(goal: Condition, rules: Rules, edit trial: Trial, fixed: [Name]) -> Ou
   var blamed = List<Question>(), tried: Size = 0
   while tried < settings.size {
     invariant tried <= settings.size and settings.has(:off) and settings.has(:on)
+    invariant are_sound(lessons, goal, rules)
+    invariant every question in blamed { fixed.has(question.fact) }
     invariant every kept in fixed { trial.situation.setting(kept) == chosen.setting(kept) }
 
     // No setting that has been tried can work while the blamed questions keep their answers.
@@ -168,9 +232,13 @@ fn search(goal: Condition, rules: Rules, edit trial: Trial, fixed: [Name]) -> Ou
 
     trial.set(fact, settings[tried], rules)
     spec attempt = trial.situation
-    outcome = search(goal, rules, edit trial, fixed + [fact])
+    outcome = search(goal, rules, edit trial, edit lessons, fixed + [fact])
     :dead_end(questions) = outcome else return outcome
-    if questions.all(question => question.fact != fact) { return outcome }
+    if questions.all(question => question.fact != fact) {
+      prove rules_out(goal, rules, trial.situation, questions)
+      remember(questions, trial.situation, edit lessons)
+      return outcome
+    }
 
     spec earlier_settings = settings
     learn_from(questions, fact, edit blamed, edit settings)
@@ -187,6 +255,8 @@ fn search(goal: Condition, rules: Rules, edit trial: Trial, fixed: [Name]) -> Ou
     tried += 1
   }
 
+  prove rules_out(goal, rules, trial.situation, blamed)
+  remember(blamed, trial.situation, edit lessons)
   :dead_end(blamed)
 }
 
