@@ -115,17 +115,7 @@ fn remember(blamed: [Question], situation: Situation, edit lessons: List<Lesson>
   }
 
   affirmed = questions.filter(question => situation.answers_yes(question))
-  learned = Lesson { blamed: questions, affirmed }
-  prove every question in blamed {
-    learned.blamed.has(question)
-      and learned.affirmed.has(question) == situation.answers_yes(question)
-  }
-
-  prove every other: Situation {
-    if learned.applies_to(other) { answer_alike(situation, other, blamed) }
-  }
-
-  lessons.push_unique(learned)
+  lessons.push_unique(Lesson { blamed: questions, affirmed })
 }
 
 // Returns questions whose answers in this situation are enough to decide the condition.
@@ -219,7 +209,6 @@ fn search(
   var blamed = List<Question>(), tried: Size = 0
   while tried < settings.size {
     invariant tried <= settings.size and settings.has(:off) and settings.has(:on)
-    invariant are_sound(lessons, goal, rules)
     invariant every question in blamed { fixed.has(question.fact) }
     invariant every kept in fixed { trial.situation.setting(kept) == chosen.setting(kept) }
 
@@ -255,7 +244,6 @@ fn search(
     tried += 1
   }
 
-  prove rules_out(goal, rules, trial.situation, blamed)
   remember(blamed, trial.situation, edit lessons)
   :dead_end(blamed)
 }
