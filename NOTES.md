@@ -1,13 +1,9 @@
 # Notes
 
 ## Open questions
-- **What does a binding file look like?** SPEC.md gives no format, so the program reads a plain one of its own, a binding to a line. An application's own files would have to be converted.
-- **Which binding wins?** SPEC.md doesn't say. A complete shortcut runs at once, so it hides any longer one that it starts, whatever their priorities. On the same keys, the higher priority wins, and then the binding that was loaded later. An application that waits to see if a sequence goes on would have the same clashes, but other winners.
-- **Does "always reported" cover conditions that exclude each other?** It's read that way. A shortcut that starts a longer one is reported even then, but it isn't called a clash. If no selected context uses the keys, the keyboard shows them as free, with no `!`, and the report is on their page and the Clashes tab.
 - **Should a misspelled context in a file be refused?** `context Table: selection == tabel` loads, and every table shortcut then looks free in it. A typed context like that is refused. Refusing it in a file would also refuse a real context that has no bindings yet, unless the files declared their facts and values.
 - **Should `#` start a comment?** It's a key, so someone who tries to comment a line out with `# j -> save` binds the sequence `shift+3 j`. Such a line could be refused, and the key spelled `shift+3` there.
 - **Should an example leave out facts that have no part in the clash?** It's a whole situation, so it lists every fact that an `always` rule keeps on. With such a rule from each team, the few that matter are hard to find, and the Clashes tab cuts the example short. The binding's page has all of it.
-- **Which keyboard?** A US one. It decides which keys are nearby, and that `ctrl+?` is `ctrl+shift+/`.
 
 ## Rules that must always hold
 1. Two bindings are said to clash only if their conditions can be true together, and no such clash is missed.
@@ -18,6 +14,11 @@
 6. No binding is silently left out. If a file or a line can't be read, I'm told where, and get no answers from the rest.
 
 ## Other rules
+- The program reads only its own format, which README.md gives. An application's own files have to be converted.
+- A complete shortcut runs at once, so it hides any longer one that it starts, whatever their priorities. On the same keys, the higher priority wins, and then the binding that was loaded later.
+- A shortcut that starts a longer one is reported even if their conditions exclude each other, but then it isn't called a clash. If no selected context uses the keys, the keyboard shows them as free, with no `!`, and the report is on their page and the Clashes tab.
+- The keyboard is a US one. It decides which keys are nearby, and that `ctrl+?` is `ctrl+shift+/`.
+- A page's title is cut at the screen's width.
 - A context leaves open every fact that it doesn't mention. So a binding for dialogs counts as used in "selection == table", unless the context or a rule excludes dialogs.
 - Two bindings clash even if they run the same command, or a third hides them both.
 - Keys ignore case, so `K` is `k` and not `shift+k`. Facts, values and contexts don't.
