@@ -334,3 +334,42 @@ test "moving down a page shows all of it, whichever part is long" (
   text = "{modes(rules)}ctrl+a -> a when {condition}\nctrl+a -> b when {condition.replace("open", "busy")}"
   expect words_never_shown(text, if is_key_page { "2 " } else { "\r" }) == []
 }
+
+// Returns the smallest screen after these keys are typed, with one space between a row's words.
+fn small_screen(text: Str, keys: Str) -> Text {
+  var app = App.new(keymap_of(text)), session = ui.Session.new((80, 24))
+  tidied(screen_in(edit session, edit app, keys))
+}
+
+fn tidied(screen: Str) -> Text {
+  screen.lines().map(row => row.words().list().join(" ")).join("\n")
+}
+
+const ctrl_d = "\x04"
+const warning_words = "is unmatched: taken keys may look free. See the Contexts tab."
+
+const misspelled = """
+  context Table: selection == tabel
+  ctrl+d -> table.fill_down when selection == table
+  """
+
+test "a misspelled context has a mark on the Contexts tab, and once it's ticked, above it" {
+  expect small_screen(misspelled, "4").contains("[ ] Table ? selection == tabel")
+  expect small_screen(misspelled, "4 ").contains("Selected contexts: Table ?\n")
+}
+
+test "a key that's free in a misspelled context has the mark, or the warning too if it's ticked" {
+  unticked = small_screen(misspelled, "2{ctrl_d}")
+  expect unticked.contains("A complete shortcut.") and unticked.contains("\nTable ? free\n")
+  expect not unticked.contains(warning_words)
+
+  ticked = small_screen(misspelled, "4 2{ctrl_d}")
+  expect ticked.contains("Free in every selected context.") and ticked.contains(warning_words)
+}
+
+test "once the context is corrected, there's no mark or warning" {
+  corrected = misspelled.replace("tabel", "table")
+  screen = small_screen(corrected, each("4 ", "4 1", "4 1\r", "4 2{ctrl_d} "))
+  expect not screen.contains("?") and not screen.contains("unmatched")
+  expect small_screen(corrected, "4 2{ctrl_d}").contains("\nTable table.fill_down when")
+}
