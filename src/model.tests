@@ -68,6 +68,16 @@ fn When.operand(self) -> Text {
   if self is :either(_, _) { "({@text()})" } else { @text() }
 }
 
+// Returns its facts, and its comparisons as in "dialog == table".
+pub fn When.terms(self) -> List<Text> {
+  match self {
+    :on(fact) => [fact.name]
+    :equals(fact, value) | :differs(fact, value) => [fact.name, "{fact.name} == {value.name}"]
+    :opposite(a) | :in_parentheses(a) => a.terms()
+    :both(a, b) | :either(a, b) => a.terms() + b.terms()
+  }
+}
+
 pub fn World.meets(self, when: When?) -> Bool {
   match when else return true {
     :on(fact) => @states[Int(fact)] != :off
@@ -128,6 +138,22 @@ pub fn Application.bindings(self) -> List<Binding> {
   }
 
   bindings
+}
+
+// Returns the context's facts and comparisons that no binding or rule has, each of them once.
+pub fn Application.unmatched_in(self, context: When) -> List<Text> {
+  var terms = Set.of(context.terms()).keys()
+  for when in @bindings().filter_map(binding => binding.when) {
+    terms.retain(term => not when.terms().has(term))
+  }
+
+  for file in @files {
+    if file.rule is some(:always(when) | :forbids(when)) {
+      terms.retain(term => not when.terms().has(term))
+    }
+  }
+
+  terms
 }
 
 // Returns the position of the binding whose command runs.
@@ -235,10 +261,11 @@ pub fn Application.possible(self, contexts: [When]) -> List<When> {
   contexts.filter(context => not @worlds_in([context]).is_empty())
 }
 
-// The keymap has those of the contexts that can happen, named "C0", "C1" and so on.
-pub fn Application.load(self, contexts: [When] = []) -> Keymap {
+// The keymap has those of the contexts that can happen, named "C0", "C1" and so on, and then the
+// suffix.
+pub fn Application.load(self, contexts: [When] = [], suffix: Str = "") -> Keymap {
   var text = ""
-  for at, context in @possible(contexts) { text.add("context C{at}: {context.text()}\n") }
+  for at, context in @possible(contexts) { text.add("context C{at}{suffix}: {context.text()}\n") }
   files = [BindingFile { name: "contexts.keys", text }] + saved(@files, written(@files))
   binding_files.parse(files) catch e { panic("{e.problems}") }
 }

@@ -4,6 +4,7 @@ import ./samples { Sample }
 
 const up = "\x1b[A"
 const down = "\x1b[B"
+const page_down = "\x1b[6~"
 const escape = "\x1b"
 
 const bindings = """
@@ -372,4 +373,46 @@ test "once the context is corrected, there's no mark or warning" {
   screen = small_screen(corrected, each("4 ", "4 1", "4 1\r", "4 2{ctrl_d} "))
   expect not screen.contains("?") and not screen.contains("unmatched")
   expect small_screen(corrected, "4 2{ctrl_d}").contains("\nTable table.fill_down when")
+}
+
+// Checks each row that begins with a context's name, and that no other row calls a key free.
+fn expect_marks(screen: Str, is_unmatched: [Bool]) {
+  for row in tidied(screen).lines() {
+    words = row.trim_prefix("[ ]").trim_prefix("[x]").words().list()
+    if words.first()?.strip_prefix("C")?.to_int() is some(at) {
+      expect words.has("?") == is_unmatched[at]
+    } else if words.last() == "free" {
+      expect words == ["Anywhere", "free"]
+    }
+  }
+}
+
+type Choices = List<(When, Bool)> where 1 <= it.size <= 4
+
+test "just the unmatched contexts have a mark, and just their ticks bring the warning" (
+  sample: Sample,
+  choices: Choices,
+  extra_words: u8,
+  keys: Sequence,
+) {
+  application = sample.application()
+  possible = choices.filter(choice => not application.possible([choice.0]).is_empty())
+  is_unmatched = possible.map(choice => not application.unmatched_in(choice.0).is_empty())
+  needs_warning = possible.any(it => it.1 and not application.unmatched_in(it.0).is_empty())
+
+  suffix = " word".repeat(extra_words % 16)
+  var app = App.new(application.load(possible.map(choice => choice.0), suffix))
+  var session = ui.Session.new((80, 24))
+  ticks = possible.map(choice => if choice.1 { " {down}" } else { down }).join("")
+  expect_marks(screen_in(edit session, edit app, "4{ticks}"), is_unmatched)
+
+  // Each of the first two tabs, and each way to open a page.
+  for opening in ["1", "1\r", "2/{keys.text()}\r", "2 ", "3\r"] {
+    for typed in [opening, page_down, page_down] {
+      screen = screen_in(edit session, edit app, typed)
+      expect_marks(screen, is_unmatched)
+      is_answering = opening != "3\r" or not app.conflicts.is_empty()
+      expect screen.contains(warning_words) == (needs_warning and is_answering)
+    }
+  }
 }
