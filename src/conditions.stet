@@ -56,6 +56,30 @@ pub fn Condition.is_true_in(self, situation: Situation) -> Bool {
   }
 }
 
+// A condition's terms are its facts, as questions with no value, and its comparisons.
+pub spec fn has_term(condition: Condition, term: Question) -> Bool {
+  match condition {
+    :ask(question) => term.fact == question.fact and (term.value is none or term == question)
+    :opposite(inner) => has_term(inner, term)
+    :all(parts) | :either(parts) => any part in parts { has_term(part, term) }
+  }
+}
+
+pub fn terms_in(condition: Condition) -> List<Question> {
+  claim every term: Question { result.has(term) == has_term(condition, term) }
+
+  match condition {
+    :ask(question) if question.value is none => [question]
+    :ask(question) => [Question { fact: question.fact }, question]
+    :opposite(inner) => terms_in(inner)
+    :all(parts) | :either(parts) => {
+      var terms = List<Question>()
+      for part in parts { terms.append(terms_in(part)) }
+      terms
+    }
+  }
+}
+
 pub fn all_of(take parts: List<Condition>) -> Condition { :all(Frozen.of(parts)) }
 
 pub fn any_of(take parts: List<Condition>) -> Condition { :either(Frozen.of(parts)) }

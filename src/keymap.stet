@@ -1,5 +1,5 @@
 // All that the binding files say about an application.
-import ./conditions { Condition, Names, Situation, all_of, holds }
+import ./conditions { Condition, Names, Question, Situation, all_of, has_term, holds, terms_in }
 import ./solver { Solver }
 import ./strokes { Mistake, Stroke }
 
@@ -32,6 +32,7 @@ pub type Keymap {
   pub readonly names: Names,
   by_first_stroke: Map<Stroke, List<BindingId>> = Map(),
   solver: Solver,
+  terms_in_use: Set<Question>,
 }
   claim identical(@solver.rules.whole, @rules)
   claim every _, ids in @by_first_stroke {
@@ -39,6 +40,9 @@ pub type Keymap {
   }
   claim every id, binding in @bindings {
     @by_first_stroke.get(binding.keys[0]) is some(ids) and ids.has(id)
+  }
+  claim every term: Question {
+    @terms_in_use.has(term) == is_in_use(@bindings, @rules, term)
   }
   // Every key would look free in a context that can't happen.
   claim every context in @contexts { is_possible(@rules, context.condition) }
@@ -50,11 +54,16 @@ pub spec fn is_possible(rules: Condition, condition: Condition) -> Bool {
   any situation: Situation { holds(rules, situation) and holds(condition, situation) }
 }
 
+// Contexts don't count, or a slip that was copied to a second one would pass.
+pub spec fn is_in_use(bindings: [Binding], rules: Condition, term: Question) -> Bool {
+  has_term(rules, term) or any binding in bindings { has_term(binding.condition, term) }
+}
+
 pub fn Keymap.new(take rules: Condition, take names: Names) -> Keymap {
   claim result.bindings.is_empty() and result.contexts.is_empty()
   claim identical(result.rules, old rules) and identical(result.names, old names)
 
-  Keymap { solver: Solver.new(rules), rules, names }
+  Keymap { solver: Solver.new(rules), terms_in_use: Set.of(terms_in(rules)), rules, names }
 }
 
 pub fn Keymap.add_binding(edit self, take binding: Binding) {
@@ -63,6 +72,7 @@ pub fn Keymap.add_binding(edit self, take binding: Binding) {
   claim identical((@contexts, @rules, @names), old (@contexts, @rules, @names))
 
   @by_first_stroke.get_or_insert(binding.keys[0], []).push(@bindings.size)
+  @terms_in_use.extend(terms_in(binding.condition))
   @bindings.push(binding)
 }
 
@@ -105,6 +115,24 @@ pub fn Keymap.add_context(edit self, take context: Context) {
   }
 
   @contexts.push(context)
+}
+
+// Returns the context's facts and comparisons that no binding or rule has. Each may be a slip.
+pub fn Keymap.unmatched_terms(self, context: Context) -> List<Question> {
+  claim every term: Question {
+    result.has(term)
+      == (has_term(context.condition, term) and not is_in_use(@bindings, @rules, term))
+  }
+
+  Set.of(terms_in(context.condition).filter(term => not @terms_in_use.has(term))).keys()
+}
+
+pub fn Keymap.is_unmatched(self, context: Context) -> Bool {
+  claim result == any term: Question {
+    has_term(context.condition, term) and not is_in_use(@bindings, @rules, term)
+  }
+
+  not @unmatched_terms(context).is_empty()
 }
 
 // Whether the sequences are the same, or one is the start of the other.

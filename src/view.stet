@@ -9,7 +9,7 @@ import ./conflicts { Conflict }
 import ./explorer { Explorer }
 import ./free_keys { Usage }
 import ./keyboard
-import ./keymap { Keymap }
+import ./keymap { Context, Keymap }
 import ./pages { Entry, Line, Tone }
 import ./pressed
 import ./strokes { Modifier, Stroke }
@@ -17,6 +17,7 @@ import ./winners { Standing }
 
 const muted = Style { dim: true }
 const keys_style = Style { color: :cyan }
+const unmatched_mark = Run { text: " ?", style: Style { color: :yellow, bold: true } }
 
 // This runs several times for each key, so it changes the state only inside a handler.
 pub fn show(edit app: App) {
@@ -53,17 +54,34 @@ fn header(edit app: App) {
     ui.label("What This Key Does", style: muted, align: :right, width: :fill)
   })
 
-  names = if app.ticked.is_empty() {
-    "all"
-  } else {
-    app.selected_contexts().map(it => it.name).join(", ")
-  }
-
-  ui.styled_text(
-    [Run { text: "Selected contexts: ", style: muted }, Run { text: names }],
-    wraps: false,
+  ui.with_size(
+    height: :fixed(1),
+    (columns, _) => ui.styled_text(selection_row(app, columns), wraps: false),
   )
   ui.separator()
+}
+
+fn selection_row(app: App, columns: Size) -> List<Run> {
+  var runs: List<Run> = [Run { text: "Selected contexts: ", style: muted }]
+  if app.ticked.is_empty() { return runs + [Run { text: "all" }] }
+
+  for at, context in app.selected_contexts() {
+    if at > 0 { runs.push(Run { text: ", " }) }
+    room = columns - tui.row_width(runs)
+    if room < 0 { break }
+
+    // A row that's too long has an ellipsis in its last column.
+    runs.append(context_name(context, app.keymap, room - 1))
+  }
+
+  runs
+}
+
+// An unmatched context's name is cut short if that's what it takes to keep its mark in view.
+fn context_name(context: Context, keymap: Keymap, columns: Int) -> List<Run> {
+  if not keymap.is_unmatched(context) { return [Run { text: context.name }] }
+  name = tui.truncate(context.name, max(columns - unmatched_mark.text.size, 1))
+  [Run { text: name }, unmatched_mark]
 }
 
 fn prompt_dialog(edit app: App) {

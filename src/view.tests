@@ -359,6 +359,29 @@ test "a misspelled context has a mark on the Contexts tab, and once it's ticked,
   expect small_screen(misspelled, "4 ").contains("Selected contexts: Table ?\n")
 }
 
+test "a name that's cut short keeps its mark" {
+  name = "{each("n", "表").repeat(each(1..=64))}"
+  screen = small_screen("context {name}: typo\ncontext Next: a\nf1 -> a when a", "4 {down} ")
+  expect screen.lines()[1].count("?") == 1 and screen.contains(" ? typo\n[x] Next a\n")
+}
+
+test "only bindings and rules can match a context's facts and comparisons" {
+  text = """
+    f1 -> help when dialog != find
+    context A: dialog
+    context B: dialog == find
+    context C: not dailog
+    context D: dailog and dialog == open
+    """
+  expect small_screen(text, "4ndialog == open\r").contains("""
+    [ ] A dialog
+    [ ] B dialog == find
+    [ ] C ? not dailog
+    [ ] D ? dailog and dialog == open
+    [x] dialog == open ? dialog == open
+    """)
+}
+
 test "a key that's free in a misspelled context has the mark, or the warning too if it's ticked" {
   unticked = small_screen(misspelled, "2{ctrl_d}")
   expect unticked.contains("A complete shortcut.") and unticked.contains("\nTable ? free\n")

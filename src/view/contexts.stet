@@ -34,12 +34,12 @@ fn context_table(edit app: App) {
     context_columns,
     contexts.size,
     app.context_row,
-    (row, column) => {
-      ui.label(match column {
-        0 => if app.ticked.has(row) { "[x]" } else { "[ ]" }
-        1 => contexts[row].name
-        else => contexts[row].written_condition
+    (row, column) => match column {
+      0 => ui.label(if app.ticked.has(row) { "[x]" } else { "[ ]" })
+      1 => ui.with_size(height: :fixed(1), (columns, _) => {
+        ui.styled_text(context_name(contexts[row], app.keymap, columns), wraps: false)
       })
+      else => ui.label(contexts[row].written_condition)
     },
   )
 }
