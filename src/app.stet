@@ -216,6 +216,13 @@ proof fn ticks_are_counted(contexts: [Context], ticked: Set<Size>) {
   if not ticked.is_empty() { prove ticked.has(ticked.keys()[0]) }
 }
 
+pub fn App.has_unmatched_tick(self) -> Bool {
+  claim result
+    == any at, context in @keymap.contexts { @ticked.has(at) and @keymap.is_unmatched(context) }
+
+  @ticked.any(at => @keymap.is_unmatched(@keymap.contexts[at]))
+}
+
 pub fn App.toggle_context(edit self) {
   claim every at in 0..@keymap.contexts.size {
     @ticked.has(at) == ((old @ticked).has(at) != (at == old @context_row))

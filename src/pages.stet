@@ -14,7 +14,12 @@ pub type Subject = binding(BindingId) | keys(List<Stroke>)
 pub type Tone = plain | heading | good | warning | bad | muted
 
 // A line with no label takes the full width, and one with an empty label lines up with the others.
-pub data Line { label: Text? = none, text: Text, tone: Tone = :plain }
+pub data Line {
+  label: Text? = none,
+  is_unmatched: Bool = false,  // The label is the name of an unmatched context.
+  text: Text,
+  tone: Tone = :plain,
+}
 
 // Lines that are selected together. Opening them leads to `link`.
 pub data Entry { lines: List<Line>, link: Subject? = none }
@@ -52,12 +57,13 @@ fn Page.add(edit self, take line: Line, take link: Subject? = none) {
 
 fn Page.add_heading(edit self, text: Str) { @add(Line { text, tone: :heading }) }
 
-// Adds an entry for each line, and labels the first.
-fn Page.add_group(edit self, label: Str, lines: [(Line, Subject?)]) {
+// Adds an entry for each line, and labels the first with the context that they answer for.
+fn Page.add_answer(edit self, context: Context, keymap: Keymap, lines: [(Line, Subject?)]) {
   claim (old @entries).is_prefix_of(@entries)
 
   for at, (line, link) in lines {
-    @add(Line { ..line, label: if at == 0 { label } else { "" } }, link)
+    label = if at == 0 { context.name[..] } else { "" }
+    @add(Line { ..line, label, is_unmatched: at == 0 and keymap.is_unmatched(context) }, link)
   }
 }
 

@@ -1,4 +1,6 @@
 // A Session runs the view with no terminal.
+import ./binding_files
+import ./file_lines
 import ./model { Binding, Fact, Sequence, Value, When, World, keymap_of }
 import ./samples { Sample }
 
@@ -342,8 +344,32 @@ fn small_screen(text: Str, keys: Str) -> Text {
   tidied(screen_in(edit session, edit app, keys))
 }
 
+// Drops the scroll bars too.
 fn tidied(screen: Str) -> Text {
-  screen.lines().map(row => row.words().list().join(" ")).join("\n")
+  screen.lines().map(row => row.words().filter(word => word is not "┃" | "│").join(" ")).join("\n")
+}
+
+const demo_files = embed "../demo/"
+
+fn demo_app(is_wanted: fn(Str) -> Bool) -> App {
+  files = demo_files
+    .filter(file => is_wanted(file.0))
+    .map(file => file_lines.BindingFile { name: file.0, text: file.1.utf8_lossy() })
+  App.new(binding_files.parse(files) catch e { panic("{e.problems}") })
+}
+
+fn marked_rows(edit app: App) -> List<Text> {
+  var session = ui.Session.new((80, 24))
+  tidied(screen_in(edit session, edit app, "4")).lines().filter_map(row => {
+    (name, rest) = row.cut_text(" ?")
+    rest.map(_ => "{name}")
+  })
+}
+
+test "the demo's contexts are unmatched only while a team's file is left out" {
+  var alone = demo_app(name => name == "app.keys"), whole = demo_app(_ => true)
+  expect marked_rows(edit alone) == ["[ ] Table selected", "[ ] Image selected"]
+  expect marked_rows(edit whole) == [] and whole.conflicts.size == 13
 }
 
 const ctrl_d = "\x04"
@@ -438,4 +464,22 @@ test "just the unmatched contexts have a mark, and just their ticks bring the wa
       expect screen.contains(warning_words) == (needs_warning and is_answering)
     }
   }
+}
+
+test "the warning shows however many contexts are ticked, and goes with the unmatched one" {
+  contexts = List.filled_by(40, n => {
+    "context A context with a rather long name, number {n}: {if n == 39 { "dailog" } else { "dialog" }}"
+  })
+
+  text = "{contexts.join("\n")}\nf1 -> help when dialog"
+  tick_all = "4{" {down}".repeat(40)}"
+  opening = each("1", "1\r", "1\r{page_down.repeat(9)}", "2", "2/", "2 ")
+  expect small_screen(text, tick_all + opening).contains(warning_words)
+  expect not small_screen(text, "{tick_all} {opening}").contains("unmatched")
+}
+
+test "an answer that's shown in pieces keeps its mark" {
+  condition = List.filled_by(60, n => "panel{n}.open").join(" or ")
+  screen = small_screen("context Slip: typo\nctrl+a -> a when {condition}", "2 {down.repeat(6)}")
+  expect screen.contains("\nSlip ? › a when panel0.open") and screen.count("?") == 1
 }

@@ -29,7 +29,7 @@ fn binding_page(id: BindingId, sources: Sources) -> Page {
 
   page.add_heading("Where it wins")
   for context in sources.selected {
-    page.add_group(context.name, results_in(context.condition, id, sources.keymap))
+    page.add_answer(context, sources.keymap, results_in(context.condition, id, sources.keymap))
   }
 
   page.add_heading("Clashes and shared starts, in any context")

@@ -41,7 +41,7 @@ fn keys_page(keys: [Stroke], sources: Sources) -> Page {
   page.add_heading("What wins")
   complete = shorter + exact
   for context in sources.selected {
-    page.add_group(context.name, outcomes_in(context, keys, complete, longer, keymap))
+    page.add_answer(context, keymap, outcomes_in(context, keys, complete, longer, keymap))
   }
 
   page.add_bindings("On these keys, in any context", exact, keymap)

@@ -37,8 +37,9 @@ fn pieces_of(entry: Entry) -> List<Entry> {
   for line in entry.lines {
     for at, text in wrapping.at_spaces(line.text, F64(max_piece_bytes), word => F64(word.size)) {
       label = line.label.map(it => if at == 0 { "{it}" } else { "" })
+      is_unmatched = at == 0 and line.is_unmatched
       link = if pieces.is_empty() { entry.link } else { none }
-      pieces.push(Entry { lines: [Line { label, text, tone: line.tone }], link })
+      pieces.push(Entry { lines: [Line { label, is_unmatched, text, tone: line.tone }], link })
     }
   }
 
@@ -54,10 +55,23 @@ fn entry_rows(entry: Entry) {
 fn line_rows(line: Line, has_link: Bool = false) {
   ui.row(gap: 1, padding: (if line.tone == :heading { 0 } else { 1 }, 0), () => {
     if line.label is some(label) {
-      ui.text(label, width: :fixed(label_columns))
+      if line.is_unmatched {
+        marked_label(label)
+      } else {
+        ui.text(label, width: :fixed(label_columns))
+      }
+
       ui.label(if has_link { "›" } else { " " }, style: muted)
     }
 
     ui.text(line.text, style: tone_style(line.tone), width: :fill)
+  })
+}
+
+// The mark stays beside the answer, since the end of a name that wraps may be below the screen.
+fn marked_label(name: Str) {
+  ui.row(width: :fixed(label_columns), () => {
+    ui.text(name, width: :at_most(label_columns - unmatched_mark.text.size))
+    ui.styled_text([unmatched_mark], wraps: false)
   })
 }
