@@ -1,7 +1,6 @@
 # Notes
 
 ## Open questions
-- **Should a misspelled context in a file be refused?** `context Table: selection == tabel` loads, and every table shortcut then looks free in it. A typed context like that is refused. Refusing it in a file would also refuse a real context that has no bindings yet, unless the files declared their facts and values.
 - **Should `#` start a comment?** It's a key, so someone who tries to comment a line out with `# j -> save` binds the sequence `shift+3 j`. Such a line could be refused, and the key spelled `shift+3` there.
 - **Should an example leave out facts that have no part in the clash?** It's a whole situation, so it lists every fact that an `always` rule keeps on. With such a rule from each team, the few that matter are hard to find, and the Clashes tab cuts the example short. The binding's page has all of it.
 
@@ -12,6 +11,8 @@
 4. Every example situation could really happen, and shows what it's said to show.
 5. A binding is said to win only where pressing its keys would run it, and two bindings never win the same keys at once.
 6. No binding is silently left out. If a file or a line can't be read, I'm told where, and get no answers from the rest.
+7. A context is marked exactly when it's unmatched, and I'm never told that a key is free in one without the mark or the warning on the same screen.
+8. The warning changes no answer: winners, clashes and free keys are the same without it.
 
 ## Other rules
 - The program reads only its own format, which README.md gives. An application's own files have to be converted.
@@ -26,7 +27,10 @@
 - A command is one word, with no space of any kind inside it. An invisible character isn't a key. A fact or a value is made of ASCII letters, digits, `_`, `.` and `-`, and can't be `true` or `false`. A value can't be `on` or `off` either.
 - Only `//` starts a comment. A line ends at LF, CR, CR LF, U+0085, U+2028 or U+2029.
 - Loading is refused if the rules leave no situation possible, a context can never happen, two contexts share a name, a file is given twice, or a condition nests more than 1,000 deep. A binding that can never be active is accepted, and its page says so.
-- A typed context may use only the facts and values that the files have, and isn't saved.
+- A typed context may use only the facts and values that the files have, even if only in their contexts, and isn't saved.
+- The Contexts tab names an unmatched comparison with `==`, even if it was written with `!=`. If its fact is unmatched too, both are named.
+- The mark is a space and a yellow `?`. A name that's too long is cut short before its mark, and one that wraps on a page has the mark on its first row, beside the answer. A name may have a `?` of its own, which isn't yellow.
+- A page has the warning even if it was opened from the Clashes tab. The Clashes and Contexts tabs themselves don't.
 - A search looks for each of its words in the command's name, in any case.
 - Up to eight nearby keys are offered. They change the last stroke, or else the first, and never swap a first stroke such as `ctrl+k` for one that types text, as a plain key of the number pad does.
 - Changing tabs closes any open pages.

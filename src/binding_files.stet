@@ -162,7 +162,7 @@ fn parse_statement(line: Line, priority: Int, edit names: Names) -> Statement {
   claim if succeeds {
     match result {
       :binding(binding) => line.kind == :binding and binding.source == line.source
-      :context(_) => line.kind == :context
+      :context(context) => line.kind == :context and context.source == line.source
       :rule(_) => line.kind == :rule
       :priority(number) => line.kind == :priority and split_word(line.text).1.to_int() == number
     }
@@ -172,14 +172,14 @@ fn parse_statement(line: Line, priority: Int, edit names: Names) -> Statement {
   match line.kind {
     :rule if keyword == "always" => :rule(condition_text.parse(rest, edit names))
     :rule => :rule(opposite_of(condition_text.parse(rest, edit names)))
-    :context => :context(parse_context(rest, edit names))
+    :context => :context(parse_context(rest, line.source, edit names))
     :priority => :priority(rest.to_int()
       else fail Mistake { message: "expected a whole number after 'priority'" })
     :binding => :binding(parse_binding(line.text, line.source, priority, edit names))
   }
 }
 
-fn parse_context(text: Str, edit names: Names) -> Context {
+fn parse_context(text: Str, source: Source, edit names: Names) -> Context {
   (name, some(rest)) = text.cut_last(':')
     else fail Mistake { message: "expected context NAME: CONDITION" }
   if name.is_blank() { fail Mistake { message: "expected a name before the :" } }
@@ -188,6 +188,7 @@ fn parse_context(text: Str, edit names: Names) -> Context {
     name: name.trim(),
     condition: condition_text.parse(written_condition, edit names),
     written_condition,
+    source,
   }
 }
 

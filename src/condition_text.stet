@@ -113,6 +113,16 @@ pub fn describe(situation: Situation, names: Names) -> Text {
   }
 }
 
+// Returns a list such as "dailog, dialog == open".
+pub fn list_terms(terms: [Question], names: Names) -> Text {
+  terms
+    .map(term => match term.value {
+      some(value) => "{names.text(term.fact)} == {names.text(value)}"
+      none => "{names.text(term.fact)}"
+    })
+    .join(", ")
+}
+
 // Returns a list such as "read_only, selection (image, table)".
 pub fn list_facts(names: Names) -> Text {
   facts = names.values_of.map((fact, values) => {

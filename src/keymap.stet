@@ -20,7 +20,12 @@ pub data Binding {
 }
 
 // A named set of situations, such as editing a table.
-pub data Context { name: Text, condition: Condition, written_condition: Text }
+pub data Context {
+  name: Text,
+  condition: Condition,
+  written_condition: Text,
+  source: Source? = none,  // This is none unless it's from a file.
+}
 
 // The position of a binding in its keymap.
 pub type BindingId = Size

@@ -5,6 +5,7 @@ import extra/term_ui as ui
 import extra/tui { Run, Style }
 import unicode/wrapping
 import ./app { App, Board, Prompt, Tab, Visit }
+import ./condition_text
 import ./conflicts { Conflict }
 import ./explorer { Explorer }
 import ./free_keys { Usage }

@@ -6,6 +6,7 @@ import ./samples { Sample }
 
 const up = "\x1b[A"
 const down = "\x1b[B"
+const right = "\x1b[C"
 const page_down = "\x1b[6~"
 const escape = "\x1b"
 
@@ -369,6 +370,9 @@ fn marked_rows(edit app: App) -> List<Text> {
 test "the demo's contexts are unmatched only while a team's file is left out" {
   var alone = demo_app(name => name == "app.keys"), whole = demo_app(_ => true)
   expect marked_rows(edit alone) == ["[ ] Table selected", "[ ] Image selected"]
+  expect alone.keymap.contexts.map(
+    it => condition_text.list_terms(alone.keymap.unmatched_terms(it), alone.keymap.names)
+  ) == ["", "selection == table", "selection == image", "", ""]
   expect marked_rows(edit whole) == [] and whole.conflicts.size == 13
 }
 
@@ -391,15 +395,16 @@ test "a name that's cut short keeps its mark" {
   expect screen.lines()[1].count("?") == 1 and screen.contains(" ? typo\n[x] Next a\n")
 }
 
+const two_slips = """
+  f1 -> help when dialog != find
+  context A: dialog
+  context B: dialog == find
+  context C: not dailog
+  context D: dailog and dialog == open
+  """
+
 test "only bindings and rules can match a context's facts and comparisons" {
-  text = """
-    f1 -> help when dialog != find
-    context A: dialog
-    context B: dialog == find
-    context C: not dailog
-    context D: dailog and dialog == open
-    """
-  expect small_screen(text, "4ndialog == open\r").contains("""
+  expect small_screen(two_slips, "4ndialog == open\r").contains("""
     [ ] A dialog
     [ ] B dialog == find
     [ ] C ? not dailog
@@ -475,6 +480,7 @@ test "the warning shows however many contexts are ticked, and goes with the unma
   tick_all = "4{" {down}".repeat(40)}"
   opening = each("1", "1\r", "1\r{page_down.repeat(9)}", "2", "2/", "2 ")
   expect small_screen(text, tick_all + opening).contains(warning_words)
+  expect small_screen(text, tick_all).contains("… ? dailog\n")
   expect not small_screen(text, "{tick_all} {opening}").contains("unmatched")
 }
 
@@ -482,4 +488,48 @@ test "an answer that's shown in pieces keeps its mark" {
   condition = List.filled_by(60, n => "panel{n}.open").join(" or ")
   screen = small_screen("context Slip: typo\nctrl+a -> a when {condition}", "2 {down.repeat(6)}")
   expect screen.contains("\nSlip ? › a when panel0.open") and screen.count("?") == 1
+}
+
+test "the Contexts tab says what's unmatched in the context under the cursor, and where" {
+  expect small_screen(misspelled, "4")
+    .contains("\nUnmatched at a.keys:1. No binding or rule has: selection == tabel\nFacts: ")
+  expect not small_screen(two_slips, each("4", "4{down}")).contains("Unmatched")
+  expect small_screen(two_slips, "4{down.repeat(2)}")
+    .contains("\nUnmatched at a.keys:4. No binding or rule has: dailog\n")
+  expect small_screen(two_slips, "4{down.repeat(3)}")
+    .contains("\nUnmatched at a.keys:5. No binding or rule has: dailog, dialog == open\n")
+  expect small_screen(two_slips, "4ndialog == open\r")
+    .contains("\nUnmatched. No binding or rule has: dialog == open\n")
+}
+
+test "what's named is what the model finds unmatched, in a file's context or a typed one" (
+  sample: Sample,
+  context: When,
+) {
+  application = sample.application()
+  if application.possible([context]).is_empty() { return }
+  var app = App.new(application.load([context, every_value()])), session = ui.Session.new((200, 24))
+  terms = application.unmatched_in(context).join(", ")
+  for (keys, place) in [("4", " at contexts.keys:1"), ("n{context.text()}\r", "")] {
+    details = tidied(screen_in(edit session, edit app, keys))
+      .lines()
+      .filter(row => row.starts_with("Unmatched"))
+      .join("")
+    expect details
+      == if terms.is_empty() { "" } else { "Unmatched{place}. No binding or rule has: {terms}" }
+  }
+}
+
+test "each unmatched fact can be brought into view, however many there are" {
+  facts = List.filled_by(each(1, 50, 200), n => "panel{n}.open")
+  var app = App.new(keymap_of("context Many: {facts.join(" or ")}\ncontext Next: a"))
+  var session = ui.Session.new((80, 24)), shown = ""
+  for keys in ["4"] + List.filled(40, "{right}") {
+    screen = screen_in(edit session, edit app, keys)
+    expect screen.contains("Many ?") and screen.contains("q quit")
+    shown.add(screen.split_text("─\n").list()[2].cut_text("Facts:").0)
+  }
+
+  expect facts.filter(fact => not shown.contains(fact)) == []
+  expect screen_in(edit session, edit app, down).contains("Unmatched at a.keys:2.")
 }

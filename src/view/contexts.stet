@@ -14,12 +14,44 @@ fn contexts_tab(edit app: App) {
   )
   context_table(edit app)
   ui.separator()
-  ui.column(height: :at_most(6), () => ui.text("Facts: {app.known_facts.value}", style: muted))
+  var keys: List<(Str, Str)> = [
+    ("↑↓", "move"),
+    ("space", "tick"),
+    ("x", "untick all"),
+    ("n", "new"),
+  ]
+  if app.keymap.contexts.get(app.context_row) is some(context)
+      and app.keymap.is_unmatched(context) {
+    unmatched_details(app, context)
+    keys.push(("←→", "scroll details"))
+  } else {
+    ui.column(height: :at_most(6), () => known_facts(app))
+  }
 
   if ui.is_pressed(:char(' ')) or ui.is_pressed(:enter) { app.toggle_context() }
   if ui.is_pressed(:char('x')) { app.untick_all() }
   if ui.is_pressed(:char('n')) { app.prompt = Prompt { purpose: :new_context } }
-  hints([("↑↓", "move"), ("space", "tick"), ("x", "untick all"), ("n", "new"), ("q", "quit")])
+  hints(keys + [("q", "quit")])
+}
+
+fn known_facts(app: App) { ui.text("Facts: {app.known_facts.value}", style: muted) }
+
+// This leaves four contexts in view on the smallest screen.
+const max_detail_rows = 11
+
+fn unmatched_details(app: App, context: Context) {
+  place = if context.source is some(source) { " at {source.text()}" } else { "" }
+  terms = condition_text.list_terms(app.keymap.unmatched_terms(context), app.keymap.names)
+
+  // It's named after the row, so that it starts at the top for another context.
+  name = "details {app.context_row}"
+  ui.scroll(name, takes_focus: false, height: :at_most(max_detail_rows), () => {
+    ui.text("Unmatched{place}. No binding or rule has: {terms}", style: tone_style(:warning))
+    known_facts(app)
+  })
+
+  if ui.is_pressed(:left) { ui.scroll_by(name, -1) }
+  if ui.is_pressed(:right) { ui.scroll_by(name, 1) }
 }
 
 fn context_table(edit app: App) {
