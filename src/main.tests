@@ -97,3 +97,12 @@ test "a later file wins a tie" {
   Stdin.after(2s, "q")
   expect main() == 0 and Stdout.out.contains("There file.save runs, as it was loaded later.")
 }
+
+test "a line that was commented out with # is refused" {
+  Fs.files["core.keys"] = copy "# ctrl+s -> file.save\n  # a note\n# -> comment.toggle".bytes
+  Stdin.after(1s, "q")
+  expect main() == 1 and Stdout.out.is_empty()
+  expect Log.lines == List.filled_by(3, at => {
+    "core.keys:{at + 1}: a line can't begin with #, since // starts a comment and the key is spelled shift+3 here"
+  })
+}
