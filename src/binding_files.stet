@@ -67,6 +67,11 @@ pub fn parse(files: [BindingFile]) -> Keymap {
     any situation: Situation { holds(result.rules, situation) }
   }
 
+  // Nothing that was commented out with # is loaded.
+  claim if succeeds {
+    every line in lines { not line.text.starts_with("#") }
+  }
+
   // Files with nothing wrong are never refused.
   claim if is_sound(said) { succeeds }
 

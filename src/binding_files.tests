@@ -222,3 +222,33 @@ test "a line with characters that can't be seen is read as it looks, or refused"
 
   expect lines.first_where(line => not is_refused_or_saves(line)) is none
 }
+
+table Indent | text: Str {
+  flush      | ""
+  spaces     | "  "
+  tab        | "\t "
+}
+
+test "any line with # put before it is refused, and nothing else is" (
+  sample: Sample,
+  place: (u8, u8),
+  before: Indent,
+  after: Indent,
+) {
+  files = sample.application().files
+  if files.is_empty() { return }
+  var written = model.written(files)
+  file = place.0 % files.size
+  written[file].append(["context A: dialog or not dialog"])
+  index = place.1 % written[file].size
+  written[file][index] = "{before.text}#{after.text}{written[file][index]}"
+
+  _ = parse(model.saved(files, written)) catch e {
+    [problem] = e.problems else panic("{e.problems}")
+    expect problem.source == Source { file: "{file}.keys", line: index + 1 }
+    expect problem.message.contains("//") and problem.message.contains("shift+3")
+    return
+  }
+
+  panic("the files were loaded")
+}
