@@ -1,7 +1,6 @@
 # Notes
 
 ## Open questions
-- **Should `#` start a comment?** It's a key, so someone who tries to comment a line out with `# j -> save` binds the sequence `shift+3 j`. Such a line could be refused, and the key spelled `shift+3` there.
 - **Should an example leave out facts that have no part in the clash?** It's a whole situation, so it lists every fact that an `always` rule keeps on. With such a rule from each team, the few that matter are hard to find, and the Clashes tab cuts the example short. The binding's page has all of it.
 
 ## Rules that must always hold

@@ -125,6 +125,10 @@ fn read_lines(lines: [Line]) -> Draft {
   }
 
   claim if result.problems.is_empty() {
+    every line in lines { not line.text.starts_with("#") }
+  }
+
+  claim if result.problems.is_empty() {
     result.bindings.map(binding => binding.source) == sources_of(lines, :binding)
       and result.contexts.map(context => context.0) == sources_of(lines, :context)
       and result.rules.map(rule => rule.0) == sources_of(lines, :rule)
@@ -170,6 +174,12 @@ fn parse_statement(line: Line, priority: Int, edit names: Names) -> Statement {
       :context(context) => line.kind == :context and context.source == line.source
       :rule(_) => line.kind == :rule
       :priority(number) => line.kind == :priority and split_word(line.text).1.to_int() == number
+    }
+  }
+
+  if line.text.starts_with("#") {
+    fail Mistake {
+      message: "a line can't begin with #, since // starts a comment and the key is spelled shift+3 here",
     }
   }
 

@@ -9,9 +9,10 @@ fn mistakes_in(text: Str) -> List<Text> {
 }
 
 test "each binding keeps its keys, its command and its line" {
-  loaded = parse_one("\u{feff}// Files\r\n\r\nCtrl+K\ts -> save  // all\r\n# -> open:https://help")
+  loaded =
+    parse_one("\u{feff}// Files\r\n\r\nCtrl+K\ts -> save  // all\r\ng # -> open:https://help")
   expect loaded.bindings.map(it => "{strokes.spell(it.keys)} {it.command} {it.source.text()}")
-    == ["ctrl+k s save a.keys:3", "shift+3 open:https://help a.keys:4"]
+    == ["ctrl+k s save a.keys:3", "g shift+3 open:https://help a.keys:4"]
 }
 
 test "a comment ends with its line, however that ends" {
@@ -221,6 +222,18 @@ test "a line with characters that can't be seen is read as it looks, or refused"
   }
 
   expect lines.first_where(line => not is_refused_or_saves(line)) is none
+}
+
+test "# is still a key anywhere else" {
+  expect parse_one("shift+3 -> a\nctrl+# -> b\ng # -> c").bindings.map(it => strokes.spell(it.keys))
+    == ["shift+3", "ctrl+shift+3", "g shift+3"]
+}
+
+test "no odd space or invisible mark before a # gets its line loaded" {
+  hidden = characters_that_are("White_Space") + characters_that_are("Default_Ignorable_Code_Point")
+  expect hidden.filter(
+    char => ["", " "].any(gap => mistakes_in("{char}{gap}# ctrl+s -> save").is_empty())
+  ) == []
 }
 
 table Indent | text: Str {
