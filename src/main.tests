@@ -106,3 +106,12 @@ test "a line that was commented out with # is refused" {
     "core.keys:{at + 1}: a line can't begin with #, since // starts a comment and the key is spelled shift+3 here"
   })
 }
+
+test "a context with a second colon is refused" {
+  line = each("context Edit: mode == ui:edit", "context A: B: dialog")
+  Fs.files["core.keys"] = copy "f1 -> help\n{line}".bytes
+  Stdin.after(1s, "q")
+  expect main() == 1 and Stdout.out.is_empty()
+  expect Log.lines
+    == ["core.keys:2: expected just one :, since neither a name nor a condition can have one"]
+}
