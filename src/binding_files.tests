@@ -1,4 +1,4 @@
-import ./model { Fact, Files, World }
+import ./model { Fact, Files, When, World }
 import ./samples { Sample }
 
 fn parse_one(text: Str) -> Keymap { parse([BindingFile { name: "a.keys", text }]) }
@@ -264,4 +264,19 @@ test "any line with # put before it is refused, and nothing else is" (
   }
 
   panic("the files were loaded")
+}
+
+test "a stray character in a context's condition never changes its name" (when: When, place: u8) {
+  condition = when.text()
+  at = place % (condition.size + 1)
+  for byte in u8(' ')..=u8('~') {
+    line = "context Edit: {condition[..at]}{Char(byte)}{condition[at..]}"
+    loaded = parse_one(line) catch _ { continue }
+    expect loaded.contexts.map(it => it.name) == ["Edit"]
+  }
+}
+
+test "a colon in a comment is no part of a context" {
+  loaded = parse_one("context All dialogs: dialog // note: any kind")
+  expect loaded.contexts.map(it => "{it.name}/{it.written_condition}") == ["All dialogs/dialog"]
 }
