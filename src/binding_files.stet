@@ -195,9 +195,15 @@ fn parse_statement(line: Line, priority: Int, edit names: Names) -> Statement {
 }
 
 fn parse_context(text: Str, source: Source, edit names: Names) -> Context {
-  (name, some(rest)) = text.cut_last(':')
+  (name, some(rest)) = text.cut(':')
     else fail Mistake { message: "expected context NAME: CONDITION" }
   if name.is_blank() { fail Mistake { message: "expected a name before the :" } }
+  if rest.has(':') {
+    fail Mistake {
+      message: "expected just one :, since neither a name nor a condition can have one",
+    }
+  }
+
   written_condition = rest.trim()
   Context {
     name: name.trim(),
