@@ -115,3 +115,12 @@ test "a context with a second colon is refused" {
   expect Log.lines
     == ["core.keys:2: expected just one :, since neither a name nor a condition can have one"]
 }
+
+test "a context can't have a name that stands for every situation" {
+  name = each("Anywhere", "all")
+  Fs.files["core.keys"] = copy "f1 -> help\ncontext {name}: dialog".bytes
+  Stdin.after(1s, "q")
+  expect main() == 1 and Stdout.out.is_empty()
+  expect Log.lines
+    == ["core.keys:2: '{name}' can't name a context, since it stands for every situation"]
+}

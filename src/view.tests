@@ -533,3 +533,10 @@ test "each unmatched fact can be brought into view, however many there are" {
   expect facts.filter(fact => not shown.contains(fact)) == []
   expect screen_in(edit session, edit app, down).contains("Unmatched at a.keys:2.")
 }
+
+test "a typed context can't have a name that stands for every situation, whether or not it's a fact" {
+  name = each("Anywhere", "all")
+  screen = small_screen(each("f1 -> a", "f1 -> a when {name}"), "4n {name} \r")
+  expect screen.contains("'{name}' can't name a context, since it stands for every")
+  expect not screen.contains("[x]")
+}
