@@ -205,6 +205,11 @@ pub fn App.selected_contexts(self) -> Selected {
     every situation: Situation { holds(result[0].condition, situation) }
   }
 
+  // No other row of a page has the name of the one for every situation.
+  claim if @ticked.is_empty() {
+    every context in result[1..] { context.name != result[0].name }
+  }
+
   proof ticks_are_counted(@keymap.contexts, @ticked)
   selection.selected_of(@keymap.contexts, @ticked)
 }

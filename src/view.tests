@@ -540,3 +540,20 @@ test "a typed context can't have a name that stands for every situation, whether
   expect screen.contains("'{name}' can't name a context, since it stands for every")
   expect not screen.contains("[x]")
 }
+
+fn can_be_named(name: Str) -> Bool {
+  file = file_lines.BindingFile { name: "a.keys", text: "context {name} : dialog" }
+  _ = binding_files.parse([file]) catch _ { return false }
+  true
+}
+
+test "the names that are refused are just those that the screen has for every situation" {
+  rows = small_screen("", "2").lines().map(row => "{row}")
+  ticked = rows[1].trim_prefix("Selected contexts: ")
+  label = rows.first_where(row => row.ends_with(" free"))?.trim_suffix(" free") else panic("no row")
+  for name in [ticked, label] {
+    expect not can_be_named(name)
+    swapped = if name == name.lower_ascii() { name.upper_ascii() } else { name.lower_ascii() }
+    expect can_be_named(swapped) and can_be_named("{name} dialogs") and can_be_named(name[1..])
+  }
+}
