@@ -6,7 +6,7 @@ import ./conflicts { Conflict }
 import ./explorer { Explorer }
 import ./free_keys { Selected, Usage }
 import ./keyboard { Direction }
-import ./keymap { Binding, BindingId, Context, Keymap, Keys }
+import ./keymap { Binding, BindingId, Context, Keymap, Keys, check_context_name }
 import ./pages { Page, Sources, Subject }
 import ./selection
 import ./strokes { Mistake, Modifier, Stroke }
@@ -257,6 +257,7 @@ fn App.add_context(edit self, text: Str) {
   }
 
   @show_tab(:contexts)
+  check_context_name(text)  // Or she'd only be told that no file has such a fact.
   condition = condition_text.parse_known(text, @keymap.names)
   @keymap.edit_value(keymap => keymap.add_context(Context {
     name: text,

@@ -3,7 +3,7 @@ import unicode
 import ./condition_text
 import ./conditions { Condition, Names, Situation, all_of, holds, opposite_of }
 import ./file_lines { BindingFile, Kind, Line, split_word }
-import ./keymap { Binding, Context, Keymap, Keys, Source }
+import ./keymap { Binding, Context, Keymap, Keys, Source, is_reserved }
 import ./solver
 import ./strokes { Mistake }
 
@@ -30,7 +30,8 @@ spec fn is_sound(draft: Draft) -> Bool {
   draft.problems.is_empty()
     and (any situation: Situation { all_hold(draft.rules, situation) })
     and every at, (_, context) in draft.contexts {
-      (every earlier in 0..at { draft.contexts[earlier].1.name != context.name })
+      not is_reserved(context.name)
+        and (every earlier in 0..at { draft.contexts[earlier].1.name != context.name })
         and any situation: Situation {
           all_hold(draft.rules, situation) and holds(context.condition, situation)
         }

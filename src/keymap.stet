@@ -27,6 +27,20 @@ pub data Context {
   source: Source? = none,  // This is none unless it's from a file.
 }
 
+// With no context ticked, a page and the row of selected contexts say these for every situation.
+pub const anywhere_name = "Anywhere"
+pub const all_name = "all"
+
+pub spec fn is_reserved(name: Str) -> Bool { name == anywhere_name or name == all_name }
+
+pub fn check_context_name(name: Str) {
+  claim fails == is_reserved(name)
+
+  if name == anywhere_name or name == all_name {
+    fail Mistake { message: "'{name}' can't name a context, since it stands for every situation" }
+  }
+}
+
 // The position of a binding in its keymap.
 pub type BindingId = Size
 
@@ -51,6 +65,7 @@ pub type Keymap {
   }
   // Every key would look free in a context that can't happen.
   claim every context in @contexts { is_possible(@rules, context.condition) }
+  claim every context in @contexts { not is_reserved(context.name) }
   claim every later, context in @contexts {
     every earlier in 0..later { @contexts[earlier].name != context.name }
   }
@@ -103,7 +118,8 @@ pub fn Keymap.example_of(self, wanted: [Condition]) -> Situation? {
 }
 
 pub fn Keymap.add_context(edit self, take context: Context) {
-  spec is_name_taken = any other in old @contexts { other.name == (old context).name }
+  spec is_name_taken = is_reserved((old context).name)
+    or any other in old @contexts { other.name == (old context).name }
   claim succeeds == (not is_name_taken and is_possible(@rules, (old context).condition))
   claim if succeeds {
     identical(self, Keymap { ..old self, contexts: old @contexts + [old context] })
@@ -111,6 +127,7 @@ pub fn Keymap.add_context(edit self, take context: Context) {
     identical(self, old self)
   }
 
+  check_context_name(context.name)
   if @contexts.any(other => other.name == context.name) {
     fail Mistake { message: "there's already a context named '{context.name}'" }
   }

@@ -1,7 +1,7 @@
 // Which contexts the answers are for. `ticked` has positions in a keymap's contexts.
 import ./conditions { Situation, holds }
 import ./free_keys { Selected }
-import ./keymap { Context, Keymap, overlap }
+import ./keymap { Context, Keymap, anywhere_name, overlap }
 import ./strokes { Stroke }
 
 pub spec fn has_ticks(contexts: [Context], ticked: Set<Size>) -> Bool {
@@ -19,7 +19,9 @@ pub fn selected_of(contexts: [Context], ticked: Set<Size>) -> Selected {
   claim if has_ticks(contexts, ticked) {
     result == range_list(0, contexts.size).filter(at => ticked.has(at)).map(at => contexts[at])
   } else {
-    result[1..] == contexts and every situation: Situation { holds(result[0].condition, situation) }
+    result[1..] == contexts
+      and result[0].name == anywhere_name
+      and every situation: Situation { holds(result[0].condition, situation) }
   }
 
   claim every situation: Situation {
@@ -40,7 +42,12 @@ pub fn selected_of(contexts: [Context], ticked: Set<Size>) -> Selected {
   }
 
   if not selected.is_empty() { return selected }
-  anywhere = Context { name: "Anywhere", condition: conditions.anywhere(), written_condition: "" }
+  anywhere = Context {
+    name: anywhere_name,
+    condition: conditions.anywhere(),
+    written_condition: "",
+  }
+
   [anywhere] + contexts
 }
 

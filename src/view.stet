@@ -10,7 +10,7 @@ import ./conflicts { Conflict }
 import ./explorer { Explorer }
 import ./free_keys { Usage }
 import ./keyboard
-import ./keymap { Context, Keymap }
+import ./keymap { Context, Keymap, all_name }
 import ./pages { Entry, Line, Tone }
 import ./pressed
 import ./strokes { Modifier, Stroke }
@@ -74,7 +74,7 @@ fn header(edit app: App) {
 
 fn selection_row(app: App, columns: Size) -> List<Run> {
   var runs: List<Run> = [Run { text: "Selected contexts: ", style: muted }]
-  if app.ticked.is_empty() { return runs + [Run { text: "all" }] }
+  if app.ticked.is_empty() { return runs + [Run { text: all_name }] }
 
   for at, context in app.selected_contexts() {
     if at > 0 { runs.push(Run { text: ", " }) }
