@@ -557,3 +557,14 @@ test "the names that are refused are just those that the screen has for every si
     expect can_be_named(swapped) and can_be_named("{name} dialogs") and can_be_named(name[1..])
   }
 }
+
+test "an example begins with the facts that the clash depends on, and still has the rest" {
+  rules = List.filled_by(12, n => "always app{n}.mode == a or app{n}.mode == b\n").join("")
+  text = "{rules}ctrl+d -> x when selection == table\nctrl+d -> y when selection and zoomed"
+  expect small_screen(text, "3")
+    .contains("for example selection is table, zoomed is on, app0.mode is")
+
+  page = small_screen(text, "\r").words().list().join(" ")
+  expect page.contains("for example selection is table, zoomed is on, app0.mode is")
+  for n in 0..12 { expect page.contains(", app{n}.mode is ") }
+}
