@@ -1,3 +1,4 @@
+import ./conditions { Situation }
 import ./keyboard
 import ./model { Sequence, When, keymap_of, press, world_from }
 import ./samples { Sample }
@@ -258,5 +259,39 @@ test "a conflict is put into the right words, from either side" (sample: Sample)
     expect from_ahead[0].label == relation and from_ahead[0].text == lines[1].text
     expect from_behind[0].label == inverse and from_behind[0].text == lines[0].text
     expect from_ahead[1..] == lines[2..] and from_behind[1..] == lines[2..]
+  }
+}
+
+// Returns a phrase for each fact that's on, in alphabetical order.
+fn phrases_for(situation: Situation, keymap: Keymap) -> List<Text> {
+  situation.settings
+    .filter_map((fact, setting) => {
+      alone = Situation { settings: Map.of_pairs([(fact, setting)]) }
+      condition_text.describe(alone, keymap.names)
+        .strip_suffix(", and all else is off")
+        .map(it => "{it}")
+    })
+    .sorted()
+}
+
+test "an example has its whole situation, with the facts of the two conditions first" (
+  sample: Sample,
+) {
+  application = sample.application()
+  (loaded, bindings) = (application.load(), application.bindings())
+  for conflict in conflicts.find_all(loaded) {
+    example = conflicts.example_of(loaded, conflict) else continue
+    phrases = phrases_for(example.situation, loaded)
+    terms = [conflict.ahead, conflict.behind]
+      .filter_map(id => bindings[id].when)
+      .flat_map(when => when.terms())
+    first = phrases.filter(phrase => terms.has(phrase.cut(' ').0))
+    ordered = first + phrases.filter(phrase => not first.has(phrase))
+    expect example_lines(loaded, conflict)[0].text
+      == if ordered.is_empty() {
+        "everything is off"
+      } else {
+        "{ordered.join(", ")}, and all else is off"
+      }
   }
 }
