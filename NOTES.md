@@ -1,7 +1,7 @@
 # Notes
 
 ## Open questions
-- **Should an example leave out facts that have no part in the clash?** It's a whole situation, so it lists every fact that an `always` rule keeps on. With such a rule from each team, the few that matter are hard to find, and the Clashes tab cuts the example short. The binding's page has all of it.
+There are none.
 
 ## Rules that must always hold
 1. Two bindings are said to clash only if their conditions can be true together, and no such clash is missed.
@@ -12,6 +12,7 @@
 6. No binding is silently left out. If a file or a line can't be read, I'm told where, and get no answers from the rest.
 7. A context is marked exactly when it's unmatched, and I'm never told that a key is free in one without the mark or the warning on the same screen.
 8. The warning changes no answer: winners, clashes and free keys are the same without it.
+9. Putting an example in order never adds or drops a fact.
 
 ## Other rules
 - The program reads only its own format, which README.md gives. An application's own files have to be converted.
@@ -20,6 +21,7 @@
 - The keyboard is a US one. It decides which keys are nearby, and that `ctrl+?` is `ctrl+shift+/`.
 - A page's title is cut at the screen's width.
 - A context leaves open every fact that it doesn't mention. So a binding for dialogs counts as used in "selection == table", unless the context or a rule excludes dialogs.
+- An example is a whole situation, so it has every fact that's on. It names first those that either binding's condition mentions, and then the rest. Each group is in alphabetical order, with capitals first.
 - Two bindings clash even if they run the same command, or a third hides them both.
 - Keys ignore case, so `K` is `k` and not `shift+k`. Facts, values and contexts don't.
 - `control`, `option`, `command`, `meta`, `super`, `win`, `esc`, `return`, `bksp`, `ins`, `del`, `pgup` and `pgdn` are accepted as other names.

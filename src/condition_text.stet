@@ -1,7 +1,7 @@
 // Reads conditions such as "selection == table and not (dialog or read_only)", and puts situations
 // into words.
 import scan
-import ./conditions { Condition, Names, Question, Situation, all_of, any_of, opposite_of }
+import ./conditions { Condition, Name, Names, Question, Situation, all_of, any_of, opposite_of }
 import ./strokes { Mistake }
 
 const name_characters =
@@ -94,10 +94,12 @@ fn misleading(word: Str) -> Mistake {
   Mistake { message: "in place of '{word}', write a fact by itself or after 'not'" }
 }
 
-pub fn describe(situation: Situation, names: Names) -> Text {
-  var parts = List<Text>()
+// Names every fact that's on, beginning with those in `leading`.
+pub fn describe(situation: Situation, names: Names, leading: Set<Name> = Set()) -> Text {
+  var first = List<Text>(), rest = List<Text>()
   for fact, setting in situation.settings {
     name = names.text(fact)
+    edit parts = if leading.has(fact) { first } else { rest }
     match setting {
       :off => {}
       :value(value) => parts.push("{name} is {names.text(value)}")
@@ -106,10 +108,10 @@ pub fn describe(situation: Situation, names: Names) -> Text {
     }
   }
 
-  if parts.is_empty() {
+  if first.is_empty() and rest.is_empty() {
     "everything is off"
   } else {
-    "{parts.sorted().join(", ")}, and all else is off"
+    "{(first.sorted() + rest.sorted()).join(", ")}, and all else is off"
   }
 }
 

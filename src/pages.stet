@@ -3,7 +3,7 @@ part pages/binding, pages/keys
 
 import ./condition_text
 import ./conflicts { Conflict }
-import ./conditions { Condition, all_of, any_of, opposite_of }
+import ./conditions { Condition, all_of, any_of, opposite_of, terms_in }
 import ./free_keys { Selected, Usage }
 import ./keymap { Binding, BindingId, Context, Keymap }
 import ./strokes { Stroke, spell }
@@ -117,12 +117,14 @@ fn example_lines(keymap: Keymap, conflict: Conflict) -> List<Line> {
     },
   ]
 
-  situation = condition_text.describe(example.situation, keymap.names)
-  ahead = keymap.bindings[conflict.ahead]
+  (ahead, behind) = (keymap.bindings[conflict.ahead], keymap.bindings[conflict.behind])
+  terms = terms_in(ahead.condition) + terms_in(behind.condition)
+  situation =
+    condition_text.describe(example.situation, keymap.names, Set.of(terms.map(term => term.fact)))
   outcome = if example.is_won_by_another {
     "Wherever they meet, a third binding hides both."
   } else {
-    "There {ahead.command} runs, {advantage(ahead, keymap.bindings[conflict.behind])}."
+    "There {ahead.command} runs, {advantage(ahead, behind)}."
   }
 
   [
