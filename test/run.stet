@@ -100,7 +100,8 @@ fn browse_a_large_application() {
     io.save("./{name}", team_file(team, edit rng), durable: false)
   }
 
-  play(names, [
+  io.save("./slip.keys", "context Slip: panel == p40", durable: false)
+  play(names + ["slip.keys"], [
     ("", "10000 of 10000"),
     ("/team0.command0\r", "Where it wins"),
     ("2", "What wins"),
@@ -110,6 +111,8 @@ fn browse_a_large_application() {
     ("/escape\r", "escape          "),
     ("3", "for example"),
     ("4 2", "Selected contexts: Panel 0"),
+    ("4\x1b[F", "Unmatched at slip.keys:1. No binding or rule has: panel == p40"),
+    (" 2", "A ticked context is unmatched"),
   ])
 }
 
