@@ -30,7 +30,7 @@ There are none.
 - Loading is refused if the rules leave no situation possible, a context can never happen, two contexts share a name, a context is named exactly `Anywhere` or `all`, a file is given twice, or a condition nests more than 1,000 deep. A binding that can never be active is accepted, and its page says so.
 - A typed context may use only the facts and values that the files have, even if only in their contexts, and isn't saved. It's named by its condition, so it can't be `Anywhere` or `all` either, though `(all)` will do.
 - The Contexts tab names an unmatched comparison with `==`, even if it was written with `!=`. If its fact is unmatched too, both are named.
-- The mark is a space and a yellow `?`. A name that's too long is cut short before its mark, and one that wraps on a page has the mark on its first row, beside the answer. A name may have a `?` of its own, which isn't yellow.
+- The mark is a space and a yellow `?`. A name that's too long is cut short before its mark, and one that wraps on a page has the mark on its first row too, beside the answer. A name may have a `?` of its own, which isn't yellow.
 - A page has the warning even if it was opened from the Clashes tab. The Clashes and Contexts tabs themselves don't.
 - A search looks for each of its words in the command's name, in any case.
 - Up to eight nearby keys are offered. They change the last stroke, or else the first, and never swap a first stroke such as `ctrl+k` for one that types text, as a plain key of the number pad does.

@@ -484,6 +484,13 @@ test "the warning shows however many contexts are ticked, and goes with the unma
   expect not small_screen(text, "{tick_all} {opening}").contains("unmatched")
 }
 
+test "on a page, the mark follows the whole name, and is on the answer's row too" {
+  expect small_screen(misspelled, "4nselection == tabel\r2")
+    .contains("\nselection == tabel ? free\n")
+  expect small_screen("context A table in the side panel: typo", "2")
+    .contains("\nA table in the ? free\nside panel ?\n")
+}
+
 test "an answer that's shown in pieces keeps its mark" {
   condition = List.filled_by(60, n => "panel{n}.open").join(" or ")
   screen = small_screen("context Slip: typo\nctrl+a -> a when {condition}", "2 {down.repeat(6)}")

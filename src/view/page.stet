@@ -68,10 +68,16 @@ fn line_rows(line: Line, has_link: Bool = false) {
   })
 }
 
-// The mark stays beside the answer, since the end of a name that wraps may be below the screen.
+// A name that wraps has the mark beside the answer too, since its end may be below the screen.
 fn marked_label(name: Str) {
-  ui.row(width: :fixed(label_columns), () => {
-    ui.text(name, width: :at_most(label_columns - unmatched_mark.text.size))
+  width = tui.display_width(name)
+  var runs: List<Run> = [Run { text: name }]
+  if width > label_columns { runs.push(unmatched_mark) }
+
+  // The mark pushes the answer along, so that it doesn't make a name wrap.
+  columns = max(min(width, label_columns) + unmatched_mark.text.size, label_columns)
+  ui.row(width: :fixed(columns), () => {
+    ui.styled_text(runs, width: :at_most(label_columns))
     ui.styled_text([unmatched_mark], wraps: false)
   })
 }
