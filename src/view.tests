@@ -157,8 +157,9 @@ table expected_mark(usage: Usage) -> Char {
 
 const rows_above_keyboard = 4
 
-fn mark_on(keycap: keyboard.Keycap, screen: Str) -> Char {
-  row = screen.lines()[rows_above_keyboard + keycap.row].char_list()
+fn mark_on(keycap: keyboard.Keycap, screen: Str, has_warning: Bool = false) -> Char {
+  top = rows_above_keyboard + if has_warning { 1 } else { 0 }
+  row = screen.lines()[top + keycap.row].char_list()
   row.get(keycap.column + 1 + keycap.label.size) else ' '
 }
 
@@ -256,7 +257,9 @@ test "whatever she does, the screen answers for the contexts that are ticked" (
     keycap = keyboard.keycaps.first_where(
       it => keys.text().ends_with(it.key) and it.key is "j" | "/" | "escape"
     ) else panic("it isn't drawn")
-    expect mark_on(keycap, board) == expected_mark(mark)
+    has_warning = ticked.any(at => not application.unmatched_in(contexts[at]).is_empty())
+    expect board.contains(warning_words) == has_warning
+    expect mark_on(keycap, board, has_warning) == expected_mark(mark)
     expect board.contains("Free in every selected context.") == (mark == :free)
 
     rows =
