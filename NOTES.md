@@ -1,7 +1,7 @@
 # Notes
 
 ## Open questions
-There are none.
+- Should `whatkey *.keys > changes.txt` work? Standard output has always had to be the terminal, and the ticket doesn't change that, so it's still refused with 1. The changes are copied from the terminal.
 
 ## Rules that must always hold
 1. Two bindings are said to clash only if their conditions can be true together, and no such clash is missed.
@@ -13,6 +13,10 @@ There are none.
 7. A context is marked exactly when it's unmatched, and I'm never told that a key is free in one without the mark or the warning on the same screen.
 8. The warning changes no answer: winners, clashes and free keys are the same without it.
 9. Putting an example in order never adds or drops a fact.
+10. With any changes tried, the winners, clashes, free keys and unmatched contexts are those that the files would give, if edited that way and loaded again.
+11. The Changes tab lists exactly what differs, and undoing every change, in any order, brings back every answer.
+12. What's printed is exactly the changes in force when I quit.
+13. No file is ever changed.
 
 ## Other rules
 - The program reads only its own format, which README.md gives. An application's own files have to be converted.
@@ -28,11 +32,19 @@ There are none.
 - A command is one word, with no space of any kind inside it. An invisible character isn't a key. A fact or a value is made of ASCII letters, digits, `_`, `.` and `-`, and can't be `true` or `false`. A value can't be `on` or `off` either.
 - Only `//` starts a comment. A line ends at LF, CR, CR LF, U+0085, U+2028 or U+2029.
 - Loading is refused if the rules leave no situation possible, a context can never happen, two contexts share a name, a context is named exactly `Anywhere` or `all`, a file is given twice, or a condition nests more than 1,000 deep. A binding that can never be active is accepted, and its page says so.
-- A typed context may use only the facts and values that the files have, even if only in their contexts, and isn't saved. It's named by its condition, so it can't be `Anywhere` or `all` either, though `(all)` will do.
+- A typed context may use only the facts and values that the files have with the changes made, even if only in their contexts, and isn't saved. One that was typed earlier doesn't count. It's named by its condition, so it can't be `Anywhere` or `all` either, though `(all)` will do.
 - The Contexts tab names an unmatched comparison with `==`, even if it was written with `!=`. If its fact is unmatched too, both are named.
 - The mark is a space and a yellow `?`. A name that's too long is cut short before its mark, and one that wraps on a page has the mark on its first row too, beside the answer. A name may have a `?` of its own, which isn't yellow.
 - A page has the warning even if it was opened from the Clashes tab. The Clashes and Contexts tabs themselves don't.
 - A search looks for each of its words in the command's name, in any case.
 - Up to eight nearby keys are offered. They change the last stroke, or else the first, and never swap a first stroke such as `ctrl+k` for one that types text, as a plain key of the number pad does.
-- Changing tabs closes any open pages.
+- Changing tabs closes any open pages, and so does a change.
+- The program's name is in the first row only if there's room beside the tabs.
+- While a search is being typed, `e`, `d` and `b` are letters. Enter opens the binding, and they work from there.
+- Any edit of a line's text is a change, even to its comment or the spaces inside it. A typed line can't hold a line ending.
+- Undoing a change brings back the file's line, even if the binding was edited several times, or edited and then removed.
+- The Changes tab shows after any line that's accepted, even one that leaves no change. Its cursor is on the change that was just made.
+- A gone row is shown as it was in the files. A removed binding has no word under Wins, so it isn't listed with those that change.
+- A possible slip is named as the Contexts tab names what's unmatched, and counts once however many of my lines have it. The lines that I edited or removed still count as the files'.
+- The changes are also printed if a signal ends the program. Apart from a tab, a character that could control the terminal is printed as U+FFFD.
 - It exits with 0 after `q`, 130 after Ctrl-C, 1 if the files or the terminal can't be used, and 2 for a wrong command line.
