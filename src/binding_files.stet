@@ -171,7 +171,8 @@ fn first_contradiction(rules: [(Source, Condition)]) -> Source? {
 fn parse_statement(line: Line, priority: Int, edit names: Names) -> Statement {
   claim if succeeds {
     match result {
-      :binding(binding) => line.kind == :binding and binding.source == line.source
+      :binding(binding) =>
+        line.kind == :binding and binding.source == line.source and binding.priority == priority
       :context(context) => line.kind == :context and context.source == line.source
       :rule(_) => line.kind == :rule
       :priority(number) => line.kind == :priority and split_word(line.text).1.to_int() == number
@@ -191,7 +192,7 @@ fn parse_statement(line: Line, priority: Int, edit names: Names) -> Statement {
     :context => :context(parse_context(rest, line.source, edit names))
     :priority => :priority(rest.to_int()
       else fail Mistake { message: "expected a whole number after 'priority'" })
-    :binding => :binding(parse_binding(line.text, line.source, priority, edit names))
+    :binding => :binding(parse_binding(line, priority, edit names))
   }
 }
 
@@ -214,8 +215,20 @@ fn parse_context(text: Str, source: Source, edit names: Names) -> Context {
   }
 }
 
-fn parse_binding(text: Str, source: Source, priority: Int, edit names: Names) -> Binding {
-  (written_keys, some(action)) = text.cut_text("->")
+// Reads what was typed as a file's line is read, but accepts only a binding.
+pub fn parse_typed(text: Str, source: Source, priority: Int, edit names: Names) -> Binding {
+  claim if succeeds { result.source == source and result.priority == priority }
+
+  line = file_lines.typed_line(text, source)
+  if line.kind == :binding and parse_statement(line, priority, edit names) is :binding(binding) {
+    return binding
+  }
+
+  fail Mistake { message: "expected a binding, and not a {line.kind.name}" }
+}
+
+fn parse_binding(line: Line, priority: Int, edit names: Names) -> Binding {
+  (written_keys, some(action)) = line.text.cut_text("->")
     else fail Mistake { message: "expected KEYS -> COMMAND" }
   keys = Keys.of(strokes.parse_keys(written_keys))
     else fail Mistake { message: "expected keys before the ->" }
@@ -232,5 +245,13 @@ fn parse_binding(text: Str, source: Source, priority: Int, edit names: Names) ->
     else => fail Mistake { message: "expected 'when' before '{rest}'" }
   }
 
-  Binding { keys, command, condition, written_condition, priority, source }
+  Binding {
+    keys,
+    command,
+    condition,
+    written_condition,
+    priority,
+    source: line.source,
+    written: line.written,
+  }
 }

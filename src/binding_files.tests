@@ -280,3 +280,37 @@ test "a colon in a comment is no part of a context" {
   loaded = parse_one("context All dialogs: dialog // note: any kind")
   expect loaded.contexts.map(it => "{it.name}/{it.written_condition}") == ["All dialogs/dialog"]
 }
+
+test "a binding keeps its whole line, without the spaces at its ends" {
+  expect parse_one("\u{feff} \tF1\t->  help // why \r\nf2->a").bindings.map(it => it.written)
+    == ["F1\t->  help // why", "f2->a"]
+}
+
+fn typed(text: Str) -> Binding {
+  var names = Names.new()
+  parse_typed(text, Source { file: "a.keys", line: 1 }, 0, edit names)
+}
+
+fn refusal_of(text: Str) -> Text {
+  _ = typed(text) catch e { return e.message }
+  "none"
+}
+
+test refusal_of {
+  "f1 -> help // why"           => "none"
+  "ctrl+d ->"                   => "expected a command after the ->"
+  ""                            => "expected KEYS -> COMMAND"
+  "// a note"                   => "expected KEYS -> COMMAND"
+  "never dialog"                => "expected a binding, and not a rule"
+  "priority 5"                  => "expected a binding, and not a priority"
+  "context A: dialog"           => "expected a binding, and not a context"
+  "f1 -> a // x\u{2028}f2 -> b" => "expected just one line"
+  "f1 -> a\r"                   => "expected just one line"
+}
+
+test "a typed line is read as it is in a file" (sample: Sample, slip: Slip) {
+  for line in model.written(sample.application().files).flat_map(lines => lines) + [slip.line] {
+    in_file = parse_one(line).bindings catch _ { [] }
+    expect (List.filled(1, typed(line)) catch _ { [] }) == in_file
+  }
+}

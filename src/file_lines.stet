@@ -1,12 +1,14 @@
 // Finds the lines of binding files that say something.
 import ./keymap { Source }
+import ./strokes { Mistake }
 
 pub data BindingFile { name: Text, text: Text }
 
 pub type Kind = binding | context | rule | priority
 
-// `file` is a position among the files. `text` has no comment, and no spaces around it.
-pub data Line { file: Size, source: Source, kind: Kind, text: Text }
+// `file` is a position among the files. `written` has the line's comment, and `text` doesn't.
+// Neither has spaces around it.
+pub data Line { file: Size, source: Source, kind: Kind, text: Text, written: Text }
 
 // Any line that isn't something else has to be a binding, so none is passed over.
 table kind_of(first_word: Str) -> Kind {
@@ -49,12 +51,20 @@ fn line_from(written: Str, file: Size, name: Str, index: Size) -> Line? {
       and line.source.file == name
       and line.source.line == index + 1
       and line.text == without_comment(written).trim()
+      and line.written == written.trim()
   }
 
   text = without_comment(written).trim()
   if text.is_empty() { return none }
   source = Source { file: name, line: index + 1 }
-  Line { file, source, kind: kind_of(split_word(text).0), text }
+  Line { file, source, kind: kind_of(split_word(text).0), text, written: written.trim() }
+}
+
+// Reads text that was typed as the line of a file at this place.
+pub fn typed_line(text: Str, source: Source) -> Line {
+  [written] = split_lines(text) else fail Mistake { message: "expected just one line" }
+  line_from(written, 0, source.file, source.line - 1)
+    else fail Mistake { message: "expected KEYS -> COMMAND" }
 }
 
 // A CR by itself ends a line too, as do Unicode's line endings, or a comment would swallow the

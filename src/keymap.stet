@@ -17,6 +17,7 @@ pub data Binding {
   written_condition: Text,  // This is empty if the binding has no `when`.
   priority: Int,
   source: Source,
+  written: Text,  // This is its whole line, with any comment, but no spaces around it.
 }
 
 // A named set of situations, such as editing a table.
