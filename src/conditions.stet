@@ -114,4 +114,13 @@ pub fn Names.add(edit self, text: Str) -> Name {
   name
 }
 
+// Forgets the facts and values that none of these conditions has. Every word keeps its number.
+pub fn Names.keep_facts_of(edit self, take conditions: List<Condition>) {
+  @values_of.clear()
+  for term in terms_in(all_of(conditions)) {
+    edit values = @values_of.get_or_insert(term.fact, Set())
+    if term.value is some(value) { values.add(value) }
+  }
+}
+
 pub fn Names.text(self, name: Name) -> Str { @texts[Int(name)] }

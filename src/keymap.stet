@@ -10,6 +10,9 @@ pub data Source { file: Text, line: Int }
 
 pub fn Source.text(self) -> Text { "{@file}:{@line}" }
 
+// Whether a binding is as its file has it, or is a change that's being tried.
+pub type Origin = loaded | edited | added
+
 pub data Binding {
   keys: Keys,
   command: Text,
@@ -18,6 +21,7 @@ pub data Binding {
   priority: Int,
   source: Source,
   written: Text,  // This is its whole line, with any comment, but no spaces around it.
+  origin: Origin = :loaded,
 }
 
 // A named set of situations, such as editing a table.
@@ -95,6 +99,30 @@ pub fn Keymap.add_binding(edit self, take binding: Binding) {
   @by_first_stroke.get_or_insert(binding.keys[0], []).push(@bindings.size)
   @terms_in_use.extend(terms_in(binding.condition))
   @bindings.push(binding)
+}
+
+// Returns the keymap with these bindings in place of its own. `names` has to number every word of
+// the keymap's as it does.
+pub fn Keymap.with_bindings(self, take bindings: List<Binding>, take names: Names) -> Keymap {
+  claim identical(result.bindings, old bindings)
+  claim identical((result.contexts, result.rules), (@contexts, @rules))
+
+  // A typed context doesn't make a fact known.
+  from_files = @contexts.filter(context => context.source is not none)
+  names.keep_facts_of(
+    bindings.map(it => it.condition) + from_files.map(it => it.condition) + [@rules]
+  )
+
+  var keymap = Keymap {
+    contexts: @contexts,
+    rules: @rules,
+    names,
+    solver: @solver,
+    terms_in_use: Set.of(terms_in(@rules)),
+  }
+
+  for binding in take bindings { keymap.add_binding(binding) }
+  keymap
 }
 
 pub spec fn Keymap.allows(self, wanted: [Condition], situation: Situation) -> Bool {

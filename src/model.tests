@@ -217,7 +217,7 @@ pub fn world_from(words: Str) -> World {
   world
 }
 
-fn Line.text(self, number: Int) -> Text {
+pub fn Line.text(self, number: Int) -> Text {
   (indent, arrow, comment) = match @style / 4 % 3 {
     0 => ("", " -> ", "")
     1 => ("\t", "->", " // j -> nothing when notes")
@@ -264,10 +264,14 @@ pub fn Application.possible(self, contexts: [When]) -> List<When> {
 // The keymap has those of the contexts that can happen, named "C0", "C1" and so on, and then the
 // suffix.
 pub fn Application.load(self, contexts: [When] = [], suffix: Str = "") -> Keymap {
-  var text = ""
-  for at, context in @possible(contexts) { text.add("context C{at}{suffix}: {context.text()}\n") }
-  files = [BindingFile { name: "contexts.keys", text }] + saved(@files, written(@files))
+  files = [contexts_file(@possible(contexts), suffix)] + saved(@files, written(@files))
   binding_files.parse(files) catch e { panic("{e.problems}") }
+}
+
+pub fn contexts_file(contexts: [When], suffix: Str = "") -> BindingFile {
+  var text = ""
+  for at, context in contexts { text.add("context C{at}{suffix}: {context.text()}\n") }
+  BindingFile { name: "contexts.keys", text }
 }
 
 pub fn keymap_of(text: Str) -> Keymap {

@@ -36,7 +36,7 @@ fn random_file(edit rng: Rng) -> File {
   }
 }
 
-fn random_line(edit rng: Rng) -> Line {
+pub fn random_line(edit rng: Rng) -> Line {
   Line {
     priority: if rng.chance(0.3) { rng.between(-1, 2) } else { none },
     keys: Sequence {
