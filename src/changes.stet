@@ -2,7 +2,7 @@
 // they were loaded.
 import ./binding_files
 import ./conditions { Names }
-import ./keymap { Binding, Keymap, Source }
+import ./keymap { Binding, BindingId, Keymap, Source }
 
 // A position among the loaded bindings, followed by the new ones. Unlike its id, a loaded binding's
 // slot stays the same when an earlier one is removed.
@@ -69,6 +69,17 @@ pub fn Changes.slots(self) -> List<Slot> {
 
 pub fn Changes.bindings(self) -> List<Binding> {
   @slots().map(slot => @binding_at(slot) else panic("a slot that's in force has a binding"))
+}
+
+// Returns each loaded binding's position among those in force, or none if it's been changed.
+pub fn Changes.kept(self) -> List<BindingId?> {
+  var kept = List<BindingId?>()
+  kept.grow_to(@loaded.bindings.size, none)
+  for id, slot in @slots() {
+    if slot < kept.size and not @edits.has(slot) { kept[slot] = id }
+  }
+
+  kept
 }
 
 pub fn Changes.add(edit self, text: Str) {

@@ -1,5 +1,6 @@
 import random
 import ./condition_text
+import ./conflicts
 import ./edited_files { EditedFiles, Step }
 import ./model { When, keymap_of }
 import ./samples { Sample }
@@ -69,5 +70,19 @@ test "the bindings, the facts and what's unmatched are those of the edited files
     keymap = changes.loaded.with_bindings(changes.bindings(), changes.names)
     expect contents_of(keymap) == contents_of(files.load())
     expect changes.count() == files.places.count(place => place.is_changed())
+  }
+}
+
+test "the conflicts that are found again are those of the edited files, in their order" (
+  sample: Sample,
+  seed: u64,
+) {
+  var files = EditedFiles.new(sample.application()), rng = random.new(seed)
+  var changes = Changes.new(Frozen.of(files.load()))
+  known = conflicts.find_all(changes.loaded)
+  for _ in 0..12 {
+    changes.take_step(files.take_step(edit rng))
+    keymap = changes.loaded.with_bindings(changes.bindings(), changes.names)
+    expect conflicts.find_again(keymap, known, changes.kept()) == conflicts.find_all(files.load())
   }
 }

@@ -68,8 +68,41 @@ pub fn find_all(keymap: Keymap) -> List<Conflict> {
     found.append(against(keymap, behind))
   }
 
+  sort_by_keys(edit found, keymap)
+  found
+}
+
+fn sort_by_keys(edit conflicts: List<Conflict>, keymap: Keymap) {
   spelled = keymap.bindings.map(binding => strokes.spell(binding.keys))
-  found.sort_by(conflict => spelled[conflict.behind][..])
+  conflicts.sort_by(conflict => (spelled[conflict.behind][..], conflict.behind, conflict.ahead))
+}
+
+// Returns what `find_all` would, but only solves the pairs in which a binding has changed. `known`
+// has the conflicts of an earlier keymap, and `kept` has the id now of each of its bindings that
+// hasn't changed.
+pub fn find_again(keymap: Keymap, known: [Conflict], kept: [BindingId?]) -> List<Conflict> {
+  var found = known.filter_map(conflict => Conflict {
+    ahead: try kept[conflict.ahead],
+    behind: try kept[conflict.behind],
+    is_clash: conflict.is_clash,
+  })
+
+  unchanged = Set.of(kept.filter_map(id => id))
+  for id in 0..keymap.bindings.size {
+    if unchanged.has(id) { continue }
+    found.append(against(keymap, id))
+
+    // A changed one that's behind it has its own turn.
+    for behind in keymap.overlapping(keymap.bindings[id].keys) {
+      if unchanged.has(behind)
+          and winners.is_ahead(keymap, id, behind)
+          and between(keymap, id, behind) is some(conflict) {
+        found.push(conflict)
+      }
+    }
+  }
+
+  sort_by_keys(edit found, keymap)
   found
 }
 
@@ -89,14 +122,17 @@ fn against(keymap: Keymap, behind: BindingId) -> List<Conflict> {
 
   var found = List<Conflict>()
   for ahead in winners.ahead_of(keymap, behind) {
-    is_clash =
-      keymap.can_happen([keymap.bindings[ahead].condition, keymap.bindings[behind].condition])
-    if is_clash or keymap.bindings[ahead].keys.size < keymap.bindings[behind].keys.size {
-      found.push(Conflict { ahead, behind, is_clash })
-    }
+    if between(keymap, ahead, behind) is some(conflict) { found.push(conflict) }
   }
 
   found
+}
+
+// The first binding has to be one that would hide the second.
+fn between(keymap: Keymap, ahead: BindingId, behind: BindingId) -> Conflict? {
+  (a, b) = (keymap.bindings[ahead], keymap.bindings[behind])
+  is_clash = keymap.can_happen([a.condition, b.condition])
+  if is_clash or a.keys.size < b.keys.size { Conflict { ahead, behind, is_clash } } else { none }
 }
 
 fn meeting(keymap: Keymap, a: BindingId, b: BindingId) -> Situation? {

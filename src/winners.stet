@@ -60,11 +60,13 @@ pub fn ahead_of(keymap: Keymap, id: BindingId) -> List<BindingId> {
     if hides(keymap, other, id) { result.has(other) }
   }
 
-  binding = keymap.bindings[id]
-  keymap.overlapping(binding.keys).filter(other => {
-    rival = keymap.bindings[other]
-    (rival.keys.size, binding.priority, id) < (binding.keys.size, rival.priority, other)
-  })
+  keymap.overlapping(keymap.bindings[id].keys).filter(other => is_ahead(keymap, other, id))
+}
+
+// Whether the first binding would hide the second, if their keys overlap.
+pub fn is_ahead(keymap: Keymap, first: BindingId, second: BindingId) -> Bool {
+  (a, b) = (keymap.bindings[first], keymap.bindings[second])
+  (a.keys.size, b.priority, second) < (b.keys.size, a.priority, first)
 }
 
 // Returns a condition that's true just where the binding wins.
