@@ -1,5 +1,6 @@
 // What the designer is looking at. This module knows nothing about the terminal.
 import unicode
+import ./changes { Changes, Slot }
 import ./condition_text
 import ./conditions { Situation, holds }
 import ./conflicts { Conflict }
@@ -7,7 +8,7 @@ import ./explorer { Explorer }
 import ./free_keys { Selected, Usage }
 import ./keyboard { Direction }
 import ./keymap { Binding, BindingId, Context, Keymap, Keys, check_context_name }
-import ./pages { Page, Sources, Subject }
+import ./pages { Entry, Page, Sources, Subject }
 import ./selection
 import ./strokes { Mistake, Modifier, Stroke }
 
@@ -16,12 +17,10 @@ pub table Tab | title: Str {
   keys        | "Keys"
   clashes     | "Clashes"
   contexts    | "Contexts"
+  changes     | "Changes"
 }
 
-pub table Purpose | title: Str    | example: Str {
-  go_to_keys      | "Go to keys"  | "ctrl+k ctrl+s"
-  new_context     | "New context" | "selection == table and not dialog"
-}
+pub type Purpose = go_to_keys | new_context | new_binding | edit_binding(BindingId)
 
 // A line that's being typed, and why it was last refused.
 pub data Prompt { purpose: Purpose, text: Text = "", mistake: Text = "" }
@@ -31,6 +30,9 @@ pub data Visit { subject: Subject, page: Frozen<Page>, row: Size = 0 }
 
 // What the keyboard's tab shows. It takes too long to work out in each pass of the view.
 pub data Board { usages: List<Usage>, in_use: List<Stroke>, preview: Frozen<Page> }
+
+// What the Changes tab shows, which takes too long as well.
+pub data Report { entries: List<Entry> }
 
 pub type Step =
   | move(Direction)
@@ -43,6 +45,10 @@ pub type Step =
 
 // The state is copied for each key, so its large parts are shared.
 pub type App {
+  pub readonly changes: Frozen<Changes>,
+  loaded_conflicts: Frozen<List<Conflict>>,
+
+  // These are for the bindings with the changes made.
   pub readonly keymap: Frozen<Keymap>,
   pub readonly conflicts: Frozen<List<Conflict>>,
   pub readonly known_facts: Frozen<Text>,
@@ -63,13 +69,29 @@ pub type App {
 
   pub readonly ticked: Set<Size> = Set(),  // These are positions in the keymap's contexts.
   pub context_row: Size = 0,
+
+  pub readonly report: Frozen<Report>? = none,  // This is there only while its tab is showing.
+  pub change_row: Size = 0,
 }
   claim every at in @ticked { at < @keymap.contexts.size }
 
   // What was loaded stays as it is, apart from the contexts that are typed after it.
   claim every method {
-    identical((@keymap.bindings, @keymap.rules), old (@keymap.bindings, @keymap.rules))
+    identical((@changes.loaded, @keymap.rules), old (@changes.loaded, @keymap.rules))
       and (old @keymap.contexts).is_prefix_of(@keymap.contexts)
+  }
+
+  // The answers are for the files' bindings with the changes made, and browsing makes none.
+  claim identical(@keymap.bindings, @changes.bindings())
+  claim every method except [
+    submit_prompt,
+    add_binding,
+    edit_binding,
+    remove_binding,
+    undo,
+    switch_to,
+  ] {
+    identical((@changes, @keymap.bindings), old (@changes, @keymap.bindings))
   }
 
   // Nothing that she does, such as ticking or typing a context, drops a conflict from the list.
@@ -112,11 +134,15 @@ pub fn App.new(take keymap: Keymap) -> App {
     and result.ticked.is_empty()
     and result.query.is_empty()
 
+  loaded = Frozen.of(keymap)
+  loaded_conflicts = Frozen.of(conflicts.find_all(loaded))
   App {
-    conflicts: Frozen.of(conflicts.find_all(keymap)),
-    known_facts: Frozen.of(condition_text.list_facts(keymap.names)),
-    matches: Frozen.of(commands_matching(keymap.bindings, "")),
-    keymap: Frozen.of(keymap),
+    changes: Frozen.of(Changes.new(loaded)),
+    loaded_conflicts,
+    keymap: loaded,
+    conflicts: loaded_conflicts,
+    known_facts: Frozen.of(condition_text.list_facts(loaded.names)),
+    matches: Frozen.of(commands_matching(loaded.bindings, "")),
   }
 }
 
@@ -157,12 +183,17 @@ fn App.board_at(self, explorer: Explorer) -> Frozen<Board> {
   Frozen.of(board_for(explorer, @keymap.value, @conflicts.value, @ticked))
 }
 
-// Drops the open pages and the board. Whatever changes the ticks calls this first, so that none
-// outlasts the selection of contexts that it was made for.
+fn report_for(changes: Changes) -> Report {
+  Report { entries: pages.change_entries(changes.list()) }
+}
+
+// Drops the open pages, the board and the report. Whatever changes the ticks or the bindings calls
+// this first, so that none outlasts what it was made for.
 pub fn App.show_tab(edit self, tab: Tab) {
   @trail.clear()
   @is_searching = false
   @board = if tab == :keys { @board_at(@explorer) } else { none }
+  @report = if tab == :changes { Frozen.of(report_for(@changes)) } else { none }
   @tab = tab
 }
 
@@ -269,12 +300,58 @@ fn App.add_context(edit self, text: Str) {
   @ticked.add(@context_row)
 }
 
+fn App.add_binding(edit self, text: Str) {
+  var changes = copy @changes.value
+  changes.add(text)
+  @switch_to(changes, @changes.slot_count())
+}
+
+fn App.edit_binding(edit self, id: BindingId, text: Str) {
+  slot = @changes.slots()[id]
+  var changes = copy @changes.value
+  changes.rewrite(slot, text)
+  @switch_to(changes, slot)
+}
+
+pub fn App.remove_binding(edit self, id: BindingId) {
+  slot = @changes.slots()[id]
+  var changes = copy @changes.value
+  changes.remove(slot)
+  @switch_to(changes, slot)
+}
+
+pub fn App.undo(edit self, slot: Slot) {
+  var changes = copy @changes.value
+  changes.undo(slot)
+  @switch_to(changes, slot)
+}
+
+// Answers for these changes from now on, and shows them. The cursor goes to the slot's change, or
+// if it has none, to one beside it.
+fn App.switch_to(edit self, take changes: Changes, slot: Slot) {
+  @show_tab(:commands)
+  keymap = @keymap.with_bindings(changes.bindings(), changes.names)
+  @conflicts = Frozen.of(conflicts.find_again(keymap, @loaded_conflicts.value, changes.kept()))
+  @known_facts = Frozen.of(condition_text.list_facts(keymap.names))
+  @matches = Frozen.of(commands_matching(keymap.bindings, @query))
+  @keymap = Frozen.of(keymap)
+  @changes = Frozen.of(changes)
+
+  @show_tab(:changes)
+  report = copy @report else panic("showing the tab makes its report")
+  @change_row = report.entries.find_where(entry => entry.change is some(at) and at >= slot)
+    else report.entries.find_last_where(entry => entry.change is not none)
+    else 0
+}
+
 pub fn App.submit_prompt(edit self) {
   prompt = @prompt.take() else return
   {
     match prompt.purpose {
       :go_to_keys => @go_to_keys(prompt.text)
       :new_context => @add_context(prompt.text.trim())
+      :new_binding => @add_binding(prompt.text)
+      :edit_binding(id) => @edit_binding(id, prompt.text)
     }
   } catch e {
     @prompt = Prompt { ..prompt, mistake: e.message }

@@ -10,6 +10,9 @@ pub type Slot = Size
 
 type Edit = rewritten(Binding) | removed
 
+// A new binding has no line before, and a removed one has none after.
+pub data Change { slot: Slot, source: Source, before: Text?, after: Text? }
+
 pub type Changes {
   pub readonly loaded: Frozen<Keymap>,
   edits: Map<Slot, Edit> = Map(),
@@ -71,12 +74,34 @@ pub fn Changes.bindings(self) -> List<Binding> {
   @slots().map(slot => @binding_at(slot) else panic("a slot that's in force has a binding"))
 }
 
+pub fn Changes.is_changed(self, slot: Slot) -> Bool {
+  slot >= @loaded.bindings.size or @edits.has(slot)
+}
+
+// The changes are in order of loading.
+pub fn Changes.list(self) -> List<Change> {
+  List
+    .filled_by(@slot_count(), slot => Slot(slot))
+    .filter(slot => @is_changed(slot))
+    .map(slot => @change_at(slot))
+}
+
+fn Changes.change_at(self, slot: Slot) -> Change {
+  original = @loaded.bindings.get(slot)
+  Change {
+    slot,
+    source: original?.source else @new_source(slot),
+    before: original?.written,
+    after: @binding_at(slot)?.written,
+  }
+}
+
 // Returns each loaded binding's position among those in force, or none if it's been changed.
 pub fn Changes.kept(self) -> List<BindingId?> {
   var kept = List<BindingId?>()
   kept.grow_to(@loaded.bindings.size, none)
   for id, slot in @slots() {
-    if slot < kept.size and not @edits.has(slot) { kept[slot] = id }
+    if not @is_changed(slot) { kept[slot] = id }
   }
 
   kept

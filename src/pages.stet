@@ -1,11 +1,13 @@
 // Puts the answers into words, as pages that the screen can show.
-part pages/binding, pages/keys
+part pages/binding, pages/changes, pages/keys
 
+import unicode/wrapping
+import ./changes { Change, Slot }
 import ./condition_text
 import ./conflicts { Conflict }
 import ./conditions { Condition, all_of, any_of, opposite_of, terms_in }
 import ./free_keys { Selected, Usage }
-import ./keymap { Binding, BindingId, Context, Keymap }
+import ./keymap { Binding, BindingId, Context, Keymap, Origin }
 import ./strokes { Stroke, spell }
 import ./winners { Standing }
 
@@ -21,8 +23,8 @@ pub data Line {
   tone: Tone = :plain,
 }
 
-// Lines that are selected together. Opening them leads to `link`.
-pub data Entry { lines: List<Line>, link: Subject? = none }
+// Lines that are selected together. Opening them leads to `link`, and `change` is what they list.
+pub data Entry { lines: List<Line>, link: Subject? = none, change: Slot? = none }
 
 pub data Page { title: Text, entries: List<Entry> = [] }
 
@@ -49,6 +51,30 @@ pub fn about(subject: Subject, sources: Sources) -> Page {
     :binding(id) => binding_page(id, sources)
     :keys(keys) => keys_page(keys, sources)
   }
+}
+
+// This much text fits the smallest screen, however it wraps.
+const max_piece_bytes = 400
+
+// A list moves by whole items, so the middle of one that's too tall would never be seen.
+pub fn pieces_of(entry: Entry) -> List<Entry> {
+  if entry.lines.sum(line => line.text.size) <= max_piece_bytes { return [entry] }
+
+  var pieces = List<Entry>()
+  for line in entry.lines {
+    for at, text in wrapping.at_spaces(line.text, F64(max_piece_bytes), word => F64(word.size)) {
+      label = line.label.map(it => if at == 0 { "{it}" } else { "" })
+      is_unmatched = at == 0 and line.is_unmatched
+      link = if pieces.is_empty() { entry.link } else { none }
+      pieces.push(Entry {
+        ..entry,
+        lines: [Line { label, is_unmatched, text, tone: line.tone }],
+        link,
+      })
+    }
+  }
+
+  pieces
 }
 
 fn Page.add(edit self, take line: Line, take link: Subject? = none) {

@@ -1,21 +1,21 @@
 // What the screen shows, and what each key does.
-part view/clashes, view/commands, view/contexts, view/keys, view/page
+part view/changes, view/clashes, view/commands, view/contexts, view/keys, view/page
 
 import extra/term_ui as ui
 import extra/tui { Run, Style }
-import unicode/wrapping
-import ./app { App, Board, Prompt, Tab, Visit }
+import ./app { App, Board, Prompt, Purpose, Report, Tab, Visit }
 import ./condition_text
 import ./conflicts { Conflict }
 import ./explorer { Explorer }
 import ./free_keys { Usage }
 import ./keyboard
-import ./keymap { Context, Keymap, all_name }
+import ./keymap { BindingId, Context, Keymap, all_name }
 import ./pages { Entry, Line, Tone }
 import ./pressed
 import ./strokes { Modifier, Stroke }
 import ./winners { Standing }
 
+const program_name = "What This Key Does"
 const muted = Style { dim: true }
 const keys_style = Style { color: :cyan }
 const unmatched_mark = Run { text: " ?", style: Style { color: :yellow, bold: true } }
@@ -31,6 +31,8 @@ pub fn show(edit app: App) {
       :keys => keys_tab(edit app, copy app.board else panic("showing the tab makes its board"))
       :clashes => clashes_tab(edit app)
       :contexts => contexts_tab(edit app)
+      :changes =>
+        changes_tab(edit app, copy app.report else panic("showing the tab makes its report"))
     }
   }
 
@@ -47,12 +49,19 @@ fn header(edit app: App) {
         Style {}
       }
 
-      count = if tab == :clashes { " ({app.conflicts.size})" } else { "" }
+      count = match tab {
+        :clashes => " ({app.conflicts.size})"
+        :changes => " ({app.changes.count()})"
+        :commands | :keys | :contexts => ""
+      }
+
       ui.label(" {at + 1} {tab.title}{count} ", style: style)
       if ui.is_pressed(:char(Char(u8('1') + u8(at)))) { app.show_tab(tab) }
     }
 
-    ui.label("What This Key Does", style: muted, align: :right, width: :fill)
+    ui.with_size(height: :fixed(1), (columns, _) => {
+      if columns >= program_name.size { ui.label(program_name, style: muted, align: :right) }
+    })
   })
 
   ui.with_size(
@@ -95,10 +104,20 @@ fn context_name(context: Context, keymap: Keymap, columns: Int) -> List<Run> {
   [Run { text: name }, unmatched_mark]
 }
 
+const example_binding = "ctrl+e -> edit.comment when selection"
+
+table title_and_example(purpose: Purpose) -> (Str, Str) {
+  :go_to_keys      => ("Go to keys", "ctrl+k ctrl+s")
+  :new_context     => ("New context", "selection == table and not dialog")
+  :new_binding     => ("New binding", example_binding)
+  :edit_binding(_) => ("Edit binding", example_binding)
+}
+
 fn prompt_dialog(edit app: App) {
   var prompt = app.prompt else return
-  ui.dialog("prompt", prompt.purpose.title, width: :fixed(70), () => {
-    is_submitted = ui.text_input("text", edit prompt.text, placeholder: prompt.purpose.example)
+  (title, example) = title_and_example(prompt.purpose)
+  ui.dialog("prompt", title, width: :fixed(70), () => {
+    is_submitted = ui.text_input("text", edit prompt.text, placeholder: example)
     ui.text(prompt.mistake, style: tone_style(:bad))
     app.prompt = prompt
     if is_submitted { app.submit_prompt() }
@@ -110,9 +129,12 @@ fn prompt_dialog(edit app: App) {
 // The last row, which has each key and what it does.
 fn hints(keys: [(Str, Str)]) {
   ui.separator()
-  runs = keys.flat_map(((key, action)) => [
+  ui.styled_text(hint_runs(keys), wraps: false)
+}
+
+fn hint_runs(keys: [(Str, Str)]) -> List<Run> {
+  keys.flat_map(((key, action)) => [
     Run { text: key, style: Style { bold: true } },
     Run { text: " {action}  ", style: muted },
   ])
-  ui.styled_text(runs, wraps: false)
 }

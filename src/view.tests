@@ -142,7 +142,7 @@ test "pressing a shortcut itself shows what it does" {
 
 test "q and Ctrl-C quit from every tab" {
   var app = App.new(keymap_of(bindings)), session = ui.Session.new((80, 24))
-  session.send_keys("{each(1..=4)}{each("q", "\x03")}")
+  session.send_keys("{each(1..=5)}{each("q", "\x03")}")
   _ = render(edit session, edit app)
   expect session.has_quit()
 }
@@ -577,4 +577,99 @@ test "an example begins with the facts that the clash depends on, and still has 
   page = small_screen(text, "\r").words().list().join(" ")
   expect page.contains("for example selection is table, zoomed is on, app0.mode is")
   for n in 0..12 { expect page.contains(", app{n}.mode is ") }
+}
+
+const clear_line = "\x15"
+
+// The program on the smallest screen, as she works with it.
+data Sitting { app: App, session: ui.Session = ui.Session.new((80, 24)) }
+
+fn with_demo() -> Sitting { Sitting { app: demo_app(_ => true) } }
+
+fn with_file(text: Str) -> Sitting { Sitting { app: App.new(keymap_of(text)) } }
+
+// Returns the screen, with one space between a row's words.
+fn Sitting.press(edit self, keys: Str) -> Text { tidied(screen_in(edit @session, edit @app, keys)) }
+
+// Returns the keys that open a command's page.
+fn page_of(command: Str) -> Text { "1{escape}/{command}\r" }
+
+fn rewriting(command: Str, line: Str) -> Text { "{page_of(command)}e{clear_line}{line}\r" }
+
+test "with no changes, the Changes tab says how to make one" {
+  screen = small_screen(bindings, "5u\r")
+  expect screen.starts_with("1 Commands 2 Keys 3 Clashes (2) 4 Contexts 5 Changes (0)\n")
+  expect screen.contains("e edits it and d removes it") and screen.contains("b adds one")
+}
+
+test "editing starts from the whole line, as it's written or as she last left it" {
+  var she = with_file("  F1\t->  help   // why ")
+  _ = she.press(each("e", "\re"))
+  expect she.app.prompt?.text == "F1\t->  help   // why"
+  expect she.press("\r").contains("Changes (0)")
+  expect she.press("1e not \r").contains("a.keys:1\n- F1 -> help // why\n+ F1 -> help // why not\n")
+  _ = she.press("1e")
+  expect she.app.prompt?.text == "F1\t->  help   // why not"
+}
+
+test "a new line starts with the current keys, except on the Commands tab" {
+  (keys, start) = each(
+    ("b", ""),
+    ("/none\rb", ""),
+    ("2/ctrl+t #\rb", "ctrl+t shift+3 -> "),
+    ("2{ctrl_d} b", "ctrl+d -> "),
+    ("\r{down}\rb", "escape -> "),
+  )
+  var she = with_file(bindings)
+  expect she.press(keys).contains("New binding") and she.app.prompt?.text == start
+}
+
+test "the keys that make a change are listed where they work, and are letters in a search" {
+  expect small_screen(bindings, "").ends_with("e edit d remove b add q quit")
+  expect small_screen(bindings, "\r").ends_with("e edit d remove q quit")
+  expect small_screen(bindings, "2").contains("m cmd b add\n")
+  expect small_screen(bindings, "2 ").ends_with("b add q quit")
+  expect small_screen(bindings, "/edb").contains("Search: edb")
+  expect small_screen("", "ed") == small_screen("", "")
+}
+
+test "a line that isn't one binding is refused with a reason, and stays to be corrected" {
+  (line, reason) = each(
+    ("ctrl+d ->", "expected a command after the ->"),
+    ("ctlr+d -> x", "in 'ctlr+d', expected ctrl, alt, shift or cmd before a +"),
+    ("# -> x", "a line can't begin with #"),
+    ("never dialog", "expected a binding, and not a rule"),
+    ("priority 5", "expected a binding, and not a priority"),
+    ("// a note", "expected KEYS -> COMMAND"),
+    ("", "expected KEYS -> COMMAND"),
+  )
+  var she = with_demo()
+  before = she.press("")
+  expect she.press("{each("e", "b")}{clear_line}{line}\r").contains(reason)
+  expect she.app.prompt?.text == line
+  expect she.press(escape) == before and before.contains("Changes (0)")
+}
+
+test "an edited or new binding has a star, and its page says so" {
+  var she = with_file("f1 -> a\nf2 -> b\nf3 -> c")
+  expect she.press("e2\r1bf4 -> d\r1")
+    .contains("* a2 f1 always\nb f2 always\nc f3 always\n* d f4 always\n")
+  expect she.press("\r").contains("a.keys:1, with priority 0\n* It's been edited here")
+  expect she.press(page_of("d")).contains("new:1, with priority 0\n* It's new here")
+  expect not she.press(page_of("b")).contains("*")
+}
+
+test "u undoes the change under the cursor, which starts on the one just made" {
+  var she = with_file("f1 -> a\nf2 -> b\nf3 -> c")
+  _ = she.press("bf4 -> d\r{rewriting("c", "f5 -> c")}{page_of("c")}d{page_of("a")}d")
+  expect she.press(down).contains("a.keys:1\n- f1 -> a\na.keys:3\n- f3 -> c\nnew:1\n+ f4 -> d\n")
+  expect she.press("u").contains("a.keys:1\n- f1 -> a\nnew:1\n+ f4 -> d\n")
+  expect she.press("{page_of("b")}du").contains("a.keys:1\n- f1 -> a\nnew:1\n+ f4 -> d\n")
+  expect she.press("uu1{escape}").contains("a f1 always\nb f2 always\nc f3 always\n")
+}
+
+test "a cursor on the last row of a list stays in it when that row goes" {
+  var she = with_file("f1 -> a\nf1 -> b\nf1 -> c")
+  expect she.press("3{down}{down}1{down}{down}d3\r").contains("a on f1")
+  expect she.press("1d1d1d1").contains("Changes (3)")
 }

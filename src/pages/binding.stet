@@ -23,6 +23,7 @@ fn binding_page(id: BindingId, sources: Sources) -> Page {
     text: "{binding.source.text()}, with priority {binding.priority}",
   })
 
+  if change_note(binding.origin) is some(text) { page.add(Line { text, tone: :warning }) }
   if not sources.keymap.can_happen([binding.condition]) {
     page.add(Line { text: "Its condition can never be true.", tone: :bad })
   }
@@ -39,6 +40,12 @@ fn binding_page(id: BindingId, sources: Sources) -> Page {
 
   page.add_free_nearby(binding.keys, sources)
   page
+}
+
+table change_note(origin: Origin) -> Str? {
+  :loaded => none
+  :edited => "* It's been edited here, and its file hasn't changed."
+  :added  => "* It's new here, and no file has it."
 }
 
 table standing_line(standing: Standing) -> Line {

@@ -34,7 +34,13 @@ fn commands_tab(edit app: App) {
   } else {
     if ui.is_pressed(:char('/')) { app.is_searching = true }
     if ui.is_pressed(:enter) { app.open_match() }
-    hints([("↑↓", "move"), ("enter", "open"), ("/", "search"), ("q", "quit")])
+    if app.matches.get(app.match_row) is some(id) { binding_keys(edit app, id) }
+    add_key(edit app)
+    hints(
+      [("↑↓", "move"), ("enter", "open"), ("/", "search")]
+        + binding_hints
+        + [add_hint, ("q", "quit")]
+    )
   }
 }
 
@@ -65,7 +71,8 @@ fn command_table(edit app: App) {
       id = app.matches[row]
       binding = app.keymap.bindings[id]
       match column {
-        0 => ui.label(binding.command)
+        // The mark comes first, so that a name that's cut short keeps it.
+        0 => ui.label("{if binding.origin == :loaded { "" } else { "* " }}{binding.command}")
         1 => ui.label(strokes.spell(binding.keys), style: keys_style)
         2 => ui.label(binding.written_condition)
         else => {

@@ -63,6 +63,9 @@ fn sequence_line(explorer: Explorer) {
         wraps: false,
       )
     }
+
+    // The last row has no room for this.
+    ui.styled_text(hint_runs([add_hint]), wraps: false)
   })
 }
 
@@ -112,6 +115,7 @@ fn keyboard_keys(edit app: App) {
   if ui.is_pressed(:escape) or ui.is_pressed(:backspace) { app.explore(:ascend) }
   if ui.is_pressed(:char(' ')) { app.open(:keys(app.explorer.keys())) }
   if ui.is_pressed(:char('/')) { app.prompt = Prompt { purpose: :go_to_keys } }
+  add_key(edit app, app.explorer.keys())
 
   // Any key that has no job here is one that the designer is asking about.
   ui.on_event(event => {

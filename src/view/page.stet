@@ -12,11 +12,8 @@ table tone_style(tone: Tone) -> Style {
 
 const label_columns = 18
 
-// This much text fits the smallest screen, however it wraps.
-const max_piece_bytes = 400
-
 fn opened_page(edit app: App, visit: Visit) {
-  entries = visit.page.entries.flat_map(entry => pieces_of(entry))
+  entries = visit.page.entries.flat_map(entry => pages.pieces_of(entry))
   ui.label(visit.page.title, style: Style { bold: true })
 
   // Each page of the trail has a list of its own, so that it doesn't start where another scrolled
@@ -26,24 +23,19 @@ fn opened_page(edit app: App, visit: Visit) {
 
   if ui.is_pressed(:enter) and entries[row].link is some(subject) { app.open(subject) }
   if ui.is_pressed(:escape) or ui.is_pressed(:backspace) { app.go_back() }
-  hints([("↑↓", "move"), ("enter", "open a › line"), ("esc", "back"), ("q", "quit")])
-}
-
-// A list moves by whole items, so the middle of one that's too tall would never be seen.
-fn pieces_of(entry: Entry) -> List<Entry> {
-  if entry.lines.sum(line => line.text.size) <= max_piece_bytes { return [entry] }
-
-  var pieces = List<Entry>()
-  for line in entry.lines {
-    for at, text in wrapping.at_spaces(line.text, F64(max_piece_bytes), word => F64(word.size)) {
-      label = line.label.map(it => if at == 0 { "{it}" } else { "" })
-      is_unmatched = at == 0 and line.is_unmatched
-      link = if pieces.is_empty() { entry.link } else { none }
-      pieces.push(Entry { lines: [Line { label, is_unmatched, text, tone: line.tone }], link })
+  var keys: List<(Str, Str)> = [("↑↓", "move"), ("enter", "open a › line"), ("esc", "back")]
+  match visit.subject {
+    :binding(id) => {
+      binding_keys(edit app, id)
+      keys.extend(binding_hints)
+    }
+    :keys(sequence) => {
+      add_key(edit app, sequence)
+      keys.push(add_hint)
     }
   }
 
-  pieces
+  hints(keys + [("q", "quit")])
 }
 
 fn entry_rows(entry: Entry) {
