@@ -13,6 +13,16 @@ type Edit = rewritten(Binding) | removed
 // A new binding has no line before, and a removed one has none after.
 pub data Change { slot: Slot, source: Source, before: Text?, after: Text? }
 
+pub type Sign = place | minus | plus
+
+// Returns its place, and then its old and new lines, as they're shown and printed.
+pub fn Change.lines(self) -> List<(Sign, Text)> {
+  var lines: List<(Sign, Text)> = [(:place, @source.text())]
+  if @before is some(line) { lines.push((:minus, "- {line}")) }
+  if @after is some(line) { lines.push((:plus, "+ {line}")) }
+  lines
+}
+
 pub type Changes {
   pub readonly loaded: Frozen<Keymap>,
   edits: Map<Slot, Edit> = Map(),

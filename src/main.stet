@@ -1,14 +1,17 @@
 // whatkey FILE...
 //
-// Loads binding files, and browses their shortcuts until the user quits.
+// Loads binding files, and browses their shortcuts until the user quits. Then it prints the
+// changes that were tried.
 import cli
 import io
+import printf
 import screen_io { ScreenIo }
 import system
 import terminal
 import extra/term_ui as ui
 import ./app { App }
 import ./binding_files
+import ./changes { Change }
 import ./file_lines { BindingFile }
 import ./view
 
@@ -63,6 +66,15 @@ fn read_files(given: [cli.File]) -> List<BindingFile> {
   files
 }
 
+// A team's comment could hold an escape that erases a line from the terminal.
+fn printable(line: Str) -> Text {
+  line.split('\t').map(part => printf.replace_control_chars(part)).join("\t")
+}
+
+fn print_changes(changes: [Change]) {
+  for (_, line) in changes.flat_map(change => change.lines()) { Console.print(printable(line)) }
+}
+
 fn main() -> u8 {
   options = cli.read<Options>("whatkey") catch e { return cli.report(e) }
   files = read_files(options.files) catch e {
@@ -82,6 +94,7 @@ fn main() -> u8 {
     return io.report(1, "whatkey: can't use the terminal: {e}")
   }
 
+  print_changes(app.changes.list())
   match ending {
     :quit => 0
     :interrupted => 130  // as a shell reports Ctrl-C

@@ -124,3 +124,65 @@ test "a context can't have a name that stands for every situation" {
   expect Log.lines
     == ["core.keys:2: '{name}' can't name a context, since it stands for every situation"]
 }
+
+// Returns all that was written after the program left its own screen.
+fn printed() -> Text {
+  output = Stdout.out.utf8_lossy()
+  (_, some(after)) = output.cut_text("\x1b[?1049l") else panic("the screen wasn't restored")
+  "{after}"
+}
+
+const demo_files = embed "../demo/"
+
+fn give_the_demo() {
+  for (name, bytes) in demo_files { Fs.files["demo/{name}"] = copy bytes }
+  Env.arguments = demo_files.map(file => "demo/{file.0}")
+}
+
+// A second passes after each, so that an Esc isn't read as Alt with the next key.
+fn type_in(keys: [Str]) {
+  run_as_written()
+  for at, typed in keys { Stdin.after(1s * (at + 1), typed) }
+}
+
+test "the changes are printed in order of loading, after q or Ctrl-C, and no file changes" {
+  (key, code) = each(("q", 0), ("\x03", 130))
+  give_the_demo()
+  files = copy Fs.files
+  type_in([
+    "bf2 -> a\r1bctrl+e -> edit.comment when selection // for review\r1/insert_link\rd1\x1b",
+    "/fill_down\re\x15ctrl+shift+d -> table.fill_down when selection == table\r1\x1b",
+    "d",
+    key,
+  ])
+  expect main() == code and Terminal.mode is :normal and Fs.files == files
+  expect printed() == """
+    demo/tables.keys:1
+    - ctrl+d     -> table.fill_down when selection == table
+    + ctrl+shift+d -> table.fill_down when selection == table
+    demo/text.keys:4
+    - ctrl+k     -> text.insert_link when focus == editor and selection == text
+    new:1
+    + ctrl+e -> edit.comment when selection // for review
+
+    """
+}
+
+test "nothing is printed for a change that was undone, refused or still being typed" {
+  type_in(each(["", "q"], ["du", "q"], ["e\x15never dialog\r\x1b", "q"], ["bf1 -> a", "\x03"]))
+  _ = main()
+  expect printed() == ""
+}
+
+test "a printed line keeps its tabs, but can't control the terminal" {
+  Fs.files["core.keys"] = copy "f1\t-> help // \x1b[2Jé".bytes
+  type_in(["d", "q"])
+  expect main() == 0 and printed() == "core.keys:1\n- f1\t-> help // \u{fffd}[2Jé\n"
+}
+
+test "the changes aren't lost to SIGTERM" {
+  type_in(["d"])
+  Signals.after(2s, :term)
+  _ = main()
+  expect printed() == "core.keys:1\n- ctrl+s -> file.save\n" and Signals.exit_signal == :term
+}

@@ -2,7 +2,7 @@
 part pages/binding, pages/changes, pages/keys
 
 import unicode/wrapping
-import ./changes { Change, Slot }
+import ./changes { Change, Sign, Slot }
 import ./condition_text
 import ./conflicts { Conflict }
 import ./conditions { Condition, all_of, any_of, opposite_of, terms_in }

@@ -5,9 +5,13 @@ pub fn change_entries(changes: [Change]) -> List<Entry> {
   changes.map(change => change_entry(change)).flat_map(entry => pieces_of(entry))
 }
 
+table sign_tone(sign: Sign) -> Tone {
+  :place => :heading
+  :minus => :bad
+  :plus  => :good
+}
+
 fn change_entry(change: Change) -> Entry {
-  var lines: List<Line> = [Line { text: change.source.text(), tone: :heading }]
-  if change.before is some(line) { lines.push(Line { text: "- {line}", tone: :bad }) }
-  if change.after is some(line) { lines.push(Line { text: "+ {line}", tone: :good }) }
+  lines = change.lines().map(((sign, text)) => Line { text, tone: sign_tone(sign) })
   Entry { lines, change: change.slot }
 }
