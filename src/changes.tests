@@ -1,7 +1,7 @@
 import random
 import ./condition_text
 import ./conflicts
-import ./edited_files { EditedFiles, Step }
+import ./edited_files { EditedFiles }
 import ./model { When, keymap_of }
 import ./samples { Sample }
 
@@ -37,15 +37,6 @@ test "a line that's refused doesn't make its facts known" {
   expect changes.count() == 0 and condition_text.list_facts(keymap.names) == "dialog"
 }
 
-fn Changes.take_step(edit self, step: Step) {
-  match step {
-    :add(text) => @add(text)
-    :rewrite(at, text) => @rewrite(at, text)
-    :remove(at) => @remove(at)
-    :undo(at) => @undo(at)
-  }
-}
-
 // Two keymaps may number their words differently, so this spells them.
 fn contents_of(keymap: Keymap) -> List<Text> {
   bindings = keymap.bindings.map(it => {
@@ -66,7 +57,7 @@ test "the bindings, the facts and what's unmatched are those of the edited files
   var files = EditedFiles.new(sample.application(), [context]), rng = random.new(seed)
   var changes = Changes.new(Frozen.of(files.load()))
   for _ in 0..12 {
-    changes.take_step(files.take_step(edit rng))
+    edited_files.make(files.take_step(edit rng), edit changes)
     keymap = changes.loaded.with_bindings(changes.bindings(), changes.names)
     expect contents_of(keymap) == contents_of(files.load())
     expect changes.count() == files.places.count(place => place.is_changed())
@@ -81,7 +72,7 @@ test "the conflicts that are found again are those of the edited files, in their
   var changes = Changes.new(Frozen.of(files.load()))
   known = conflicts.find_all(changes.loaded)
   for _ in 0..12 {
-    changes.take_step(files.take_step(edit rng))
+    edited_files.make(files.take_step(edit rng), edit changes)
     keymap = changes.loaded.with_bindings(changes.bindings(), changes.names)
     expect conflicts.find_again(keymap, known, changes.kept()) == conflicts.find_all(files.load())
   }

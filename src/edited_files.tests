@@ -1,9 +1,10 @@
 // A plain model of trying changes, which edits the files' text by hand and loads them again.
 import random { Rng }
 import ./binding_files
+import ./changes { Changes }
 import ./file_lines { BindingFile }
 import ./keymap { Keymap, Source }
-import ./model { Application, Binding, Line, When }
+import ./model { Application, Binding, Line, When, World }
 import ./samples
 
 // A binding's line, and what it means.
@@ -16,6 +17,15 @@ pub fn Place.is_changed(self) -> Bool { @before?.text != @after?.text }
 
 // `at` is a position among the places.
 pub type Step = add(text: Text) | rewrite(at: Size, text: Text) | remove(at: Size) | undo(at: Size)
+
+pub fn make(step: Step, edit changes: Changes) {
+  match step {
+    :add(text) => changes.add(text)
+    :rewrite(at, text) => changes.rewrite(at, text)
+    :remove(at) => changes.remove(at)
+    :undo(at) => changes.undo(at)
+  }
+}
 
 pub data EditedFiles { application: Application, contexts: List<When>, places: List<Place> }
 
@@ -103,4 +113,57 @@ pub fn EditedFiles.load(self) -> Keymap {
     + model.saved(@application.files, lines)
     + [BindingFile { name: "new", text: added }]
   binding_files.parse(files) catch e { panic("{e.problems}") }
+}
+
+// Returns the bindings in the files as they were, or else as they are now.
+fn EditedFiles.bindings(self, is_now: Bool) -> List<(Text, Binding)> {
+  @places.filter_map(place => {
+    written = try if is_now { place.after } else { place.before }
+    (place.source.text(), written.binding)
+  })
+}
+
+// Each row of the Clashes tab is given as in "0.keys:3 hides new:1".
+fn rows_among(bindings: [(Text, Binding)], worlds: [World]) -> List<Text> {
+  var rows = List<Text>()
+  for first, (this, a) in bindings {
+    for second, (that, b) in bindings {
+      if not b.keys.starts_with(a.keys) { continue }
+      do_meet = worlds.any(world => world.meets(a.when) and world.meets(b.when))
+      if not a.keys.starts_with(b.keys) {
+        rows.push("{this} {if do_meet { "hides" } else { "starts" }} {that}")
+      } else if do_meet and (a.priority, first) > (b.priority, second) {
+        rows.push("{this} hides {that}")
+      }
+    }
+  }
+
+  rows.sorted()
+}
+
+pub fn EditedFiles.new_and_gone_rows(self) -> (List<Text>, List<Text>) {
+  worlds = @application.worlds()
+  (before, now) = (rows_among(@bindings(false), worlds), rows_among(@bindings(true), worlds))
+  (now.filter(row => not before.has(row)), before.filter(row => not now.has(row)))
+}
+
+fn words_under_wins(placed: [(Text, Binding)], worlds: [World]) -> Map<Text, Text> {
+  bindings = placed.map(it => it.1)
+  var words = Map<Text, Text>()
+  for id, (place, _) in placed { words[place] = model.standing(bindings, id, worlds) }
+  words
+}
+
+// Each is given as in "0.keys:3 never always" or "new:1 new never".
+pub fn EditedFiles.shifts_in(self, worlds: [World]) -> List<Text> {
+  before = words_under_wins(@bindings(false), worlds)
+  words_under_wins(@bindings(true), worlds).filter_map((place, word) => {
+    was = before.get(place) else "new"
+    if was == word { none } else { "{place} {was} {word}" }
+  })
+}
+
+pub fn EditedFiles.slips(self) -> List<Text> {
+  typed = @places.filter(place => place.is_changed()).filter_map(place => place.after?.binding.when)
+  Set.of(typed.flat_map(when => @application.unmatched_in(when))).keys()
 }

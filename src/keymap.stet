@@ -175,7 +175,15 @@ pub fn Keymap.unmatched_terms(self, context: Context) -> List<Question> {
       == (has_term(context.condition, term) and not is_in_use(@bindings, @rules, term))
   }
 
-  Set.of(terms_in(context.condition).filter(term => not @terms_in_use.has(term))).keys()
+  @unused_terms(context.condition)
+}
+
+pub fn Keymap.unused_terms(self, condition: Condition) -> List<Question> {
+  claim every term: Question {
+    result.has(term) == (has_term(condition, term) and not is_in_use(@bindings, @rules, term))
+  }
+
+  Set.of(terms_in(condition).filter(term => not @terms_in_use.has(term))).keys()
 }
 
 pub fn Keymap.is_unmatched(self, context: Context) -> Bool {

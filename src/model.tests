@@ -174,6 +174,17 @@ pub fn press(bindings: [Binding], keys: Sequence, world: World) -> Size? {
   none
 }
 
+// Returns the last word of the binding's row on the Commands tab.
+pub fn standing(lines: [Binding], id: Size, worlds: [World]) -> Str {
+  active = worlds.filter(world => world.meets(lines[id].when))
+  match active.count(world => press(lines, lines[id].keys, world) == id) {
+    _ if active.is_empty() => "inactive"
+    0 => "never"
+    count if count == active.size => "always"
+    else => "sometimes"
+  }
+}
+
 // Returns what the keyboard should show for the keys, if these are the selected contexts' worlds.
 pub fn mark(bindings: [Binding], keys: Sequence, worlds: [World]) -> Usage {
   var is_exact = false, is_start = false, is_hidden = false, used = Set<Usage>()

@@ -1,7 +1,7 @@
 // A Session runs the view with no terminal.
 import ./binding_files
 import ./file_lines
-import ./model { Binding, Fact, Sequence, Value, When, World, keymap_of }
+import ./model { Fact, Sequence, Value, When, keymap_of }
 import ./samples { Sample }
 
 const up = "\x1b[A"
@@ -195,17 +195,6 @@ fn screen_in(edit session: ui.Session, edit app: App, keys: Str) -> Text {
   render(edit session, edit app).text()
 }
 
-// Returns the last word of the binding's row on the Commands tab.
-fn expected_standing(lines: [Binding], id: Size, worlds: [World]) -> Str {
-  active = worlds.filter(world => world.meets(lines[id].when))
-  match active.count(world => model.press(lines, lines[id].keys, world) == id) {
-    _ if active.is_empty() => "inactive"
-    0 => "never"
-    count if count == active.size => "always"
-    else => "sometimes"
-  }
-}
-
 test "whatever she does, the screen answers for the contexts that are ticked" (
   sample: Sample,
   first: When,
@@ -266,7 +255,7 @@ test "whatever she does, the screen answers for the contexts that are ticked" (
       screen_in(edit session, edit app, "1").lines().map(row => row.words().map(word => "{word}"))
     for id in 0..lines.size {
       expect rows.first_where(row => row.has("command{id}"))?.last()
-        == expected_standing(lines, id, worlds)
+        == model.standing(lines, id, worlds)
     }
   }
 }
