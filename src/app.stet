@@ -4,6 +4,7 @@ import ./changes { Changes, Slot }
 import ./condition_text
 import ./conditions { Situation, holds }
 import ./conflicts { Conflict }
+import ./effects { Effect }
 import ./explorer { Explorer }
 import ./free_keys { Selected, Usage }
 import ./keyboard { Direction }
@@ -32,7 +33,7 @@ pub data Visit { subject: Subject, page: Frozen<Page>, row: Size = 0 }
 pub data Board { usages: List<Usage>, in_use: List<Stroke>, preview: Frozen<Page> }
 
 // What the Changes tab shows, which takes too long as well.
-pub data Report { entries: List<Entry> }
+pub data Report { effect: Effect, entries: List<Entry> }
 
 pub type Step =
   | move(Direction)
@@ -111,7 +112,15 @@ pub type App {
       == pages.about(visit.subject, sources_for(@keymap.value, @conflicts.value, @ticked))
   }
 
-  // So the keyboard shows as free just the keys that aren't taken in them.
+  // So was the report, and for the changes that are in force now.
+  claim (@report is not none) == (@tab == :changes)
+  claim if @report is some(report) {
+    report.value == report_for(
+      @changes.value, @keymap.value, @loaded_conflicts.value, @conflicts.value, @ticked,
+    )
+  }
+
+  // The keyboard shows as free just the keys that aren't taken in those contexts.
   claim if @board is some(board) {
     shows_what_is_free(board.usages, @keymap.value, @ticked, @explorer)
   }
@@ -183,8 +192,16 @@ fn App.board_at(self, explorer: Explorer) -> Frozen<Board> {
   Frozen.of(board_for(explorer, @keymap.value, @conflicts.value, @ticked))
 }
 
-fn report_for(changes: Changes) -> Report {
-  Report { entries: pages.change_entries(changes.list()) }
+fn report_for(
+  changes: Changes,
+  keymap: Keymap,
+  before: [Conflict],
+  after: [Conflict],
+  ticked: Set<Size>,
+) -> Report {
+  selected = free_keys.union_of(selection.selected_of(keymap.contexts, ticked))
+  effect = effects.effect_of(changes, keymap, before, after, selected)
+  Report { entries: pages.change_entries(changes, keymap, effect), effect }
 }
 
 // Drops the open pages, the board and the report. Whatever changes the ticks or the bindings calls
@@ -193,7 +210,14 @@ pub fn App.show_tab(edit self, tab: Tab) {
   @trail.clear()
   @is_searching = false
   @board = if tab == :keys { @board_at(@explorer) } else { none }
-  @report = if tab == :changes { Frozen.of(report_for(@changes)) } else { none }
+  @report = if tab == :changes {
+    Frozen.of(
+      report_for(@changes.value, @keymap.value, @loaded_conflicts.value, @conflicts.value, @ticked)
+    )
+  } else {
+    none
+  }
+
   @tab = tab
 }
 

@@ -2,10 +2,11 @@
 part pages/binding, pages/changes, pages/keys
 
 import unicode/wrapping
-import ./changes { Change, Sign, Slot }
+import ./changes { Change, Changes, Sign, Slot }
 import ./condition_text
 import ./conflicts { Conflict }
 import ./conditions { Condition, all_of, any_of, opposite_of, terms_in }
+import ./effects { Effect, Shift }
 import ./free_keys { Selected, Usage }
 import ./keymap { Binding, BindingId, Context, Keymap, Origin }
 import ./strokes { Stroke, spell }

@@ -70,7 +70,7 @@ fn header(edit app: App) {
   )
 
   // A page answers for the ticked contexts even if it was opened from the Clashes tab.
-  answers_for_ticks = app.tab is :commands | :keys or not app.trail.is_empty()
+  answers_for_ticks = app.tab is :commands | :keys | :changes or not app.trail.is_empty()
   if answers_for_ticks and app.has_unmatched_tick() {
     ui.label(
       "A ticked context is unmatched: taken keys may look free. See the Contexts tab.",

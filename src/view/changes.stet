@@ -1,4 +1,4 @@
-// The changes that are being tried.
+// The changes that are being tried, and their effect.
 part of view
 
 fn changes_tab(edit app: App, report: Frozen<Report>) {
@@ -11,10 +11,17 @@ fn changes_tab(edit app: App, report: Frozen<Report>) {
     return hints([("q", "quit")])
   }
 
+  effect = report.effect
+  ui.label(
+    "New rows: {effect.new_rows.size}   Gone rows: {effect.gone_rows.size}   Possible slips: {effect.slips.size}",
+    style: Style { bold: true },
+  )
+
   app.change_row = ui.list("changes", entries.size, app.change_row, at => entry_rows(entries[at]))
   entry = entries[app.change_row]
   if ui.is_pressed(:char('u')) and entry.change is some(slot) { app.undo(slot) }
-  hints([("↑↓", "move"), ("u", "undo a change"), ("q", "quit")])
+  if ui.is_pressed(:enter) and entry.link is some(subject) { app.open(subject) }
+  hints([("↑↓", "move"), ("enter", "open a › line"), ("u", "undo a change"), ("q", "quit")])
 }
 
 const binding_hints: List<(Str, Str)> = [("e", "edit"), ("d", "remove")]

@@ -8,11 +8,11 @@ const command_columns = [
   ui.TableColumn { title: "Wins", width: :fixed(9) },
 ]
 
-table standing_label(standing: Standing) -> (Str, Style) {
-  :inactive         => ("inactive", muted)
-  :always_wins      => ("always", Style { color: :green })
-  :sometimes_hidden => ("sometimes", Style { color: :yellow })
-  :always_hidden    => ("never", Style { color: :red })
+table standing_style(standing: Standing) -> Style {
+  :inactive         => muted
+  :always_wins      => Style { color: :green }
+  :sometimes_hidden => Style { color: :yellow }
+  :always_hidden    => Style { color: :red }
 }
 
 fn commands_tab(edit app: App) {
@@ -76,8 +76,8 @@ fn command_table(edit app: App) {
         1 => ui.label(strokes.spell(binding.keys), style: keys_style)
         2 => ui.label(binding.written_condition)
         else => {
-          (label, style) = standing_label(winners.standing(app.keymap, id, selected))
-          ui.label(label, style: style)
+          standing = winners.standing(app.keymap, id, selected)
+          ui.label(pages.word_under_wins(standing), style: standing_style(standing))
         }
       }
     },
