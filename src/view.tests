@@ -1,5 +1,7 @@
 // A Session runs the view with no terminal.
+import random
 import ./binding_files
+import ./edited_files { EditedFiles, Step }
 import ./file_lines
 import ./model { Fact, Sequence, Value, When, keymap_of }
 import ./samples { Sample }
@@ -811,4 +813,70 @@ test "all of a long line can be read, and undone from any part of it" {
   shown = she.read_changes()
   expect facts.filter(fact => not shown.contains(fact)) == []
   expect she.press("{home}{down.repeat(4)}u").contains("Changes (0)")
+}
+
+// Returns the keys that take the step, if these are the files before it.
+fn keys_for(step: Step, files: EditedFiles, app: App) -> Text {
+  match step {
+    :add(text) => "1b{pasted(text)}\r"
+    :rewrite(at, text) => "{to_binding(at, files, app)}e{clear_line}{pasted(text)}\r"
+    :remove(at) => "{to_binding(at, files, app)}d"
+    :undo(at) => "5{home}{down.repeat(files.places[..at].count(place => place.is_changed()))}u"
+  }
+}
+
+fn pasted(text: Str) -> Text { "\x1b[200~{text}\x1b[201~" }
+
+fn to_binding(at: Size, files: EditedFiles, app: App) -> Text {
+  row = app.matches.find_where(id => app.keymap.bindings[id].source == files.places[at].source)
+  "1{home}{down.repeat(row else panic("it isn't listed"))}"
+}
+
+// Returns what the first four tabs and a binding's page show, apart from the marks of changes.
+fn Sitting.answers(edit self) -> List<Text> {
+  ["1{home}", "\r", "2", "3{home}", "4{home}"].flat_map(keys => {
+    @press(keys)
+      .lines()[1..]
+      .filter(row => not row.starts_with("* It's") and not row.is_empty())
+      .map(row => "{row.trim_prefix("* ")}")
+  })
+}
+
+// Starts on a screen that's tall enough for the marks of changes to push nothing off it.
+fn sitting_at(files: EditedFiles, keys: Str) -> Sitting {
+  var she = Sitting { app: App.new(files.load()), session: ui.Session.new((160, 120)) }
+  _ = she.press(keys)
+  she
+}
+
+test "every tab answers as the edited files would, and undoing it all brings back every answer" (
+  sample: Sample,
+  context: When,
+  start: Sequence,
+  seed: u64,
+) {
+  set_time_limit(120s)
+  var files = EditedFiles.new(sample.application(), [context]), rng = random.new(seed)
+  opening = "{if seed % 2 == 0 { "4 " } else { "" }}2/{start.text()}\r"
+  var she = sitting_at(files, opening)
+  at_first = she.answers()
+
+  for _ in 0..5 {
+    before = copy files
+    screen = she.press(keys_for(files.take_step(edit rng), before, she.app))
+    changed = files.places.filter(place => place.is_changed())
+    expect screen.contains("Changes ({changed.size})")
+    expect she.app.changes.list().map(it => (it.source, it.before, it.after))
+      == changed.map(it => (it.source, it.before?.text, it.after?.text))
+  }
+
+  var restarted = sitting_at(files, opening)
+  expect she.answers() == restarted.answers()
+
+  while rng.choice(files.positions_where(place => place.is_changed())) is some(at) {
+    before = copy files
+    _ = she.press(keys_for(files.undo(at), before, she.app))
+  }
+
+  expect she.answers() == at_first and she.app.changes.count() == 0
 }
