@@ -68,13 +68,9 @@ pub fn find_all(keymap: Keymap) -> List<Conflict> {
     found.append(against(keymap, behind))
   }
 
-  sort_by_keys(edit found, keymap)
-  found
-}
-
-fn sort_by_keys(edit conflicts: List<Conflict>, keymap: Keymap) {
   spelled = keymap.bindings.map(binding => strokes.spell(binding.keys))
-  conflicts.sort_by(conflict => (spelled[conflict.behind][..], conflict.behind, conflict.ahead))
+  found.sort_by(conflict => spelled[conflict.behind][..])
+  found
 }
 
 // Returns what `find_all` would, but only solves the pairs in which a binding has changed. `known`
@@ -102,7 +98,9 @@ pub fn find_again(keymap: Keymap, known: [Conflict], kept: [BindingId?]) -> List
     }
   }
 
-  sort_by_keys(edit found, keymap)
+  // Those with the same keys go in the order in which `find_all` comes to them.
+  spelled = keymap.bindings.map(binding => strokes.spell(binding.keys))
+  found.sort_by(conflict => (spelled[conflict.behind][..], conflict.behind, conflict.ahead))
   found
 }
 
@@ -133,6 +131,16 @@ fn between(keymap: Keymap, ahead: BindingId, behind: BindingId) -> Conflict? {
   (a, b) = (keymap.bindings[ahead], keymap.bindings[behind])
   is_clash = keymap.can_happen([a.condition, b.condition])
   if is_clash or a.keys.size < b.keys.size { Conflict { ahead, behind, is_clash } } else { none }
+}
+
+// Returns, for each binding, those that clash with it and hide it.
+pub fn rivals_in(keymap: Keymap, conflicts: [Conflict]) -> List<List<BindingId>> {
+  var rivals = List.filled(keymap.bindings.size, List<BindingId>())
+  for conflict in conflicts {
+    if conflict.is_clash { rivals[conflict.behind].push(conflict.ahead) }
+  }
+
+  rivals
 }
 
 fn meeting(keymap: Keymap, a: BindingId, b: BindingId) -> Situation? {

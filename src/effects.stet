@@ -25,13 +25,15 @@ pub fn effect_of(
   after: [Conflict],
   selected: Condition,
 ) -> Effect {
+  // There may be millions of rows, and one between two unchanged bindings stays as it is.
   slots = changes.slots()
-  now = after.map(conflict => in_slots(conflict, slots))
-  (rows_before, rows_now) = (Set.of(before), Set.of(now))
+  old_rows = before.filter(row => has_change(row, changes))
+  rows = after.filter(row => has_change(in_slots(row, slots), changes))
+  (were_listed, are_listed) = (Set.of(old_rows), Set.of(rows.map(row => in_slots(row, slots))))
   Effect {
-    new_rows: after.filter(conflict => not rows_before.has(in_slots(conflict, slots))),
-    gone_rows: before.filter(conflict => not rows_now.has(conflict)),
-    shifts: shifts_in(changes, keymap, hidden_by_changes(changes, before + now), selected),
+    new_rows: rows.filter(row => not were_listed.has(in_slots(row, slots))),
+    gone_rows: old_rows.filter(row => not are_listed.has(row)),
+    shifts: shifts_in(changes, keymap, before, after, selected),
     slips: slips_in(changes, keymap),
   }
 }
@@ -42,29 +44,36 @@ fn in_slots(conflict: Conflict, slots: [Slot]) -> Conflict {
   Conflict { ..conflict, ahead: slots[conflict.ahead], behind: slots[conflict.behind] }
 }
 
-fn hidden_by_changes(changes: Changes, rows: [Conflict]) -> Set<Slot> {
-  Set.of(rows.filter(row => row.is_clash and changes.is_changed(row.ahead)).map(row => row.behind))
+fn has_change(row: Conflict, changes: Changes) -> Bool {
+  changes.is_changed(row.ahead) or changes.is_changed(row.behind)
 }
 
-// Solving every binding would take seconds. One that's unchanged can only shift if it's among
-// `hidden`, which a changed one hides now or did before.
 fn shifts_in(
   changes: Changes,
   keymap: Keymap,
-  hidden: Set<Slot>,
+  before: [Conflict],
+  after: [Conflict],
   selected: Condition,
 ) -> List<Shift> {
+  slots = changes.slots()
+  old_rivals = conflicts.rivals_in(changes.loaded, before)
+  rivals = conflicts.rivals_in(keymap, after)
   var shifts = List<Shift>()
-  for id, slot in changes.slots() {
-    if not changes.is_changed(slot) and not hidden.has(slot) { continue }
-    before: Standing? = if slot < changes.loaded.bindings.size {
-      winners.standing(changes.loaded, slot, selected)
-    } else {
-      none
+  for id, slot in slots {
+    // Solving every binding would take seconds.
+    may_shift = changes.is_changed(slot)
+      or old_rivals[slot].any(other => changes.is_changed(other))
+      or rivals[id].any(other => changes.is_changed(slots[other]))
+    if not may_shift { continue }
+
+    shift = Shift {
+      id,
+      before: old_rivals.get(slot)
+        .map(others => winners.standing_among(changes.loaded, slot, others, selected)),
+      after: winners.standing_among(keymap, id, rivals[id], selected),
     }
 
-    after = winners.standing(keymap, id, selected)
-    if before != after { shifts.push(Shift { id, before, after }) }
+    if shift.before != shift.after { shifts.push(shift) }
   }
 
   shifts

@@ -74,26 +74,67 @@ pub fn where_it_wins(keymap: Keymap, id: BindingId) -> Condition {
   require id < keymap.bindings.size
   claim every situation: Situation { holds(result, situation) == wins(keymap, id, situation) }
 
-  rivals = ahead_of(keymap, id).map(other => keymap.bindings[other].condition)
-  all_of([keymap.bindings[id].condition, opposite_of(any_of(rivals))])
+  where_it_beats(keymap, id, ahead_of(keymap, id))
+}
+
+// Returns a condition that's true just where the binding is active and none of its rivals is.
+fn where_it_beats(keymap: Keymap, id: BindingId, rivals: [BindingId]) -> Condition {
+  hidden = any_of(rivals.map(other => keymap.bindings[other].condition))
+  all_of([keymap.bindings[id].condition, opposite_of(hidden)])
+}
+
+// Each of the rivals would hide the binding, and they include all that can be active with it.
+pub spec fn are_rivals(keymap: Keymap, id: Int, rivals: [BindingId]) -> Bool {
+  (every other in rivals { other < keymap.bindings.size and hides(keymap, other, id) })
+    and every other in 0..keymap.bindings.size {
+      every situation: Situation {
+        if hides(keymap, other, id)
+            and holds(keymap.rules, situation)
+            and is_active(keymap, other, situation)
+            and is_active(keymap, id, situation) {
+          rivals.has(other)
+        }
+      }
+    }
 }
 
 // How a binding does in the situations of a context in which it's active.
 pub type Standing = inactive | always_wins | sometimes_hidden | always_hidden
 
-pub fn standing(keymap: Keymap, id: BindingId, context: Condition) -> Standing {
-  require id < keymap.bindings.size
-  claim (result is :always_wins | :sometimes_hidden) == any situation: Situation {
+pub spec fn is_standing(keymap: Keymap, id: Int, context: Condition, standing: Standing) -> Bool {
+  wins_somewhere = any situation: Situation {
     is_in(keymap, context, situation) and wins(keymap, id, situation)
   }
 
-  claim (result is :sometimes_hidden | :always_hidden) == any situation: Situation {
+  loses_somewhere = any situation: Situation {
     is_in(keymap, context, situation)
       and is_active(keymap, id, situation)
       and not wins(keymap, id, situation)
   }
 
-  winning = where_it_wins(keymap, id)
+  (standing is :always_wins | :sometimes_hidden) == wins_somewhere
+    and (standing is :sometimes_hidden | :always_hidden) == loses_somewhere
+}
+
+pub fn standing(keymap: Keymap, id: BindingId, context: Condition) -> Standing {
+  require id < keymap.bindings.size
+  claim is_standing(keymap, id, context, result)
+
+  standing_among(keymap, id, ahead_of(keymap, id), context)
+}
+
+// Returns what `standing` would, for a caller that already has the binding's rivals.
+pub fn standing_among(
+  keymap: Keymap,
+  id: BindingId,
+  rivals: [BindingId],
+  context: Condition,
+) -> Standing {
+  require id < keymap.bindings.size
+  proved require are_rivals(keymap, id, rivals)
+  claim is_standing(keymap, id, context, result)
+
+  winning = where_it_beats(keymap, id, rivals)
   wins_somewhere = keymap.can_happen([context, winning])
   loses_somewhere =
     keymap.can_happen([context, keymap.bindings[id].condition, opposite_of(winning)])

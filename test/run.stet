@@ -18,8 +18,9 @@ fn wait_for(terminal: net.Conn, edit screen: tui.Pane, text: Str) {
   }
 }
 
-// Each step has the keys to type, and a text that they have to bring up.
-fn play(files: [Text], steps: [(Str, Str)]) {
+// Each step has the keys to type, and a text that they have to bring up. Returns how long each
+// took, and what's left on the terminal after q.
+fn play(files: [Text], steps: [(Str, Str)]) -> (List<Duration>, Text) {
   program = settings.program("PROGRAM") else panic("PROGRAM isn't set")
   options = exec.Start {
     input: :terminal,
@@ -33,30 +34,35 @@ fn play(files: [Text], steps: [(Str, Str)]) {
     exec.start("{program} {exec.any_argument(files)}", options) else panic("it didn't start")
   terminal = Exec.stream(child, :input) else panic("it has no terminal")
 
-  var screen = tui.Pane.new(80, 24, 0)
+  var screen = tui.Pane.new(80, 24, 0), times = List<Duration>()
   for (keys, text) in steps {
     start = Clock.monotonic()
     terminal.add(keys.bytes)
     wait_for(terminal, edit screen, text)
-    Console.print("{(Clock.monotonic() - start).ms()} ms until: {text}")
+    time = Clock.monotonic() - start
+    Console.print("{time.ms()} ms until: {text}")
+    times.push(time)
   }
 
   // Read to the end, since it can't end while the terminal's buffer is full.
   terminal.add("q".bytes)
-  while tasks.limit_waits(30s, () => terminal.next()) is not none {}
+  while tasks.limit_waits(30s, () => terminal.next()) is some(output) { _ = screen.push(output) }
   if not exec.wait_for_end(child) is :exited(0) { panic("it didn't end cleanly") }
+  (times, screen.frame(0).text())
 }
 
 fn browse_the_demo() {
   for (name, bytes) in demo_files { io.save("./{name}", bytes) }
-  play(demo_files.map(file => "{file.0}"), [
+  (_, left) = play(demo_files.map(file => "{file.0}"), [
     ("", "Clashes (13)"),
     ("/dup\r", "hidden by table.fill_down"),
     ("2\x14", "also the start of 5 longer shortcuts"),
     ("\r", "ctrl+t c "),
     ("3", "for example"),
     ("4 2/ctrl+r\r", "Free in every selected context."),
+    ("bview.reload // for review\r", "view.reload is new: always"),
   ])
+  if left.trim() != "new:1\n+ ctrl+r -> view.reload // for review" { panic("it printed {left}") }
 }
 
 // A mode is never off, and a fact that all the teams share may rule out one of its values.
@@ -101,7 +107,7 @@ fn browse_a_large_application() {
   }
 
   io.save("./slip.keys", "context Slip: panel == p40", durable: false)
-  play(names + ["slip.keys"], [
+  _ = play(names + ["slip.keys"], [
     ("", "10000 of 10000"),
     ("/team0.command0\r", "Where it wins"),
     ("2", "What wins"),
@@ -116,7 +122,23 @@ fn browse_a_large_application() {
   ])
 }
 
+// Uses the large application's files. Ctrl-K starts 2,000 of its shortcuts, and Esc has 200.
+fn change_a_large_application() {
+  (times, _) = play(List.filled_by(40, team => "team{team}.keys"), [
+    ("", "10000 of 10000"),
+    ("d", "Changes (1)"),
+    ("1bescape -> a\r", "New rows: 199 "),
+    ("1bctrl+k -> b\r", "Changes (3)"),
+    ("1e\x15ctrl+a -> c\r", "+ ctrl+a -> c"),
+    ("u", "Changes (2)"),
+    ("u", "Changes (1)"),
+    ("u", "Changes (0)"),
+  ])
+  if times[1..].any(time => time >= 1s) { panic("a change or an undo took a second") }
+}
+
 fn main() {
   browse_the_demo()
   browse_a_large_application()
+  change_a_large_application()
 }
