@@ -83,7 +83,7 @@ pub type App {
   }
 
   // The answers are for the files' bindings with the changes made, and browsing makes none.
-  claim identical(@keymap.bindings, @changes.bindings())
+  claim @changes.are_made_in(@keymap.value)
   claim every method except [
     submit_prompt,
     add_binding,
@@ -99,6 +99,9 @@ pub type App {
   claim every conflict in @conflicts.value { conflicts.is_real(@keymap.value, conflict) }
   claim conflicts.has_every_shared_start(@keymap.value, @conflicts.value)
   claim conflicts.has_every_clash(@keymap.value, @conflicts.value)
+
+  claim conflicts.are_all(@keymap.value, @conflicts.value)
+  claim conflicts.are_all(@changes.loaded.value, @loaded_conflicts.value)
 
   claim @matches.value == commands_matching(@keymap.bindings, @query)
 
@@ -145,8 +148,10 @@ pub fn App.new(take keymap: Keymap) -> App {
 
   loaded = Frozen.of(keymap)
   loaded_conflicts = Frozen.of(conflicts.find_all(loaded))
+  no_changes = Changes.new(loaded)
+  proof changes.none_gives_the_files(no_changes)
   App {
-    changes: Frozen.of(Changes.new(loaded)),
+    changes: Frozen.of(no_changes),
     loaded_conflicts,
     keymap: loaded,
     conflicts: loaded_conflicts,
@@ -199,6 +204,8 @@ fn report_for(
   after: [Conflict],
   ticked: Set<Size>,
 ) -> Report {
+  proved require effects.are_sides(changes, keymap, before, after)
+
   selected = free_keys.union_of(selection.selected_of(keymap.contexts, ticked))
   effect = effects.effect_of(changes, keymap, before, after, selected)
   Report { entries: pages.change_entries(changes, keymap, effect), effect }
@@ -353,9 +360,12 @@ pub fn App.undo(edit self, slot: Slot) {
 // Answers for these changes from now on, and shows them. The cursor goes to the slot's change, or
 // if it has none, to one beside it.
 fn App.switch_to(edit self, take changes: Changes, slot: Slot) {
+  proved require identical(changes.loaded, @changes.loaded)
+
   @show_tab(:commands)
   keymap = @keymap.with_bindings(changes.bindings(), changes.names)
-  @conflicts = Frozen.of(conflicts.find_again(keymap, @loaded_conflicts.value, changes.kept()))
+  @conflicts =
+    Frozen.of(conflicts.find_again(keymap, changes.loaded, @loaded_conflicts.value, changes.kept()))
   @known_facts = Frozen.of(condition_text.list_facts(keymap.names))
   @matches = Frozen.of(commands_matching(keymap.bindings, @query))
   @keymap = Frozen.of(keymap)

@@ -2,6 +2,7 @@
 // they were loaded.
 import ./binding_files
 import ./conditions { Names }
+import ./conflicts
 import ./keymap { Binding, BindingId, Keymap, Source }
 
 // A position among the loaded bindings, followed by the new ones. Unlike its id, a loaded binding's
@@ -61,6 +62,25 @@ fn Changes.new_source(self, slot: Slot) -> Source {
 
 // Returns none if the binding was removed.
 pub fn Changes.binding_at(self, slot: Slot) -> Binding? {
+  claim (result is not none) == @is_in_force(slot)
+  claim if @loaded.bindings.get(slot) is some(original) {
+    if @is_changed(slot) {
+      result?.written != original.written
+    } else {
+      identical(result, some(original))
+    }
+  }
+
+  // An edited binding keeps its place and priority, and the new ones are numbered from 1.
+  claim if result is some(binding) {
+    match @loaded.bindings.get(slot) {
+      some(original) => binding.source == original.source and binding.priority == original.priority
+      none => binding.source.file == "new"
+        and binding.source.line == slot - @loaded.bindings.size + 1
+        and binding.priority == 0
+    }
+  }
+
   if slot >= @loaded.bindings.size {
     binding = try @added.get(slot - @loaded.bindings.size)
     return Binding { ..binding, source: @new_source(slot), origin: :added }
@@ -73,14 +93,66 @@ pub fn Changes.binding_at(self, slot: Slot) -> Binding? {
   }
 }
 
+pub spec fn Changes.is_in_force(self, slot: Slot) -> Bool {
+  slot < @loaded.bindings.size + @added.size and @edits.get(slot) is not some(:removed)
+}
+
+// The slots below `end` that are in force.
+pub spec fn Changes.slots_below(self, end: Size) -> [Slot] {
+  claim every slot in result { slot < end and @is_in_force(slot) }
+  claim every slot in 0..end {
+    if @is_in_force(slot) { result.has(slot) }
+  }
+
+  claim every later, slot in result {
+    every earlier in 0..later { result[earlier] < slot }
+  }
+
+  claim if every slot in 0..end { @is_in_force(slot) } {
+    result.size == end and every id, slot in result { slot == id }
+  }
+
+  if end == 0 { return [] }
+  earlier = @slots_below(end - 1)
+  if @is_in_force(end - 1) { earlier + [end - 1] } else { earlier }
+}
+
+pub spec fn Changes.in_force(self) -> [Slot] { @slots_below(@slot_count()) }
+
 // Returns the slot of each binding that's in force, in order of loading.
 pub fn Changes.slots(self) -> List<Slot> {
-  List
-    .filled_by(@slot_count(), slot => Slot(slot))
-    .filter(slot => @edits.get(slot) is not some(:removed))
+  claim result == @in_force()
+
+  var slots = List<Slot>()
+  for slot in 0..@slot_count() {
+    invariant slots == @slots_below(slot)
+
+    if @edits.get(slot) is not some(:removed) { slots.push(slot) }
+  }
+
+  slots
+}
+
+// These are the bindings that are in force, in order of loading.
+pub spec fn Changes.gives(self, bindings: [Binding]) -> Bool {
+  bindings.size == @in_force().size
+    and every id, slot in @in_force() { identical(@binding_at(slot), some(bindings[id])) }
+}
+
+// So undoing every change brings back the files' bindings.
+pub proof fn none_gives_the_files(changes: Changes) {
+  require changes.count() == 0
+  claim changes.gives(changes.loaded.bindings)
+}
+
+// The keymap is the loaded one with the changes made.
+pub spec fn Changes.are_made_in(self, keymap: Keymap) -> Bool {
+  @gives(keymap.bindings) and identical(keymap.rules, @loaded.rules)
 }
 
 pub fn Changes.bindings(self) -> List<Binding> {
+  claim @gives(result)
+
   @slots().map(slot => @binding_at(slot) else panic("a slot that's in force has a binding"))
 }
 
@@ -90,6 +162,22 @@ pub fn Changes.is_changed(self, slot: Slot) -> Bool {
 
 // The changes are in order of loading.
 pub fn Changes.list(self) -> List<Change> {
+  // Just the lines that aren't as the files have them are listed, with both texts.
+  claim every slot in 0..@slot_count() {
+    (any change in result { change.slot == slot })
+      == (@binding_at(slot)?.written != @loaded.bindings.get(slot)?.written)
+  }
+
+  claim every change in result {
+    change.slot < @slot_count()
+      and change.before == @loaded.bindings.get(change.slot)?.written
+      and change.after == @binding_at(change.slot)?.written
+  }
+
+  claim every later, change in result {
+    every earlier in 0..later { result[earlier].slot < change.slot }
+  }
+
   List
     .filled_by(@slot_count(), slot => Slot(slot))
     .filter(slot => @is_changed(slot))
@@ -108,9 +196,19 @@ fn Changes.change_at(self, slot: Slot) -> Change {
 
 // Returns each loaded binding's position among those in force, or none if it's been changed.
 pub fn Changes.kept(self) -> List<BindingId?> {
+  claim every keymap: Keymap {
+    if @are_made_in(keymap) { conflicts.keeps(keymap, @loaded, result) }
+  }
+
   var kept = List<BindingId?>()
   kept.grow_to(@loaded.bindings.size, none)
-  for id, slot in @slots() {
+  slots = @slots()
+  for id, slot in slots {
+    invariant kept.size == @loaded.bindings.size
+    invariant every at, now in kept {
+      if now is some(found) { found < id and slots[found] == at and not @is_changed(at) }
+    }
+
     if not @is_changed(slot) { kept[slot] = id }
   }
 
@@ -146,6 +244,7 @@ pub fn Changes.remove(edit self, slot: Slot) {
 
 pub fn Changes.undo(edit self, slot: Slot) {
   require slot < @slot_count()
+  claim @count() == (old self).count() - if (old self).is_changed(slot) { 1 } else { 0 }
 
   if slot < @loaded.bindings.size {
     @edits.swap_remove(slot)

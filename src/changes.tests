@@ -74,6 +74,7 @@ test "the conflicts that are found again are those of the edited files, in their
   for _ in 0..12 {
     edited_files.make(files.take_step(edit rng), edit changes)
     keymap = changes.loaded.with_bindings(changes.bindings(), changes.names)
-    expect conflicts.find_again(keymap, known, changes.kept()) == conflicts.find_all(files.load())
+    expect conflicts.find_again(keymap, changes.loaded, known, changes.kept())
+      == conflicts.find_all(files.load())
   }
 }

@@ -55,11 +55,23 @@ pub spec fn has_every_clash(keymap: Keymap, conflicts: [Conflict]) -> Bool {
   }
 }
 
+// The list has every conflict, and nothing else.
+pub spec fn are_all(keymap: Keymap, conflicts: [Conflict]) -> Bool {
+  (every conflict in conflicts { is_real(keymap, conflict) })
+    and every behind in 0..keymap.bindings.size { lists_all_against(keymap, conflicts, behind) }
+}
+
+pub proof fn has_just_the_real_ones(keymap: Keymap, conflicts: [Conflict]) {
+  require are_all(keymap, conflicts)
+  claim every conflict: Conflict { conflicts.has(conflict) == is_real(keymap, conflict) }
+}
+
 // The conflicts are in the order of their keys.
 pub fn find_all(keymap: Keymap) -> List<Conflict> {
   claim every conflict in result { is_real(keymap, conflict) }
   claim has_every_shared_start(keymap, result)
   claim has_every_clash(keymap, result)
+  claim are_all(keymap, result)
 
   var found = List<Conflict>()
   for behind in 0..keymap.bindings.size {
@@ -73,30 +85,84 @@ pub fn find_all(keymap: Keymap) -> List<Conflict> {
   found
 }
 
-// Returns what `find_all` would, but only solves the pairs in which a binding has changed. `known`
-// has the conflicts of an earlier keymap, and `kept` has the id now of each of its bindings that
-// hasn't changed.
-pub fn find_again(keymap: Keymap, known: [Conflict], kept: [BindingId?]) -> List<Conflict> {
-  var found = known.filter_map(conflict => Conflict {
-    ahead: try kept[conflict.ahead],
-    behind: try kept[conflict.behind],
-    is_clash: conflict.is_clash,
-  })
+// For each binding of `before` that `keymap` still has, `kept` has its id there. They're in the
+// same order, and under the same rules.
+pub spec fn keeps(keymap: Keymap, before: Keymap, kept: [BindingId?]) -> Bool {
+  identical(keymap.rules, before.rules)
+    and kept.size == before.bindings.size
+    and every at, now in kept {
+      if now is some(id) {
+        id < keymap.bindings.size
+          and identical(keymap.bindings[id], before.bindings[at])
+          and every earlier in 0..at {
+            if kept[earlier] is some(other) { other < id }
+          }
+      }
+    }
+}
 
+// Whether two bindings conflict doesn't depend on the others.
+pub proof fn a_pair_is_the_same(
+  keymap: Keymap,
+  before: Keymap,
+  now: (Size, Size),
+  then: (Size, Size),
+) {
+  require now.0 < keymap.bindings.size, now.1 < keymap.bindings.size
+  require then.0 < before.bindings.size, then.1 < before.bindings.size
+  require identical(keymap.rules, before.rules), (now.0 > now.1) == (then.0 > then.1)
+  require identical(keymap.bindings[now.0], before.bindings[then.0])
+  require identical(keymap.bindings[now.1], before.bindings[then.1])
+  claim hides(keymap, now.0, now.1) == hides(before, then.0, then.1)
+  claim is_start_of(keymap, now.0, now.1) == is_start_of(before, then.0, then.1)
+  claim can_meet(keymap, now.0, now.1) == can_meet(before, then.0, then.1)
+
+  prove every situation: Situation {
+    are_both_active(keymap, now.0, now.1, situation)
+      == are_both_active(before, then.0, then.1, situation)
+  }
+}
+
+// Returns what `find_all` would, but only solves the pairs in which a binding has changed. `known`
+// has the conflicts of `before`.
+pub fn find_again(
+  keymap: Keymap,
+  before: Keymap,
+  known: [Conflict],
+  kept: [BindingId?],
+) -> List<Conflict> {
+  proved require are_all(before, known) and keeps(keymap, before, kept)
+  claim every conflict in result { is_real(keymap, conflict) }
+  claim has_every_shared_start(keymap, result)
+  claim has_every_clash(keymap, result)
+  claim are_all(keymap, result)
+
+  var found = carried_over(keymap, before, known, kept)
   unchanged = Set.of(kept.filter_map(id => id))
+  prove every id in unchanged { kept.has(id) }
   for id in 0..keymap.bindings.size {
+    invariant every conflict in found { is_real(keymap, conflict) }
+    invariant every behind in 0..keymap.bindings.size {
+      every ahead in 0..keymap.bindings.size {
+        if is_due(keymap, ahead, behind)
+            and (if unchanged.has(behind) {
+              unchanged.has(ahead) or ahead < id
+            } else {
+              behind < id
+            }) {
+          lists(found, ahead, behind)
+        }
+      }
+    }
+
     if unchanged.has(id) { continue }
     found.append(against(keymap, id))
 
     // A changed one that's behind it has its own turn.
-    for behind in keymap.overlapping(keymap.bindings[id].keys) {
-      if unchanged.has(behind)
-          and winners.is_ahead(keymap, id, behind)
-          and between(keymap, id, behind) is some(conflict) {
-        found.push(conflict)
-      }
-    }
+    found.append(led_by(keymap, id, unchanged))
   }
+
+  prove are_all(keymap, found)
 
   // Those with the same keys go in the order in which `find_all` comes to them.
   spelled = keymap.bindings.map(binding => strokes.spell(binding.keys))
@@ -104,12 +170,82 @@ pub fn find_again(keymap: Keymap, known: [Conflict], kept: [BindingId?]) -> List
   found
 }
 
+fn carried_over(
+  keymap: Keymap,
+  before: Keymap,
+  known: [Conflict],
+  kept: [BindingId?],
+) -> List<Conflict> {
+  proved require are_all(before, known) and keeps(keymap, before, kept)
+  claim every conflict in result { is_real(keymap, conflict) }
+  claim every first in kept {
+    every second in kept {
+      if first is some(ahead) and second is some(behind) and is_due(keymap, ahead, behind) {
+        lists(result, ahead, behind)
+      }
+    }
+  }
+
+  prove every a, first in kept {
+    every b, second in kept {
+      if first is some(ahead) and second is some(behind) {
+        hides(keymap, ahead, behind) == hides(before, a, b)
+          and is_start_of(keymap, ahead, behind) == is_start_of(before, a, b)
+          and can_meet(keymap, ahead, behind) == can_meet(before, a, b)
+      }
+    }
+  } by {
+    if first is some(ahead) and second is some(behind) {
+      a_pair_is_the_same(keymap, before, (ahead, behind), (a, b))
+    }
+  }
+
+  var found = List<Conflict>()
+  for at, conflict in known {
+    invariant every each in found { is_real(keymap, each) }
+    invariant every done in known[..at] {
+      if kept[done.ahead] is some(ahead) and kept[done.behind] is some(behind) {
+        lists(found, ahead, behind)
+      }
+    }
+
+    if kept[conflict.ahead] is some(ahead) and kept[conflict.behind] is some(behind) {
+      found.push(Conflict { ..conflict, ahead, behind })
+    }
+  }
+
+  found
+}
+
+// Returns the conflicts in which this binding is ahead of one of those.
+fn led_by(keymap: Keymap, ahead: BindingId, among: Set<BindingId>) -> List<Conflict> {
+  require ahead < keymap.bindings.size
+  claim every conflict in result { is_real(keymap, conflict) }
+  claim every behind in 0..keymap.bindings.size {
+    if among.has(behind) and is_due(keymap, ahead, behind) { lists(result, ahead, behind) }
+  }
+
+  var found = List<Conflict>()
+  for behind in keymap.overlapping(keymap.bindings[ahead].keys) {
+    if among.has(behind)
+        and winners.is_ahead(keymap, ahead, behind)
+        and between(keymap, ahead, behind) is some(conflict) {
+      found.push(conflict)
+    }
+  }
+
+  found
+}
+
+// The two have to be listed, in this order.
+spec fn is_due(keymap: Keymap, ahead: Int, behind: Int) -> Bool {
+  hides(keymap, ahead, behind)
+    and (is_start_of(keymap, ahead, behind) or can_meet(keymap, ahead, behind))
+}
+
 spec fn lists_all_against(keymap: Keymap, conflicts: [Conflict], behind: Int) -> Bool {
   every ahead in 0..keymap.bindings.size {
-    if hides(keymap, ahead, behind)
-        and (is_start_of(keymap, ahead, behind) or can_meet(keymap, ahead, behind)) {
-      lists(conflicts, ahead, behind)
-    }
+    if is_due(keymap, ahead, behind) { lists(conflicts, ahead, behind) }
   }
 }
 
@@ -127,7 +263,7 @@ fn against(keymap: Keymap, behind: BindingId) -> List<Conflict> {
 }
 
 // The first binding has to be one that would hide the second.
-fn between(keymap: Keymap, ahead: BindingId, behind: BindingId) -> Conflict? {
+inline fn between(keymap: Keymap, ahead: BindingId, behind: BindingId) -> Conflict? {
   (a, b) = (keymap.bindings[ahead], keymap.bindings[behind])
   is_clash = keymap.can_happen([a.condition, b.condition])
   if is_clash or a.keys.size < b.keys.size { Conflict { ahead, behind, is_clash } } else { none }
@@ -135,8 +271,27 @@ fn between(keymap: Keymap, ahead: BindingId, behind: BindingId) -> Conflict? {
 
 // Returns, for each binding, those that clash with it and hide it.
 pub fn rivals_in(keymap: Keymap, conflicts: [Conflict]) -> List<List<BindingId>> {
+  proved require are_all(keymap, conflicts)
+  claim result.size == keymap.bindings.size
+  claim every id, others in result {
+    every other: BindingId {
+      others.has(other) == is_real(keymap, Conflict { ahead: other, behind: id, is_clash: true })
+    }
+  }
+
+  claim every id, others in result { winners.are_rivals(keymap, id, others) }
+
+  proof has_just_the_real_ones(keymap, conflicts)
   var rivals = List.filled(keymap.bindings.size, List<BindingId>())
-  for conflict in conflicts {
+  for at, conflict in conflicts {
+    invariant rivals.size == keymap.bindings.size
+    invariant every id, others in rivals {
+      every other: BindingId {
+        others.has(other)
+          == conflicts[..at].has(Conflict { ahead: other, behind: id, is_clash: true })
+      }
+    }
+
     if conflict.is_clash { rivals[conflict.behind].push(conflict.ahead) }
   }
 

@@ -16,8 +16,19 @@ pub data Effect {
   slips: List<Question>,
 }
 
-// `before` has the conflicts of the loaded keymap, and `after` those of `keymap`, which has the
-// changes made. `selected` is true in the selected contexts.
+// `keymap` has the changes made. `after` has its conflicts, and `before` those of the loaded one.
+pub spec fn are_sides(
+  changes: Changes,
+  keymap: Keymap,
+  before: [Conflict],
+  after: [Conflict],
+) -> Bool {
+  changes.are_made_in(keymap)
+    and conflicts.are_all(changes.loaded, before)
+    and conflicts.are_all(keymap, after)
+}
+
+// `selected` is true in the selected contexts.
 pub fn effect_of(
   changes: Changes,
   keymap: Keymap,
@@ -25,6 +36,8 @@ pub fn effect_of(
   after: [Conflict],
   selected: Condition,
 ) -> Effect {
+  proved require are_sides(changes, keymap, before, after)
+
   // There may be millions of rows, and one between two unchanged bindings stays as it is.
   slots = changes.slots()
   old_rows = before.filter(row => has_change(row, changes))
@@ -55,6 +68,8 @@ fn shifts_in(
   after: [Conflict],
   selected: Condition,
 ) -> List<Shift> {
+  proved require are_sides(changes, keymap, before, after)
+
   slots = changes.slots()
   old_rivals = conflicts.rivals_in(changes.loaded, before)
   rivals = conflicts.rivals_in(keymap, after)

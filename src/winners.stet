@@ -64,7 +64,7 @@ pub fn ahead_of(keymap: Keymap, id: BindingId) -> List<BindingId> {
 }
 
 // Whether the first binding would hide the second, if their keys overlap.
-pub fn is_ahead(keymap: Keymap, first: BindingId, second: BindingId) -> Bool {
+pub inline fn is_ahead(keymap: Keymap, first: BindingId, second: BindingId) -> Bool {
   (a, b) = (keymap.bindings[first], keymap.bindings[second])
   (a.keys.size, b.priority, second) < (b.keys.size, a.priority, first)
 }
