@@ -361,6 +361,11 @@ pub fn App.undo(edit self, slot: Slot) {
 // if it has none, to one beside it.
 fn App.switch_to(edit self, take changes: Changes, slot: Slot) {
   proved require identical(changes.loaded, @changes.loaded)
+  claim identical(@changes.value, old changes) and @tab == :changes
+  claim identical(
+    (@ticked, @keymap.contexts, @query, @explorer),
+    old (@ticked, @keymap.contexts, @query, @explorer),
+  )
 
   @show_tab(:commands)
   keymap = @keymap.with_bindings(changes.bindings(), changes.names)

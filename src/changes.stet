@@ -215,12 +215,28 @@ pub fn Changes.kept(self) -> List<BindingId?> {
   kept
 }
 
+// Apart from this slot, the two have the same bindings.
+pub spec fn Changes.differs_only_at(self, other: Changes, slot: Slot) -> Bool {
+  every each: Slot {
+    each == slot or identical(@binding_at(each), other.binding_at(each))
+  }
+}
+
 pub fn Changes.add(edit self, text: Str) {
+  claim @differs_only_at(old self, (old self).slot_count())
+  claim @slot_count() == (old self).slot_count() + if succeeds { 1 } else { 0 }
+
   @added.push(binding_files.parse_typed(text, @new_source(@slot_count()), 0, edit @names))
 }
 
 pub fn Changes.rewrite(edit self, slot: Slot, text: Str) {
   require slot < @slot_count()
+  claim @differs_only_at(old self, slot)
+  claim if succeeds {
+    @is_in_force(slot)
+  } else {
+    identical(@binding_at(slot), (old self).binding_at(slot))
+  }
 
   original = @loaded.bindings.get(slot) else {
     binding = binding_files.parse_typed(text, @new_source(slot), 0, edit @names)
@@ -238,6 +254,9 @@ pub fn Changes.rewrite(edit self, slot: Slot, text: Str) {
 
 pub fn Changes.remove(edit self, slot: Slot) {
   require slot < @slot_count()
+  claim if slot < @loaded.bindings.size {
+    @differs_only_at(old self, slot) and not @is_in_force(slot)
+  }
 
   if slot < @loaded.bindings.size { @edits[slot] = :removed } else { @undo(slot) }
 }
@@ -245,6 +264,14 @@ pub fn Changes.remove(edit self, slot: Slot) {
 pub fn Changes.undo(edit self, slot: Slot) {
   require slot < @slot_count()
   claim @count() == (old self).count() - if (old self).is_changed(slot) { 1 } else { 0 }
+  claim if slot < @loaded.bindings.size {
+    @differs_only_at(old self, slot) and not @is_changed(slot)
+  } else {
+    identical(
+      (@edits, @added[..]),
+      ((old @edits), (old @added).without(slot - @loaded.bindings.size)),
+    )
+  }
 
   if slot < @loaded.bindings.size {
     @edits.swap_remove(slot)
