@@ -148,10 +148,8 @@ pub fn App.new(take keymap: Keymap) -> App {
 
   loaded = Frozen.of(keymap)
   loaded_conflicts = Frozen.of(conflicts.find_all(loaded))
-  no_changes = Changes.new(loaded)
-  proof changes.none_gives_the_files(no_changes)
   App {
-    changes: Frozen.of(no_changes),
+    changes: Frozen.of(Changes.new(loaded)),
     loaded_conflicts,
     keymap: loaded,
     conflicts: loaded_conflicts,

@@ -125,8 +125,6 @@ pub fn Changes.slots(self) -> List<Slot> {
 
   var slots = List<Slot>()
   for slot in 0..@slot_count() {
-    invariant slots == @slots_below(slot)
-
     if @edits.get(slot) is not some(:removed) { slots.push(slot) }
   }
 
@@ -204,7 +202,6 @@ pub fn Changes.kept(self) -> List<BindingId?> {
   kept.grow_to(@loaded.bindings.size, none)
   slots = @slots()
   for id, slot in slots {
-    invariant kept.size == @loaded.bindings.size
     invariant every at, now in kept {
       if now is some(found) { found < id and slots[found] == at and not @is_changed(at) }
     }

@@ -101,28 +101,6 @@ pub spec fn keeps(keymap: Keymap, before: Keymap, kept: [BindingId?]) -> Bool {
     }
 }
 
-// Whether two bindings conflict doesn't depend on the others.
-pub proof fn a_pair_is_the_same(
-  keymap: Keymap,
-  before: Keymap,
-  now: (Size, Size),
-  then: (Size, Size),
-) {
-  require now.0 < keymap.bindings.size, now.1 < keymap.bindings.size
-  require then.0 < before.bindings.size, then.1 < before.bindings.size
-  require identical(keymap.rules, before.rules), (now.0 > now.1) == (then.0 > then.1)
-  require identical(keymap.bindings[now.0], before.bindings[then.0])
-  require identical(keymap.bindings[now.1], before.bindings[then.1])
-  claim hides(keymap, now.0, now.1) == hides(before, then.0, then.1)
-  claim is_start_of(keymap, now.0, now.1) == is_start_of(before, then.0, then.1)
-  claim can_meet(keymap, now.0, now.1) == can_meet(before, then.0, then.1)
-
-  prove every situation: Situation {
-    are_both_active(keymap, now.0, now.1, situation)
-      == are_both_active(before, then.0, then.1, situation)
-  }
-}
-
 // Returns what `find_all` would, but only solves the pairs in which a binding has changed. `known`
 // has the conflicts of `before`.
 pub fn find_again(
@@ -141,7 +119,6 @@ pub fn find_again(
   unchanged = Set.of(kept.filter_map(id => id))
   prove every id in unchanged { kept.has(id) }
   for id in 0..keymap.bindings.size {
-    invariant every conflict in found { is_real(keymap, conflict) }
     invariant every behind in 0..keymap.bindings.size {
       every ahead in 0..keymap.bindings.size {
         if is_due(keymap, ahead, behind)
@@ -186,6 +163,7 @@ fn carried_over(
     }
   }
 
+  // Whether two bindings conflict doesn't depend on the others.
   prove every a, first in kept {
     every b, second in kept {
       if first is some(ahead) and second is some(behind) {
@@ -194,15 +172,10 @@ fn carried_over(
           and can_meet(keymap, ahead, behind) == can_meet(before, a, b)
       }
     }
-  } by {
-    if first is some(ahead) and second is some(behind) {
-      a_pair_is_the_same(keymap, before, (ahead, behind), (a, b))
-    }
   }
 
   var found = List<Conflict>()
   for at, conflict in known {
-    invariant every each in found { is_real(keymap, each) }
     invariant every done in known[..at] {
       if kept[done.ahead] is some(ahead) and kept[done.behind] is some(behind) {
         lists(found, ahead, behind)
@@ -284,7 +257,6 @@ pub fn rivals_in(keymap: Keymap, conflicts: [Conflict]) -> List<List<BindingId>>
   proof has_just_the_real_ones(keymap, conflicts)
   var rivals = List.filled(keymap.bindings.size, List<BindingId>())
   for at, conflict in conflicts {
-    invariant rivals.size == keymap.bindings.size
     invariant every id, others in rivals {
       every other: BindingId {
         others.has(other)

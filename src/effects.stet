@@ -139,7 +139,6 @@ fn shifts_in(
   rivals = conflicts.rivals_in(keymap, after)
   var shifts = List<Shift>()
   for id, slot in slots {
-    invariant every shift in shifts { is_right(shift, changes, keymap, selected) }
     invariant every done in 0..id {
       (any shift in shifts { shift.id == done })
         or keeps_its_word(changes.loaded, slots[done], keymap, done, selected)

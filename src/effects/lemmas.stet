@@ -11,8 +11,6 @@ proof fn unchanged_pairs_stay(changes: Changes, keymap: Keymap) {
           and can_meet(keymap, ahead, behind) == can_meet(changes.loaded, a, b)
       }
     }
-  } by {
-    conflicts.a_pair_is_the_same(keymap, changes.loaded, (ahead, behind), (a, b))
   }
 }
 
@@ -27,9 +25,8 @@ proof fn an_unchanged_row_stays(
   claim any now in after { in_slots(now, changes.in_force()) == row }
 
   slots = changes.in_force()
-  prove slots.has(row.ahead) and slots.has(row.behind)
   if slots.find(row.ahead) is some(ahead) and slots.find(row.behind) is some(behind) {
-    conflicts.a_pair_is_the_same(keymap, changes.loaded, (ahead, behind), (row.ahead, row.behind))
+    unchanged_pairs_stay(changes, keymap)
     prove conflicts.lists(after, ahead, behind)
   }
 }
