@@ -113,10 +113,13 @@ table title_and_example(purpose: Purpose) -> (Str, Str) {
   :edit_binding(_) => ("Edit binding", example_binding)
 }
 
+// This leaves the header in view on the smallest screen, however long a reason is.
+const max_dialog_rows = 16
+
 fn prompt_dialog(edit app: App) {
   var prompt = app.prompt else return
   (title, example) = title_and_example(prompt.purpose)
-  ui.dialog("prompt", title, width: :fixed(70), () => {
+  ui.dialog("prompt", title, width: :fixed(70), height: :at_most(max_dialog_rows), () => {
     is_submitted = ui.text_input("text", edit prompt.text, placeholder: example)
     ui.text(prompt.mistake, style: tone_style(:bad))
     app.prompt = prompt

@@ -880,3 +880,10 @@ test "every tab answers as the edited files would, and undoing it all brings bac
 
   expect she.answers() == at_first and she.app.changes.count() == 0
 }
+
+test "a long reason doesn't cover the count of changes or the warning" {
+  line = "f1 -> a when a b{" word".repeat(400)}"
+  screen = small_screen(misspelled, "4 1b{pasted(line)}\r")
+  expect screen.contains("expected 'and' or 'or' before 'b word")
+  expect screen.contains("5 Changes (0)") and screen.contains(warning_words)
+}
