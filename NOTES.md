@@ -1,7 +1,8 @@
 # Notes
 
 ## Open questions
-- Should `whatkey *.keys > changes.txt` work? Standard output has always had to be the terminal, and the ticket doesn't change that, so it's still refused with 1. The changes are copied from the terminal.
+- May ticks leave a shortcut that starts a longer one off the Clashes tab? The ticket for narrowing leaves out every pair that can't be active together in a ticked context, but rule 2 has these reported whichever contexts are selected, and the ticket doesn't lift it. So they stay, and count as shown. That's a lot of rows if a key such as `ctrl+k` is bound and also starts many shortcuts.
+- With nothing ticked, should the Clashes tab still say "These are listed whichever contexts are selected."? It does, since the tab has to be as it was then, but that's now true only of the shortcuts that start longer ones.
 
 ## Rules that must always hold
 1. Two bindings are said to clash only if their conditions can be true together, and no such clash is missed.
@@ -17,6 +18,8 @@
 11. The Changes tab lists exactly what differs, and undoing every change, in any order, brings back every answer.
 12. What's printed is exactly the changes in force when I quit.
 13. No file is ever changed.
+14. A clash that can happen in a ticked context is always on the Clashes tab.
+15. Unticking every context brings back every row, in the same order.
 
 ## Other rules
 - The program reads only its own format, which README.md gives. An application's own files have to be converted.
@@ -35,7 +38,10 @@
 - A typed context may use only the facts and values that the files have with the changes made, even if only in their contexts, and isn't saved. One that was typed earlier doesn't count. It's named by its condition, so it can't be `Anywhere` or `all` either, though `(all)` will do.
 - The Contexts tab names an unmatched comparison with `==`, even if it was written with `!=`. If its fact is unmatched too, both are named.
 - The mark is a space and a yellow `?`. A name that's too long is cut short before its mark, and one that wraps on a page has the mark on its first row too, beside the answer. A name may have a `?` of its own, which isn't yellow.
-- A page has the warning even if it was opened from the Clashes tab. The Clashes and Contexts tabs themselves don't.
+- Every page has the warning, and every tab but Contexts.
+- With contexts ticked, the Clashes tab leaves out two bindings on the same keys unless one of those contexts can have both active. A shortcut that starts a longer one keeps its row and its word, and has no example if none of them can.
+- The narrowed tab's example is one in which the first binding runs, if any ticked context has one. A page's examples are from any context.
+- The Clashes tab's cursor keeps its position in the list, or goes to the last row if the list is now too short.
 - A search looks for each of its words in the command's name, in any case.
 - Up to eight nearby keys are offered. They change the last stroke, or else the first, and never swap a first stroke such as `ctrl+k` for one that types text, as a plain key of the number pad does.
 - Changing tabs closes any open pages, and so does a change.
