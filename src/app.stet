@@ -66,6 +66,7 @@ pub type App {
   pub readonly explorer: Explorer = Explorer {},
   pub readonly board: Frozen<Board>? = none,  // This is there only while its tab is showing.
 
+  pub readonly shown_conflicts: Frozen<List<Conflict>>? = none,  // So are these, on their tab.
   pub conflict_row: Size = 0,
 
   pub readonly ticked: Set<Size> = Set(),  // These are positions in the keymap's contexts.
@@ -195,6 +196,16 @@ fn App.board_at(self, explorer: Explorer) -> Frozen<Board> {
   Frozen.of(board_for(explorer, @keymap.value, @conflicts.value, @ticked))
 }
 
+fn conflicts_for(
+  keymap: Keymap,
+  all: Frozen<List<Conflict>>,
+  ticked: Set<Size>,
+) -> Frozen<List<Conflict>> {
+  if ticked.is_empty() { return all }
+  selected = free_keys.union_of(selection.selected_of(keymap.contexts, ticked))
+  Frozen.of(conflicts.narrow(keymap, all.value, selected))
+}
+
 fn report_for(
   changes: Changes,
   keymap: Keymap,
@@ -209,12 +220,18 @@ fn report_for(
   Report { entries: pages.change_entries(changes, keymap, effect), effect }
 }
 
-// Drops the open pages, the board and the report. Whatever changes the ticks or the bindings calls
-// this first, so that none outlasts what it was made for.
+// Drops the open pages and what the last tab showed. Whatever changes the ticks or the bindings
+// calls this first, so that none outlasts what it was made for.
 pub fn App.show_tab(edit self, tab: Tab) {
   @trail.clear()
   @is_searching = false
   @board = if tab == :keys { @board_at(@explorer) } else { none }
+  @shown_conflicts = if tab == :clashes {
+    conflicts_for(@keymap.value, @conflicts, @ticked)
+  } else {
+    none
+  }
+
   @report = if tab == :changes {
     Frozen.of(
       report_for(@changes.value, @keymap.value, @loaded_conflicts.value, @conflicts.value, @ticked)

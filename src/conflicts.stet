@@ -1,5 +1,6 @@
-// Pairs of bindings that get in each other's way. These don't depend on the selected contexts.
-import ./conditions { Situation, holds }
+// Pairs of bindings that get in each other's way. They're found for every situation, and can then
+// be narrowed to a context.
+import ./conditions { Condition, Situation, holds }
 import ./keymap { BindingId, Keymap }
 import ./strokes
 import ./winners { hides, is_active, wins }
@@ -240,6 +241,15 @@ inline fn between(keymap: Keymap, ahead: BindingId, behind: BindingId) -> Confli
   (a, b) = (keymap.bindings[ahead], keymap.bindings[behind])
   is_clash = keymap.can_happen([a.condition, b.condition])
   if is_clash or a.keys.size < b.keys.size { Conflict { ahead, behind, is_clash } } else { none }
+}
+
+// Leaves out the pairs that can't be active together in the context. A shortcut that starts a
+// longer one stays, since it's always reported.
+pub fn narrow(keymap: Keymap, conflicts: [Conflict], context: Condition) -> List<Conflict> {
+  conflicts.filter(conflict => {
+    (a, b) = (keymap.bindings[conflict.ahead], keymap.bindings[conflict.behind])
+    a.keys.size < b.keys.size or keymap.can_happen([a.condition, b.condition, context])
+  })
 }
 
 // Returns, for each binding, those that clash with it and hide it.

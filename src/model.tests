@@ -209,6 +209,12 @@ pub fn mark(bindings: [Binding], keys: Sequence, worlds: [World]) -> Usage {
   [Usage.bound, :leads_on].first_where(place => used.has(place)) else :cut_short
 }
 
+// Whether a pair keeps its row on the Clashes tab, if these are the ticked contexts' worlds.
+pub fn is_shown(this: Binding, that: Binding, worlds: [World]) -> Bool {
+  this.keys.presses() != that.keys.presses()
+    or worlds.any(world => world.meets(this.when) and world.meets(that.when))
+}
+
 // Reads an example situation, as the program words it.
 pub fn world_from(words: Str) -> World {
   var world = World { states: [:off; 3] }

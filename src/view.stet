@@ -29,7 +29,8 @@ pub fn show(edit app: App) {
     match app.tab {
       :commands => commands_tab(edit app)
       :keys => keys_tab(edit app, copy app.board else panic("showing the tab makes its board"))
-      :clashes => clashes_tab(edit app)
+      :clashes =>
+        clashes_tab(edit app, copy app.shown_conflicts else panic("showing the tab makes its rows"))
       :contexts => contexts_tab(edit app)
       :changes =>
         changes_tab(edit app, copy app.report else panic("showing the tab makes its report"))
@@ -69,8 +70,7 @@ fn header(edit app: App) {
     (columns, _) => ui.styled_text(selection_row(app, columns), wraps: false),
   )
 
-  // A page answers for the ticked contexts even if it was opened from the Clashes tab.
-  answers_for_ticks = app.tab is :commands | :keys | :changes or not app.trail.is_empty()
+  answers_for_ticks = app.tab != :contexts or not app.trail.is_empty()
   if answers_for_ticks and app.has_unmatched_tick() {
     ui.label(
       "A ticked context is unmatched: taken keys may look free. See the Contexts tab.",

@@ -82,7 +82,7 @@ test "a typed context that's misspelled or impossible is refused" {
   expect screen_after("4ndialog and not dialog\r").contains("this context can never happen")
 }
 
-test "every clash and shared start is listed, whichever contexts are selected" {
+test "every clash and shared start is listed, if no tick rules one out" {
   screen = screen_after(each("3", "4{down} 3"))
   expect screen.contains("Clashes (2)")
   expect screen.contains("ctrl+d table.fill_down hides edit.duplicate")
@@ -454,13 +454,12 @@ test "just the unmatched contexts have a mark, and just their ticks bring the wa
   ticks = possible.map(choice => if choice.1 { " {down}" } else { down }).join("")
   expect_marks(screen_in(edit session, edit app, "4{ticks}"), is_unmatched)
 
-  // Each of the first two tabs, and each way to open a page.
-  for opening in ["1", "1\r", "2/{keys.text()}\r", "2 ", "3\r"] {
+  // Each of the first three tabs, and each way to open a page.
+  for opening in ["1", "1\r", "2/{keys.text()}\r", "2 ", "3", "3\r"] {
     for typed in [opening, page_down, page_down] {
       screen = screen_in(edit session, edit app, typed)
       expect_marks(screen, is_unmatched)
-      is_answering = opening != "3\r" or not app.conflicts.is_empty()
-      expect screen.contains(warning_words) == (needs_warning and is_answering)
+      expect screen.contains(warning_words) == needs_warning
     }
   }
 }
@@ -886,4 +885,135 @@ test "a long reason doesn't cover the count of changes or the warning" {
   screen = small_screen(misspelled, "4 1b{pasted(line)}\r")
   expect screen.contains("expected 'and' or 'or' before 'b word")
   expect screen.contains("5 Changes (0)") and screen.contains(warning_words)
+}
+
+const three_clashes = """
+  context Table: selection == table and not dialog
+  context Image: selection == image and not dialog
+  context Dialog: dialog
+  context Slip: selection == tabel and not dialog
+  ctrl+d -> edit.duplicate when selection
+  ctrl+d -> table.fill_down when selection == table
+  ctrl+r -> edit.replace
+  ctrl+r -> image.rotate when selection == image
+  escape -> edit.deselect when selection
+  escape -> dialog.cancel when dialog
+  """
+
+const fill_down_row = "ctrl+d table.fill_down hides edit.duplicate"
+const rotate_row = "ctrl+r image.rotate hides edit.replace"
+const cancel_row = "escape dialog.cancel hides edit.deselect"
+const end = "\x1b[F"
+
+// Returns the keys that tick or untick the context at this position.
+fn ticking(at: Size) -> Text { "4{home}{down.repeat(at)} " }
+
+fn clash_rows(screen: Str) -> List<Text> {
+  below = screen.cut_text(" Longer keys\n").1 else return []
+  below.cut_text("─").0.lines().filter(row => not row.is_empty()).map(row => "{row}")
+}
+
+test "the Clashes tab follows the ticks, and unticking brings back every row" {
+  var she = with_file(three_clashes)
+  at_first = she.press("3")
+  expect clash_rows(at_first) == [fill_down_row, rotate_row, cancel_row]
+
+  in_table = she.press("{ticking(0)}3")
+  expect clash_rows(in_table) == [fill_down_row] and in_table.contains("Clashes (3)")
+  expect in_table.contains("\n1 of 3 rows, for the selected contexts.\n")
+
+  in_either = she.press("{ticking(1)}3")
+  expect clash_rows(in_either) == [fill_down_row, rotate_row]
+  expect in_either.contains("\n2 of 3 rows, for the selected contexts.\n")
+  expect she.press(each("{ticking(0)}{ticking(1)}3", "4x3")) == at_first
+}
+
+test "the cursor stays in the narrowed list, and a page still has the clashes that it leaves out" {
+  var she = with_file(three_clashes)
+  expect clash_rows(she.press("3{end}{ticking(1)}3")) == [rotate_row]
+  expect she.press("\r").contains("\nedit.replace on ctrl+r\n")
+  expect she.press(page_of("edit.duplicate")).contains("Is outranked by › table.fill_down")
+}
+
+test "a row is left out unless one context has both of its bindings" {
+  screen = small_screen(three_clashes, "{ticking(0)}ndialog and not selection\r3")
+  expect clash_rows(screen) == [fill_down_row] and screen.contains("1 of 3 rows")
+}
+
+test "a slip that empties the list has the warning, and isn't taken for no clashes" {
+  var she = with_file(three_clashes)
+  screen = she.press("{ticking(3)}3")
+  expect screen.contains("0 of 3 rows, for the selected contexts.\nNone is shown")
+  expect screen.contains(warning_words) and not screen.contains("No bindings clash")
+  expect she.press("\r") == screen
+}
+
+test "with no rows at all, a tick doesn't change what the tab says" {
+  screen = small_screen(misspelled, "4 3")
+  expect screen.contains("No bindings clash") and screen.contains(warning_words)
+}
+
+test "the narrowed list follows a change and an undo, and the new rows aren't narrowed" {
+  var she = with_file(three_clashes)
+  expect she.press("{ticking(0)}1bctrl+r -> image.reset when selection == image\r")
+    .contains(counts(2, 0))
+  expect she.press("3").contains("1 of 5 rows")
+  expect she.press("{page_of("edit.duplicate")}d3")
+    .contains("0 of 4 rows, for the selected contexts.\nNone is shown")
+
+  undone = she.press("5u3")
+  expect undone.contains("1 of 5 rows") and clash_rows(undone) == [fill_down_row]
+}
+
+const shared_starts = """
+  context Dialog: dialog
+  f1 -> short when not dialog
+  f1 x -> meets when not dialog
+  f1 y -> apart when dialog
+  f2 -> a
+  f2 -> b when not dialog
+  """
+
+test "a shortcut that starts a longer one keeps its row and its word, whatever is ticked" {
+  screen = small_screen(shared_starts, "4 3")
+  expect clash_rows(screen) == ["f1 short hides meets f1 x", "f1 short starts apart f1 y"]
+  expect screen.contains("2 of 3 rows")
+}
+
+test "the cursor and its row are in view when a long list gets short" {
+  lines = List.filled_by(30, n => "f1 -> c{n} when {if n < 3 { "a" } else { "not a" }}")
+  var she = with_file("context A: a\n{lines.join("\n")}")
+  _ = she.press("3{end}")
+  expect clash_rows(she.press("4 3")) == ["f1 c1 hides c0", "f1 c2 hides c0", "f1 c2 hides c1"]
+  expect she.press("\r").contains("\nc1 on f1\n")
+}
+
+test "the Clashes tab has the rows that the model keeps for the ticks, in the order of them all" (
+  sample: Sample,
+  choices: Choices,
+) {
+  set_time_limit(120s)
+  application = sample.application()
+  possible = choices.filter(choice => not application.possible([choice.0]).is_empty())
+  app = App.new(application.load(possible.map(choice => choice.0)))
+  var she = Sitting { session: ui.Session.new((160, app.conflicts.size + 20)), app }
+  at_first = she.press("3")
+  every_row = clash_rows(at_first)
+
+  var ticked = List<When>()
+  for at, (context, is_ticked) in possible {
+    if not is_ticked { continue }
+    ticked.push(context)
+    (lines, worlds) = (application.bindings(), application.worlds_in(ticked))
+    expected = every_row.filter(row => {
+      pair = row.words().filter_map(word => word.strip_prefix("command")?.to_int())
+      model.is_shown(lines[pair[0]], lines[pair[1]], worlds)
+    })
+
+    screen = she.press("{ticking(at)}3")
+    expect clash_rows(screen) == expected
+    expect every_row.is_empty() or screen.contains("\n{expected.size} of {every_row.size} row")
+  }
+
+  expect she.press("4x3") == at_first
 }

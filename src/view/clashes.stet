@@ -1,4 +1,4 @@
-// The list of every clash, and of every shortcut that starts a longer one.
+// The list of the clashes in the selected contexts, and of every shortcut that starts a longer one.
 part of view
 
 const conflict_columns = [
@@ -9,7 +9,7 @@ const conflict_columns = [
   ui.TableColumn { title: "Longer keys", width: :weighted(3) },
 ]
 
-fn clashes_tab(edit app: App) {
+fn clashes_tab(edit app: App, shown: Frozen<List<Conflict>>) {
   if app.conflicts.is_empty() {
     ui.text(
       "No bindings clash, and no shortcut is the start of a longer one.",
@@ -19,16 +19,22 @@ fn clashes_tab(edit app: App) {
     return hints([("q", "quit")])
   }
 
-  ui.label("These are listed whichever contexts are selected.", style: muted)
+  ui.label(caption(app, shown.size), style: muted)
+  if shown.is_empty() {
+    ui.text("None is shown, since none of those contexts can have both of a pair active.")
+    ui.spacer()
+    return hints([("q", "quit")])
+  }
+
   app.conflict_row = ui.table_list(
     "clashes",
     conflict_columns,
-    app.conflicts.size,
+    shown.size,
     app.conflict_row,
-    (row, column) => conflict_cell(app.keymap.value, app.conflicts[row], column),
+    (row, column) => conflict_cell(app.keymap.value, shown[row], column),
   )
 
-  conflict = app.conflicts[app.conflict_row]
+  conflict = shown[app.conflict_row]
   ui.separator()
   ui.column(height: :fixed(6), () => {
     for line in pages.conflict_lines(app.keymap.value, conflict) { line_rows(line) }
@@ -36,6 +42,12 @@ fn clashes_tab(edit app: App) {
 
   if ui.is_pressed(:enter) { app.open(:binding(conflict.behind)) }
   hints([("↑↓", "move"), ("enter", "open"), ("q", "quit")])
+}
+
+fn caption(app: App, shown: Size) -> Text {
+  if app.ticked.is_empty() { return "These are listed whichever contexts are selected." }
+  total = app.conflicts.size
+  "{shown} of {total} {if total == 1 { "row" } else { "rows" }}, for the selected contexts."
 }
 
 fn conflict_cell(keymap: Keymap, conflict: Conflict, column: Size) {
