@@ -103,7 +103,9 @@ pub fn describe(situation: Situation, names: Names, leading: Set<Name> = Set()) 
     match setting {
       :off => {}
       :value(value) => parts.push("{name} is {names.text(value)}")
-      :on if not names.values_of[fact].is_empty() => parts.push("{name} has an unnamed value")
+      // A typed context may have a fact that a change has since taken out of the files.
+      :on if names.values_of.get(fact) is some(values) and not values.is_empty() =>
+        parts.push("{name} has an unnamed value")
       :on => parts.push("{name} is on")
     }
   }

@@ -1,6 +1,6 @@
 // Pairs of bindings that get in each other's way. They're found for every situation, and can then
 // be narrowed to a context.
-import ./conditions { Condition, Situation, holds }
+import ./conditions { Condition, Situation, anywhere, holds }
 import ./keymap { BindingId, Keymap }
 import ./strokes
 import ./winners { hides, is_active, wins }
@@ -17,6 +17,20 @@ pub spec fn are_both_active(keymap: Keymap, a: Int, b: Int, situation: Situation
 
 pub spec fn can_meet(keymap: Keymap, a: Int, b: Int) -> Bool {
   any situation: Situation { are_both_active(keymap, a, b, situation) }
+}
+
+pub spec fn meet_in(
+  keymap: Keymap,
+  a: Int,
+  b: Int,
+  context: Condition,
+  situation: Situation,
+) -> Bool {
+  holds(context, situation) and are_both_active(keymap, a, b, situation)
+}
+
+pub spec fn can_meet_in(keymap: Keymap, a: Int, b: Int, context: Condition) -> Bool {
+  any situation: Situation { meet_in(keymap, a, b, context, situation) }
 }
 
 pub spec fn is_start_of(keymap: Keymap, short: Int, long: Int) -> Bool {
@@ -280,28 +294,29 @@ pub fn rivals_in(keymap: Keymap, conflicts: [Conflict]) -> List<List<BindingId>>
   rivals
 }
 
-fn meeting(keymap: Keymap, a: BindingId, b: BindingId) -> Situation? {
+fn meeting(keymap: Keymap, a: BindingId, b: BindingId, context: Condition) -> Situation? {
   require a < keymap.bindings.size, b < keymap.bindings.size
-  claim (result is not none) == can_meet(keymap, a, b)
-  claim if result is some(situation) { are_both_active(keymap, a, b, situation) }
+  claim (result is not none) == can_meet_in(keymap, a, b, context)
+  claim if result is some(situation) { meet_in(keymap, a, b, context, situation) }
 
-  keymap.example_of([keymap.bindings[a].condition, keymap.bindings[b].condition])
+  keymap.example_of([keymap.bindings[a].condition, keymap.bindings[b].condition, context])
 }
 
-// `is_won_by_another` says that a third binding hides both, as one then does wherever they meet.
+// `is_won_by_another` says that a third binding hides both, as one then does wherever they meet in
+// the context.
 pub data Example { situation: Situation, is_won_by_another: Bool }
 
-pub fn example_of(keymap: Keymap, conflict: Conflict) -> Example? {
+pub fn example_of(keymap: Keymap, conflict: Conflict, context: Condition = anywhere()) -> Example? {
   require conflict.ahead < keymap.bindings.size, conflict.behind < keymap.bindings.size
-  claim (result is not none) == can_meet(keymap, conflict.ahead, conflict.behind)
+  claim (result is not none) == can_meet_in(keymap, conflict.ahead, conflict.behind, context)
   claim if result is some(example) {
-    are_both_active(keymap, conflict.ahead, conflict.behind, example.situation)
+    meet_in(keymap, conflict.ahead, conflict.behind, context, example.situation)
       and example.is_won_by_another != wins(keymap, conflict.ahead, example.situation)
   }
 
   claim if result is some(example) and example.is_won_by_another {
     every situation: Situation {
-      not (are_both_active(keymap, conflict.ahead, conflict.behind, situation)
+      not (meet_in(keymap, conflict.ahead, conflict.behind, context, situation)
         and wins(keymap, conflict.ahead, situation))
     }
   }
@@ -309,13 +324,14 @@ pub fn example_of(keymap: Keymap, conflict: Conflict) -> Example? {
   wanted = [
     keymap.bindings[conflict.behind].condition,
     winners.where_it_wins(keymap, conflict.ahead),
+    context,
   ]
   if keymap.example_of(wanted) is some(situation) {
     return Example { situation, is_won_by_another: false }
   }
 
   Example {
-    situation: try meeting(keymap, conflict.ahead, conflict.behind),
+    situation: try meeting(keymap, conflict.ahead, conflict.behind, context),
     is_won_by_another: true,
   }
 }

@@ -5,7 +5,7 @@ import unicode/wrapping
 import ./changes { Change, Changes, Sign, Slot }
 import ./condition_text
 import ./conflicts { Conflict }
-import ./conditions { Condition, all_of, any_of, opposite_of, terms_in }
+import ./conditions { Condition, all_of, any_of, anywhere, opposite_of, terms_in }
 import ./effects { Effect, Shift }
 import ./free_keys { Selected, Usage }
 import ./keymap { Binding, BindingId, Context, Keymap, Origin }
@@ -123,33 +123,34 @@ fn full_name(binding: Binding) -> Text {
   "{binding.command} on {spell(binding.keys)} ({binding.source.text()})"
 }
 
-// Names both bindings, and gives an example.
-pub fn conflict_lines(keymap: Keymap, conflict: Conflict) -> List<Line> {
+// Names both bindings, and gives an example. `selected` is true in the contexts that the example
+// has to be from, and is none if any situation will do.
+pub fn conflict_lines(
+  keymap: Keymap,
+  conflict: Conflict,
+  selected: Condition? = none,
+) -> List<Line> {
   (ahead, behind) = (keymap.bindings[conflict.ahead], keymap.bindings[conflict.behind])
   pair: List<Line> = [
     Line { label: "", text: full_name(ahead) },
     Line { label: relation(ahead.keys == behind.keys, is_ahead: true), text: full_name(behind) },
   ]
 
-  pair + example_lines(keymap, conflict)
+  pair + example_lines(keymap, conflict, selected)
 }
 
 // Returns an example of the clash, or says that there's none.
-fn example_lines(keymap: Keymap, conflict: Conflict) -> List<Line> {
-  example = conflicts.example_of(keymap, conflict) else return [
-    Line {
-      label: "",
-      text: "They're never active together, so neither hides the other.",
-      tone: :muted,
-    },
-  ]
+fn example_lines(keymap: Keymap, conflict: Conflict, selected: Condition? = none) -> List<Line> {
+  example = conflicts.example_of(keymap, conflict, selected else anywhere())
+    else return [Line { label: "", text: why_no_example(conflict.is_clash), tone: :muted }]
 
   (ahead, behind) = (keymap.bindings[conflict.ahead], keymap.bindings[conflict.behind])
   terms = terms_in(ahead.condition) + terms_in(behind.condition)
   situation =
     condition_text.describe(example.situation, keymap.names, Set.of(terms.map(term => term.fact)))
+  scope = if selected is none { "" } else { " in the selected contexts" }
   outcome = if example.is_won_by_another {
-    "Wherever they meet, a third binding hides both."
+    "Wherever they meet{scope}, a third binding hides both."
   } else {
     "There {ahead.command} runs, {advantage(ahead, behind)}."
   }
@@ -158,6 +159,11 @@ fn example_lines(keymap: Keymap, conflict: Conflict) -> List<Line> {
     Line { label: "  for example", text: situation },
     Line { label: "", text: outcome, tone: :muted },
   ]
+}
+
+table why_no_example(is_clash: Bool) -> Str {
+  false => "They're never active together, so neither hides the other."
+  true  => "They meet only outside the selected contexts, but a shortcut that starts a longer one is always listed."
 }
 
 fn advantage(ahead: Binding, behind: Binding) -> Str {

@@ -71,6 +71,36 @@ test "each example, read back from its words, plays out in the model" (sample: S
   }
 }
 
+test "an example for some contexts plays out in one of them" (
+  sample: Sample,
+  first: When,
+  second: When,
+) {
+  application = sample.application()
+  (loaded, bindings) = (application.load([first, second]), application.bindings())
+  selected = free_keys.union_of(loaded.contexts)
+  worlds = application.worlds_in([first, second])
+  for conflict in conflicts.find_all(loaded).filter(it => it.is_clash) {
+    (ahead, behind) = (bindings[conflict.ahead], bindings[conflict.behind])
+    shared = worlds.filter(world => world.meets(ahead.when) and world.meets(behind.when))
+    lines = example_lines(loaded, conflict, selected)
+    if shared.is_empty() {
+      expect lines is [reason] and reason.text.starts_with("They meet only outside")
+      continue
+    }
+
+    [example, outcome] = lines else panic("a clash has no example")
+    world = world_from(example.text)
+    expect shared.has(world)
+    if shared.any(it => press(bindings, behind.keys, it) == conflict.ahead) {
+      expect press(bindings, behind.keys, world) == conflict.ahead
+      expect outcome.text.starts_with("There command{conflict.ahead} runs")
+    } else {
+      expect outcome.text.starts_with("Wherever they meet in the selected contexts,")
+    }
+  }
+}
+
 fn keys_lines(keys: Str, text: Str) -> List<Text> {
   lines_about(:keys(strokes.parse_keys(keys)), text)
 }

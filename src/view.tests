@@ -83,11 +83,13 @@ test "a typed context that's misspelled or impossible is refused" {
 }
 
 test "every clash and shared start is listed, if no tick rules one out" {
-  screen = screen_after(each("3", "4{down} 3"))
+  (keys, facts) =
+    each(("3", "selection is table"), ("4{down} 3", "selection is table, dialog is on"))
+  screen = screen_after(keys)
   expect screen.contains("Clashes (2)")
   expect screen.contains("ctrl+d table.fill_down hides edit.duplicate")
   expect screen.contains("ctrl+t image.transform starts table.delete_row ctrl+t d r")
-  expect screen.contains("for example selection is table, and all else is off")
+  expect screen.contains("for example {facts}, and all else is off")
   expect screen_after("3{down}\r").contains("table.delete_row on ctrl+t d r When")
 }
 
@@ -1016,4 +1018,45 @@ test "the Clashes tab has the rows that the model keeps for the ticks, in the or
   }
 
   expect she.press("4x3") == at_first
+}
+
+// Returns what's below the list, on one line.
+fn below_the_list(screen: Str) -> Text {
+  screen.split_text("─\n").list()[2].trim_chars("\n").replace("\n", " ")
+}
+
+test "the example is a situation in a ticked context, but a page's is from anywhere" {
+  var she = with_file(three_clashes)
+  screen = she.press("{ticking(2)}3")
+  expect screen.contains("3 of 3 rows")
+  expect below_the_list(screen).contains(
+    "for example selection is table, dialog is on, and all else is off There table.fill_down runs"
+  )
+  expect she.press("\r").contains("for example selection is table, and all else is off")
+}
+
+test "a third binding that hides both in the ticked contexts isn't said to do so everywhere" {
+  text = "context Dialog: dialog\nf1 -> a\nf1 -> b\nf1 -> c when dialog"
+  expect below_the_list(small_screen(text, "3")).contains("There b runs")
+  expect below_the_list(small_screen(text, "4 3")).contains(
+    "dialog is on, and all else is off Wherever they meet in the selected contexts, a third binding hides both."
+  )
+}
+
+test "a shared start that no ticked context has says why it's listed, and has no example" {
+  var she = with_file(shared_starts)
+  screen = she.press("4 3")
+  expect not screen.contains("for example")
+    and below_the_list(screen).contains(
+      "They meet only outside the selected contexts, but a shortcut that starts a longer one is always listed."
+    )
+  expect below_the_list(she.press(down))
+    .contains("They're never active together, so neither hides the other.")
+}
+
+test "an example can have a typed context's fact that no file has any more" {
+  var she = with_file("f1 -> a\nf1 -> b")
+  screen = she.press("bf2 -> c when zoomed\r4nzoomed\r5u3")
+  expect screen.contains("for example zoomed is on, and all else is off")
+  expect screen.contains(warning_words)
 }
