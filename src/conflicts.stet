@@ -1,6 +1,6 @@
 // Pairs of bindings that get in each other's way. They're found for every situation, and can then
 // be narrowed to a context.
-import ./conditions { Condition, Situation, anywhere, holds }
+import ./conditions { Condition, Situation, all_of, anywhere, holds }
 import ./keymap { BindingId, Keymap }
 import ./strokes
 import ./winners { hides, is_active, wins }
@@ -260,10 +260,23 @@ inline fn between(keymap: Keymap, ahead: BindingId, behind: BindingId) -> Confli
 // Leaves out the pairs that can't be active together in the context. A shortcut that starts a
 // longer one stays, since it's always reported.
 pub fn narrow(keymap: Keymap, conflicts: [Conflict], context: Condition) -> List<Conflict> {
-  conflicts.filter(conflict => {
+  // Ruling a binding out can take a try of each ticked context, so that isn't done for each pair.
+  var solver = copy keymap.solver, is_usable = List<Bool>()
+  for binding in keymap.bindings {
+    is_usable.push(solver.move_to(all_of([binding.condition, context])))
+  }
+
+  var shown = List<Conflict>()
+  for conflict in conflicts {
     (a, b) = (keymap.bindings[conflict.ahead], keymap.bindings[conflict.behind])
-    a.keys.size < b.keys.size or keymap.can_happen([a.condition, b.condition, context])
-  })
+    is_shown = a.keys.size < b.keys.size
+      or (is_usable[conflict.ahead]
+        and is_usable[conflict.behind]
+        and solver.move_to(all_of([a.condition, b.condition, context])))
+    if is_shown { shown.push(conflict) }
+  }
+
+  shown
 }
 
 // Returns, for each binding, those that clash with it and hide it.

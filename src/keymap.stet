@@ -55,7 +55,7 @@ pub type Keymap {
   pub readonly rules: Condition,  // A situation can happen only if this is true.
   pub readonly names: Names,
   by_first_stroke: Map<Stroke, List<BindingId>> = Map(),
-  solver: Solver,
+  pub readonly solver: Solver,
   terms_in_use: Set<Question>,
 }
   claim identical(@solver.rules.whole, @rules)

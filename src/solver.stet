@@ -31,7 +31,19 @@ pub fn Solver.can_be_true(self, goal: Condition) -> Bool {
   search(goal, @rules, edit trial, edit lessons, fixed: []) is :found
 }
 
-// The same, with no rules.
+// The same, but the next search begins from what this one found. That's quicker for a run of goals
+// that are alike, since the rules that they'd disturb are already met.
+pub fn Solver.move_to(edit self, goal: Condition) -> Bool {
+  claim result == any situation: Situation { meets(goal, @rules, situation) }
+  claim identical(@rules, old @rules)
+
+  var trial = copy @start, lessons = List<Lesson>()
+  is_found = search(goal, @rules, edit trial, edit lessons, fixed: []) is :found
+  if is_found { @start = trial }
+  is_found
+}
+
+// Whether the goal can be true with no rules.
 pub fn can_be_true(goal: Condition) -> Bool {
   claim result == any situation: Situation { holds(goal, situation) }
 

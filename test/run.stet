@@ -137,8 +137,25 @@ fn change_a_large_application() {
   if times[1..].any(time => time >= 1s) { panic("a change or an undo took a second") }
 }
 
+// Opens the Clashes tab for one panel, for a context that the rules tie to many modes, and for all
+// the panels.
+fn narrow_a_large_application() {
+  (times, _) = play(List.filled_by(40, team => "team{team}.keys"), [
+    ("", "10000 of 10000"),
+    ("4 3", "84363 of 138273 rows"),
+    ("\x1b[F", "escape "),
+    ("4xndialog\r", "Selected contexts: dialog"),
+    ("3", " of 138273 rows"),
+    ("4x\x1b[H{" \x1b[B".repeat(40)}", "[x] Panel 39"),
+    ("3", " of 138273 rows"),
+    ("4x3", "whichever contexts are selected"),
+  ])
+  if times[1..].any(time => time >= 1s) { panic("narrowing the clashes took a second") }
+}
+
 fn main() {
   browse_the_demo()
   browse_a_large_application()
   change_a_large_application()
+  narrow_a_large_application()
 }
