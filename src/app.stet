@@ -96,7 +96,7 @@ pub type App {
     identical((@changes, @keymap.bindings), old (@changes, @keymap.bindings))
   }
 
-  // Nothing that she does, such as ticking or typing a context, drops a conflict from the list.
+  // Nothing that she does, such as ticking or typing a context, drops a conflict from the total.
   claim every conflict in @conflicts.value { conflicts.is_real(@keymap.value, conflict) }
   claim conflicts.has_every_shared_start(@keymap.value, @conflicts.value)
   claim conflicts.has_every_clash(@keymap.value, @conflicts.value)
@@ -116,7 +116,19 @@ pub type App {
       == pages.about(visit.subject, sources_for(@keymap.value, @conflicts.value, @ticked))
   }
 
-  // So was the report, and for the changes that are in force now.
+  // The Clashes tab has the rows for those contexts, and every row if none is ticked.
+  claim (@shown_conflicts is not none) == (@tab == :clashes)
+  claim if @shown_conflicts is some(shown) {
+    are_narrowed(shown.value, @keymap.value, @conflicts.value, @ticked)
+  }
+  claim if @shown_conflicts is some(shown) and @ticked.is_empty() {
+    shown.value == @conflicts.value
+  }
+
+  // No tick hides a shared start, or a clash that can happen in a ticked context.
+  claim if @shown_conflicts is some(shown) { misses_nothing(shown.value, @keymap.value, @ticked) }
+
+  // The report was made for the ticked contexts too, and for the changes that are in force now.
   claim (@report is not none) == (@tab == :changes)
   claim if @report is some(report) {
     report.value == report_for(
@@ -139,6 +151,39 @@ spec fn shows_what_is_free(
 
   usages.size == keyboard.keycaps.size and every at, usage in usages {
     (usage == :free) != selection.is_taken(keymap, ticked, explorer.keys_at(at))
+  }
+}
+
+spec fn can_meet_in_selected(keymap: Keymap, ticked: Set<Size>, a: Int, b: Int) -> Bool {
+  any situation: Situation {
+    selection.is_selected(keymap.contexts, ticked, situation)
+      and conflicts.are_both_active(keymap, a, b, situation)
+  }
+}
+
+spec fn are_narrowed(
+  shown: [Conflict],
+  keymap: Keymap,
+  all: [Conflict],
+  ticked: Set<Size>,
+) -> Bool {
+  opaque
+
+  shown == all.filter(
+    row => conflicts.is_start_of(keymap, row.ahead, row.behind)
+      or can_meet_in_selected(keymap, ticked, row.ahead, row.behind)
+  )
+}
+
+spec fn misses_nothing(shown: [Conflict], keymap: Keymap, ticked: Set<Size>) -> Bool {
+  opaque
+
+  conflicts.has_every_shared_start(keymap, shown) and every a, first in keymap.bindings {
+    every b, second in keymap.bindings {
+      if a != b and first.keys == second.keys and can_meet_in_selected(keymap, ticked, a, b) {
+        conflicts.lists(shown, a, b) or conflicts.lists(shown, b, a)
+      }
+    }
   }
 }
 
@@ -201,8 +246,22 @@ fn conflicts_for(
   all: Frozen<List<Conflict>>,
   ticked: Set<Size>,
 ) -> Frozen<List<Conflict>> {
+  proved require conflicts.are_all(keymap, all.value)
+  claim are_narrowed(result.value, keymap, all.value, ticked)
+  claim misses_nothing(result.value, keymap, ticked)
+  claim if ticked.is_empty() { result.value == all.value }
+
   if ticked.is_empty() { return all }
   selected = free_keys.union_of(selection.selected_of(keymap.contexts, ticked))
+  prove every situation: Situation {
+    holds(selected, situation) == selection.is_selected(keymap.contexts, ticked, situation)
+  }
+
+  prove every row in all.value {
+    conflicts.can_meet_in(keymap, row.ahead, row.behind, selected)
+      == can_meet_in_selected(keymap, ticked, row.ahead, row.behind)
+  }
+
   Frozen.of(conflicts.narrow(keymap, all.value, selected))
 }
 

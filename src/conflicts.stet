@@ -257,17 +257,31 @@ inline fn between(keymap: Keymap, ahead: BindingId, behind: BindingId) -> Confli
   if is_clash or a.keys.size < b.keys.size { Conflict { ahead, behind, is_clash } } else { none }
 }
 
+pub spec fn stays(keymap: Keymap, conflict: Conflict, context: Condition) -> Bool {
+  is_start_of(keymap, conflict.ahead, conflict.behind)
+    or can_meet_in(keymap, conflict.ahead, conflict.behind, context)
+}
+
 // Leaves out the pairs that can't be active together in the context. A shortcut that starts a
 // longer one stays, since it's always reported.
 pub fn narrow(keymap: Keymap, conflicts: [Conflict], context: Condition) -> List<Conflict> {
+  proved require are_all(keymap, conflicts)
+  claim result == conflicts.filter(conflict => stays(keymap, conflict, context))
+
   // Ruling a binding out can take a try of each ticked context, so that isn't done for each pair.
   var solver = copy keymap.solver, is_usable = List<Bool>()
-  for binding in keymap.bindings {
+  for id, binding in keymap.bindings {
+    invariant identical(solver.rules.whole, keymap.rules) and is_usable.size == id
+    invariant every done in 0..id { is_usable[done] == can_meet_in(keymap, done, done, context) }
+
     is_usable.push(solver.move_to(all_of([binding.condition, context])))
   }
 
   var shown = List<Conflict>()
-  for conflict in conflicts {
+  for at, conflict in conflicts {
+    invariant identical(solver.rules.whole, keymap.rules)
+    invariant shown == conflicts[..at].filter(done => stays(keymap, done, context))
+
     (a, b) = (keymap.bindings[conflict.ahead], keymap.bindings[conflict.behind])
     is_shown = a.keys.size < b.keys.size
       or (is_usable[conflict.ahead]
