@@ -58,7 +58,8 @@ pub fn Solver.example_of(self, goal: Condition) -> Situation? {
 
   var trial = copy @start, lessons = List<Lesson>()
   match search(goal, @rules, edit trial, edit lessons, fixed: []) {
-    :found => simplified(trial.situation, all_of([goal, @rules.whole]))
+    // A rule keeps most facts on, so the goal, which may have many contexts, is read last.
+    :found => simplified(trial.situation, all_of([@rules.whole, goal]))
     :dead_end(_) => none
   }
 }
