@@ -65,3 +65,65 @@ Load what this prints, in which each command has a fact of its own. Press `4`, S
 - **Should a line that begins with `+ `, `- ` or `; ` be refused, as one with `#` is?** The program prints a change as `+ ctrl+e -> b`. Pasted into a file as it is, that loads as a binding on `shift+= ctrl+e`, and `ctrl+e` is called free. `; ctrl+s -> old.save`, meant as a comment, loads too.
 - **Should a tried line be able to clear a context's warning?** Tick `context Slip: s == tabel` beside `ctrl+d -> a when s == table`, and add `ctrl+e -> n when s == tabel`. The mark and the warning go, and `ctrl+d` is plainly free. Only the Changes tab still names the slip. NOTES.md's rule 10 asks for this.
 - **Should a long wait be shown, and Ctrl-C end it?** README.md's logic puzzle is as it says: with 340 bindings over 80 facts, mine started in 15 seconds and had no page after 20 more.
+
+## 2027-01-09, second review, of 2eb4cf3
+Four more bugs: one ordinary binding can stall the program for minutes, changes are slow with many ticks, and a paste and a number pad key are each taken for something else. The code hasn't changed since the review above, so its bugs and questions stand.
+
+I drove the program from `stet build` on a terminal, and looked where that review didn't.
+- Short files whose conditions, contexts or rules are an `or` of `and`s, with 6 to 40 parts.
+- Pages, the keyboard and changes in 15 shapes of application with 10,000 bindings, with none, one and 40 contexts ticked. Apart from bug 2, the slowest answer took 3 seconds.
+- 150 runs of 250 random keys, typed lines and resizes on the demo. None panicked. Each time I made the printed changes in copies of the files and loaded those, and the Commands and Clashes tabs had the same rows.
+- About 250 key codes on the Keys tab, plain and in kitty's protocol, pastes, and Ctrl-Z and `fg` with a change in force.
+- Files in Latin-1 and UTF-16, with 3,000 bad lines, from a pipe, and with an escape in their name.
+
+### Bug 1: a file of one binding takes minutes to start, and as long again for a key press
+Load the one line that this prints. It saves if any of 12 editors has the focus and can be saved.
+
+    print("ctrl+s -> file.save when " + " or ".join(
+        f"(e{t}.focus and e{t}.dirty and not e{t}.read_only)" for t in range(12)))
+
+**Right:** the Commands tab at once, with `always` under Wins, since nothing else is bound. README.md warns of logic puzzles with hundreds of bindings on a key, but this has no rival and no rule, and no fact appears twice.
+
+**Seen:** a blank screen for this many seconds. Up to 12 editors, I then pressed Down, which took as long again.
+
+| Editors | 6 | 8 | 10 | 12 | 14 |
+|-|-|-|-|-|-|
+| Seconds | 0.02 | 0.5 | 5 | 44 | 400 |
+
+A context of that shape does it too, after a quick start. Load what this prints, and press `2` and Ctrl-S.
+
+    teams = range(22)
+    print("context Unsaved: " + " or ".join(f"(e{t}.focus and e{t}.dirty)" for t in teams))
+    print("ctrl+s -> file.save")
+    for t in teams: print(f"ctrl+s -> e{t}.save when e{t}.focus and e{t}.dirty")
+
+That key took 2 seconds with 16 teams, 37 with 20 and 149 with 22. With the owner's 40, I gave up after 400, with nothing ticked. A rule of that shape grew at the same rate, and so did a binding with `not (a and b) and not (c and d) and …`.
+
+### Bug 2: with many contexts ticked, a change or an undo takes seconds
+Load the second file of the first review's bug 1, the one with `context Only …`. Tick all 40 contexts, press `1` and `b`, type `f1 -> mine` and press Enter.
+
+**Right:** under a second. The ticket for trying changes (8f15724) says "With 10,000 bindings, a change or an undo takes under a second".
+
+**Seen:** 4.7 seconds, against 2 with 20 ticks and 0.02 with none. While that change is in force, adding the unrelated `ctrl+e -> other` takes 4.7 too, and so does undoing that. That bug's first file takes 1.2. With the same contexts and 2,000 shortcuts after `ctrl+k`, binding that key took 13. The Clashes tab is never opened.
+
+### Bug 3: of two pasted bindings, the second is swallowed by the first's comment
+In the demo, press `b`, paste these two lines and press Enter.
+
+    ctrl+e -> edit.comment when selection // for review
+    ctrl+g -> table.group_rows when selection == table and not read_only
+
+**Right:** it's refused with a reason, as it is without the comment. README.md says that what's typed "has to be one binding", and NOTES.md that "A typed line can't hold a line ending" and "No binding is silently left out".
+
+**Seen:** the prompt shows only the end of the second line, and accepts it. There's one change, whose comment holds the whole second binding, and it's listed and printed that way. `ctrl+g` is still "Free in every selected context."
+
+### Bug 4: pressing a shortcut on the number pad answers for another key
+Load `ctrl+numpad_add -> view.zoom_in`, press `2`, and press Ctrl and the pad's `+`. I sent `ESC [ 57413;133u`, which is that key in kitty's protocol. The program asks for that protocol.
+
+**Right:** `ctrl+numpad_add`, "A complete shortcut.", as when it's spelled after `/`. README.md says "You can also press a shortcut itself, if your terminal passes it on", and this code is the pad's alone.
+
+**Seen:** `ctrl+shift+=`, "Free in every selected context." Likewise `ctrl+numpad0` (`ESC [ 57399;133u`) is answered as `ctrl+0`. Only the name above the keyboard shows that it's another key.
+
+### For the owner to decide
+- **Should `none` be refused as a value, as `off` and `false` are?** `selection == none` means that `selection` is on. So with `ctrl+a -> select_all when selection == none`, and `context Nothing selected: not selection` ticked, `ctrl+a` is called free, with no mark or warning. It's also said to clash with a `ctrl+a` binding `when selection`. That follows README.md, but isn't what the writer meant.
+- **Should the Keys tab say when a pressed key could be another?** Many terminals send Ctrl-/ as the byte 0x1F. With `ctrl+/ -> edit.comment` loaded, that byte is answered as `ctrl+shift+-`, "Free in every selected context."
+- **Should plain letters be offered in place of Tab?** The demo's page for table.next_cell offers `` ` ``, `q`, `1` and `w` among its eight, and binding one would stop it from typing in the editor. NOTES.md holds them back only for a stroke such as `ctrl+k`.
