@@ -1060,3 +1060,17 @@ test "an example can have a typed context's fact that no file has any more" {
   expect screen.contains("for example zoomed is on, and all else is off")
   expect screen.contains(warning_words)
 }
+
+test "where one of forty editors is always unsaved, the binding behind them all never wins" {
+  unsaved = List.filled_by(40, t => "(e{t}.focus and e{t}.dirty)").join(" or ")
+  saves = List.filled_by(40, t => "e{t}.save when e{t}.focus and e{t}.dirty")
+  lines = "ctrl+s -> file.save\nctrl+s -> {saves.join("\nctrl+s -> ")}"
+  app = App.new(keymap_of("context Unsaved: {unsaved}\n{lines}"))
+  var she = Sitting { app, session: ui.Session.new((80, 120)) }
+  winners = saves.reversed().join("\n› or else ")
+  expect she.press("2\x13")
+    .contains("Anywhere › {winners}\n› or else file.save\nUnsaved › {winners}\nOn these keys")
+  expect she.press("1/file").contains("file.save ctrl+s sometimes")
+  expect she.press("\r4 1").contains("file.save ctrl+s never")
+  expect small_screen("always {unsaved}\n{lines}", "/file").contains("file.save ctrl+s never")
+}

@@ -1,5 +1,5 @@
-// Types into the built program, PROGRAM, on a terminal of its own: first on the demo, and then on
-// an application with 10,000 bindings from 40 teams.
+// Types into the built program, PROGRAM, on a terminal of its own: on the demo, on an application
+// with 10,000 bindings from 40 teams, and on files that could keep it busy.
 import exec
 import io
 import net
@@ -153,9 +153,54 @@ fn narrow_a_large_application() {
   if times[1..].any(time => time >= 1s) { panic("narrowing the clashes took a second") }
 }
 
+// Loads a file with these lines, and requires the start and each step to take under a second.
+fn play_quickly(lines: [Text], steps: [(Str, Str)]) {
+  io.save("./quick.keys", lines.join("\n"), durable: false)
+  (times, _) = play(["quick.keys"], steps)
+  if times.any(time => time >= 1s) { panic("a step took a second") }
+}
+
+fn browse_a_wide_binding() {
+  for condition in [
+    List.filled_by(40, t => "(e{t}.focus and e{t}.dirty and not e{t}.read_only)").join(" or "),
+    List.filled_by(40, t => "not (e{t}.focus and e{t}.dirty)").join(" and "),
+  ] {
+    play_quickly(
+      ["ctrl+s -> file.save when {condition}"],
+      [("", "always"), ("\x1b[B\r", "file.save on ctrl+s")],
+    )
+  }
+}
+
+fn browse_a_wide_context_or_rule() {
+  unsaved = List.filled_by(40, t => "(e{t}.focus and e{t}.dirty)").join(" or ")
+  saves = List.filled_by(40, t => "ctrl+s -> e{t}.save when e{t}.focus and e{t}.dirty")
+  bindings = "ctrl+s -> file.save\n{saves.join("\n")}"
+  play_quickly(
+    ["context Unsaved: {unsaved}", bindings],
+    [
+      ("", "Clashes (820)"),
+      ("2\x13", "or else e38.save"),
+      ("1/file\r", "wins sometimes"),
+      ("4 1", "never"),
+    ],
+  )
+  play_quickly(
+    ["always {unsaved}", bindings],
+    [
+      ("", "Clashes (820)"),
+      ("2\x13", "or else e38.save"),
+      ("1/file", "never"),
+      ("\r", "never wins"),
+    ],
+  )
+}
+
 fn main() {
   browse_the_demo()
   browse_a_large_application()
   change_a_large_application()
   narrow_a_large_application()
+  browse_a_wide_binding()
+  browse_a_wide_context_or_rule()
 }
