@@ -88,3 +88,47 @@ test "forty teams can keep their rules just if one can, in whatever order they c
 test "teams that pull a shared fact both ways don't undo each other's work for ever" {
   expect forty_teams_match_one(11003012476438889021)
 }
+
+// Returns two wordings of a condition with a part for each team. No fact is in it twice, so it can
+// be true and it can be false.
+fn wide_condition(teams: [Int], edit rng: random.Rng) -> (Text, Text) {
+  var parts = List<(Text, Text)>()
+  if teams is [team] {
+    for fact in ["focus", "dirty", "mode == edit"].first_items(rng.between(2, 3)) {
+      parts.push(("t{team}.{fact}", "t{team}.{fact}"))
+    }
+  } else {
+    size = if rng.chance(0.5) { 1 } else { rng.between(1, teams.size - 1) }
+    for group in teams.chunks(size) { parts.append([wide_condition(group, edit rng)]) }
+  }
+
+  joined(parts, edit rng)
+}
+
+// The second wording has the parts in another order, and is turned inside out by De Morgan's law.
+fn joined(take parts: List<(Text, Text)>, edit rng: random.Rng) -> (Text, Text) {
+  (word, dual) = if rng.chance(0.5) { ("and", "or") } else { ("or", "and") }
+  first = parts.map(part => "({part.0})").join(" {word} ")
+  rng.shuffle(edit parts)
+  (first, "not ({parts.map(part => "not ({part.1})").join(" {dual} ")})")
+}
+
+test "two wordings of a condition of forty parts are found to agree, whatever its shape" (
+  seed: u64,
+) {
+  var rng = random.new(seed), names = Names.new()
+  teams = List.filled_by(40, team => team)
+  (first, second) = wide_condition(teams, edit rng)
+  choices = teams.map(team => "(t{team}.focus or t{team}.hidden)").join(" and ")
+  (is_first_true, is_second_true) = (rng.chance(0.5), rng.chance(0.5))
+  var wanted = [
+    choices,
+    "{if is_first_true { "" } else { "not " }}({first})",
+    "{if is_second_true { "" } else { "not " }}({second})",
+  ].map(text => condition_text.parse(text, edit names))
+
+  // Any of them may be rules.
+  rng.shuffle(edit wanted)
+  rules = wanted.split_off(rng.between(0, 3))
+  expect Solver.new(all_of(rules)).can_be_true(all_of(wanted)) == (is_first_true == is_second_true)
+}
