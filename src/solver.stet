@@ -4,6 +4,10 @@
 // questions are to blame. If none is about the latest choice, its other settings are skipped.
 // Without that, each unrelated binding on a crowded key would double the time. A choice that's
 // skipped keeps its setting, and a dead end is remembered, so that neither is worked out again.
+//
+// That's quick for most goals. But once there's no room to remember a dead end, the same ones could
+// come up in every combination, so the goal goes to clause_search, which takes longer to start.
+import ./clause_search
 import ./conditions { Condition, Name, Question, Setting, Situation, all_of, anywhere, holds }
 import ./rules { Rules, Trial }
 
@@ -15,8 +19,8 @@ pub fn Solver.new(whole: Condition) -> Solver {
   claim identical(result.rules.whole, whole)
 
   rules = Rules.new(whole)
-  var start = Trial.new(rules), lessons = List<Lesson>()
-  _ = search(anywhere(), rules, edit start, edit lessons, fixed: [])
+  var start = Trial.new(rules)
+  _ = meet(anywhere(), rules, edit start)
   Solver { rules, start }
 }
 
@@ -27,8 +31,8 @@ pub spec fn meets(goal: Condition, rules: Rules, situation: Situation) -> Bool {
 pub fn Solver.can_be_true(self, goal: Condition) -> Bool {
   claim result == any situation: Situation { meets(goal, @rules, situation) }
 
-  var trial = copy @start, lessons = List<Lesson>()
-  search(goal, @rules, edit trial, edit lessons, fixed: []) is :found
+  var trial = copy @start
+  meet(goal, @rules, edit trial)
 }
 
 // The same, but the next search begins from what this one found. That's quicker for a run of goals
@@ -37,8 +41,8 @@ pub fn Solver.move_to(edit self, goal: Condition) -> Bool {
   claim result == any situation: Situation { meets(goal, @rules, situation) }
   claim identical(@rules, old @rules)
 
-  var trial = copy @start, lessons = List<Lesson>()
-  is_found = search(goal, @rules, edit trial, edit lessons, fixed: []) is :found
+  var trial = copy @start
+  is_found = meet(goal, @rules, edit trial)
   if is_found { @start = trial }
   is_found
 }
@@ -56,11 +60,25 @@ pub fn Solver.example_of(self, goal: Condition) -> Situation? {
     every situation: Situation { not meets(goal, @rules, situation) }
   }
 
-  var trial = copy @start, lessons = List<Lesson>()
-  match search(goal, @rules, edit trial, edit lessons, fixed: []) {
-    // A rule keeps most facts on, so the goal, which may have many contexts, is read last.
-    :found => simplified(trial.situation, all_of([@rules.whole, goal]))
-    :dead_end(_) => none
+  var trial = copy @start
+  if not meet(goal, @rules, edit trial) { return none }
+
+  // A rule keeps most facts on, so the goal, which may have many contexts, is read last.
+  simplified(trial.situation, all_of([@rules.whole, goal]))
+}
+
+// Changes the trial until the goal and the rules are true. Returns false if they can't be.
+fn meet(goal: Condition, rules: Rules, edit trial: Trial) -> Bool {
+  proved require trial.is_for(rules)
+  claim trial.is_for(rules)
+  claim if result { meets(goal, rules, trial.situation) }
+  claim result or every situation: Situation { not meets(goal, rules, situation) }
+
+  var lessons = List<Lesson>()
+  match search(goal, rules, edit trial, edit lessons, fixed: []) {
+    :found => true
+    :dead_end(_) => false
+    :too_wide => clause_search.meet(goal, rules, edit trial)
   }
 }
 
@@ -77,7 +95,7 @@ fn simplified(take example: Situation, goal: Condition) -> Situation {
   }
 }
 
-type Outcome = found | dead_end(List<Question>)
+type Outcome = found | dead_end(List<Question>) | too_wide
 
 spec fn answer_alike(a: Situation, b: Situation, questions: [Question]) -> Bool {
   every question in questions { a.answers_yes(question) == b.answers_yes(question) }
@@ -109,26 +127,30 @@ spec fn are_sound(lessons: [Lesson], goal: Condition, rules: Rules) -> Bool {
   }
 }
 
-// A longer lesson seldom applies again, and each one is read at every step.
+// A longer lesson seldom applies again, and all of them are read at every step.
 const max_lesson_size = 6
+const max_lessons = 100
 
-fn remember(blamed: [Question], situation: Situation, edit lessons: List<Lesson>) {
+// Returns false if there's no room for it.
+fn remember(blamed: [Question], situation: Situation, edit lessons: List<Lesson>) -> Bool {
   claim every lesson in lessons {
     (old lessons).has(lesson) or every other: Situation {
       if lesson.applies_to(other) { answer_alike(situation, other, blamed) }
     }
   }
 
+  if lessons.size == max_lessons { return false }
   var questions = List<Question>()
   for at, question in blamed {
     invariant every each: Question { questions.has(each) == blamed[..at].has(each) }
 
     questions.push_unique(question)
-    if questions.size > max_lesson_size { return }
+    if questions.size > max_lesson_size { return false }
   }
 
   affirmed = questions.filter(question => situation.answers_yes(question))
   lessons.push_unique(Lesson { blamed: questions, affirmed })
+  true
 }
 
 // Returns questions whose answers in this situation are enough to decide the condition.
@@ -238,7 +260,7 @@ fn search(
     :dead_end(questions) = outcome else return outcome
     if questions.all(question => question.fact != fact) {
       prove rules_out(goal, rules, trial.situation, questions)
-      remember(questions, trial.situation, edit lessons)
+      _ = remember(questions, trial.situation, edit lessons)
       return outcome
     }
 
@@ -257,8 +279,7 @@ fn search(
     tried += 1
   }
 
-  remember(blamed, trial.situation, edit lessons)
-  :dead_end(blamed)
+  if remember(blamed, trial.situation, edit lessons) { :dead_end(blamed) } else { :too_wide }
 }
 
 // Whether the first `tried` settings account for this one. `on` stands for all that aren't listed.

@@ -1067,9 +1067,9 @@ test "where one of forty editors is always unsaved, the binding behind them all 
   lines = "ctrl+s -> file.save\nctrl+s -> {saves.join("\nctrl+s -> ")}"
   app = App.new(keymap_of("context Unsaved: {unsaved}\n{lines}"))
   var she = Sitting { app, session: ui.Session.new((80, 120)) }
-  winners = saves.reversed().join("\n› or else ")
+  winners = saves.reversed().join("\nor else ")
   expect she.press("2\x13")
-    .contains("Anywhere › {winners}\n› or else file.save\nUnsaved › {winners}\nOn these keys")
+    .contains("Anywhere {winners}\nor else file.save\nUnsaved {winners}\nOn these keys")
   expect she.press("1/file").contains("file.save ctrl+s sometimes")
   expect she.press("\r4 1").contains("file.save ctrl+s never")
   expect small_screen("always {unsaved}\n{lines}", "/file").contains("file.save ctrl+s never")
