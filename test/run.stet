@@ -196,6 +196,49 @@ fn browse_a_wide_context_or_rule() {
   )
 }
 
+// Returns 10,000 bindings, with 25 on each sequence of keys. They have 120,000 clashes.
+fn crowded_bindings(when: fn(Int) -> Text) -> List<Text> {
+  List.filled_by(10_000, i => "f{i % 20 + 1} f{i / 20 % 20 + 1} -> cmd{i} when {when(i)}")
+}
+
+fn panel_contexts() -> List<Text> {
+  List.filled_by(40, t => "context Panel {t}: panel == p{t} and not dialog")
+}
+
+// Each team's facts can be on only in its own panel or in a dialog.
+fn panel_rules() -> List<Text> {
+  List.filled_by(400, n => "always not t{n / 10}.f{n % 10} or panel == p{n / 10} or dialog")
+}
+
+fn only_open(panels: [Int]) -> Text {
+  List.filled_by(40, t => if panels.has(t) { "p{t}" } else { "not p{t}" }).join(" and ")
+}
+
+fn only_contexts() -> List<Text> {
+  List.filled_by(40, t => "context Only {t}: {only_open([t])}")
+}
+
+// Opens the Clashes tab with the first 40 contexts ticked, and then takes the further steps.
+fn narrow_quickly(lines: [Text], further: [(Str, Str)] = []) {
+  io.save("./crowded.keys", lines.join("\n"), durable: false)
+  ticking = "4{" \x1b[B".repeat(40)}5"
+  steps: List<(Str, Str)> = [
+    ("", "10000 of 10000"),
+    (ticking, "There are no changes"),
+    ("3", "\n0 of 120000 rows"),
+  ]
+  (times, _) = play(["crowded.keys"], steps + further)
+  if times[2..].any(time => time >= 1s) { panic("narrowing the clashes took a second") }
+}
+
+fn narrow_clashes_that_no_context_has() {
+  narrow_quickly(panel_contexts() + panel_rules() + crowded_bindings(i => "t{i / 250}.f{i % 10}"))
+  narrow_quickly(
+    only_contexts() + ["context Both: {only_open([0, 1])}"] + crowded_bindings(i => "p{i / 250}"),
+    [("4 3", "\n100 of 120000 rows")],
+  )
+}
+
 fn main() {
   browse_the_demo()
   browse_a_large_application()
@@ -203,4 +246,5 @@ fn main() {
   narrow_a_large_application()
   browse_a_wide_binding()
   browse_a_wide_context_or_rule()
+  narrow_clashes_that_no_context_has()
 }
