@@ -218,25 +218,50 @@ fn only_contexts() -> List<Text> {
   List.filled_by(40, t => "context Only {t}: {only_open([t])}")
 }
 
+// Two teams' modes are on together only in a dialog.
+fn mode_pair_rules() -> List<Text> {
+  List.filled_by(40, t => List.filled_by(t, u => "never t{t} and t{u} and not dialog")).flatten()
+}
+
 // Opens the Clashes tab with the first 40 contexts ticked, and then takes the further steps.
-fn narrow_quickly(lines: [Text], further: [(Str, Str)] = []) {
+fn narrow_quickly(lines: [Text], shown: Int, further: [(Str, Str)] = []) {
   io.save("./crowded.keys", lines.join("\n"), durable: false)
-  ticking = "4{" \x1b[B".repeat(40)}5"
+  (ticking, caption) = ("4{" \x1b[B".repeat(40)}5", "\n{shown} of 120000 rows")
   steps: List<(Str, Str)> = [
     ("", "10000 of 10000"),
     (ticking, "There are no changes"),
-    ("3", "\n0 of 120000 rows"),
+    ("3", caption),
   ]
   (times, _) = play(["crowded.keys"], steps + further)
   if times[2..].any(time => time >= 1s) { panic("narrowing the clashes took a second") }
 }
 
-fn narrow_clashes_that_no_context_has() {
-  narrow_quickly(panel_contexts() + panel_rules() + crowded_bindings(i => "t{i / 250}.f{i % 10}"))
-  narrow_quickly(
-    only_contexts() + ["context Both: {only_open([0, 1])}"] + crowded_bindings(i => "p{i / 250}"),
-    [("4 3", "\n100 of 120000 rows")],
-  )
+// Two teams' bindings are kept apart by the contexts alone, by a rule about each, by a rule about
+// both or by their own values, or else they aren't. Each may also have a fact of its own.
+fn narrow_crowded_applications() {
+  for has_own_facts in [false, true] {
+    own = List.filled_by(10_000, i => if has_own_facts { "can{i} and " } else { "" })
+    narrow_quickly(
+      only_contexts()
+        + ["context Both: {only_open([0, 1])}"]
+        + crowded_bindings(i => "{own[i]}p{i / 250}"),
+      0,
+      [("4 3", "\n100 of 120000 rows")],
+    )
+    narrow_quickly(
+      panel_contexts() + panel_rules() + crowded_bindings(i => "{own[i]}t{i / 250}.f{i % 10}"),
+      0,
+    )
+    narrow_quickly(
+      panel_contexts() + mode_pair_rules() + crowded_bindings(i => "{own[i]}t{i / 250}"),
+      0,
+    )
+    narrow_quickly(
+      panel_contexts() + crowded_bindings(i => "{own[i]}(mode == m{i / 250} or dialog)"),
+      0,
+    )
+    narrow_quickly(panel_contexts() + crowded_bindings(i => "{own[i]}not dialog"), 120_000)
+  }
 }
 
 fn main() {
@@ -246,5 +271,5 @@ fn main() {
   narrow_a_large_application()
   browse_a_wide_binding()
   browse_a_wide_context_or_rule()
-  narrow_clashes_that_no_context_has()
+  narrow_crowded_applications()
 }
