@@ -2,6 +2,7 @@
 // be narrowed to a context.
 import ./conditions { Condition, Situation, all_of, anywhere, holds }
 import ./keymap { BindingId, Keymap }
+import ./meetings { Meetings }
 import ./strokes
 import ./winners { hides, is_active, wins }
 
@@ -268,25 +269,21 @@ pub fn narrow(keymap: Keymap, conflicts: [Conflict], context: Condition) -> List
   proved require are_all(keymap, conflicts)
   claim result == conflicts.filter(conflict => stays(keymap, conflict, context))
 
-  // Ruling a binding out can take a try of each ticked context, so that isn't done for each pair.
-  var solver = copy keymap.solver, is_usable = List<Bool>()
-  for id, binding in keymap.bindings {
-    invariant identical(solver.rules.whole, keymap.rules) and is_usable.size == id
-    invariant every done in 0..id { is_usable[done] == can_meet_in(keymap, done, done, context) }
-
-    is_usable.push(solver.move_to(all_of([binding.condition, context])))
-  }
-
-  var shown = List<Conflict>()
+  contexts: List<Condition> = if context is :either(each) { each.value } else { [context] }
+  wanted = keymap.bindings.map(binding => binding.condition)
+  var meetings = Meetings.new(wanted, contexts, keymap.solver), shown = List<Conflict>()
+  spec at_first = meetings
   for at, conflict in conflicts {
-    invariant identical(solver.rules.whole, keymap.rules)
+    invariant identical(
+      (meetings.conditions, meetings.contexts, meetings.solver.rules),
+      (at_first.conditions, at_first.contexts, at_first.solver.rules),
+    )
     invariant shown == conflicts[..at].filter(done => stays(keymap, done, context))
 
-    (a, b) = (keymap.bindings[conflict.ahead], keymap.bindings[conflict.behind])
-    is_shown = a.keys.size < b.keys.size
-      or (is_usable[conflict.ahead]
-        and is_usable[conflict.behind]
-        and solver.move_to(all_of([a.condition, b.condition, context])))
+    (a, b) = (conflict.ahead, conflict.behind)
+    is_start = keymap.bindings[a].keys.size < keymap.bindings[b].keys.size
+    is_shown = is_start or meetings.can_meet(a, b)
+    prove is_shown == stays(keymap, conflict, context)
     if is_shown { shown.push(conflict) }
   }
 

@@ -5,8 +5,8 @@
 // Without that, each unrelated binding on a crowded key would double the time. A choice that's
 // skipped keeps its setting, and a dead end is remembered, so that neither is worked out again.
 //
-// That's quick for most goals. But once there's no room to remember a dead end, the same ones could
-// come up in every combination, so the goal goes to clause_search, which takes longer to start.
+// That's quick for most goals. But a dead end that there was no room to remember could come up
+// again in every combination, so then the goal goes to clause_search, which takes longer to start.
 import ./clause_search
 import ./conditions { Condition, Name, Question, Setting, Situation, all_of, anywhere, holds }
 import ./rules { Rules, Trial }
@@ -77,7 +77,7 @@ fn meet(goal: Condition, rules: Rules, edit trial: Trial) -> Bool {
   var lessons = List<Lesson>()
   match search(goal, rules, edit trial, edit lessons, fixed: []) {
     :found => true
-    :dead_end(_) => false
+    :dead_end(_, _) => false
     :too_wide => clause_search.meet(goal, rules, edit trial)
   }
 }
@@ -95,7 +95,7 @@ fn simplified(take example: Situation, goal: Condition) -> Situation {
   }
 }
 
-type Outcome = found | dead_end(List<Question>) | too_wide
+type Outcome = found | dead_end(List<Question>, is_forgotten: Bool) | too_wide
 
 spec fn answer_alike(a: Situation, b: Situation, questions: [Question]) -> Bool {
   every question in questions { a.answers_yes(question) == b.answers_yes(question) }
@@ -208,14 +208,14 @@ fn search(
   }
 
   claim if result is :found { meets(goal, rules, trial.situation) }
-  claim if result is :dead_end(blamed) {
+  claim if result is :dead_end(blamed, _) {
     rules_out(goal, rules, (old trial).situation, blamed)
       and every question in blamed { fixed.has(question.fact) }
   }
 
   if lessons.first_where(it => it.applies_to(trial.situation) and it.is_about(fixed))
       is some(lesson) {
-    return :dead_end(lesson.blamed)
+    return :dead_end(lesson.blamed, is_forgotten: false)
   }
 
   // The rules come last, so that the search begins with the facts that were asked about.
@@ -226,8 +226,8 @@ fn search(
     deciding_questions(goal, trial.situation)
   }
 
-  open =
-    deciding.first_where(question => not fixed.has(question.fact)) else return :dead_end(deciding)
+  open = deciding.first_where(question => not fixed.has(question.fact))
+    else return :dead_end(deciding, is_forgotten: false)
   fact = open.fact
 
   // This answer is part of why the goal is false, so a setting that changes it is tried first. A
@@ -257,7 +257,7 @@ fn search(
     trial.set(fact, settings[tried], rules)
     spec attempt = trial.situation
     outcome = search(goal, rules, edit trial, edit lessons, fixed + [fact])
-    :dead_end(questions) = outcome else return outcome
+    :dead_end(questions, is_forgotten) = outcome else return outcome
     if questions.all(question => question.fact != fact) {
       prove rules_out(goal, rules, trial.situation, questions)
       _ = remember(questions, trial.situation, edit lessons)
@@ -277,9 +277,11 @@ fn search(
     }
 
     tried += 1
+    if is_forgotten and tried < settings.size { return :too_wide }
   }
 
-  if remember(blamed, trial.situation, edit lessons) { :dead_end(blamed) } else { :too_wide }
+  is_remembered = remember(blamed, trial.situation, edit lessons)
+  :dead_end(blamed, is_forgotten: not is_remembered)
 }
 
 // Whether the first `tried` settings account for this one. `on` stands for all that aren't listed.

@@ -1,0 +1,168 @@
+// Says whether two conditions can be true together in one of some contexts, for a great many pairs.
+//
+// Ruling a pair out can take a try of each context. So that's done once for the two outlines, which
+// many conditions share, and only in the contexts that allow each by itself.
+import ./conditions { Condition, Name, Situation, all_of, any_of, holds, terms_in }
+import ./solver { Solver }
+
+pub type Meetings {
+  pub readonly conditions: List<Condition>,
+  pub readonly contexts: List<Condition>,
+  pub readonly solver: Solver,
+  outlines: List<Condition>,
+  within: List<Solver>,  // These have been moved to each context, so that a try of it is quick.
+
+  // For an outline, this says which of the contexts allow it.
+  allowing: Map<Condition, List<Bool>> = Map(),
+
+  // For two outlines, this is true in the contexts where they may meet, or none if they never do.
+  places: Map<(Condition, Condition), Condition?> = Map(),
+
+  // These are all of the contexts, and one that allowed the last outlines that met.
+  union: Condition,
+  likely: Condition? = none,
+}
+  claim @outlines.size == @conditions.size
+  claim @within.size == @contexts.size
+    and every each in @within { identical(each.rules, @solver.rules) }
+  claim every at, outline in @outlines { implies(@conditions[at], outline) }
+  claim every outline, flags in @allowing {
+    are_allowing(flags, outline, @contexts, @solver.rules.whole)
+  }
+  claim every pair, place in @places {
+    is_place_of(place, pair.0, pair.1, @contexts, @solver.rules.whole)
+  }
+  claim every situation: Situation { holds(@union, situation) == is_in_any(@contexts, situation) }
+  claim every method {
+    identical(
+      (@conditions, @contexts, @solver.rules, @outlines),
+      old (@conditions, @contexts, @solver.rules, @outlines),
+    )
+  }
+
+spec fn implies(condition: Condition, outline: Condition) -> Bool {
+  every situation: Situation { not holds(condition, situation) or holds(outline, situation) }
+}
+
+pub spec fn is_in_any(contexts: [Condition], situation: Situation) -> Bool {
+  any context in contexts { holds(context, situation) }
+}
+
+spec fn are_allowing(
+  flags: [Bool],
+  outline: Condition,
+  contexts: [Condition],
+  rules: Condition,
+) -> Bool {
+  flags.size == contexts.size and every at, context in contexts {
+    every situation: Situation {
+      if holds(rules, situation) and holds(context, situation) and holds(outline, situation) {
+        flags[at]
+      }
+    }
+  }
+}
+
+spec fn is_place_of(
+  place: Condition?,
+  a: Condition,
+  b: Condition,
+  contexts: [Condition],
+  rules: Condition,
+) -> Bool {
+  every situation: Situation {
+    if holds(rules, situation) and holds(a, situation) and holds(b, situation) {
+      (place is some(union) and holds(union, situation)) == is_in_any(contexts, situation)
+    }
+  }
+}
+
+pub fn Meetings.new(
+  take conditions: List<Condition>,
+  take contexts: List<Condition>,
+  take under: Solver,
+) -> Meetings {
+  claim identical(
+    (result.conditions, result.contexts, result.solver),
+    old (conditions, contexts, under),
+  )
+
+  union = any_of(contexts)
+  shared = Set.of(terms_in(all_of([union, under.rules.whole])).map(term => term.fact))
+  outlines = conditions.map(condition => outline_of(condition, shared))
+  within = contexts.map(context => moved_to(context, under))
+  Meetings { conditions, contexts, solver: under, outlines, within, union }
+}
+
+fn moved_to(context: Condition, take moved: Solver) -> Solver {
+  _ = moved.move_to(context)
+  moved
+}
+
+// Leaves out the parts that have none of these facts, which are those of the rules and contexts.
+fn outline_of(condition: Condition, shared: Set<Name>) -> Condition {
+  claim implies(condition, result)
+
+  parts: List<Condition> = if condition is :all(each) { each.value } else { [condition] }
+  all_of(parts.filter(part => terms_in(part).any(term => shared.has(term.fact))))
+}
+
+// `a` and `b` are positions in the conditions.
+pub fn Meetings.can_meet(edit self, a: Size, b: Size) -> Bool {
+  require a < @conditions.size, b < @conditions.size
+  claim result == any situation: Situation {
+    holds(@solver.rules.whole, situation)
+      and holds(@conditions[a], situation)
+      and holds(@conditions[b], situation)
+      and is_in_any(@contexts, situation)
+  }
+
+  pair = (@outlines[a], @outlines[b])
+  if not @places.has(pair) {
+    place = @place_of(pair.0, pair.1)
+    @places[pair] = place
+  }
+
+  @places[pair] is some(place)
+    and @solver.can_be_true(all_of([@conditions[a], @conditions[b], place]))
+}
+
+fn Meetings.place_of(edit self, a: Condition, b: Condition) -> Condition? {
+  claim is_place_of(result, a, b, @contexts, @solver.rules.whole)
+
+  // While pairs keep meeting in one context, there's no need to try the others.
+  if not (@allowing.has(a) and @allowing.has(b))
+      and @likely is some(context)
+      and @solver.move_to(all_of([a, b, context])) {
+    return @union
+  }
+
+  (allow_a, allow_b) = (@contexts_allowing(a), @contexts_allowing(b))
+  var common = List<Condition>()
+  for at, context in @contexts {
+    if allow_a[at] and allow_b[at] { common.push(context) }
+  }
+
+  place = any_of(common)
+  if common.is_empty() or not @solver.move_to(all_of([a, b, place])) { return none }
+  @likely = common[0]
+  place
+}
+
+fn Meetings.contexts_allowing(edit self, outline: Condition) -> List<Bool> {
+  claim are_allowing(result, outline, @contexts, @solver.rules.whole)
+
+  if @allowing.get(outline) is some(known) { return known }
+
+  // Many outlines begin alike, as with their team's panel, and that may leave few contexts to try.
+  var flags = List.filled(@contexts.size, true)
+  if outline is :all(parts) and parts.size > 1 { flags = @contexts_allowing(parts[0]) }
+  for at, context in @contexts {
+    invariant are_allowing(flags, outline, @contexts, @solver.rules.whole)
+
+    flags[at] = flags[at] and @within[at].can_be_true(all_of([outline, context]))
+  }
+
+  @allowing[outline] = flags
+  flags
+}
