@@ -1074,3 +1074,10 @@ test "where one of forty editors is always unsaved, the binding behind them all 
   expect she.press("\r4 1").contains("file.save ctrl+s never")
   expect small_screen("always {unsaved}\n{lines}", "/file").contains("file.save ctrl+s never")
 }
+
+test "a pressed key that could be one of the number pad's, or Ctrl-/, has that one named" {
+  var she = with_file("ctrl+numpad_add -> a\nctrl+numpad0 -> b\nctrl+/ -> c")
+  expect she.press("2\x1b[57413;133u").contains("ctrl+numpad_add")
+  expect she.press("\x1b[57399;133u").contains("ctrl+numpad0")
+  expect she.press("\x1f").contains("ctrl+/")
+}
