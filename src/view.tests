@@ -1081,3 +1081,22 @@ test "a pressed key that could be one of the number pad's, or Ctrl-/, has that o
   expect she.press("\x1b[57399;133u").contains("ctrl+numpad0")
   expect she.press("\x1f").contains("ctrl+/")
 }
+
+// These have kitty's codes from 57399 on. With Num Lock off, ten of them have a second code.
+fn pad_codes() -> List<(Int, Text)> {
+  digits = List.filled_by(10, n => "{n}")
+  signs = ["decimal", "divide", "multiply", "subtract", "add"].map(name => "_{name}")
+  moving = ["4", "6", "8", "2", "9", "3", "7", "1", "0", "_decimal"]
+  List.filled_by(15, at => (57399 + at, "numpad{(digits + signs)[at]}"))
+    + List.filled_by(10, at => (57417 + at, "numpad{moving[at]}"))
+}
+
+test "whichever key of the pad is pressed, with whatever held, its whole sequence is named" {
+  ((code, key), path) = (each(pad_codes()), each("", "ctrl+k "))
+  (held, modifiers) =
+    each((5, "ctrl+"), (6, "ctrl+shift+"), (3, "alt+"), (9, "cmd+"), (16, "ctrl+alt+shift+cmd+"))
+  sequence = "{path}{modifiers}{key}"
+  var she = with_file("{sequence} -> a")
+  expect not she.press("2/{path}f1\r").contains(sequence)
+  expect she.press("\x1b[{code};{held}u").replace("\n", " ").contains(sequence)
+}
