@@ -39,7 +39,7 @@ pub type Step =
   | move(Direction)
   | toggle(Modifier)
   | skip(is_forward: Bool)
-  | point_at(Stroke)
+  | point_at(Stroke, could_be: Stroke?)
   | go_to(Keys)
   | descend
   | ascend
@@ -309,7 +309,7 @@ pub fn App.explore(edit self, step: Step) {
     :toggle(modifier) => explorer.toggle(modifier)
     :skip(is_forward) =>
       explorer.skip(explorer.strokes_in_use(@keymap.value, @selected_contexts()), is_forward)
-    :point_at(stroke) => explorer.cursor = stroke
+    :point_at(stroke, could_be) => explorer.point_at(stroke, could_be)
     :go_to(keys) => explorer.go_to(keys)
     :ascend => explorer.ascend()
     :descend => if not explorer.descend(@keymap.value, @selected_contexts()) {

@@ -7,20 +7,28 @@ import ./strokes { Modifier, Modifiers, Stroke }
 pub data Explorer {
   path: List<Stroke> = [],  // the strokes that have been entered
   cursor: Stroke = Stroke { modifiers: Modifiers { ctrl: true }, key: "a" },
+  could_be: Stroke? = none,  // If the cursor's key was pressed, it may really have been this one.
 }
 
 pub fn Explorer.keys(self) -> List<Stroke> { extended(@path, @cursor) }
 
+// Every move of the cursor is made here, so that a doubt about one key isn't left on another.
+pub fn Explorer.point_at(edit self, take stroke: Stroke, take could_be: Stroke? = none) {
+  (@cursor, @could_be) = (stroke, could_be)
+}
+
 pub fn Explorer.move(edit self, direction: Direction) {
-  @cursor.key = keyboard.key_beside(@cursor.key, direction)
+  @point_at(Stroke { ..@cursor, key: keyboard.key_beside(@cursor.key, direction) })
 }
 
 pub fn Explorer.toggle(edit self, modifier: Modifier) {
-  @cursor.modifiers.set(modifier, not @cursor.modifiers.has(modifier))
+  var stroke = copy @cursor
+  stroke.modifiers.set(modifier, not stroke.modifiers.has(modifier))
+  @point_at(stroke)
 }
 
 pub fn Explorer.go_to(edit self, keys: Keys) {
-  @cursor = keys[keys.size - 1]
+  @point_at(keys[keys.size - 1])
   @path = copy keys[..keys.size - 1]
 }
 
@@ -29,15 +37,15 @@ pub fn Explorer.descend(edit self, keymap: Keymap, contexts: Selected) -> Bool {
   keys = @keys()
   next = next_strokes(keymap, keys)
   first = next.first() else return false
-  @cursor = next.first_where(
-    stroke => not free_keys.is_free(keymap, extended(keys, stroke), contexts)
-  ) else first
+  in_use =
+    next.first_where(stroke => not free_keys.is_free(keymap, extended(keys, stroke), contexts))
+  @point_at(in_use else first)
   @path = keys
   true
 }
 
 pub fn Explorer.ascend(edit self) {
-  if @path.pop() is some(stroke) { @cursor = stroke }
+  if @path.pop() is some(stroke) { @point_at(stroke) }
 }
 
 // Returns the strokes that follow the path in some binding and aren't free, whether or not their
@@ -63,7 +71,7 @@ pub fn Explorer.skip(edit self, in_use: [Stroke], is_forward: Bool) {
     in_use.last_where(stroke => order_of(stroke) < here) else in_use.last()
   }
 
-  if target is some(stroke) { @cursor = stroke }
+  if target is some(stroke) { @point_at(stroke) }
 }
 
 // The sequence that a keycap stands for.

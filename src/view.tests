@@ -1100,3 +1100,20 @@ test "whichever key of the pad is pressed, with whatever held, its whole sequenc
   expect not she.press("2/{path}f1\r").contains(sequence)
   expect she.press("\x1b[{code};{held}u").replace("\n", " ").contains(sequence)
 }
+
+const other_key_words = "You may have pressed"
+
+test "the other key is named beside the answer, and stays while the cursor does" {
+  var she = with_file("ctrl+numpad0 -> a")
+  screen = she.press("2\x1b[57399;133u")
+  expect screen.contains("{other_key_words} ctrl+numpad0, which you can spell after /.\nFree in")
+  expect she.press(each("12", " {escape}", "\r{escape}", escape, "/{escape}")) == screen
+  expect she.press("/ctrl+numpad0\r").contains("A complete shortcut.")
+}
+
+test "a key that was moved to or spelled, or that can't be another, has no such note" {
+  var she = with_file("f1 ctrl+0 x -> a")
+  expect she.press("2/f1 a\r\x1b[57399;133u").contains(other_key_words)
+  keys = each(right, up, "a", "n", "\r", escape, "/f1 ctrl+0\r", "\x05", "\x1b[15~")
+  expect not she.press(keys).contains(other_key_words)
+}

@@ -26,6 +26,13 @@ fn keys_tab(edit app: App, board: Frozen<Board>) {
   legend()
   ui.label(layer_counts(board.in_use), style: muted)
   ui.separator()
+  if app.explorer.could_be is some(other) {
+    keys = strokes.spell(app.explorer.path + [other])
+    ui.text(
+      "You may have pressed {keys}, which you can spell after /.",
+      style: tone_style(:warning),
+    )
+  }
 
   // The list is named after the keys, so that it starts at the top for other keys.
   entries = board.preview.entries
@@ -122,7 +129,7 @@ fn keyboard_keys(edit app: App) {
     :key(key, mods) = event else return false
     if is_reserved(key, mods) { return false }
     stroke = pressed.stroke_of(key, mods) else return false
-    app.explore(:point_at(stroke))
+    app.explore(:point_at(stroke, could_be: pressed.other_stroke_of(key, mods)))
     true
   })
 }
