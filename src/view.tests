@@ -1117,3 +1117,23 @@ test "a key that was moved to or spelled, or that can't be another, has no such 
   keys = each(right, up, "a", "n", "\r", escape, "/f1 ctrl+0\r", "\x05", "\x1b[15~")
   expect not she.press(keys).contains(other_key_words)
 }
+
+fn pasting(text: Str) -> Text { "\x1b[200~{text}\x1b[201~" }
+
+const commented_line = "ctrl+e -> edit.comment when selection // for review"
+const second_line = "ctrl+g -> table.group_rows when selection == table and not read_only"
+const paste_reason = "the paste has text on more than one line"
+
+test "two pasted bindings are refused with a reason, and the prompt's text is as it was" {
+  var she = with_demo()
+  _ = she.press(each("b", "e"))
+  before = she.app.prompt?.text
+  screen = she.press(pasting("{commented_line}{each("\n", "\r")}{second_line}"))
+  expect she.app.prompt?.text == before
+  expect screen.contains(paste_reason) and screen.contains("Changes (0)")
+}
+
+test "one pasted binding is accepted with its line ending" {
+  var she = with_demo()
+  expect she.press("b{pasting("{commented_line}\n")}\r").contains("new:1\n+ {commented_line}\n")
+}
