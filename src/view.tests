@@ -1137,3 +1137,47 @@ test "one pasted binding is accepted with its line ending" {
   var she = with_demo()
   expect she.press("b{pasting("{commented_line}\n")}\r").contains("new:1\n+ {commented_line}\n")
 }
+
+table Pasted | text: Str {
+  binding    | "f2 -> b"
+  commented  | " f3 -> c // why "
+  comment    | "// a note"
+  word       | "x"
+  empty      | ""
+  spaces     | " \t"
+}
+
+table Break           | text: Str {
+  lf                  | "\n"
+  cr                  | "\r"
+  cr_lf               | "\r\n"
+  next_line           | "\u{85}"
+  line_separator      | "\u{2028}"
+  paragraph_separator | "\u{2029}"
+}
+
+type LaterLines = List<(Break, Pasted)> where 1 <= it.size <= 4
+
+test "a paste puts just its one line of text at the cursor, or else is refused" (
+  first: Pasted,
+  later: LaterLines,
+  is_edit: Bool,
+  steps_left: u8,
+) {
+  (line, text) = ("f1  -> x  // x", first.text + later.map(it => it.0.text + it.1.text).join(""))
+  cursor = line.size - steps_left % (line.size + 1)
+  var she = with_file(line)
+  _ = she.press("{if is_edit { "e" } else { "b{line}" }}{"\x1b[D".repeat(line.size - cursor)}")
+
+  with_text = ([first] + later.map(it => it.1)).filter(it => it is not :empty | :spaces)
+  inserted = if with_text is [only] { only.text } else { "" }
+  expect she.press(pasting(text)).contains(paste_reason) == (with_text.size > 1)
+  expect she.app.prompt?.text == "{line[..cursor]}{inserted}{line[cursor..]}"
+}
+
+test "the other prompts take a paste's lines as one" {
+  paste = pasting("dialog and\nselection")
+  expect screen_after("4n{paste}\r").contains("Selected contexts: dialog and selection ")
+  expect screen_after("2/{pasting("ctrl+t\nd")}\r").contains("ctrl+t d c ctrl")
+  expect screen_after("/{pasting("table\nrow")}").contains("1 of 5")
+}
