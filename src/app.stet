@@ -1,5 +1,6 @@
 // What the designer is looking at. This module knows nothing about the terminal.
 import unicode
+import extra/tui { Editor }
 import ./changes { Changes, Slot }
 import ./condition_text
 import ./conditions { Situation, holds }
@@ -24,7 +25,12 @@ pub table Tab | title: Str {
 pub type Purpose = go_to_keys | new_context | new_binding | edit_binding(BindingId)
 
 // A line that's being typed, and why it was last refused.
-pub data Prompt { purpose: Purpose, text: Text = "", mistake: Text = "" }
+pub data Prompt {
+  purpose: Purpose,
+  text: Text = "",
+  mistake: Text = "",
+  editor: Editor = Editor.new([]),  // The view keeps a binding's cursor in this.
+}
 
 // A page that has been opened, and the entry that's selected on it.
 pub data Visit { subject: Subject, page: Frozen<Page>, row: Size = 0 }

@@ -67,6 +67,27 @@ pub fn typed_line(text: Str, source: Source) -> Line {
     else fail Mistake { message: "expected KEYS -> COMMAND" }
 }
 
+// Returns a paste without the blank lines around its one line of text.
+pub fn pasted_line(text: Str) -> Text {
+  // No line is lost, or joined to another.
+  claim if succeeds {
+    split_lines(text).filter(line => not line.is_blank())
+      == [result].filter(line => not line.is_blank())
+  }
+
+  claim fails == (split_lines(text).count(line => not line.is_blank()) > 1)
+
+  lines = split_lines(text)
+  if lines is [only] { return only }
+  match lines.filter(line => not line.is_blank()) {
+    [] => ""
+    [line] => line
+    else => fail Mistake {
+      message: "the paste has text on more than one line, so paste one binding at a time",
+    }
+  }
+}
+
 // A CR by itself ends a line too, as do Unicode's line endings, or a comment would swallow the
 // bindings after it.
 fn split_lines(text: Str) -> List<Text> {

@@ -1,5 +1,5 @@
 // What the screen shows, and what each key does.
-part view/changes, view/clashes, view/commands, view/contexts, view/keys, view/page
+part view/changes, view/clashes, view/commands, view/contexts, view/keys, view/page, view/paste
 
 import extra/term_ui as ui
 import extra/tui { Run, Style }
@@ -7,6 +7,7 @@ import ./app { App, Board, Prompt, Purpose, Report, Tab, Visit }
 import ./condition_text
 import ./conflicts { Conflict }
 import ./explorer { Explorer }
+import ./file_lines
 import ./free_keys { Usage }
 import ./keyboard
 import ./keymap { BindingId, Context, Keymap, all_name }
@@ -120,6 +121,7 @@ fn prompt_dialog(edit app: App) {
   var prompt = app.prompt else return
   (title, example) = title_and_example(prompt.purpose)
   ui.dialog("prompt", title, width: :fixed(70), height: :at_most(max_dialog_rows), () => {
+    if prompt.purpose is :new_binding | :edit_binding(_) { check_pastes(edit prompt) }
     is_submitted = ui.text_input("text", edit prompt.text, placeholder: example)
     ui.text(prompt.mistake, style: tone_style(:bad))
     app.prompt = prompt

@@ -1181,3 +1181,50 @@ test "the other prompts take a paste's lines as one" {
   expect screen_after("2/{pasting("ctrl+t\nd")}\r").contains("ctrl+t d c ctrl")
   expect screen_after("/{pasting("table\nrow")}").contains("1 of 5")
 }
+
+table EditingKey | text: Str {
+  letter         | "x"
+  left           | "\x1b[D"
+  right          | "\x1b[C"
+  home           | "\x1b[H"
+  down           | "\x1b[B"
+  previous       | "\x10"
+  next           | "\x0e"
+  swap           | "\x14"
+  ctrl_left      | "\x1b[1;5D"
+  blank_paste    | "\x1b[200~\nw\n\x1b[201~"
+  up             | "\x1b[A"
+  word_left      | "\x1bb"
+  backspace      | "\x7f"
+  delete         | "\x1b[3~"
+  cut_to_end     | "\x0b"
+  cut_word       | "\x17"
+  put_back       | "\x19"
+  undo           | "\x1f"
+  line_feed      | "\n"
+  alt_enter      | "\x1b\r"
+  tab            | "\t"
+  search         | "\x12"
+  paste          | "\x1b[200~y z\x1b[201~"
+}
+
+type EditingKeys = List<EditingKey> where it.size <= 12
+
+fn prompt_after(keys: Str) -> Text? {
+  var she = with_file("f1 -> x // x x")
+  she.session.send_keys("e{keys}")
+  _ = render(edit she.session, edit she.app)
+  she.app.prompt?.text
+}
+
+test "after any editing, a line with blank ones around it goes where it would by itself" (
+  keys: EditingKeys,
+) {
+  typed = keys.map(key => key.text).join("")
+  expect prompt_after("{typed}{pasting("\nx\n \n")}") == prompt_after("{typed}{pasting("x")}")
+}
+
+test "a key that the input ignores doesn't change what's undone before a paste" {
+  typed = each("{pasting("y")}{up}{pasting("z")}\x1f", "{home}x\x12x\x1f", "{home}x\x10x\x1f")
+  expect prompt_after("{typed}{pasting("\nx")}") == prompt_after("{typed}{pasting("x")}")
+}

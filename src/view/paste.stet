@@ -1,0 +1,30 @@
+// Pastes into a binding's prompt. A text input joins a paste's lines with spaces, so by itself it
+// would put a second binding inside the first's comment.
+part of view
+
+// The input doesn't say where its cursor is, so the prompt's editor is given the same keys.
+fn check_pastes(edit prompt: Prompt) {
+  ui.intercept_keys(event => {
+    // When its text is changed for it, the input starts afresh too, with its cursor at the end.
+    if prompt.editor.text() != prompt.text { prompt.editor = tui.Editor.with_text(prompt.text, []) }
+
+    if event is :paste(text) {
+      line = file_lines.pasted_line(text) catch e {
+        prompt.mistake = e.message
+        return true
+      }
+
+      prompt.mistake = ""
+      if line != text {
+        prompt.text = "{prompt.editor.before_cursor}{line}{prompt.editor.after_cursor}"
+        return true
+      }
+    }
+
+    // The input has no history and one row, so it ignores the keys that are for those.
+    if event is :key(:up | :down, _) | :key(:char('n' | 'p'), :ctrl) { return false }
+    var editor = copy prompt.editor
+    if editor.handle_event(event) and not editor.text().has('\n') { prompt.editor = editor }
+    false
+  })
+}
