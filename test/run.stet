@@ -6,6 +6,7 @@ import net
 import random
 import settings
 import tasks
+import unix { SignalKind }
 import extra/tui
 
 const demo_files = embed "../demo/"
@@ -18,9 +19,12 @@ fn wait_for(terminal: net.Conn, edit screen: tui.Pane, text: Str) {
   }
 }
 
+// How a run ends: by q, or by a signal that comes half a second after some last keys.
+type Ending = quit | signaled(SignalKind, keys: Text)
+
 // Each step has the keys to type, and a text that they have to bring up. Returns how long each
-// took, and what's left on the terminal after q.
-fn play(files: [Text], steps: [(Str, Str)]) -> (List<Duration>, Text) {
+// took, and what's left on the terminal at the end.
+fn play(files: [Text], steps: [(Str, Str)], ending: Ending = :quit) -> (List<Duration>, Text) {
   program = settings.program("PROGRAM") else panic("PROGRAM isn't set")
   options = exec.Start {
     input: :terminal,
@@ -44,10 +48,29 @@ fn play(files: [Text], steps: [(Str, Str)]) -> (List<Duration>, Text) {
     times.push(time)
   }
 
+  match ending {
+    :quit => terminal.add("q".bytes)
+    :signaled(signal, keys) => {
+      terminal.add(keys.bytes)
+      _ = tasks.sleep(500ms)
+      if Exec.signal(child, signal, false) is not :done { panic("it couldn't be signaled") }
+    }
+  }
+
   // Read to the end, since it can't end while the terminal's buffer is full.
-  terminal.add("q".bytes)
+  asked = Clock.monotonic()
   while tasks.limit_waits(30s, () => terminal.next()) is some(output) { _ = screen.push(output) }
-  if not exec.wait_for_end(child) is :exited(0) { panic("it didn't end cleanly") }
+  is_as_asked = match (ending, exec.wait_for_end(child)) {
+    (:quit, :exited(0)) => true
+    (:signaled(signal, _), :killed(number)) =>
+      128 + number == signal.exit_code() and Clock.monotonic() - asked < 5s
+    else => false
+  }
+
+  if not is_as_asked {
+    panic("it didn't end cleanly, but with {screen.frame(0).text().trim()}")
+  }
+
   (times, screen.frame(0).text())
 }
 
@@ -264,6 +287,31 @@ fn narrow_crowded_applications() {
   }
 }
 
+// To show that 13 guests can't sit in 12 seats takes far longer than a test can wait.
+fn save_a_puzzle() {
+  choices = List.filled_by(13, g => List.filled_by(12, s => "g{g} == s{s}").join(" or "))
+  var text = "context Seated: late or (({choices.join(") and (")}))\nf1 -> start when not late\n"
+  for s in 0..12 {
+    for b in 0..13 {
+      for a in 0..b { text.add("never g{a} == s{s} and g{b} == s{s}\n") }
+    }
+  }
+
+  io.save("./puzzle.keys", text, durable: false)
+}
+
+// Adds the line and ticks the puzzle's context. The keys then begin a long wait.
+fn signal_while_busy(line: Str, keys: Str, signal: SignalKind) {
+  steps: List<(Str, Str)> = [("", "start"), ("b{line}\r", "Changes (1)"), ("4 ", "[x] Seated")]
+  (_, left) = play(["puzzle.keys"], steps, :signaled(signal, keys: keys))
+  if left.trim() != "new:1\n+ {line}" { panic("after {keys}, it printed {left.trim()}") }
+}
+
+fn end_long_waits() {
+  save_a_puzzle()
+  for signal in [SignalKind.term, :hup] { signal_while_busy("ctrl+e -> mine", "1", signal) }
+}
+
 fn main() {
   browse_the_demo()
   browse_a_large_application()
@@ -272,4 +320,5 @@ fn main() {
   browse_a_wide_binding()
   browse_a_wide_context_or_rule()
   narrow_crowded_applications()
+  end_long_waits()
 }
