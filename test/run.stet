@@ -310,6 +310,12 @@ fn signal_while_busy(line: Str, keys: Str, signal: SignalKind) {
 fn end_long_waits() {
   save_a_puzzle()
   for signal in [SignalKind.term, :hup] { signal_while_busy("ctrl+e -> mine", "1", signal) }
+
+  // Whichever tab it's working on, the keys that were typed during the wait change nothing.
+  for tab in ["1", "2", "3", "5"] { signal_while_busy("f1 -> mine", "{tab}bf2 -> b\r5uu", :term) }
+
+  // An edit isn't in force until its effect has been worked out. The search hides the slow row.
+  signal_while_busy("ctrl+e -> mine", "4 1/mine\r4 1e\x15f1 -> mine\r", :int)
 }
 
 fn main() {
