@@ -6,7 +6,9 @@ import cli
 import io
 import printf
 import screen_io { ScreenIo }
+import serving
 import system
+import tasks
 import terminal
 import extra/term_ui as ui
 import ./app { App }
@@ -31,12 +33,21 @@ const time_to_stop = 5s
 // can be selected and copied as usual.
 fn screen_options() -> ui.Options { ui.Options { kitty_keyboard: true, uses_mouse: false } }
 
+// Any answer may take long, so the view pauses now and then to let a signal in. That stops it, and
+// `ui.run` puts the app back as it was before the key. The keys that were typed since are dropped.
+fn show(edit app: App, edit provider: ui.ViewProvider) {
+  if tasks.is_canceled() { return }
+  serving.yielding_cancelable(() => with ui.View = edit provider { view.show(edit app) })
+}
+
 // Takes over the terminal, runs the view until it ends, and then puts the terminal back.
 fn run_on_screen(edit app: App) -> ui.Ending {
   (ending, received) = terminal.full_screen(time_to_stop, screen => with ScreenIo = screen.io() {
-    ui.run(edit app, screen_options(), (edit draft, edit provider) => with ui.View = edit provider {
-      view.show(edit draft)
-    })
+    ui.run(
+      edit app,
+      screen_options(),
+      (edit draft, edit provider) => show(edit draft, edit provider),
+    )
   })
 
   // If a signal stopped the program, it exits by that signal once main has returned.
