@@ -1228,3 +1228,10 @@ test "a key that the input ignores doesn't change what's undone before a paste" 
   typed = each("{pasting("y")}{up}{pasting("z")}\x1f", "{home}x\x12x\x1f", "{home}x\x10x\x1f")
   expect prompt_after("{typed}{pasting("\nx")}") == prompt_after("{typed}{pasting("x")}")
 }
+
+test "with nothing ticked, the Clashes tab says that its rows are for every situation" {
+  var she = with_demo()
+  expect she.press("3").contains("\n13 rows, for every situation.\n")
+  expect she.press("{ticking(1)}3").contains("\n10 of 13 rows, for the selected contexts.\n")
+  expect small_screen("f1 -> a\nf1 -> b", "3").contains("\n1 row, for every situation.\n")
+}

@@ -171,7 +171,7 @@ fn narrow_a_large_application() {
     ("3", " of 138273 rows"),
     ("4x\x1b[H{" \x1b[B".repeat(40)}", "[x] Panel 39"),
     ("3", " of 138273 rows"),
-    ("4x3", "whichever contexts are selected"),
+    ("4x3", "138273 rows, for every situation."),
   ])
   if times[1..].any(time => time >= 1s) { panic("narrowing the clashes took a second") }
 }

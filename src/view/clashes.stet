@@ -46,9 +46,10 @@ fn clashes_tab(edit app: App, shown: Frozen<List<Conflict>>) {
 }
 
 fn caption(app: App, shown: Size) -> Text {
-  if app.ticked.is_empty() { return "These are listed whichever contexts are selected." }
   total = app.conflicts.size
-  "{shown} of {total} {if total == 1 { "row" } else { "rows" }}, for the selected contexts."
+  rows = "{total} {if total == 1 { "row" } else { "rows" }}"
+  if app.ticked.is_empty() { return "{rows}, for every situation." }
+  "{shown} of {rows}, for the selected contexts."
 }
 
 fn conflict_cell(keymap: Keymap, conflict: Conflict, column: Size) {
