@@ -19,16 +19,15 @@ pub fn meet(goal: Condition, rules: Rules, edit trial: Trial) -> Bool {
     not (holds(goal, situation) and holds(rules.whole, situation))
   }
 
-  // Most rules have nothing to do with the goal, so one is added only once it's been broken.
-  var clauses = Clauses.new()
-  clauses.add_condition(goal)
-  while not (goal.is_true_in(trial.situation) and trial.broken_rule(rules) is none) {
+  var clauses = Clauses.new(), rounds = 0
+  loop {
     invariant allows_all_that_meet(clauses, goal, rules)
 
-    for rule in rules.parts {
-      invariant allows_all_that_meet(clauses, goal, rules)
-
-      if not rule.is_true_in(trial.situation) { clauses.add_condition(rule) }
+    if rounds == 0 or not goal.is_true_in(trial.situation) {
+      clauses.add_condition(goal)
+    } else {
+      broken = trial.broken_rule(rules) else return true
+      clauses.add_condition(if rounds <= max_single_rules { broken } else { rules.whole })
     }
 
     answers = answers_for(edit clauses, near: trial.situation) else return false
@@ -37,10 +36,14 @@ pub fn meet(goal: Condition, rules: Rules, edit trial: Trial) -> Bool {
         trial.set(question.fact, setting_for(question, answers[at]), rules)
       }
     }
-  }
 
-  true
+    rounds += 1
+  }
 }
+
+// Most rules have nothing to do with the goal, so one is added only once it's been broken. But each
+// takes a round, and a long chain of them would take too many.
+const max_single_rules = 3
 
 spec fn allows_all_that_meet(clauses: Clauses, goal: Condition, rules: Rules) -> Bool {
   every situation: Situation {
@@ -56,7 +59,7 @@ fn setting_for(question: Question, answer: Bool) -> Setting {
   }
 }
 
-// Returns an answer for each atom that meets every clause, or none if there are no such answers.
+// Returns answers to the atoms' questions that meet every clause, or none if there are none.
 fn answers_for(edit clauses: Clauses, near: Situation) -> List<Bool>? {
   claim every situation: Situation {
     if (old clauses).allow(situation) { clauses.allow(situation) and result is not none }
@@ -106,7 +109,7 @@ type Trail {
   is_taken: List<Bool>,
   answers: List<Bool>,
   depths: List<Size>,
-  undecided: List<Size>,  // This has every atom that isn't taken. The last is chosen first.
+  undecided: List<Size>,  // This has every question that isn't taken. The last is chosen first.
   unread: List<Size> = [],  // These clauses may have a consequence.
   clauses_with: List<[List<Size>; 2]>,  // These are by atom, and then by answer.
 }
@@ -115,9 +118,12 @@ fn Trail.new(clauses: Clauses, near: Situation) -> Trail {
   count = clauses.atoms.size
   var trail = Trail {
     is_taken: List.filled(count, false),
-    answers: clauses.atoms.map(atom => atom.is_true_in(near)),
+    answers: clauses.atoms.map(atom => atom is :ask(question) and near.answers_yes(question)),
     depths: List.filled(count, Size(0)),
-    undecided: List.filled_by(count, atom => Size(atom)).reversed(),
+    undecided: List
+      .filled_by(count, atom => Size(atom))
+      .filter(atom => clauses.atoms[atom] is :ask(_))
+      .reversed(),
     clauses_with: List.filled_by(count, _ => [List<Size>(), List<Size>()]),
   }
 

@@ -1,6 +1,6 @@
 // Conditions as clauses. Each fact, comparison, `and` and `or` in them is an atom, so a clause can
 // speak of a whole part of a condition, whichever of its facts makes that true or false.
-import ./conditions { Condition, Name, Question, Situation, holds }
+import ./conditions { Condition, Name, Question, Situation, any_of, holds }
 
 // `atom` is a position in the clauses' atoms.
 pub data Literal { atom: Size, is_true: Bool }
@@ -12,17 +12,17 @@ pub type Clauses {
   pub readonly atoms: List<Condition> = [],  // A fact comes before its comparisons.
   pub readonly all: List<List<Literal>> = [],
   by_question: Map<Question, Size> = Map(),
-  comparisons_of: Map<Name, List<Size>> = Map(),  // These are the atoms that compare each fact.
+  // This atom says that a fact has a value that's been asked about.
+  by_values: Map<Name, Size> = Map(),
 }
   claim every question, atom in @by_question {
     @atoms.get(atom) is some(:ask(it)) and it == question
   }
-  claim every fact, comparisons in @comparisons_of {
-    every atom in comparisons {
-      @atoms.get(atom) is some(:ask(it))
-        and it.fact == fact
-        and it.value is not none
-        and @by_question.has(it)
+  claim every fact, atom in @by_values {
+    atom < @atoms.size and every situation: Situation {
+      if holds(@atoms[atom], situation) {
+        situation.setting(fact) is :value(value) and @by_question.has(Question { fact, value })
+      }
     }
   }
 
@@ -104,27 +104,19 @@ fn Clauses.literal_asking(edit self, question: Question) -> Literal {
   // A fact that has this value is on, and has no other.
   has_value = @add_atom(:ask(question))
   @add([has_value.opposite(), is_on])
-  others = copy @comparisons_of.get_or_insert(question.fact, [])
-  prove every atom in others {
-    @atoms.get(atom) is some(:ask(it))
-      and it.fact == question.fact
-      and it.value is not none
-      and it != question
-  }
-
-  for atom in others {
-    invariant @extends(old self)
-
-    prove every situation: Situation {
-      is_met(has_value.opposite(), @atoms, situation)
-        or is_met(Literal { atom, is_true: false }, @atoms, situation)
-    }
-
-    @add([has_value.opposite(), Literal { atom, is_true: false }])
-  }
-
   @by_question[question] = has_value.atom
-  @comparisons_of[question.fact].push(has_value.atom)
+  atom = @by_values.get(question.fact) else {
+    @by_values[question.fact] = has_value.atom
+    return has_value
+  }
+
+  // One atom stands for all the earlier values, or a thousand of them would take a million clauses.
+  has_earlier = Literal { atom, is_true: true }
+  @add([has_value.opposite(), has_earlier.opposite()])
+  has_either = @add_atom(any_of([@atoms[atom], :ask(question)]))
+  @add([has_earlier.opposite(), has_either])
+  @add([has_value.opposite(), has_either])
+  @by_values[question.fact] = has_either.atom
   has_value
 }
 

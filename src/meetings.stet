@@ -18,9 +18,9 @@ pub type Meetings {
   // For two outlines, this is true in the contexts where they may meet, or none if they never do.
   places: Map<(Condition, Condition), Condition?> = Map(),
 
-  // These are all of the contexts, and one that allowed the last outlines that met.
+  // These are all of the contexts, and the position of one that allowed the last two outlines.
   union: Condition,
-  likely: Condition? = none,
+  likely: Size = 0,
 }
   claim @outlines.size == @conditions.size
   claim @within.size == @contexts.size
@@ -131,21 +131,19 @@ fn Meetings.place_of(edit self, a: Condition, b: Condition) -> Condition? {
   claim is_place_of(result, a, b, @contexts, @solver.rules.whole)
 
   // While pairs keep meeting in one context, there's no need to try the others.
-  if not (@allowing.has(a) and @allowing.has(b))
-      and @likely is some(context)
-      and @solver.move_to(all_of([a, b, context])) {
-    return @union
-  }
+  known = [a, b].filter_map(outline => @allowing.get(outline).map(flags => flags[@likely]))
+  if known is [] | [true] and @solver.move_to(all_of([a, b, @contexts[@likely]])) { return @union }
 
   (allow_a, allow_b) = (@contexts_allowing(a), @contexts_allowing(b))
   var common = List<Condition>()
   for at, context in @contexts {
-    if allow_a[at] and allow_b[at] { common.push(context) }
+    if not (allow_a[at] and allow_b[at]) { continue }
+    if common.is_empty() { @likely = at }
+    common.push(context)
   }
 
   place = any_of(common)
   if common.is_empty() or not @solver.move_to(all_of([a, b, place])) { return none }
-  @likely = common[0]
   place
 }
 

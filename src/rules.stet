@@ -5,7 +5,7 @@ import ./conditions { Condition, Name, Setting, Situation, holds }
 
 pub type Rules {
   pub readonly whole: Condition,
-  pub readonly parts: List<Condition>,
+  parts: List<Condition>,
   by_fact: Map<Name, List<Size>>,  // These are the positions of the parts that mention each fact.
 }
   claim every situation: Situation {

@@ -193,6 +193,10 @@ fn with_setting(take situation: Situation, fact: Name, setting: Setting) -> Situ
   situation
 }
 
+// Each step reads a false condition again, so going through a wider one is slow even with no dead
+// end.
+const max_width = 100
+
 // Changes the trial until the goal and the rules are true, and leaves the fixed facts as they are.
 fn search(
   goal: Condition,
@@ -226,8 +230,10 @@ fn search(
     deciding_questions(goal, trial.situation)
   }
 
-  open = deciding.first_where(question => not fixed.has(question.fact))
+  at = deciding.find_where(question => not fixed.has(question.fact))
     else return :dead_end(deciding, is_forgotten: false)
+  if at > max_width { return :too_wide }
+  open = deciding[at]
   fact = open.fact
 
   // This answer is part of why the goal is false, so a setting that changes it is tried first. A

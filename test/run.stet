@@ -219,6 +219,22 @@ fn browse_a_wide_context_or_rule() {
   )
 }
 
+// These are far larger than anyone writes, but none of them is a puzzle.
+fn browse_very_long_conditions() {
+  steps: List<(Str, Str)> = [("", "never"), ("2\x13", "What wins")]
+  nested = List.filled_by(990, n => "(a{n} {if n % 2 == 0 { "and" } else { "or" }} ").join("")
+  for condition in [
+    List.filled_by(3000, n => "a{n}").join(" or "),
+    List.filled_by(500, n => "(mode == m{n} and a{n})").join(" or "),
+    "{nested}z{")".repeat(990)}",
+  ] {
+    play_quickly(List.filled(2, Text("ctrl+s -> save when {condition}")), steps)
+  }
+
+  chain = List.filled_by(2000, n => "always not a{n} or a{n + 1}")
+  play_quickly(chain + ["ctrl+s -> first when a0\nctrl+s -> last when a2000"], steps)
+}
+
 // Returns 10,000 bindings, with 25 on each sequence of keys. They have 120,000 clashes.
 fn crowded_bindings(when: fn(Int) -> Text) -> List<Text> {
   List.filled_by(10_000, i => "f{i % 20 + 1} f{i / 20 % 20 + 1} -> cmd{i} when {when(i)}")
@@ -325,6 +341,7 @@ fn main() {
   narrow_a_large_application()
   browse_a_wide_binding()
   browse_a_wide_context_or_rule()
+  browse_very_long_conditions()
   narrow_crowded_applications()
   end_long_waits()
 }
