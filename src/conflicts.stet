@@ -269,7 +269,12 @@ pub fn narrow(keymap: Keymap, conflicts: [Conflict], context: Condition) -> List
   proved require are_all(keymap, conflicts)
   claim result == conflicts.filter(conflict => stays(keymap, conflict, context))
 
-  contexts: List<Condition> = if context is :either(each) { each.value } else { [context] }
+  contexts: List<Condition> = if context is :either(each) and each.size > 0 {
+    each.value
+  } else {
+    [context]
+  }
+
   wanted = keymap.bindings.map(binding => binding.condition)
   var meetings = Meetings.new(wanted, contexts, keymap.solver), shown = List<Conflict>()
   spec at_first = meetings

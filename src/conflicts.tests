@@ -55,3 +55,8 @@ test "conflicts on the same keys are listed together" {
   found = find_all(keymap_of("f2 -> a\nf1 -> b\nf2 -> c\nf1 -> d\nf2 -> e"))
   expect found.map(conflict => conflict.behind) == [1, 0, 0, 2]
 }
+
+test "a union of no contexts has no clash" {
+  keymap = keymap_of("f1 -> a\nf1 -> b")
+  expect narrow(keymap, find_all(keymap), conditions.any_of([])).is_empty()
+}

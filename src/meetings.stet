@@ -82,6 +82,7 @@ pub fn Meetings.new(
   take contexts: List<Condition>,
   take under: Solver,
 ) -> Meetings {
+  require not contexts.is_empty()
   claim identical(
     (result.conditions, result.contexts, result.solver),
     old (conditions, contexts, under),
