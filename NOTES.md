@@ -1,8 +1,8 @@
 # Notes
 
 ## Open questions
-- May ticks leave a shortcut that starts a longer one off the Clashes tab? The ticket for narrowing leaves out every pair that can't be active together in a ticked context, but rule 2 has these reported whichever contexts are selected, and the ticket doesn't lift it. So they stay, and count as shown. That's a lot of rows if a key such as `ctrl+k` is bound and also starts many shortcuts.
-- With nothing ticked, should the Clashes tab still say "These are listed whichever contexts are selected."? It does, since the tab has to be as it was then, but that's now true only of the shortcuts that start longer ones.
+- Should a binding that's pasted after a comment in the prompt be refused? Two pastes of one line each still make one line, so if the first has a comment, the second joins it. That's in view in the prompt, and she may mean to paste into a comment, so it's accepted.
+- Should a change be printed if a signal comes while its effect is still being worked out? It isn't, since the screen hasn't accepted it yet.
 
 ## Rules that must always hold
 1. Two bindings are said to clash only if their conditions can be true together, and no such clash is missed.
@@ -16,10 +16,11 @@
 9. Putting an example in order never adds or drops a fact.
 10. With any changes tried, the winners, clashes, free keys and unmatched contexts are those that the files would give, if edited that way and loaded again.
 11. The Changes tab lists exactly what differs, and undoing every change, in any order, brings back every answer.
-12. What's printed is exactly the changes in force when I quit.
+12. What's printed is exactly the changes in force when I quit or a signal ends the program, however busy it is.
 13. No file is ever changed.
 14. A clash that can happen in a ticked context is always on the Clashes tab.
 15. Unticking every context brings back every row, in the same order.
+16. No binding that I paste is silently left out.
 
 ## Other rules
 - The program reads only its own format, which README.md gives. An application's own files have to be converted.
@@ -40,17 +41,21 @@
 - The mark is a space and a yellow `?`. A name that's too long is cut short before its mark, and one that wraps on a page has the mark on its first row too, beside the answer. A name may have a `?` of its own, which isn't yellow.
 - Every page has the warning, and every tab but Contexts.
 - With contexts ticked, the Clashes tab leaves out two bindings on the same keys unless one of those contexts can have both active. A shortcut that starts a longer one keeps its row and its word, and has no example if none of them can.
+- With nothing ticked, the line above the Clashes tab's list is `13 rows, for every situation.`, or `1 row, …`.
 - The narrowed tab's example is one in which the first binding runs, if any ticked context has one. A page's examples are from any context.
 - The Clashes tab's cursor keeps its position in the list, or goes to the last row if the list is now too short.
 - A search looks for each of its words in the command's name, in any case.
 - Up to eight nearby keys are offered. They change the last stroke, or else the first, and never swap a first stroke such as `ctrl+k` for one that types text, as a plain key of the number pad does.
+- The note about a pressed key names the whole sequence, and stays until the keyboard's cursor is moved or a modifier is changed. Home, End, Insert, Delete, Page Up, Page Down and the arrows get one too when they're asked about, since the number pad sends those with Num Lock off.
 - Changing tabs closes any open pages, and so does a change.
 - The program's name is in the first row only if there's room beside the tabs.
 - While a search is being typed, `e`, `d` and `b` are letters. Enter opens the binding, and they work from there.
 - Any edit of a line's text is a change, even to its comment or the spaces inside it. A typed line can't hold a line ending.
+- In a paste, a comment counts as text, and lines end as in a file. If a pasted line has a line ending before or after it, the cursor goes to the end of the prompt. The other prompts join a paste's lines with spaces.
 - Undoing a change brings back the file's line, even if the binding was edited several times, or edited and then removed.
 - The Changes tab shows after any line that's accepted, even one that leaves no change. Its cursor is on the change that was just made.
 - A gone row is shown as it was in the files. A removed binding has no word under Wins, so it isn't listed with those that change.
 - A possible slip is named as the Contexts tab names what's unmatched, and counts once however many of my lines have it. The lines that I edited or removed still count as the files'.
-- The changes are also printed if a signal ends the program. Apart from a tab, a character that could control the terminal is printed as U+FFFD.
+- After a signal, it restores the terminal, prints the changes and ends by that signal within five seconds. The key that it was working on, and any typed since, change nothing.
+- In the printed changes, apart from a tab, a character that could control the terminal is printed as U+FFFD.
 - It exits with 0 after `q`, 130 after Ctrl-C, 1 if the files or the terminal can't be used, and 2 for a wrong command line.
