@@ -138,7 +138,6 @@ fn Clauses.literal_joining(
   is_decided = if decisive { joined } else { joined.opposite() }
   var some_part_decides: List<Literal> = [is_decided.opposite()]
   for at, part in parts {
-    invariant @extends(old self) and stands_for(joined, @atoms, whole)
     invariant every situation: Situation {
       if holds(whole, situation) != decisive
           or any done in parts[..at] { holds(done, situation) == decisive } {

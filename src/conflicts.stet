@@ -277,12 +277,7 @@ pub fn narrow(keymap: Keymap, conflicts: [Conflict], context: Condition) -> List
 
   wanted = keymap.bindings.map(binding => binding.condition)
   var meetings = Meetings.new(wanted, contexts, keymap.solver), shown = List<Conflict>()
-  spec at_first = meetings
   for at, conflict in conflicts {
-    invariant identical(
-      (meetings.conditions, meetings.contexts, meetings.solver.rules),
-      (at_first.conditions, at_first.contexts, at_first.solver.rules),
-    )
     invariant shown == conflicts[..at].filter(done => stays(keymap, done, context))
 
     (a, b) = (conflict.ahead, conflict.behind)

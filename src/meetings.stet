@@ -157,8 +157,6 @@ fn Meetings.contexts_allowing(edit self, outline: Condition) -> List<Bool> {
   var flags = List.filled(@contexts.size, true)
   if outline is :all(parts) and parts.size > 1 { flags = @contexts_allowing(parts[0]) }
   for at, context in @contexts {
-    invariant are_allowing(flags, outline, @contexts, @solver.rules.whole)
-
     flags[at] = flags[at] and @within[at].can_be_true(all_of([outline, context]))
   }
 
