@@ -1,4 +1,4 @@
-// A Session runs the view with no terminal.
+// Each test of the screen starts a Sitting, presses keys in it and reads what it shows.
 import random
 import ./binding_files
 import ./edited_files { EditedFiles, Step }
@@ -12,7 +12,31 @@ const right = "\x1b[C"
 const page_down = "\x1b[6~"
 const escape = "\x1b"
 
-const bindings = """
+// The program as she works with it. The session stands in for the terminal.
+data Sitting { app: App, session: ui.Session }
+
+const smallest: (Int, Int) = (80, 24)
+
+fn with_keymap(keymap: Keymap, size: (Int, Int) = smallest) -> Sitting {
+  Sitting { app: App.new(keymap), session: ui.Session.new(size) }
+}
+
+fn with_file(text: Str, size: (Int, Int) = smallest) -> Sitting {
+  with_keymap(keymap_of(text), size)
+}
+
+const demo_files = embed "../demo/"
+
+fn demo_keymap(is_wanted: fn(Str) -> Bool) -> Keymap {
+  files = demo_files
+    .filter(file => is_wanted(file.0))
+    .map(file => file_lines.BindingFile { name: "demo/{file.0}", text: file.1.utf8_lossy() })
+  binding_files.parse(files) catch e { panic("{e.problems}") }
+}
+
+fn with_demo(size: (Int, Int) = smallest) -> Sitting { with_keymap(demo_keymap(_ => true), size) }
+
+const small_app = """
   context Table: selection == table and not dialog
   context Dialog: dialog
   ctrl+d -> edit.duplicate when selection
@@ -22,103 +46,125 @@ const bindings = """
   escape -> dialog.cancel when dialog
   """
 
-fn render(edit session: ui.Session, edit app: App) -> tui.Frame {
-  session.render((edit provider) => with ui.View = edit provider { show(edit app) })
+// Its screen is tall enough to show a whole page.
+fn with_small_app() -> Sitting { with_file(small_app, (80, 40)) }
+
+// Returns the screen after these keys, with one space between a row's words and no scroll bars.
+// With `uses_alt`, Esc and the key after it are read as Alt with that key.
+fn Sitting.press(edit self, keys: Str, uses_alt: Bool = false) -> Text {
+  @session.send_keys(keys, uses_alt)
+  rows = @frame().text().lines().map(row => row.words().filter(word => word is not "┃" | "│"))
+  rows.map(words => words.join(" ")).join("\n")
 }
 
-fn frame_after(keys: Str) -> tui.Frame {
-  var app = App.new(keymap_of(bindings)), session = ui.Session.new((80, 40))
-  session.send_keys(keys, uses_alt: false)
-  render(edit session, edit app)
+// Returns the screen as it's drawn, for a test of columns or styles.
+fn Sitting.frame(edit self) -> tui.Frame {
+  @session.render((edit provider) => with ui.View = edit provider { show(edit @app) })
 }
-
-// Returns the screen after these keys are typed, with one space between its words.
-fn screen_after(keys: Str) -> Text { frame_after(keys).text().words().list().join(" ") }
 
 test "the commands are listed in order, with whether each wins" {
-  expect screen_after("").contains(
-    "dialog.cancel escape dialog always edit.duplicate ctrl+d selection sometimes image.transform"
-  )
+  expect with_small_app().press("").contains("""
+    dialog.cancel escape dialog always
+    edit.duplicate ctrl+d selection sometimes
+    image.transform
+    """)
 }
 
 test "a search finds commands by all of its words, in any case" {
-  screen = screen_after("/ROW tab")
+  screen = with_small_app().press("/ROW tab")
   expect screen.contains("1 of 5") and screen.contains("table.delete_row")
-  expect ui.highlighted_text(frame_after("/table{down}")).contains("table.fill_down")
+
+  var she = with_small_app()
+  _ = she.press("/table{down}")
+  expect ui.highlighted_text(she.frame()).contains("table.fill_down")
 }
 
 test "q is a letter while searching, and Esc clears the search" {
-  expect screen_after("/q").contains("No command matches.")
-  expect screen_after("/q{escape}").contains("5 of 5")
+  expect with_small_app().press("/q").contains("No command matches.")
+  expect with_small_app().press("/q{escape}").contains("5 of 5")
 }
 
 test "Enter opens a binding, a link leads to its rival, and Esc goes back" {
-  to_rival = "/dup\r{down.repeat(5)}\r"
-  expect screen_after("/dup\r").contains("edit.duplicate on ctrl+d When selection")
-  expect screen_after(to_rival).contains("table.fill_down on ctrl+d When selection == table")
-  expect ui.highlighted_text(frame_after(to_rival + escape)).contains("hidden by table.fill_down")
-  expect screen_after(to_rival + escape + escape).contains("Search: dup")
+  var she = with_small_app()
+  expect she.press("/dup\r").contains("edit.duplicate on ctrl+d\nWhen selection")
+  expect she.press("{down.repeat(5)}\r")
+    .contains("table.fill_down on ctrl+d\nWhen selection == table")
+  _ = she.press(escape)
+  expect ui.highlighted_text(she.frame()).contains("hidden by table.fill_down")
+  expect she.press(escape).contains("Search: dup")
 }
 
 test "ticking contexts narrows the answers, and unticking them all widens them again" {
-  expect screen_after("4 1").contains("Selected contexts: Table")
-  expect screen_after("4 1")
-    .contains("dialog.cancel escape dialog inactive edit.duplicate ctrl+d selection never")
-  expect screen_after("4 {down} 1").contains("Selected contexts: Table, Dialog")
-  expect screen_after(each("4  1", "4 {down} x1")) == screen_after("")
+  screen = with_small_app().press("4 1")
+  expect screen.contains("Selected contexts: Table")
+  expect screen.contains(
+    "dialog.cancel escape dialog inactive\nedit.duplicate ctrl+d selection never"
+  )
+  expect with_small_app().press("4 {down} 1").contains("Selected contexts: Table, Dialog")
+  expect with_small_app().press(each("4  1", "4 {down} x1")) == with_small_app().press("")
 }
 
 test "a context can be typed, and is ticked at once" {
-  expect screen_after("4nselection == image\r").contains("[x] selection == image")
-  expect screen_after("4nselection == image\r1").contains("edit.duplicate ctrl+d selection always")
-  expect screen_after("4ndialog{escape}") == screen_after("4")
+  var she = with_small_app()
+  expect she.press("4nselection == image\r").contains("[x] selection == image")
+  expect she.press("1").contains("edit.duplicate ctrl+d selection always")
+  expect with_small_app().press("4ndialog{escape}") == with_small_app().press("4")
 }
 
 test "a typed context that's misspelled or impossible is refused" {
-  expect screen_after("4").contains("Facts: dialog, selection (image, table)")
-  expect screen_after("4ntable\r").contains("no file has the fact 'table'")
-  expect screen_after("4nselection == tabel\r")
-    .contains("no file gives selection the value 'tabel'")
-  expect screen_after("4ndialog and not dialog\r").contains("this context can never happen")
+  (typed, reason) = each(
+    ("table", "no file has the fact 'table'"),
+    ("selection == tabel", "no file gives selection the value 'tabel'"),
+    ("dialog and not dialog", "this context can never happen"),
+  )
+  var she = with_small_app()
+  expect she.press("4").contains("Facts: dialog, selection (image, table)")
+  expect she.press("n{typed}\r").contains(reason)
 }
 
 test "every clash and shared start is listed, if no tick rules one out" {
   (keys, facts) =
     each(("3", "selection is table"), ("4{down} 3", "selection is table, dialog is on"))
-  screen = screen_after(keys)
+  screen = with_small_app().press(keys)
   expect screen.contains("Clashes (2)")
   expect screen.contains("ctrl+d table.fill_down hides edit.duplicate")
   expect screen.contains("ctrl+t image.transform starts table.delete_row ctrl+t d r")
   expect screen.contains("for example {facts}, and all else is off")
-  expect screen_after("3{down}\r").contains("table.delete_row on ctrl+t d r When")
+  expect with_small_app().press("3{down}\r").contains("table.delete_row on ctrl+t d r\nWhen")
 }
 
 test "the keyboard marks the keys that are in use with the held modifiers" {
-  expect screen_after("2").contains("r t! y") and screen_after("2").contains("s d! f")
-  expect screen_after("2").contains("In use: 1 plain, 2 ctrl")
-  expect screen_after("2c").contains("esc• f1") and screen_after("2c").contains("r t y")
+  var she = with_small_app()
+  with_ctrl = she.press("2")
+  expect with_ctrl.contains("r t! y") and with_ctrl.contains("s d! f")
+  expect with_ctrl.contains("In use: 1 plain, 2 ctrl")
+
+  plain = she.press("c")
+  expect plain.contains("esc• f1") and plain.contains("r t y")
 }
 
 test "a key becomes free once the contexts that use it aren't selected" {
-  expect screen_after("2/escape\r").contains("A complete shortcut.")
-  expect screen_after("2/escape\r4 2").contains("esc f1")
-  expect screen_after("2/escape\r4 2").contains("Free in every selected context.")
-  expect screen_after("2/escape\r4 {down} 2")
-    .contains("Table free Dialog dialog.cancel when dialog")
+  var she = with_small_app()
+  expect she.press("2/escape\r").contains("A complete shortcut.")
+
+  in_table = she.press("4 2")
+  expect in_table.contains("esc f1") and in_table.contains("Free in every selected context.")
+  expect she.press("4{down} 2").contains("Table free\nDialog dialog.cancel when dialog")
 }
 
 test "Enter descends key by key, then opens the last, and Esc climbs back" {
-  expect screen_after("2nn\r").contains("ctrl+t d c ctrl")
-  expect screen_after("2nn\r").contains("a× s× d› f×")
-  expect screen_after("4 2nn\r\r").contains("e r• t")
-  expect screen_after("2nn\r\r\r")
-    .contains("On these keys, in any context ctrl+t d r › table.delete_row")
-  expect screen_after("2nn\r\r\r{escape.repeat(3)}") == screen_after("2nn")
+  var she = with_small_app()
+  at_first = she.press("2nn")
+  screen = she.press("\r")
+  expect screen.contains("ctrl+t d c ctrl") and screen.contains("a× s× d› f×")
+  expect she.press("\r\r").contains("On these keys, in any context\nctrl+t d r › table.delete_row")
+  expect she.press(escape.repeat(3)) == at_first
+  expect with_small_app().press("4 2nn\r\r").contains("e r• t")
 }
 
 test "typed keys that aren't keys are refused" {
-  expect screen_after("2/ctrl+tt\r").contains("'ctrl+tt' doesn't name a key")
-  expect screen_after("2/\r").contains("expected some keys")
+  expect with_small_app().press("2/ctrl+tt\r").contains("'ctrl+tt' doesn't name a key")
+  expect with_small_app().press("2/\r").contains("expected some keys")
 }
 
 test "no keys make it panic, at any size" (
@@ -127,28 +173,26 @@ test "no keys make it panic, at any size" (
   rows: u8,
   is_empty: Bool,
 ) {
-  var app = App.new(keymap_of(if is_empty { "" } else { bindings }))
-  var session = ui.Session.new((Int(columns / 2), Int(rows / 8)))
-  _ = render(edit session, edit app)
+  var she = with_file(if is_empty { "" } else { small_app }, (Int(columns / 2), Int(rows / 8)))
+  _ = she.frame()
   for choice in choices.first_items(40) {
-    events = session.active_events()
-    session.send_event(events[choice % events.size])
-    _ = render(edit session, edit app)
+    events = she.session.active_events()
+    she.session.send_event(events[choice % events.size])
+    _ = she.frame()
   }
 }
 
 test "pressing a shortcut itself shows what it does" {
-  expect screen_after("2\x04").contains("Table table.fill_down when selection == table")
-  expect screen_after("2\x14\r\x13").contains("ctrl+t ctrl+s c ctrl")
-  expect screen_after("2\x1a").contains("ctrl+z c ctrl")
-  expect screen_after("2\x1b[100;6u").contains("ctrl+shift+d c ctrl")
+  expect with_small_app().press("2\x04").contains("Table table.fill_down when selection == table")
+  expect with_small_app().press("2\x14\r\x13").contains("ctrl+t ctrl+s c ctrl")
+  expect with_small_app().press("2\x1a").contains("ctrl+z c ctrl")
+  expect with_small_app().press("2\x1b[100;6u").contains("ctrl+shift+d c ctrl")
 }
 
 test "q and Ctrl-C quit from every tab" {
-  var app = App.new(keymap_of(bindings)), session = ui.Session.new((80, 24))
-  session.send_keys("{each(1..=5)}{each("q", "\x03")}")
-  _ = render(edit session, edit app)
-  expect session.has_quit()
+  var she = with_file(small_app)
+  _ = she.press("{each(1..=5)}{each("q", "\x03")}")
+  expect she.session.has_quit()
 }
 
 table expected_mark(usage: Usage) -> Char {
@@ -161,18 +205,18 @@ table expected_mark(usage: Usage) -> Char {
 
 const rows_above_keyboard = 4
 
-fn mark_on(keycap: keyboard.Keycap, screen: Str, has_warning: Bool = false) -> Char {
+fn mark_on(keycap: keyboard.Keycap, frame: tui.Frame, has_warning: Bool = false) -> Char {
   top = rows_above_keyboard + if has_warning { 1 } else { 0 }
-  row = screen.lines()[top + keycap.row].char_list()
+  row = frame.text().lines()[top + keycap.row].char_list()
   row.get(keycap.column + 1 + keycap.label.size) else ' '
 }
 
 test "each key that's drawn shows its own mark, on the smallest screen" {
   bound = each(keyboard.keycaps)
-  var app = App.new(keymap_of("ctrl+{bound.label} -> a")), session = ui.Session.new((80, 24))
-  session.send_keys("2")
-  screen = render(edit session, edit app).text()
-  expect keyboard.keycaps.filter(keycap => mark_on(keycap, screen) != ' ') == [bound]
+  var she = with_file("ctrl+{bound.label} -> a")
+  _ = she.press("2")
+  frame = she.frame()
+  expect keyboard.keycaps.filter(keycap => mark_on(keycap, frame) != ' ') == [bound]
 }
 
 type Action =
@@ -194,11 +238,6 @@ fn every_value() -> When {
   when
 }
 
-fn screen_in(edit session: ui.Session, edit app: App, keys: Str) -> Text {
-  session.send_keys(keys, uses_alt: false)
-  render(edit session, edit app).text()
-}
-
 test "whatever she does, the screen answers for the contexts that are ticked" (
   sample: Sample,
   first: When,
@@ -209,12 +248,12 @@ test "whatever she does, the screen answers for the contexts that are ticked" (
   lines = application.bindings()
   var contexts = application.possible([first, every_value()]), ticked = Set<Size>()
   if not contexts.has(every_value()) { return }
-  var app = App.new(application.load(contexts)), session = ui.Session.new((160, 48))
+  var she = with_keymap(application.load(contexts), (160, 48))
   var keys = start, typed = List<Text>()
-  _ = screen_in(edit session, edit app, "2/{keys.text()}\r")
+  _ = she.press("2/{keys.text()}\r")
 
   for action in actions {
-    _ = screen_in(edit session, edit app, match action {
+    _ = she.press(match action {
       :tick(row) => {
         at = row % contexts.size
         if ticked.has(at) { _ = ticked.swap_remove(at) } else { ticked.add(at) }
@@ -246,17 +285,16 @@ test "whatever she does, the screen answers for the contexts that are ticked" (
     }
 
     mark = model.mark(lines, keys, worlds)
-    board = screen_in(edit session, edit app, "2")
+    board = she.press("2")
     keycap = keyboard.keycaps.first_where(
       it => keys.text().ends_with(it.key) and it.key is "j" | "/" | "escape"
     ) else panic("it isn't drawn")
     has_warning = ticked.any(at => not application.unmatched_in(contexts[at]).is_empty())
     expect board.contains(warning_words) == has_warning
-    expect mark_on(keycap, board, has_warning) == expected_mark(mark)
+    expect mark_on(keycap, she.frame(), has_warning) == expected_mark(mark)
     expect board.contains("Free in every selected context.") == (mark == :free)
 
-    rows =
-      screen_in(edit session, edit app, "1").lines().map(row => row.words().map(word => "{word}"))
+    rows = she.press("1").lines().map(row => row.words().map(word => "{word}"))
     for id in 0..lines.size {
       expect rows.first_where(row => row.has("command{id}"))?.last()
         == model.standing(lines, id, worlds)
@@ -264,10 +302,15 @@ test "whatever she does, the screen answers for the contexts that are ticked" (
   }
 }
 
+fn with_room_for_clashes(keymap: Keymap) -> Sitting {
+  var she = with_keymap(keymap)
+  she.session.resize((160, she.app.conflicts.size + 20))
+  she
+}
+
 test "the Clashes tab has a row for each conflict, which says if it's a clash" (sample: Sample) {
-  var app = App.new(sample.application().load())
-  var session = ui.Session.new((160, app.conflicts.size + 20))
-  rows = screen_in(edit session, edit app, "3")
+  var she = with_room_for_clashes(sample.application().load())
+  rows = she.press("3")
     .lines()
     .map(
       row => row.words()
@@ -275,27 +318,26 @@ test "the Clashes tab has a row for each conflict, which says if it's a clash" (
         .join(" ")
     )
     .filter(row => row.words().count() == 3)
-  expect rows.first_items(app.conflicts.size) == app.conflicts.map(
+  expect rows.first_items(she.app.conflicts.size) == she.app.conflicts.map(
     it => "command{it.ahead} {if it.is_clash { "hides" } else { "starts" }} command{it.behind}"
   )
 }
 
 test "a sequence that's offered isn't cut in two, so that its start looks free" {
-  var app = App.new(keymap_of("ctrl+shift+k ctrl+shift+b -> a")), session = ui.Session.new((80, 24))
-  rows = screen_in(edit session, edit app, "\r").lines().map(row => "{row.trim()}")
+  rows = with_file("ctrl+shift+k ctrl+shift+b -> a").press("\r").lines()
   expect rows.first_where(row => row.ends_with("ctrl+shift+k")) is none
   expect rows.any(row => row.contains("ctrl+shift+k shift+b"))
 }
 
 test "each row of offers has only whole ones" (keys: Sequence, extra_columns: u8) {
-  var app = App.new(keymap_of("{keys.text()} -> a"))
-  var session = ui.Session.new((80 + Int(extra_columns), 40))
-  screen = screen_in(edit session, edit app, "\r")
+  var she = with_file("{keys.text()} -> a", (80 + Int(extra_columns), 40))
+  screen = she.press("\r")
   below = screen.cut_text("free in every selected context").1 else panic("there are no offers")
   shown = below.cut_text("─").0
     .lines()
     .flat_map(row => row.split_text("·").list())
     .map(part => "{part.trim()}")
+  app = she.app
   expect shown.filter(part => part != "")
     == free_keys.free_near(app.keymap, app.keymap.bindings[0].keys, app.selected_contexts(), 8)
       .map(offer => strokes.spell(offer))
@@ -303,15 +345,15 @@ test "each row of offers has only whole ones" (keys: Sequence, extra_columns: u8
 
 // Opens a page on the smallest screen, and returns the words that moving down it never shows.
 fn words_never_shown(text: Str, keys: Str) -> List<Text> {
-  var app = App.new(keymap_of(text)), session = ui.Session.new((80, 24))
-  var shown = screen_in(edit session, edit app, keys)
+  var she = with_file(text)
+  var shown = she.press(keys)
   loop {
-    row = app.trail[0].row
-    shown.add(screen_in(edit session, edit app, down))
-    if app.trail[0].row == row { break }
+    row = she.app.trail[0].row
+    shown.add(she.press(down))
+    if she.app.trail[0].row == row { break }
   }
 
-  app.trail[0].page.entries
+  she.app.trail[0].page.entries
     .flat_map(entry => entry.lines)
     .flat_map(line => line.text.words().map(word => "{word}"))
     .filter(word => not shown.contains(word))
@@ -335,41 +377,21 @@ test "moving down a page shows all of it, whichever part is long" (
   expect words_never_shown(text, if is_key_page { "2 " } else { "\r" }) == []
 }
 
-// Returns the smallest screen after these keys are typed, with one space between a row's words.
-fn small_screen(text: Str, keys: Str) -> Text {
-  var app = App.new(keymap_of(text)), session = ui.Session.new((80, 24))
-  tidied(screen_in(edit session, edit app, keys))
-}
-
-// Drops the scroll bars too.
-fn tidied(screen: Str) -> Text {
-  screen.lines().map(row => row.words().filter(word => word is not "┃" | "│").join(" ")).join("\n")
-}
-
-const demo_files = embed "../demo/"
-
-fn demo_app(is_wanted: fn(Str) -> Bool) -> App {
-  files = demo_files
-    .filter(file => is_wanted(file.0))
-    .map(file => file_lines.BindingFile { name: "demo/{file.0}", text: file.1.utf8_lossy() })
-  App.new(binding_files.parse(files) catch e { panic("{e.problems}") })
-}
-
-fn marked_rows(edit app: App) -> List<Text> {
-  var session = ui.Session.new((80, 24))
-  tidied(screen_in(edit session, edit app, "4")).lines().filter_map(row => {
+fn marked_rows(screen: Str) -> List<Text> {
+  screen.lines().filter_map(row => {
     (name, rest) = row.cut_text(" ?")
     rest.map(_ => "{name}")
   })
 }
 
 test "the demo's contexts are unmatched only while a team's file is left out" {
-  var alone = demo_app(name => name == "app.keys"), whole = demo_app(_ => true)
-  expect marked_rows(edit alone) == ["[ ] Table selected", "[ ] Image selected"]
-  expect alone.keymap.contexts.map(
-    it => condition_text.list_terms(alone.keymap.unmatched_terms(it), alone.keymap.names)
-  ) == ["", "selection == table", "selection == image", "", ""]
-  expect marked_rows(edit whole) == [] and whole.conflicts.size == 13
+  alone = demo_keymap(name => name == "app.keys")
+  expect marked_rows(with_keymap(alone).press("4")) == ["[ ] Table selected", "[ ] Image selected"]
+  expect alone.contexts.map(it => condition_text.list_terms(alone.unmatched_terms(it), alone.names))
+    == ["", "selection == table", "selection == image", "", ""]
+
+  var whole = with_demo()
+  expect marked_rows(whole.press("4")) == [] and whole.app.conflicts.size == 13
 }
 
 const ctrl_d = "\x04"
@@ -381,13 +403,13 @@ const misspelled = """
   """
 
 test "a misspelled context has a mark on the Contexts tab, and once it's ticked, above it" {
-  expect small_screen(misspelled, "4").contains("[ ] Table ? selection == tabel")
-  expect small_screen(misspelled, "4 ").contains("Selected contexts: Table ?\n")
+  expect with_file(misspelled).press("4").contains("[ ] Table ? selection == tabel")
+  expect with_file(misspelled).press("4 ").contains("Selected contexts: Table ?\n")
 }
 
 test "a name that's cut short keeps its mark" {
   name = "{each("n", "表").repeat(each(1..=64))}"
-  screen = small_screen("context {name}: typo\ncontext Next: a\nf1 -> a when a", "4 {down} ")
+  screen = with_file("context {name}: typo\ncontext Next: a\nf1 -> a when a").press("4 {down} ")
   expect screen.lines()[1].count("?") == 1 and screen.contains(" ? typo\n[x] Next a\n")
 }
 
@@ -400,7 +422,7 @@ const two_slips = """
   """
 
 test "only bindings and rules can match a context's facts and comparisons" {
-  expect small_screen(two_slips, "4ndialog == open\r").contains("""
+  expect with_file(two_slips).press("4ndialog == open\r").contains("""
     [ ] A dialog
     [ ] B dialog == find
     [ ] C ? not dailog
@@ -410,24 +432,24 @@ test "only bindings and rules can match a context's facts and comparisons" {
 }
 
 test "a key that's free in a misspelled context has the mark, or the warning too if it's ticked" {
-  unticked = small_screen(misspelled, "2{ctrl_d}")
+  unticked = with_file(misspelled).press("2{ctrl_d}")
   expect unticked.contains("A complete shortcut.") and unticked.contains("\nTable ? free\n")
   expect not unticked.contains(warning_words)
 
-  ticked = small_screen(misspelled, "4 2{ctrl_d}")
+  ticked = with_file(misspelled).press("4 2{ctrl_d}")
   expect ticked.contains("Free in every selected context.") and ticked.contains(warning_words)
 }
 
 test "once the context is corrected, there's no mark or warning" {
   corrected = misspelled.replace("tabel", "table")
-  screen = small_screen(corrected, each("4 ", "4 1", "4 1\r", "4 2{ctrl_d} "))
+  screen = with_file(corrected).press(each("4 ", "4 1", "4 1\r", "4 2{ctrl_d} "))
   expect not screen.contains("?") and not screen.contains("unmatched")
-  expect small_screen(corrected, "4 2{ctrl_d}").contains("\nTable table.fill_down when")
+  expect with_file(corrected).press("4 2{ctrl_d}").contains("\nTable table.fill_down when")
 }
 
 // Checks each row that begins with a context's name, and that no other row calls a key free.
 fn expect_marks(screen: Str, is_unmatched: [Bool]) {
-  for row in tidied(screen).lines() {
+  for row in screen.lines() {
     words = row.trim_prefix("[ ]").trim_prefix("[x]").words().list()
     if words.first()?.strip_prefix("C")?.to_int() is some(at) {
       expect words.has("?") == is_unmatched[at]
@@ -451,15 +473,14 @@ test "just the unmatched contexts have a mark, and just their ticks bring the wa
   needs_warning = possible.any(it => it.1 and not application.unmatched_in(it.0).is_empty())
 
   suffix = " word".repeat(extra_words % 16)
-  var app = App.new(application.load(possible.map(choice => choice.0), suffix))
-  var session = ui.Session.new((80, 24))
+  var she = with_keymap(application.load(possible.map(choice => choice.0), suffix))
   ticks = possible.map(choice => if choice.1 { " {down}" } else { down }).join("")
-  expect_marks(screen_in(edit session, edit app, "4{ticks}"), is_unmatched)
+  expect_marks(she.press("4{ticks}"), is_unmatched)
 
   // Each of the first three tabs, and each way to open a page.
   for opening in ["1", "1\r", "2/{keys.text()}\r", "2 ", "3", "3\r"] {
     for typed in [opening, page_down, page_down] {
-      screen = screen_in(edit session, edit app, typed)
+      screen = she.press(typed)
       expect_marks(screen, is_unmatched)
       expect screen.contains(warning_words) == needs_warning
     }
@@ -474,33 +495,39 @@ test "the warning shows however many contexts are ticked, and goes with the unma
   text = "{contexts.join("\n")}\nf1 -> help when dialog"
   tick_all = "4{" {down}".repeat(40)}"
   opening = each("1", "1\r", "1\r{page_down.repeat(9)}", "2", "2/", "2 ")
-  expect small_screen(text, tick_all + opening).contains(warning_words)
-  expect small_screen(text, tick_all).contains("… ? dailog\n")
-  expect not small_screen(text, "{tick_all} {opening}").contains("unmatched")
+  expect with_file(text).press(tick_all + opening).contains(warning_words)
+  expect with_file(text).press(tick_all).contains("… ? dailog\n")
+  expect not with_file(text).press("{tick_all} {opening}").contains("unmatched")
 }
 
 test "on a page, the mark follows the whole name, and is on the answer's row too" {
-  expect small_screen(misspelled, "4nselection == tabel\r2")
+  expect with_file(misspelled)
+    .press("4nselection == tabel\r2")
     .contains("\nselection == tabel ? free\n")
-  expect small_screen("context A table in the side panel: typo", "2")
+  expect with_file("context A table in the side panel: typo")
+    .press("2")
     .contains("\nA table in the ? free\nside panel ?\n")
 }
 
 test "an answer that's shown in pieces keeps its mark" {
   condition = List.filled_by(60, n => "panel{n}.open").join(" or ")
-  screen = small_screen("context Slip: typo\nctrl+a -> a when {condition}", "2 {down.repeat(6)}")
+  screen = with_file("context Slip: typo\nctrl+a -> a when {condition}").press("2 {down.repeat(6)}")
   expect screen.contains("\nSlip ? › a when panel0.open") and screen.count("?") == 1
 }
 
 test "the Contexts tab says what's unmatched in the context under the cursor, and where" {
-  expect small_screen(misspelled, "4")
+  expect with_file(misspelled)
+    .press("4")
     .contains("\nUnmatched at a.keys:1. No binding or rule has: selection == tabel\nFacts: ")
-  expect not small_screen(two_slips, each("4", "4{down}")).contains("Unmatched")
-  expect small_screen(two_slips, "4{down.repeat(2)}")
+  expect not with_file(two_slips).press(each("4", "4{down}")).contains("Unmatched")
+  expect with_file(two_slips)
+    .press("4{down.repeat(2)}")
     .contains("\nUnmatched at a.keys:4. No binding or rule has: dailog\n")
-  expect small_screen(two_slips, "4{down.repeat(3)}")
+  expect with_file(two_slips)
+    .press("4{down.repeat(3)}")
     .contains("\nUnmatched at a.keys:5. No binding or rule has: dailog, dialog == open\n")
-  expect small_screen(two_slips, "4ndialog == open\r")
+  expect with_file(two_slips)
+    .press("4ndialog == open\r")
     .contains("\nUnmatched. No binding or rule has: dialog == open\n")
 }
 
@@ -510,13 +537,10 @@ test "what's named is what the model finds unmatched, in a file's context or a t
 ) {
   application = sample.application()
   if application.possible([context]).is_empty() { return }
-  var app = App.new(application.load([context, every_value()])), session = ui.Session.new((200, 24))
+  var she = with_keymap(application.load([context, every_value()]), (200, 24))
   terms = application.unmatched_in(context).join(", ")
   for (keys, place) in [("4", " at contexts.keys:1"), ("n{context.text()}\r", "")] {
-    details = tidied(screen_in(edit session, edit app, keys))
-      .lines()
-      .filter(row => row.starts_with("Unmatched"))
-      .join("")
+    details = she.press(keys).lines().filter(row => row.starts_with("Unmatched")).join("")
     expect details
       == if terms.is_empty() { "" } else { "Unmatched{place}. No binding or rule has: {terms}" }
   }
@@ -524,21 +548,20 @@ test "what's named is what the model finds unmatched, in a file's context or a t
 
 test "each unmatched fact can be brought into view, however many there are" {
   facts = List.filled_by(each(1, 50, 200), n => "panel{n}.open")
-  var app = App.new(keymap_of("context Many: {facts.join(" or ")}\ncontext Next: a"))
-  var session = ui.Session.new((80, 24)), shown = ""
+  var she = with_file("context Many: {facts.join(" or ")}\ncontext Next: a"), shown = ""
   for keys in ["4"] + List.filled(40, "{right}") {
-    screen = screen_in(edit session, edit app, keys)
+    screen = she.press(keys)
     expect screen.contains("Many ?") and screen.contains("q quit")
     shown.add(screen.split_text("─\n").list()[2].cut_text("Facts:").0)
   }
 
   expect facts.filter(fact => not shown.contains(fact)) == []
-  expect screen_in(edit session, edit app, down).contains("Unmatched at a.keys:2.")
+  expect she.press(down).contains("Unmatched at a.keys:2.")
 }
 
 test "a typed context can't have a name that stands for every situation, whether or not it's a fact" {
   name = each("Anywhere", "all")
-  screen = small_screen(each("f1 -> a", "f1 -> a when {name}"), "4n {name} \r")
+  screen = with_file(each("f1 -> a", "f1 -> a when {name}")).press("4n {name} \r")
   expect screen.contains("'{name}' can't name a context, since it stands for every")
   expect not screen.contains("[x]")
 }
@@ -550,7 +573,7 @@ fn can_be_named(name: Str) -> Bool {
 }
 
 test "the names that are refused are just those that the screen has for every situation" {
-  rows = small_screen("", "2").lines().map(row => "{row}")
+  rows = with_file("").press("2").lines().map(row => "{row}")
   ticked = rows[1].trim_prefix("Selected contexts: ")
   label = rows.first_where(row => row.ends_with(" free"))?.trim_suffix(" free") else panic("no row")
   for name in [ticked, label] {
@@ -563,25 +586,16 @@ test "the names that are refused are just those that the screen has for every si
 test "an example begins with the facts that the clash depends on, and still has the rest" {
   rules = List.filled_by(12, n => "always app{n}.mode == a or app{n}.mode == b\n").join("")
   text = "{rules}ctrl+d -> x when selection == table\nctrl+d -> y when selection and zoomed"
-  expect small_screen(text, "3")
+  expect with_file(text)
+    .press("3")
     .contains("for example selection is table, zoomed is on, app0.mode is")
 
-  page = small_screen(text, "\r").words().list().join(" ")
+  page = with_file(text).press("\r").words().list().join(" ")
   expect page.contains("for example selection is table, zoomed is on, app0.mode is")
   for n in 0..12 { expect page.contains(", app{n}.mode is ") }
 }
 
 const clear_line = "\x15"
-
-// The program on the smallest screen, as she works with it.
-data Sitting { app: App, session: ui.Session = ui.Session.new((80, 24)) }
-
-fn with_demo() -> Sitting { Sitting { app: demo_app(_ => true) } }
-
-fn with_file(text: Str) -> Sitting { Sitting { app: App.new(keymap_of(text)) } }
-
-// Returns the screen, with one space between a row's words.
-fn Sitting.press(edit self, keys: Str) -> Text { tidied(screen_in(edit @session, edit @app, keys)) }
 
 // Returns the keys that open a command's page.
 fn page_of(command: Str) -> Text { "1{escape}/{command}\r" }
@@ -589,7 +603,7 @@ fn page_of(command: Str) -> Text { "1{escape}/{command}\r" }
 fn rewriting(command: Str, line: Str) -> Text { "{page_of(command)}e{clear_line}{line}\r" }
 
 test "with no changes, the Changes tab says how to make one" {
-  screen = small_screen(bindings, "5u\r")
+  screen = with_file(small_app).press("5u\r")
   expect screen.starts_with("1 Commands 2 Keys 3 Clashes (2) 4 Contexts 5 Changes (0)\n")
   expect screen.contains("e edits it and d removes it") and screen.contains("b adds one")
 }
@@ -612,17 +626,17 @@ test "a new line starts with the current keys, except on the Commands tab" {
     ("2{ctrl_d} b", "ctrl+d -> "),
     ("\r{down}\rb", "escape -> "),
   )
-  var she = with_file(bindings)
+  var she = with_file(small_app)
   expect she.press(keys).contains("New binding") and she.app.prompt?.text == start
 }
 
 test "the keys that make a change are listed where they work, and are letters in a search" {
-  expect small_screen(bindings, "").ends_with("e edit d remove b add q quit")
-  expect small_screen(bindings, "\r").ends_with("e edit d remove q quit")
-  expect small_screen(bindings, "2").contains("m cmd b add\n")
-  expect small_screen(bindings, "2 ").ends_with("b add q quit")
-  expect small_screen(bindings, "/edb").contains("Search: edb")
-  expect small_screen("", "ed") == small_screen("", "")
+  expect with_file(small_app).press("").ends_with("e edit d remove b add q quit")
+  expect with_file(small_app).press("\r").ends_with("e edit d remove q quit")
+  expect with_file(small_app).press("2").contains("m cmd b add\n")
+  expect with_file(small_app).press("2 ").ends_with("b add q quit")
+  expect with_file(small_app).press("/edb").contains("Search: edb")
+  expect with_file("").press("ed") == with_file("").press("")
 }
 
 test "a line that isn't one binding is refused with a reason, and stays to be corrected" {
@@ -843,12 +857,8 @@ fn Sitting.answers(edit self) -> List<Text> {
   })
 }
 
-// Starts on a screen that's tall enough for the marks of changes to push nothing off it.
-fn sitting_at(files: EditedFiles, keys: Str) -> Sitting {
-  var she = Sitting { app: App.new(files.load()), session: ui.Session.new((160, 120)) }
-  _ = she.press(keys)
-  she
-}
+// This is tall enough for the marks of changes to push nothing off it.
+const roomy: (Int, Int) = (160, 120)
 
 test "every tab answers as the edited files would, and undoing it all brings back every answer" (
   sample: Sample,
@@ -859,7 +869,8 @@ test "every tab answers as the edited files would, and undoing it all brings bac
   set_time_limit(120s)
   var files = EditedFiles.new(sample.application(), [context]), rng = random.new(seed)
   opening = "{if seed % 2 == 0 { "4 " } else { "" }}2/{start.text()}\r"
-  var she = sitting_at(files, opening)
+  var she = with_keymap(files.load(), roomy)
+  _ = she.press(opening)
   at_first = she.answers()
 
   for _ in 0..5 {
@@ -871,7 +882,8 @@ test "every tab answers as the edited files would, and undoing it all brings bac
       == changed.map(it => (it.source, it.before?.text, it.after?.text))
   }
 
-  var restarted = sitting_at(files, opening)
+  var restarted = with_keymap(files.load(), roomy)
+  _ = restarted.press(opening)
   expect she.answers() == restarted.answers()
 
   while rng.choice(files.positions_where(place => place.is_changed())) is some(at) {
@@ -884,7 +896,7 @@ test "every tab answers as the edited files would, and undoing it all brings bac
 
 test "a long reason doesn't cover the count of changes or the warning" {
   line = "f1 -> a when a b{" word".repeat(400)}"
-  screen = small_screen(misspelled, "4 1b{pasted(line)}\r")
+  screen = with_file(misspelled).press("4 1b{pasted(line)}\r")
   expect screen.contains("expected 'and' or 'or' before 'b word")
   expect screen.contains("5 Changes (0)") and screen.contains(warning_words)
 }
@@ -938,7 +950,7 @@ test "the cursor stays in the narrowed list, and a page still has the clashes th
 }
 
 test "a row is left out unless one context has both of its bindings" {
-  screen = small_screen(three_clashes, "{ticking(0)}ndialog and not selection\r3")
+  screen = with_file(three_clashes).press("{ticking(0)}ndialog and not selection\r3")
   expect clash_rows(screen) == [fill_down_row] and screen.contains("1 of 3 rows")
 }
 
@@ -951,7 +963,7 @@ test "a slip that empties the list has the warning, and isn't taken for no clash
 }
 
 test "with no rows at all, a tick doesn't change what the tab says" {
-  screen = small_screen(misspelled, "4 3")
+  screen = with_file(misspelled).press("4 3")
   expect screen.contains("No bindings clash") and screen.contains(warning_words)
 }
 
@@ -977,7 +989,7 @@ const shared_starts = """
   """
 
 test "a shortcut that starts a longer one keeps its row and its word, whatever is ticked" {
-  screen = small_screen(shared_starts, "4 3")
+  screen = with_file(shared_starts).press("4 3")
   expect clash_rows(screen) == ["f1 short hides meets f1 x", "f1 short starts apart f1 y"]
   expect screen.contains("2 of 3 rows")
 }
@@ -997,8 +1009,7 @@ test "the Clashes tab has the rows that the model keeps for the ticks, in the or
   set_time_limit(120s)
   application = sample.application()
   possible = choices.filter(choice => not application.possible([choice.0]).is_empty())
-  app = App.new(application.load(possible.map(choice => choice.0)))
-  var she = Sitting { session: ui.Session.new((160, app.conflicts.size + 20)), app }
+  var she = with_room_for_clashes(application.load(possible.map(choice => choice.0)))
   at_first = she.press("3")
   every_row = clash_rows(at_first)
 
@@ -1037,8 +1048,8 @@ test "the example is a situation in a ticked context, but a page's is from anywh
 
 test "a third binding that hides both in the ticked contexts isn't said to do so everywhere" {
   text = "context Dialog: dialog\nf1 -> a\nf1 -> b\nf1 -> c when dialog"
-  expect below_the_list(small_screen(text, "3")).contains("There b runs")
-  expect below_the_list(small_screen(text, "4 3")).contains(
+  expect below_the_list(with_file(text).press("3")).contains("There b runs")
+  expect below_the_list(with_file(text).press("4 3")).contains(
     "dialog is on, and all else is off Wherever they meet in the selected contexts, a third binding hides both."
   )
 }
@@ -1065,14 +1076,13 @@ test "where one of forty editors is always unsaved, the binding behind them all 
   unsaved = List.filled_by(40, t => "(e{t}.focus and e{t}.dirty)").join(" or ")
   saves = List.filled_by(40, t => "e{t}.save when e{t}.focus and e{t}.dirty")
   lines = "ctrl+s -> file.save\nctrl+s -> {saves.join("\nctrl+s -> ")}"
-  app = App.new(keymap_of("context Unsaved: {unsaved}\n{lines}"))
-  var she = Sitting { app, session: ui.Session.new((80, 120)) }
+  var she = with_file("context Unsaved: {unsaved}\n{lines}", (80, 120))
   winners = saves.reversed().join("\nor else ")
   expect she.press("2\x13")
     .contains("Anywhere {winners}\nor else file.save\nUnsaved {winners}\nOn these keys")
   expect she.press("1/file").contains("file.save ctrl+s sometimes")
   expect she.press("\r4 1").contains("file.save ctrl+s never")
-  expect small_screen("always {unsaved}\n{lines}", "/file").contains("file.save ctrl+s never")
+  expect with_file("always {unsaved}\n{lines}").press("/file").contains("file.save ctrl+s never")
 }
 
 test "a pressed key that could be one of the number pad's, or Ctrl-/, has that one named" {
@@ -1177,9 +1187,9 @@ test "a paste puts just its one line of text at the cursor, or else is refused" 
 
 test "the other prompts take a paste's lines as one" {
   paste = pasting("dialog and\nselection")
-  expect screen_after("4n{paste}\r").contains("Selected contexts: dialog and selection ")
-  expect screen_after("2/{pasting("ctrl+t\nd")}\r").contains("ctrl+t d c ctrl")
-  expect screen_after("/{pasting("table\nrow")}").contains("1 of 5")
+  expect with_small_app().press("4n{paste}\r").contains("Selected contexts: dialog and selection\n")
+  expect with_small_app().press("2/{pasting("ctrl+t\nd")}\r").contains("ctrl+t d c ctrl")
+  expect with_small_app().press("/{pasting("table\nrow")}").contains("1 of 5")
 }
 
 table EditingKey | text: Str {
@@ -1212,8 +1222,7 @@ type EditingKeys = List<EditingKey> where it.size <= 12
 
 fn prompt_after(keys: Str) -> Text? {
   var she = with_file("f1 -> x // x x")
-  she.session.send_keys("e{keys}")
-  _ = render(edit she.session, edit she.app)
+  _ = she.press("e{keys}", uses_alt: true)
   she.app.prompt?.text
 }
 
@@ -1233,5 +1242,5 @@ test "with nothing ticked, the Clashes tab says that its rows are for every situ
   var she = with_demo()
   expect she.press("3").contains("\n13 rows, for every situation.\n")
   expect she.press("{ticking(1)}3").contains("\n10 of 13 rows, for the selected contexts.\n")
-  expect small_screen("f1 -> a\nf1 -> b", "3").contains("\n1 row, for every situation.\n")
+  expect with_file("f1 -> a\nf1 -> b").press("3").contains("\n1 row, for every situation.\n")
 }
