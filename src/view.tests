@@ -6,11 +6,38 @@ import ./file_lines
 import ./model { Fact, Sequence, Value, When, keymap_of }
 import ./samples { Sample }
 
+// What a terminal sends for each key. Enter is "\r".
 const up = "\x1b[A"
 const down = "\x1b[B"
 const right = "\x1b[C"
+const left = "\x1b[D"
+const home = "\x1b[H"
+const end = "\x1b[F"
 const page_down = "\x1b[6~"
 const escape = "\x1b"
+const backspace = "\x7f"
+const delete = "\x1b[3~"
+const f5 = "\x1b[15~"
+const ctrl_left = "\x1b[1;5D"
+const clear_line = ctrl('u')
+const ctrl_pad_0 = kitty(57399, held: 133)
+const ctrl_pad_add = kitty(57413, held: 133)
+
+fn ctrl(key: u8) -> Text { "{Char(key & 0x1f)}" }
+
+fn alt(key: Str) -> Text { "{escape}{key}" }
+
+// In kitty's protocol, `held` is 1, plus 1 for Shift, 2 for Alt, 4 for Ctrl, 8 for Cmd and 128 for
+// Num Lock.
+fn kitty(code: Int, held: Int) -> Text { "\x1b[{code};{held}u" }
+
+fn pasting(text: Str) -> Text { "\x1b[200~{text}\x1b[201~" }
+
+// Returns the keys that tick or untick the context at this position.
+fn ticking(at: Size) -> Text { "4{home}{down.repeat(at)} " }
+
+// Returns the keys that open a command's page.
+fn page_of(command: Str) -> Text { "1{escape}/{command}\r" }
 
 // The program as she works with it. The session stands in for the terminal.
 data Sitting { app: App, session: ui.Session }
@@ -183,15 +210,17 @@ test "no keys make it panic, at any size" (
 }
 
 test "pressing a shortcut itself shows what it does" {
-  expect with_small_app().press("2\x04").contains("Table table.fill_down when selection == table")
-  expect with_small_app().press("2\x14\r\x13").contains("ctrl+t ctrl+s c ctrl")
-  expect with_small_app().press("2\x1a").contains("ctrl+z c ctrl")
-  expect with_small_app().press("2\x1b[100;6u").contains("ctrl+shift+d c ctrl")
+  expect with_small_app()
+    .press("2{ctrl('d')}")
+    .contains("Table table.fill_down when selection == table")
+  expect with_small_app().press("2{ctrl('t')}\r{ctrl('s')}").contains("ctrl+t ctrl+s c ctrl")
+  expect with_small_app().press("2{ctrl('z')}").contains("ctrl+z c ctrl")
+  expect with_small_app().press("2{kitty(100, held: 6)}").contains("ctrl+shift+d c ctrl")
 }
 
 test "q and Ctrl-C quit from every tab" {
   var she = with_file(small_app)
-  _ = she.press("{each(1..=5)}{each("q", "\x03")}")
+  _ = she.press("{each(1..=5)}{each("q", ctrl('c'))}")
   expect she.session.has_quit()
 }
 
@@ -394,7 +423,6 @@ test "the demo's contexts are unmatched only while a team's file is left out" {
   expect marked_rows(whole.press("4")) == [] and whole.app.conflicts.size == 13
 }
 
-const ctrl_d = "\x04"
 const warning_words = "is unmatched: taken keys may look free. See the Contexts tab."
 
 const misspelled = """
@@ -432,19 +460,19 @@ test "only bindings and rules can match a context's facts and comparisons" {
 }
 
 test "a key that's free in a misspelled context has the mark, or the warning too if it's ticked" {
-  unticked = with_file(misspelled).press("2{ctrl_d}")
+  unticked = with_file(misspelled).press("2{ctrl('d')}")
   expect unticked.contains("A complete shortcut.") and unticked.contains("\nTable ? free\n")
   expect not unticked.contains(warning_words)
 
-  ticked = with_file(misspelled).press("4 2{ctrl_d}")
+  ticked = with_file(misspelled).press("4 2{ctrl('d')}")
   expect ticked.contains("Free in every selected context.") and ticked.contains(warning_words)
 }
 
 test "once the context is corrected, there's no mark or warning" {
   corrected = misspelled.replace("tabel", "table")
-  screen = with_file(corrected).press(each("4 ", "4 1", "4 1\r", "4 2{ctrl_d} "))
+  screen = with_file(corrected).press(each("4 ", "4 1", "4 1\r", "4 2{ctrl('d')} "))
   expect not screen.contains("?") and not screen.contains("unmatched")
-  expect with_file(corrected).press("4 2{ctrl_d}").contains("\nTable table.fill_down when")
+  expect with_file(corrected).press("4 2{ctrl('d')}").contains("\nTable table.fill_down when")
 }
 
 // Checks each row that begins with a context's name, and that no other row calls a key free.
@@ -595,11 +623,6 @@ test "an example begins with the facts that the clash depends on, and still has 
   for n in 0..12 { expect page.contains(", app{n}.mode is ") }
 }
 
-const clear_line = "\x15"
-
-// Returns the keys that open a command's page.
-fn page_of(command: Str) -> Text { "1{escape}/{command}\r" }
-
 fn rewriting(command: Str, line: Str) -> Text { "{page_of(command)}e{clear_line}{line}\r" }
 
 test "with no changes, the Changes tab says how to make one" {
@@ -623,7 +646,7 @@ test "a new line starts with the current keys, except on the Commands tab" {
     ("b", ""),
     ("/none\rb", ""),
     ("2/ctrl+t #\rb", "ctrl+t shift+3 -> "),
-    ("2{ctrl_d} b", "ctrl+d -> "),
+    ("2{ctrl('d')} b", "ctrl+d -> "),
     ("\r{down}\rb", "escape -> "),
   )
   var she = with_file(small_app)
@@ -680,9 +703,6 @@ test "a cursor on the last row of a list stays in it when that row goes" {
   expect she.press("1d1d1d1").contains("Changes (3)")
 }
 
-const home = "\x1b[H"
-const tick_table = "4{home}{down} "
-
 fn counts(new: Int, gone: Int, slips: Int = 0) -> Text {
   "\nNew rows: {new} Gone rows: {gone} Possible slips: {slips}\n"
 }
@@ -704,7 +724,7 @@ fn moving_fill_down(keys: Str) -> Text {
 
 test "moving a shortcut ends its clash everywhere, and editing it back is no change" {
   var she = with_demo()
-  screen = she.press("{tick_table}{moving_fill_down("ctrl+shift+d")}")
+  screen = she.press("{ticking(1)}{moving_fill_down("ctrl+shift+d")}")
   expect screen.contains("Clashes (12) 4 Contexts 5 Changes (1)") and screen.contains(counts(0, 1))
   expect screen.contains("Gone from the Clashes tab\nctrl+d table.fill_down hides edit.duplicate\n")
   expect screen.contains("edit.duplicate goes from never to always") and screen.count("goes") == 1
@@ -732,7 +752,7 @@ test "a second edit is the same change, and its words follow the ticks" {
   expect screen.contains("edit.duplicate goes from sometimes to always")
   expect screen.contains("table.fill_down goes from always to sometimes")
 
-  ticked = she.press("{tick_table}5")
+  ticked = she.press("{ticking(1)}5")
   expect ticked.contains("edit.duplicate goes from never to always")
   expect ticked.contains("table.fill_down goes from always to never")
   expect she.press("u").contains("Changes (0)")
@@ -833,14 +853,12 @@ test "all of a long line can be read, and undone from any part of it" {
 // Returns the keys that take the step, if these are the files before it.
 fn keys_for(step: Step, files: EditedFiles, app: App) -> Text {
   match step {
-    :add(text) => "1b{pasted(text)}\r"
-    :rewrite(at, text) => "{to_binding(at, files, app)}e{clear_line}{pasted(text)}\r"
+    :add(text) => "1b{pasting(text)}\r"
+    :rewrite(at, text) => "{to_binding(at, files, app)}e{clear_line}{pasting(text)}\r"
     :remove(at) => "{to_binding(at, files, app)}d"
     :undo(at) => "5{home}{down.repeat(files.places[..at].count(place => place.is_changed()))}u"
   }
 }
-
-fn pasted(text: Str) -> Text { "\x1b[200~{text}\x1b[201~" }
 
 fn to_binding(at: Size, files: EditedFiles, app: App) -> Text {
   row = app.matches.find_where(id => app.keymap.bindings[id].source == files.places[at].source)
@@ -896,7 +914,7 @@ test "every tab answers as the edited files would, and undoing it all brings bac
 
 test "a long reason doesn't cover the count of changes or the warning" {
   line = "f1 -> a when a b{" word".repeat(400)}"
-  screen = with_file(misspelled).press("4 1b{pasted(line)}\r")
+  screen = with_file(misspelled).press("4 1b{pasting(line)}\r")
   expect screen.contains("expected 'and' or 'or' before 'b word")
   expect screen.contains("5 Changes (0)") and screen.contains(warning_words)
 }
@@ -917,10 +935,6 @@ const three_clashes = """
 const fill_down_row = "ctrl+d table.fill_down hides edit.duplicate"
 const rotate_row = "ctrl+r image.rotate hides edit.replace"
 const cancel_row = "escape dialog.cancel hides edit.deselect"
-const end = "\x1b[F"
-
-// Returns the keys that tick or untick the context at this position.
-fn ticking(at: Size) -> Text { "4{home}{down.repeat(at)} " }
 
 fn clash_rows(screen: Str) -> List<Text> {
   below = screen.cut_text(" Longer keys\n").1 else return []
@@ -1078,7 +1092,7 @@ test "where one of forty editors is always unsaved, the binding behind them all 
   lines = "ctrl+s -> file.save\nctrl+s -> {saves.join("\nctrl+s -> ")}"
   var she = with_file("context Unsaved: {unsaved}\n{lines}", (80, 120))
   winners = saves.reversed().join("\nor else ")
-  expect she.press("2\x13")
+  expect she.press("2{ctrl('s')}")
     .contains("Anywhere {winners}\nor else file.save\nUnsaved {winners}\nOn these keys")
   expect she.press("1/file").contains("file.save ctrl+s sometimes")
   expect she.press("\r4 1").contains("file.save ctrl+s never")
@@ -1087,9 +1101,9 @@ test "where one of forty editors is always unsaved, the binding behind them all 
 
 test "a pressed key that could be one of the number pad's, or Ctrl-/, has that one named" {
   var she = with_file("ctrl+numpad_add -> a\nctrl+numpad0 -> b\nctrl+/ -> c")
-  expect she.press("2\x1b[57413;133u").contains("ctrl+numpad_add")
-  expect she.press("\x1b[57399;133u").contains("ctrl+numpad0")
-  expect she.press("\x1f").contains("ctrl+/")
+  expect she.press("2{ctrl_pad_add}").contains("ctrl+numpad_add")
+  expect she.press(ctrl_pad_0).contains("ctrl+numpad0")
+  expect she.press(ctrl('_')).contains("ctrl+/")
 }
 
 // These have kitty's codes from 57399 on. With Num Lock off, ten of them have a second code.
@@ -1108,14 +1122,14 @@ test "whichever key of the pad is pressed, with whatever held, its whole sequenc
   sequence = "{path}{modifiers}{key}"
   var she = with_file("{sequence} -> a")
   expect not she.press("2/{path}f1\r").contains(sequence)
-  expect she.press("\x1b[{code};{held}u").replace("\n", " ").contains(sequence)
+  expect she.press(kitty(code, held)).replace("\n", " ").contains(sequence)
 }
 
 const other_key_words = "You may have pressed"
 
 test "the other key is named beside the answer, and stays while the cursor does" {
   var she = with_file("ctrl+numpad0 -> a")
-  screen = she.press("2\x1b[57399;133u")
+  screen = she.press("2{ctrl_pad_0}")
   expect screen.contains("{other_key_words} ctrl+numpad0, which you can spell after /.\nFree in")
   expect she.press(each("12", " {escape}", "\r{escape}", escape, "/{escape}")) == screen
   expect she.press("/ctrl+numpad0\r").contains("A complete shortcut.")
@@ -1123,12 +1137,10 @@ test "the other key is named beside the answer, and stays while the cursor does"
 
 test "a key that was moved to or spelled, or that can't be another, has no such note" {
   var she = with_file("f1 ctrl+0 x -> a")
-  expect she.press("2/f1 a\r\x1b[57399;133u").contains(other_key_words)
-  keys = each(right, up, "a", "n", "\r", escape, "/f1 ctrl+0\r", "\x05", "\x1b[15~")
+  expect she.press("2/f1 a\r{ctrl_pad_0}").contains(other_key_words)
+  keys = each(right, up, "a", "n", "\r", escape, "/f1 ctrl+0\r", ctrl('e'), f5)
   expect not she.press(keys).contains(other_key_words)
 }
-
-fn pasting(text: Str) -> Text { "\x1b[200~{text}\x1b[201~" }
 
 const commented_line = "ctrl+e -> edit.comment when selection // for review"
 const second_line = "ctrl+g -> table.group_rows when selection == table and not read_only"
@@ -1177,7 +1189,7 @@ test "a paste puts just its one line of text at the cursor, or else is refused" 
   (line, text) = ("f1  -> x  // x", first.text + later.map(it => it.0.text + it.1.text).join(""))
   cursor = line.size - steps_left % (line.size + 1)
   var she = with_file(line)
-  _ = she.press("{if is_edit { "e" } else { "b{line}" }}{"\x1b[D".repeat(line.size - cursor)}")
+  _ = she.press("{if is_edit { "e" } else { "b{line}" }}{left.repeat(line.size - cursor)}")
 
   with_text = ([first] + later.map(it => it.1)).filter(it => it is not :empty | :spaces)
   inserted = if with_text is [only] { only.text } else { "" }
@@ -1192,30 +1204,30 @@ test "the other prompts take a paste's lines as one" {
   expect with_small_app().press("/{pasting("table\nrow")}").contains("1 of 5")
 }
 
-table EditingKey | text: Str {
+table EditingKey | text: Text {
   letter         | "x"
-  left           | "\x1b[D"
-  right          | "\x1b[C"
-  home           | "\x1b[H"
-  down           | "\x1b[B"
-  previous       | "\x10"
-  next           | "\x0e"
-  swap           | "\x14"
-  ctrl_left      | "\x1b[1;5D"
-  blank_paste    | "\x1b[200~\nw\n\x1b[201~"
-  up             | "\x1b[A"
-  word_left      | "\x1bb"
-  backspace      | "\x7f"
-  delete         | "\x1b[3~"
-  cut_to_end     | "\x0b"
-  cut_word       | "\x17"
-  put_back       | "\x19"
-  undo           | "\x1f"
+  left           | left
+  right          | right
+  home           | home
+  down           | down
+  previous       | ctrl('p')
+  next           | ctrl('n')
+  swap           | ctrl('t')
+  ctrl_left      | ctrl_left
+  blank_paste    | pasting("\nw\n")
+  up             | up
+  word_left      | alt("b")
+  backspace      | backspace
+  delete         | delete
+  cut_to_end     | ctrl('k')
+  cut_word       | ctrl('w')
+  put_back       | ctrl('y')
+  undo           | ctrl('_')
   line_feed      | "\n"
-  alt_enter      | "\x1b\r"
+  alt_enter      | alt("\r")
   tab            | "\t"
-  search         | "\x12"
-  paste          | "\x1b[200~y z\x1b[201~"
+  search         | ctrl('r')
+  paste          | pasting("y z")
 }
 
 type EditingKeys = List<EditingKey> where it.size <= 12
@@ -1234,7 +1246,11 @@ test "after any editing, a line with blank ones around it goes where it would by
 }
 
 test "a key that the input ignores doesn't change what's undone before a paste" {
-  typed = each("{pasting("y")}{up}{pasting("z")}\x1f", "{home}x\x12x\x1f", "{home}x\x10x\x1f")
+  typed = each(
+    "{pasting("y")}{up}{pasting("z")}{ctrl('_')}",
+    "{home}x{ctrl('r')}x{ctrl('_')}",
+    "{home}x{ctrl('p')}x{ctrl('_')}",
+  )
   expect prompt_after("{typed}{pasting("\nx")}") == prompt_after("{typed}{pasting("x")}")
 }
 
