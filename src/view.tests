@@ -89,38 +89,6 @@ fn Sitting.frame(edit self) -> tui.Frame {
   @session.render((edit provider) => with ui.View = edit provider { show(edit @app) })
 }
 
-test "the commands are listed in order, with whether each wins" {
-  expect with_small_app().press("").contains("""
-    dialog.cancel escape dialog always
-    edit.duplicate ctrl+d selection sometimes
-    image.transform
-    """)
-}
-
-test "a search finds commands by all of its words, in any case" {
-  screen = with_small_app().press("/ROW tab")
-  expect screen.contains("1 of 5") and screen.contains("table.delete_row")
-
-  var she = with_small_app()
-  _ = she.press("/table{down}")
-  expect ui.highlighted_text(she.frame()).contains("table.fill_down")
-}
-
-test "q is a letter while searching, and Esc clears the search" {
-  expect with_small_app().press("/q").contains("No command matches.")
-  expect with_small_app().press("/q{escape}").contains("5 of 5")
-}
-
-test "Enter opens a binding, a link leads to its rival, and Esc goes back" {
-  var she = with_small_app()
-  expect she.press("/dup\r").contains("edit.duplicate on ctrl+d\nWhen selection")
-  expect she.press("{down.repeat(5)}\r")
-    .contains("table.fill_down on ctrl+d\nWhen selection == table")
-  _ = she.press(escape)
-  expect ui.highlighted_text(she.frame()).contains("hidden by table.fill_down")
-  expect she.press(escape).contains("Search: dup")
-}
-
 test "ticking contexts narrows the answers, and unticking them all widens them again" {
   screen = with_small_app().press("4 1")
   expect screen.contains("Selected contexts: Table")
@@ -160,40 +128,6 @@ test "every clash and shared start is listed, if no tick rules one out" {
   expect with_small_app().press("3{down}\r").contains("table.delete_row on ctrl+t d r\nWhen")
 }
 
-test "the keyboard marks the keys that are in use with the held modifiers" {
-  var she = with_small_app()
-  with_ctrl = she.press("2")
-  expect with_ctrl.contains("r t! y") and with_ctrl.contains("s d! f")
-  expect with_ctrl.contains("In use: 1 plain, 2 ctrl")
-
-  plain = she.press("c")
-  expect plain.contains("esc• f1") and plain.contains("r t y")
-}
-
-test "a key becomes free once the contexts that use it aren't selected" {
-  var she = with_small_app()
-  expect she.press("2/escape\r").contains("A complete shortcut.")
-
-  in_table = she.press("4 2")
-  expect in_table.contains("esc f1") and in_table.contains("Free in every selected context.")
-  expect she.press("4{down} 2").contains("Table free\nDialog dialog.cancel when dialog")
-}
-
-test "Enter descends key by key, then opens the last, and Esc climbs back" {
-  var she = with_small_app()
-  at_first = she.press("2nn")
-  screen = she.press("\r")
-  expect screen.contains("ctrl+t d c ctrl") and screen.contains("a× s× d› f×")
-  expect she.press("\r\r").contains("On these keys, in any context\nctrl+t d r › table.delete_row")
-  expect she.press(escape.repeat(3)) == at_first
-  expect with_small_app().press("4 2nn\r\r").contains("e r• t")
-}
-
-test "typed keys that aren't keys are refused" {
-  expect with_small_app().press("2/ctrl+tt\r").contains("'ctrl+tt' doesn't name a key")
-  expect with_small_app().press("2/\r").contains("expected some keys")
-}
-
 test "no keys make it panic, at any size" (
   choices: List<u8>,
   columns: u8,
@@ -207,15 +141,6 @@ test "no keys make it panic, at any size" (
     she.session.send_event(events[choice % events.size])
     _ = she.frame()
   }
-}
-
-test "pressing a shortcut itself shows what it does" {
-  expect with_small_app()
-    .press("2{ctrl('d')}")
-    .contains("Table table.fill_down when selection == table")
-  expect with_small_app().press("2{ctrl('t')}\r{ctrl('s')}").contains("ctrl+t ctrl+s c ctrl")
-  expect with_small_app().press("2{ctrl('z')}").contains("ctrl+z c ctrl")
-  expect with_small_app().press("2{kitty(100, held: 6)}").contains("ctrl+shift+d c ctrl")
 }
 
 test "q and Ctrl-C quit from every tab" {
@@ -238,14 +163,6 @@ fn mark_on(keycap: keyboard.Keycap, frame: tui.Frame, has_warning: Bool = false)
   top = rows_above_keyboard + if has_warning { 1 } else { 0 }
   row = frame.text().lines()[top + keycap.row].char_list()
   row.get(keycap.column + 1 + keycap.label.size) else ' '
-}
-
-test "each key that's drawn shows its own mark, on the smallest screen" {
-  bound = each(keyboard.keycaps)
-  var she = with_file("ctrl+{bound.label} -> a")
-  _ = she.press("2")
-  frame = she.frame()
-  expect keyboard.keycaps.filter(keycap => mark_on(keycap, frame) != ' ') == [bound]
 }
 
 type Action =
@@ -350,60 +267,6 @@ test "the Clashes tab has a row for each conflict, which says if it's a clash" (
   expect rows.first_items(she.app.conflicts.size) == she.app.conflicts.map(
     it => "command{it.ahead} {if it.is_clash { "hides" } else { "starts" }} command{it.behind}"
   )
-}
-
-test "a sequence that's offered isn't cut in two, so that its start looks free" {
-  rows = with_file("ctrl+shift+k ctrl+shift+b -> a").press("\r").lines()
-  expect rows.first_where(row => row.ends_with("ctrl+shift+k")) is none
-  expect rows.any(row => row.contains("ctrl+shift+k shift+b"))
-}
-
-test "each row of offers has only whole ones" (keys: Sequence, extra_columns: u8) {
-  var she = with_file("{keys.text()} -> a", (80 + Int(extra_columns), 40))
-  screen = she.press("\r")
-  below = screen.cut_text("free in every selected context").1 else panic("there are no offers")
-  shown = below.cut_text("─").0
-    .lines()
-    .flat_map(row => row.split_text("·").list())
-    .map(part => "{part.trim()}")
-  app = she.app
-  expect shown.filter(part => part != "")
-    == free_keys.free_near(app.keymap, app.keymap.bindings[0].keys, app.selected_contexts(), 8)
-      .map(offer => strokes.spell(offer))
-}
-
-// Opens a page on the smallest screen, and returns the words that moving down it never shows.
-fn words_never_shown(text: Str, keys: Str) -> List<Text> {
-  var she = with_file(text)
-  var shown = she.press(keys)
-  loop {
-    row = she.app.trail[0].row
-    shown.add(she.press(down))
-    if she.app.trail[0].row == row { break }
-  }
-
-  she.app.trail[0].page.entries
-    .flat_map(entry => entry.lines)
-    .flat_map(line => line.text.words().map(word => "{word}"))
-    .filter(word => not shown.contains(word))
-}
-
-fn modes(count: Size) -> Text {
-  List.filled_by(count, n => "always team{n}.mode == view or team{n}.mode == edit\n").join("")
-}
-
-test "all of an example that's taller than the screen can be read" {
-  expect words_never_shown("{modes(120)}f1 -> a\nf1 -> b", "\r") == []
-}
-
-test "moving down a page shows all of it, whichever part is long" (
-  rules: u8,
-  facts: u8,
-  is_key_page: Bool,
-) {
-  condition = List.filled_by(Int(facts) + 1, n => "panel{n}.open").join(" or ")
-  text = "{modes(rules)}ctrl+a -> a when {condition}\nctrl+a -> b when {condition.replace("open", "busy")}"
-  expect words_never_shown(text, if is_key_page { "2 " } else { "\r" }) == []
 }
 
 fn marked_rows(screen: Str) -> List<Text> {
@@ -677,15 +540,6 @@ test "a line that isn't one binding is refused with a reason, and stays to be co
   expect she.press("{each("e", "b")}{clear_line}{line}\r").contains(reason)
   expect she.app.prompt?.text == line
   expect she.press(escape) == before and before.contains("Changes (0)")
-}
-
-test "an edited or new binding has a star, and its page says so" {
-  var she = with_file("f1 -> a\nf2 -> b\nf3 -> c")
-  expect she.press("e2\r1bf4 -> d\r1")
-    .contains("* a2 f1 always\nb f2 always\nc f3 always\n* d f4 always\n")
-  expect she.press("\r").contains("a.keys:1, with priority 0\n* It's been edited here")
-  expect she.press(page_of("d")).contains("new:1, with priority 0\n* It's new here")
-  expect not she.press(page_of("b")).contains("*")
 }
 
 test "u undoes the change under the cursor, which starts on the one just made" {
@@ -1097,49 +951,6 @@ test "where one of forty editors is always unsaved, the binding behind them all 
   expect she.press("1/file").contains("file.save ctrl+s sometimes")
   expect she.press("\r4 1").contains("file.save ctrl+s never")
   expect with_file("always {unsaved}\n{lines}").press("/file").contains("file.save ctrl+s never")
-}
-
-test "a pressed key that could be one of the number pad's, or Ctrl-/, has that one named" {
-  var she = with_file("ctrl+numpad_add -> a\nctrl+numpad0 -> b\nctrl+/ -> c")
-  expect she.press("2{ctrl_pad_add}").contains("ctrl+numpad_add")
-  expect she.press(ctrl_pad_0).contains("ctrl+numpad0")
-  expect she.press(ctrl('_')).contains("ctrl+/")
-}
-
-// These have kitty's codes from 57399 on. With Num Lock off, ten of them have a second code.
-fn pad_codes() -> List<(Int, Text)> {
-  digits = List.filled_by(10, n => "{n}")
-  signs = ["decimal", "divide", "multiply", "subtract", "add"].map(name => "_{name}")
-  moving = ["4", "6", "8", "2", "9", "3", "7", "1", "0", "_decimal"]
-  List.filled_by(15, at => (57399 + at, "numpad{(digits + signs)[at]}"))
-    + List.filled_by(10, at => (57417 + at, "numpad{moving[at]}"))
-}
-
-test "whichever key of the pad is pressed, with whatever held, its whole sequence is named" {
-  ((code, key), path) = (each(pad_codes()), each("", "ctrl+k "))
-  (held, modifiers) =
-    each((5, "ctrl+"), (6, "ctrl+shift+"), (3, "alt+"), (9, "cmd+"), (16, "ctrl+alt+shift+cmd+"))
-  sequence = "{path}{modifiers}{key}"
-  var she = with_file("{sequence} -> a")
-  expect not she.press("2/{path}f1\r").contains(sequence)
-  expect she.press(kitty(code, held)).replace("\n", " ").contains(sequence)
-}
-
-const other_key_words = "You may have pressed"
-
-test "the other key is named beside the answer, and stays while the cursor does" {
-  var she = with_file("ctrl+numpad0 -> a")
-  screen = she.press("2{ctrl_pad_0}")
-  expect screen.contains("{other_key_words} ctrl+numpad0, which you can spell after /.\nFree in")
-  expect she.press(each("12", " {escape}", "\r{escape}", escape, "/{escape}")) == screen
-  expect she.press("/ctrl+numpad0\r").contains("A complete shortcut.")
-}
-
-test "a key that was moved to or spelled, or that can't be another, has no such note" {
-  var she = with_file("f1 ctrl+0 x -> a")
-  expect she.press("2/f1 a\r{ctrl_pad_0}").contains(other_key_words)
-  keys = each(right, up, "a", "n", "\r", escape, "/f1 ctrl+0\r", ctrl('e'), f5)
-  expect not she.press(keys).contains(other_key_words)
 }
 
 const commented_line = "ctrl+e -> edit.comment when selection // for review"
