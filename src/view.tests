@@ -147,6 +147,11 @@ test "no keys make it panic, at any size" (
   }
 }
 
+test "the program's name is in the first row only if there's room" {
+  expect with_demo().press("").lines()[0].ends_with("5 Changes (0)")
+  expect with_demo((100, 24)).press("").lines()[0].ends_with("What This Key Does")
+}
+
 test "q and Ctrl-C quit from every tab" {
   var she = with_file(small_app)
   _ = she.press("{each(1..=5)}{each("q", ctrl('c'))}")

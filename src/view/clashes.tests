@@ -193,6 +193,20 @@ test "the example is a situation in a ticked context, but a page's is from anywh
   expect she.press("\r").contains("for example selection is table, and all else is off")
 }
 
+test "one ticked context that's an `or` narrows the list, and gives the example" {
+  screen = with_file("""
+    context Either: not a or not b
+    f1 -> w when a
+    f1 -> x when b
+    f2 -> y when a
+    f2 -> z
+    """)
+    .press("4 3")
+  expect screen.contains("\n1 of 2 rows, for the selected contexts.\n")
+  expect clash_rows(screen) == ["f2 z hides y"]
+  expect below_the_list(screen).contains("for example a is on, and all else is off")
+}
+
 test "a third binding that hides both in the ticked contexts isn't said to do so everywhere" {
   text = "context Dialog: dialog\nf1 -> a\nf1 -> b\nf1 -> c when dialog"
   expect below_the_list(with_file(text).press("3")).contains("There b runs")

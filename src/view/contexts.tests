@@ -12,6 +12,12 @@ test "ticking contexts narrows the answers, and unticking them all widens them a
   expect with_small_app().press(each("4  1", "4 {down} x1")) == with_small_app().press("")
 }
 
+test "Enter ticks and unticks a context too" {
+  var she = with_demo()
+  expect she.press("4{down}\r").lines()[1] == "Selected contexts: Table selected"
+  expect she.press("\r").lines()[1] == "Selected contexts: all"
+}
+
 test "a context can be typed, and is ticked at once" {
   var she = with_small_app()
   expect she.press("4nselection == image\r").contains("[x] selection == image")
@@ -35,6 +41,10 @@ test "a typed context can't have a name that stands for every situation, whether
   screen = with_file(each("f1 -> a", "f1 -> a when {name}")).press("4n {name} \r")
   expect screen.contains("'{name}' can't name a context, since it stands for every")
   expect not screen.contains("[x]")
+}
+
+test "a fact with such a name can be typed in parentheses" {
+  expect with_file("f1 -> a when all").press("4n(all)\r").lines()[1] == "Selected contexts: (all)"
 }
 
 fn can_be_named(name: Str) -> Bool {

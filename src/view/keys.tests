@@ -35,6 +35,24 @@ test "Enter descends key by key, then opens the last, and Esc climbs back" {
   expect with_small_app().press("4 2nn\r\r").contains("e r• t")
 }
 
+// Returns the sequence that's named above the keyboard.
+fn current_keys(screen: Str) -> Text { screen.lines()[3].cut_text(" c ctrl ").0 }
+
+test "Backspace climbs out of a sequence, and closes a key's page" {
+  var she = with_demo()
+  expect current_keys(she.press("2{ctrl('t')}\r")) == "ctrl+t c"
+  board = she.press(backspace)
+  expect current_keys(board) == "ctrl+t"
+  expect she.press(" ").lines()[3] == "ctrl+t"
+  expect she.press(backspace) == board
+}
+
+test "p skips back through the keys in use, and m and a hold Cmd and Alt" {
+  var she = with_demo()
+  expect ["2", "p", "p", "m", "a"].map(key => current_keys(she.press(key)))
+    == ["ctrl+a", "ctrl+=", "ctrl+0", "ctrl+cmd+0", "ctrl+alt+cmd+0"]
+}
+
 test "typed keys that aren't keys are refused" {
   expect with_small_app().press("2/ctrl+tt\r").contains("'ctrl+tt' doesn't name a key")
   expect with_small_app().press("2/\r").contains("expected some keys")
@@ -83,6 +101,14 @@ test "the other key is named beside the answer, and stays while the cursor does"
   expect screen.contains("{other_key_words} ctrl+numpad0, which you can spell after /.\nFree in")
   expect she.press(each("12", " {escape}", "\r{escape}", escape, "/{escape}")) == screen
   expect she.press("/ctrl+numpad0\r").contains("A complete shortcut.")
+}
+
+test "an arrow with a modifier is asked about, and could be on the number pad" {
+  screen = with_file("ctrl+numpad4 -> a").press("2{ctrl_left}")
+  expect current_keys(screen) == "ctrl+left"
+  expect screen.contains(
+    "{other_key_words} ctrl+numpad4, which you can spell after /.\nFree in every selected context."
+  )
 }
 
 test "a key that was moved to or spelled, or that can't be another, has no such note" {

@@ -16,6 +16,26 @@ test "one pasted binding is accepted with its line ending" {
   expect she.press("b{pasting("{commented_line}\n")}\r").contains("new:1\n+ {commented_line}\n")
 }
 
+test "a paste with a line ending sends the cursor to the end, and one without doesn't" {
+  (keys, line) = each(
+    ("{pasting("ctrl+k \n")}b", "ctrl+k f1 -> ab"),
+    ("{pasting("ctrl+k ")}b ", "ctrl+k b f1 -> a"),
+  )
+  expect with_file("f1 -> a").press("e{home}{keys}\r").contains("\n+ {line}\n")
+}
+
+test "a second paste of one line is accepted, even inside a comment" {
+  expect with_file("")
+    .press("b{pasting("f1 -> a // why ")}{pasting("f2 -> b")}\r")
+    .contains("\n+ f1 -> a // why f2 -> b\n")
+}
+
+test "a prompt that's opened again has forgotten where its cursor was" {
+  var she = with_file("f1 -> a")
+  _ = she.press("e{home}{each(escape, "\r1")}e{pasting("b\n")}")
+  expect she.app.prompt?.text == "f1 -> ab"
+}
+
 table Pasted | text: Str {
   binding    | "f2 -> b"
   commented  | " f3 -> c // why "
