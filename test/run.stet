@@ -11,6 +11,23 @@ import extra/tui
 
 const demo_files = embed "../demo/"
 
+// What a terminal sends for each key. Enter is "\r".
+const down = "\x1b[B"
+const right = "\x1b[C"
+const home = "\x1b[H"
+const end = "\x1b[F"
+const ctrl_k = "\x0b"
+const ctrl_s = "\x13"
+const ctrl_t = "\x14"
+const clear_line = "\x15"
+
+data File { name: Text, text: Text }
+
+fn one_file(lines: [Text]) -> List<File> { [File { name: "app.keys", text: lines.join("\n") }] }
+
+// The keys to type, and a text that they have to bring up.
+type Step = (Text, Text)
+
 // Plays the program's output on `screen`, which is a terminal emulator, until that shows `text`.
 fn wait_for(terminal: net.Conn, edit screen: tui.Pane, text: Str) {
   while not screen.frame(0).text().contains(text) {
@@ -22,9 +39,11 @@ fn wait_for(terminal: net.Conn, edit screen: tui.Pane, text: Str) {
 // How a run ends: by q, or by a signal that comes half a second after some last keys.
 type Ending = quit | signaled(SignalKind, keys: Text)
 
-// Each step has the keys to type, and a text that they have to bring up. Returns how long each
-// took, and what's left on the terminal at the end.
-fn play(files: [Text], steps: [(Str, Str)], ending: Ending = :quit) -> (List<Duration>, Text) {
+// Saves the files, runs the program on them, and takes the steps and then the quick ones, which
+// have a second each. Returns what's left on the terminal at the end.
+fn play(files: [File], steps: [Step] = [], quick: [Step] = [], ending: Ending = :quit) -> Text {
+  for file in files { io.save("./{file.name}", file.text, durable: false) }
+  names = files.map(file => file.name)
   program = settings.program("PROGRAM") else panic("PROGRAM isn't set")
   options = exec.Start {
     input: :terminal,
@@ -35,17 +54,17 @@ fn play(files: [Text], steps: [(Str, Str)], ending: Ending = :quit) -> (List<Dur
   }
 
   :started(child) =
-    exec.start("{program} {exec.any_argument(files)}", options) else panic("it didn't start")
+    exec.start("{program} {exec.any_argument(names)}", options) else panic("it didn't start")
   terminal = Exec.stream(child, :input) else panic("it has no terminal")
 
-  var screen = tui.Pane.new(80, 24, 0), times = List<Duration>()
-  for (keys, text) in steps {
+  var screen = tui.Pane.new(80, 24, 0)
+  for at, (keys, text) in steps + quick {
     start = Clock.monotonic()
     terminal.add(keys.bytes)
     wait_for(terminal, edit screen, text)
     time = Clock.monotonic() - start
     Console.print("{time.ms()} ms until: {text}")
-    times.push(time)
+    if at >= steps.size and time >= 1s { panic("it took a second to show {text}") }
   }
 
   match ending {
@@ -71,15 +90,14 @@ fn play(files: [Text], steps: [(Str, Str)], ending: Ending = :quit) -> (List<Dur
     panic("it didn't end cleanly, but with {screen.frame(0).text().trim()}")
   }
 
-  (times, screen.frame(0).text())
+  screen.frame(0).text()
 }
 
 fn browse_the_demo() {
-  for (name, bytes) in demo_files { io.save("./{name}", bytes) }
-  (_, left) = play(demo_files.map(file => "{file.0}"), [
+  left = play(demo_files.map(((name, bytes)) => File { name, text: bytes.utf8_lossy() }), [
     ("", "Clashes (13)"),
     ("/dup\r", "hidden by table.fill_down"),
-    ("2\x14", "also the start of 5 longer shortcuts"),
+    ("2{ctrl_t}", "also the start of 5 longer shortcuts"),
     ("\r", "ctrl+t c "),
     ("3", "for example"),
     ("4 2/ctrl+r\r", "Free in every selected context."),
@@ -122,66 +140,59 @@ fn team_file(team: Int, edit rng: random.Rng) -> Text {
   text
 }
 
-fn browse_a_large_application() {
+// Ctrl-K starts 2,000 of its shortcuts, and Esc has 200.
+fn large_application() -> List<File> {
   var rng = random.new(1)
-  names = List.filled_by(40, team => "team{team}.keys")
-  for team, name in names {
-    io.save("./{name}", team_file(team, edit rng), durable: false)
-  }
+  List.filled_by(40, team => File { name: "team{team}.keys", text: team_file(team, edit rng) })
+}
 
-  io.save("./slip.keys", "context Slip: panel == p40", durable: false)
-  _ = play(names + ["slip.keys"], [
-    ("", "10000 of 10000"),
+const all_loaded: Step = ("", "10000 of 10000")
+
+fn browse_a_large_application() {
+  slip = File { name: "slip.keys", text: "context Slip: panel == p40" }
+  _ = play(large_application() + [slip], [
+    all_loaded,
     ("/team0.command0\r", "Where it wins"),
     ("2", "What wins"),
-    ("\x1b[C", "ctrl+s "),
-    ("\x0b", "longer shortcuts."),
+    (right, "ctrl+s "),
+    (ctrl_k, "longer shortcuts."),
     ("\r", "ctrl+k alt+0"),
     ("/escape\r", "escape          "),
     ("3", "for example"),
     ("4 2", "Selected contexts: Panel 0"),
-    ("4\x1b[F", "Unmatched at slip.keys:1. No binding or rule has: panel == p40"),
+    ("4{end}", "Unmatched at slip.keys:1. No binding or rule has: panel == p40"),
     (" 2", "A ticked context is unmatched"),
   ])
 }
 
-// Uses the large application's files. Ctrl-K starts 2,000 of its shortcuts, and Esc has 200.
 fn change_a_large_application() {
-  (times, _) = play(List.filled_by(40, team => "team{team}.keys"), [
-    ("", "10000 of 10000"),
+  _ = play(large_application(), [all_loaded], quick: [
     ("d", "Changes (1)"),
     ("1bescape -> a\r", "New rows: 199 "),
     ("1bctrl+k -> b\r", "Changes (3)"),
-    ("1e\x15ctrl+a -> c\r", "+ ctrl+a -> c"),
+    ("1e{clear_line}ctrl+a -> c\r", "+ ctrl+a -> c"),
     ("u", "Changes (2)"),
     ("u", "Changes (1)"),
     ("u", "Changes (0)"),
   ])
-  if times[1..].any(time => time >= 1s) { panic("a change or an undo took a second") }
 }
 
 // Opens the Clashes tab for one panel, for a context that the rules tie to many modes, and for all
 // the panels.
 fn narrow_a_large_application() {
-  (times, _) = play(List.filled_by(40, team => "team{team}.keys"), [
-    ("", "10000 of 10000"),
+  _ = play(large_application(), [all_loaded], quick: [
     ("4 3", "84363 of 138273 rows"),
-    ("\x1b[F", "escape "),
+    (end, "escape "),
     ("4xndialog\r", "Selected contexts: dialog"),
     ("3", " of 138273 rows"),
-    ("4x\x1b[H{" \x1b[B".repeat(40)}", "[x] Panel 39"),
+    ("4x{home}{" {down}".repeat(40)}", "[x] Panel 39"),
     ("3", " of 138273 rows"),
     ("4x3", "138273 rows, for every situation."),
   ])
-  if times[1..].any(time => time >= 1s) { panic("narrowing the clashes took a second") }
 }
 
-// Loads a file with these lines, and requires the start and each step to take under a second.
-fn play_quickly(lines: [Text], steps: [(Str, Str)]) {
-  io.save("./quick.keys", lines.join("\n"), durable: false)
-  (times, _) = play(["quick.keys"], steps)
-  if times.any(time => time >= 1s) { panic("a step took a second") }
-}
+// The start has a second too, since it's the first step.
+fn play_quickly(lines: [Text], steps: [Step]) { _ = play(one_file(lines), quick: steps) }
 
 fn browse_a_wide_binding() {
   for condition in [
@@ -190,7 +201,7 @@ fn browse_a_wide_binding() {
   ] {
     play_quickly(
       ["ctrl+s -> file.save when {condition}"],
-      [("", "always"), ("\x1b[B\r", "file.save on ctrl+s")],
+      [("", "always"), ("{down}\r", "file.save on ctrl+s")],
     )
   }
 }
@@ -203,7 +214,7 @@ fn browse_a_wide_context_or_rule() {
     ["context Unsaved: {unsaved}", bindings],
     [
       ("", "Clashes (820)"),
-      ("2\x13", "or else e38.save"),
+      ("2{ctrl_s}", "or else e38.save"),
       ("1/file\r", "wins sometimes"),
       ("4 1", "never"),
     ],
@@ -212,7 +223,7 @@ fn browse_a_wide_context_or_rule() {
     ["always {unsaved}", bindings],
     [
       ("", "Clashes (820)"),
-      ("2\x13", "or else e38.save"),
+      ("2{ctrl_s}", "or else e38.save"),
       ("1/file", "never"),
       ("\r", "never wins"),
     ],
@@ -221,7 +232,7 @@ fn browse_a_wide_context_or_rule() {
 
 // These are far larger than anyone writes, but none of them is a puzzle.
 fn browse_very_long_conditions() {
-  steps: List<(Str, Str)> = [("", "never"), ("2\x13", "What wins")]
+  steps: List<Step> = [("", "never"), ("2{ctrl_s}", "What wins")]
   nested = List.filled_by(990, n => "(a{n} {if n % 2 == 0 { "and" } else { "or" }} ").join("")
   for condition in [
     List.filled_by(3000, n => "a{n}").join(" or "),
@@ -263,16 +274,10 @@ fn mode_pair_rules() -> List<Text> {
 }
 
 // Opens the Clashes tab with the first 40 contexts ticked, and then takes the further steps.
-fn narrow_quickly(lines: [Text], shown: Int, further: [(Str, Str)] = []) {
-  io.save("./crowded.keys", lines.join("\n"), durable: false)
-  (ticking, caption) = ("4{" \x1b[B".repeat(40)}5", "\n{shown} of 120000 rows")
-  steps: List<(Str, Str)> = [
-    ("", "10000 of 10000"),
-    (ticking, "There are no changes"),
-    ("3", caption),
-  ]
-  (times, _) = play(["crowded.keys"], steps + further)
-  if times[2..].any(time => time >= 1s) { panic("narrowing the clashes took a second") }
+fn narrow_quickly(lines: [Text], shown: Int, further: [Step] = []) {
+  ticking: Step = ("4{" {down}".repeat(40)}5", "There are no changes")
+  opening: Step = ("3", "\n{shown} of 120000 rows")
+  _ = play(one_file(lines), [all_loaded, ticking], quick: [opening] + further)
 }
 
 // Two teams' bindings are kept apart by the contexts alone, by a rule about each, by a rule about
@@ -304,7 +309,7 @@ fn narrow_crowded_applications() {
 }
 
 // To show that 13 guests can't sit in 12 seats takes far longer than a test can wait.
-fn save_a_puzzle() {
+fn puzzle() -> List<File> {
   choices = List.filled_by(13, g => List.filled_by(12, s => "g{g} == s{s}").join(" or "))
   var text = "context Seated: late or (({choices.join(") and (")}))\nf1 -> start when not late\n"
   for s in 0..12 {
@@ -313,25 +318,24 @@ fn save_a_puzzle() {
     }
   }
 
-  io.save("./puzzle.keys", text, durable: false)
+  one_file([text])
 }
 
 // Adds the line and ticks the puzzle's context. The keys then begin a long wait.
 fn signal_while_busy(line: Str, keys: Str, signal: SignalKind) {
-  steps: List<(Str, Str)> = [("", "start"), ("b{line}\r", "Changes (1)"), ("4 ", "[x] Seated")]
-  (_, left) = play(["puzzle.keys"], steps, :signaled(signal, keys: keys))
+  steps: List<Step> = [("", "start"), ("b{line}\r", "Changes (1)"), ("4 ", "[x] Seated")]
+  left = play(puzzle(), steps, ending: :signaled(signal, keys: keys))
   if left.trim() != "new:1\n+ {line}" { panic("after {keys}, it printed {left.trim()}") }
 }
 
 fn end_long_waits() {
-  save_a_puzzle()
   for signal in [SignalKind.term, :hup] { signal_while_busy("ctrl+e -> mine", "1", signal) }
 
   // Whichever tab it's working on, the keys that were typed during the wait change nothing.
   for tab in ["1", "2", "3", "5"] { signal_while_busy("f1 -> mine", "{tab}bf2 -> b\r5uu", :term) }
 
   // An edit isn't in force until its effect has been worked out. The search hides the slow row.
-  signal_while_busy("ctrl+e -> mine", "4 1/mine\r4 1e\x15f1 -> mine\r", :int)
+  signal_while_busy("ctrl+e -> mine", "4 1/mine\r4 1e{clear_line}f1 -> mine\r", :int)
 }
 
 fn main() {
