@@ -1,4 +1,6 @@
 // What the designer is looking at. This module knows nothing about the terminal.
+part app/screen_rules
+
 import unicode
 import extra/tui { Editor }
 import ./changes { Changes, Slot }
@@ -50,7 +52,8 @@ pub type Step =
   | descend
   | ascend
 
-// The state is copied for each key, so its large parts are shared.
+// The state is copied for each key, so its large parts are shared. The claims here say that none is
+// out of date, and app/screen_rules.stet says what that means for the screen.
 pub type App {
   pub readonly changes: Frozen<Changes>,
   loaded_conflicts: Frozen<List<Conflict>>,
@@ -102,11 +105,7 @@ pub type App {
     identical((@changes, @keymap.bindings), old (@changes, @keymap.bindings))
   }
 
-  // Nothing that she does, such as ticking or typing a context, drops a conflict from the total.
-  claim every conflict in @conflicts.value { conflicts.is_real(@keymap.value, conflict) }
-  claim conflicts.has_every_shared_start(@keymap.value, @conflicts.value)
-  claim conflicts.has_every_clash(@keymap.value, @conflicts.value)
-
+  // These have every conflict, whatever is ticked.
   claim conflicts.are_all(@keymap.value, @conflicts.value)
   claim conflicts.are_all(@changes.loaded.value, @loaded_conflicts.value)
 
@@ -122,17 +121,11 @@ pub type App {
       == pages.about(visit.subject, sources_for(@keymap.value, @conflicts.value, @ticked))
   }
 
-  // The Clashes tab has the rows for those contexts, and every row if none is ticked.
+  // The Clashes tab has the rows for those contexts.
   claim (@shown_conflicts is not none) == (@tab == :clashes)
   claim if @shown_conflicts is some(shown) {
     are_narrowed(shown.value, @keymap.value, @conflicts.value, @ticked)
   }
-  claim if @shown_conflicts is some(shown) and @ticked.is_empty() {
-    shown.value == @conflicts.value
-  }
-
-  // No tick hides a shared start, or a clash that can happen in a ticked context.
-  claim if @shown_conflicts is some(shown) { misses_nothing(shown.value, @keymap.value, @ticked) }
 
   // The report was made for the ticked contexts too, and for the changes that are in force now.
   claim (@report is not none) == (@tab == :changes)
@@ -179,18 +172,6 @@ spec fn are_narrowed(
     row => conflicts.is_start_of(keymap, row.ahead, row.behind)
       or can_meet_in_selected(keymap, ticked, row.ahead, row.behind)
   )
-}
-
-spec fn misses_nothing(shown: [Conflict], keymap: Keymap, ticked: Set<Size>) -> Bool {
-  opaque
-
-  conflicts.has_every_shared_start(keymap, shown) and every a, first in keymap.bindings {
-    every b, second in keymap.bindings {
-      if a != b and first.keys == second.keys and can_meet_in_selected(keymap, ticked, a, b) {
-        conflicts.lists(shown, a, b) or conflicts.lists(shown, b, a)
-      }
-    }
-  }
 }
 
 pub fn App.new(take keymap: Keymap) -> App {
@@ -254,8 +235,6 @@ fn conflicts_for(
 ) -> Frozen<List<Conflict>> {
   proved require conflicts.are_all(keymap, all.value)
   claim are_narrowed(result.value, keymap, all.value, ticked)
-  claim misses_nothing(result.value, keymap, ticked)
-  claim if ticked.is_empty() { result.value == all.value }
 
   if ticked.is_empty() { return all }
   selected = free_keys.union_of(selection.selected_of(keymap.contexts, ticked))

@@ -51,23 +51,15 @@ pub spec fn lists(conflicts: [Conflict], ahead: Int, behind: Int) -> Bool {
   any conflict in conflicts { conflict.ahead == ahead and conflict.behind == behind }
 }
 
-// A shortcut that starts a longer one is always reported.
-pub spec fn has_every_shared_start(keymap: Keymap, conflicts: [Conflict]) -> Bool {
-  every short in 0..keymap.bindings.size {
-    every long in 0..keymap.bindings.size {
-      if is_start_of(keymap, short, long) { lists(conflicts, short, long) }
-    }
-  }
+// The two have to be listed, in this order.
+spec fn is_due(keymap: Keymap, ahead: Int, behind: Int) -> Bool {
+  hides(keymap, ahead, behind)
+    and (is_start_of(keymap, ahead, behind) or can_meet(keymap, ahead, behind))
 }
 
-// No clash is missed, whichever of the two is ahead.
-pub spec fn has_every_clash(keymap: Keymap, conflicts: [Conflict]) -> Bool {
-  every a in 0..keymap.bindings.size {
-    every b in 0..keymap.bindings.size {
-      if a != b and keymap.bindings[a].keys == keymap.bindings[b].keys and can_meet(keymap, a, b) {
-        lists(conflicts, a, b) or lists(conflicts, b, a)
-      }
-    }
+spec fn lists_all_against(keymap: Keymap, conflicts: [Conflict], behind: Int) -> Bool {
+  every ahead in 0..keymap.bindings.size {
+    if is_due(keymap, ahead, behind) { lists(conflicts, ahead, behind) }
   }
 }
 
@@ -82,11 +74,23 @@ pub proof fn has_just_the_real_ones(keymap: Keymap, conflicts: [Conflict]) {
   claim every conflict: Conflict { conflicts.has(conflict) == is_real(keymap, conflict) }
 }
 
+// `are_all` goes by which binding is ahead. This says what it comes to without that idea, so a
+// mistake there can't lose a pair unnoticed.
+pub proof fn no_pair_is_missed(keymap: Keymap, conflicts: [Conflict]) {
+  require are_all(keymap, conflicts)
+  claim every a, first in keymap.bindings {
+    every b, second in keymap.bindings {
+      if is_start_of(keymap, a, b) {
+        lists(conflicts, a, b)
+      } else if a != b and first.keys == second.keys and can_meet(keymap, a, b) {
+        lists(conflicts, a, b) or lists(conflicts, b, a)
+      }
+    }
+  }
+}
+
 // The conflicts are in the order of their keys.
 pub fn find_all(keymap: Keymap) -> List<Conflict> {
-  claim every conflict in result { is_real(keymap, conflict) }
-  claim has_every_shared_start(keymap, result)
-  claim has_every_clash(keymap, result)
   claim are_all(keymap, result)
 
   var found = List<Conflict>()
@@ -126,9 +130,6 @@ pub fn find_again(
   kept: [BindingId?],
 ) -> List<Conflict> {
   proved require are_all(before, known) and keeps(keymap, before, kept)
-  claim every conflict in result { is_real(keymap, conflict) }
-  claim has_every_shared_start(keymap, result)
-  claim has_every_clash(keymap, result)
   claim are_all(keymap, result)
 
   var found = carried_over(keymap, before, known, kept)
@@ -224,18 +225,6 @@ fn led_by(keymap: Keymap, ahead: BindingId, among: Set<BindingId>) -> List<Confl
   }
 
   found
-}
-
-// The two have to be listed, in this order.
-spec fn is_due(keymap: Keymap, ahead: Int, behind: Int) -> Bool {
-  hides(keymap, ahead, behind)
-    and (is_start_of(keymap, ahead, behind) or can_meet(keymap, ahead, behind))
-}
-
-spec fn lists_all_against(keymap: Keymap, conflicts: [Conflict], behind: Int) -> Bool {
-  every ahead in 0..keymap.bindings.size {
-    if is_due(keymap, ahead, behind) { lists(conflicts, ahead, behind) }
-  }
 }
 
 fn against(keymap: Keymap, behind: BindingId) -> List<Conflict> {
