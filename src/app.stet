@@ -9,11 +9,11 @@ import ./conditions { Situation, holds }
 import ./conflicts { Conflict }
 import ./effects { Effect }
 import ./explorer { Explorer }
-import ./free_keys { Selected, Usage }
+import ./free_keys { Usage }
 import ./keyboard { Direction }
 import ./keymap { Binding, BindingId, Context, Keymap, Keys, check_context_name }
 import ./pages { Entry, Page, Sources, Subject }
-import ./selection
+import ./selection { Selection }
 import ./strokes { Mistake, Modifier, Stroke }
 
 pub table Tab | title: Str {
@@ -237,13 +237,9 @@ fn conflicts_for(
   claim are_narrowed(result.value, keymap, all.value, ticked)
 
   if ticked.is_empty() { return all }
-  selected = free_keys.union_of(selection.selected_of(keymap.contexts, ticked))
-  prove every situation: Situation {
-    holds(selected, situation) == selection.is_selected(keymap.contexts, ticked, situation)
-  }
-
+  selected = selection.selected_of(keymap.contexts, ticked)
   prove every row in all.value {
-    conflicts.can_meet_in(keymap, row.ahead, row.behind, selected)
+    conflicts.can_meet_in(keymap, row.ahead, row.behind, selected.union)
       == can_meet_in_selected(keymap, ticked, row.ahead, row.behind)
   }
 
@@ -259,8 +255,8 @@ fn report_for(
 ) -> Report {
   proved require effects.are_sides(changes, keymap, before, after)
 
-  selected = free_keys.union_of(selection.selected_of(keymap.contexts, ticked))
-  effect = effects.effect_of(changes, keymap, before, after, selected)
+  selected = selection.selected_of(keymap.contexts, ticked)
+  effect = effects.effect_of(changes, keymap, before, after, selected.union)
   Report { entries: pages.change_entries(changes, keymap, effect), effect }
 }
 
@@ -311,24 +307,24 @@ fn App.go_to_keys(edit self, text: Str) {
   @explore(:go_to(keys))
 }
 
-pub fn App.selected_contexts(self) -> Selected {
+pub fn App.selected_contexts(self) -> Selection {
   claim every at in 0..@keymap.contexts.size {
-    if @ticked.has(at) { result.has(@keymap.contexts[at]) }
+    if @ticked.has(at) { result.contexts.has(@keymap.contexts[at]) }
   }
 
   claim if not @ticked.is_empty() {
-    every context in result {
+    every context in result.contexts {
       any at in @ticked { context == @keymap.contexts[at] }
     }
   }
 
   claim if @ticked.is_empty() {
-    every situation: Situation { holds(result[0].condition, situation) }
+    every situation: Situation { holds(result.contexts[0].condition, situation) }
   }
 
   // No other row of a page has the name of the one for every situation.
   claim if @ticked.is_empty() {
-    every context in result[1..] { context.name != result[0].name }
+    every context in result.contexts[1..] { context.name != result.contexts[0].name }
   }
 
   proof ticks_are_counted(@keymap.contexts, @ticked)

@@ -3,6 +3,7 @@
 import ./conditions { Condition, Situation, all_of, anywhere, holds }
 import ./keymap { BindingId, Keymap }
 import ./meetings { Meetings }
+import ./selection { Selection }
 import ./strokes
 import ./winners { hides, is_active, wins }
 
@@ -252,27 +253,21 @@ pub spec fn stays(keymap: Keymap, conflict: Conflict, context: Condition) -> Boo
     or can_meet_in(keymap, conflict.ahead, conflict.behind, context)
 }
 
-// Leaves out the pairs that can't be active together in the context. A shortcut that starts a
-// longer one stays, since it's always reported.
-pub fn narrow(keymap: Keymap, conflicts: [Conflict], context: Condition) -> List<Conflict> {
+// Leaves out the pairs that can't be active together in a selected context. A shortcut that starts
+// a longer one stays, since it's always reported.
+pub fn narrow(keymap: Keymap, conflicts: [Conflict], selected: Selection) -> List<Conflict> {
   proved require are_all(keymap, conflicts)
-  claim result == conflicts.filter(conflict => stays(keymap, conflict, context))
-
-  contexts: List<Condition> = if context is :either(each) and each.size > 0 {
-    each.value
-  } else {
-    [context]
-  }
+  claim result == conflicts.filter(conflict => stays(keymap, conflict, selected.union))
 
   wanted = keymap.bindings.map(binding => binding.condition)
-  var meetings = Meetings.new(wanted, contexts, keymap.solver), shown = List<Conflict>()
+  var meetings = Meetings.new(wanted, selected, keymap.solver), shown = List<Conflict>()
   for at, conflict in conflicts {
-    invariant shown == conflicts[..at].filter(done => stays(keymap, done, context))
+    invariant shown == conflicts[..at].filter(done => stays(keymap, done, selected.union))
 
     (a, b) = (conflict.ahead, conflict.behind)
     is_start = keymap.bindings[a].keys.size < keymap.bindings[b].keys.size
     is_shown = is_start or meetings.can_meet(a, b)
-    prove is_shown == stays(keymap, conflict, context)
+    prove is_shown == stays(keymap, conflict, selected.union)
     if is_shown { shown.push(conflict) }
   }
 

@@ -1,3 +1,4 @@
+import ./keymap { Context }
 import ./model { keymap_of }
 import ./samples { Sample }
 
@@ -56,7 +57,8 @@ test "conflicts on the same keys are listed together" {
   expect found.map(conflict => conflict.behind) == [1, 0, 0, 2]
 }
 
-test "a union of no contexts has no clash" {
+test "a context that's never true has no clash" {
   keymap = keymap_of("f1 -> a\nf1 -> b")
-  expect narrow(keymap, find_all(keymap), conditions.any_of([])).is_empty()
+  nowhere = Context { name: "", condition: conditions.any_of([]), written_condition: "" }
+  expect narrow(keymap, find_all(keymap), Selection.new([nowhere])).is_empty()
 }

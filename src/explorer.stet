@@ -1,7 +1,8 @@
 // A walk through the key sequences, a stroke at a time.
-import ./free_keys { Selected, Usage }
+import ./free_keys { Usage }
 import ./keyboard { Direction }
 import ./keymap { Keymap, Keys }
+import ./selection { Selection }
 import ./strokes { Modifier, Modifiers, Stroke }
 
 pub data Explorer {
@@ -33,12 +34,12 @@ pub fn Explorer.go_to(edit self, keys: Keys) {
 }
 
 // Enters the stroke under the cursor. Returns false if no longer shortcut starts with it.
-pub fn Explorer.descend(edit self, keymap: Keymap, contexts: Selected) -> Bool {
+pub fn Explorer.descend(edit self, keymap: Keymap, selected: Selection) -> Bool {
   keys = @keys()
   next = next_strokes(keymap, keys)
   first = next.first() else return false
   in_use =
-    next.first_where(stroke => not free_keys.is_free(keymap, extended(keys, stroke), contexts))
+    next.first_where(stroke => not free_keys.is_free(keymap, extended(keys, stroke), selected))
   @point_at(in_use else first)
   @path = keys
   true
@@ -50,16 +51,19 @@ pub fn Explorer.ascend(edit self) {
 
 // Returns the strokes that follow the path in some binding and aren't free, whether or not their
 // keys are drawn.
-pub fn Explorer.strokes_in_use(self, keymap: Keymap, contexts: Selected) -> List<Stroke> {
-  claim every stroke in result { not free_keys.is_unused(keymap, @path + [stroke], contexts) }
+pub fn Explorer.strokes_in_use(self, keymap: Keymap, selected: Selection) -> List<Stroke> {
+  claim every stroke in result {
+    not free_keys.is_unused(keymap, @path + [stroke], selected.contexts)
+  }
+
   claim every binding in keymap.bindings {
     if @path.is_prefix_of(binding.keys) and binding.keys.get(@path.size) is some(stroke) {
-      result.has(stroke) or free_keys.is_unused(keymap, @path + [stroke], contexts)
+      result.has(stroke) or free_keys.is_unused(keymap, @path + [stroke], selected.contexts)
     }
   }
 
   next_strokes(keymap, @path)
-    .filter(stroke => not free_keys.is_free(keymap, extended(@path, stroke), contexts))
+    .filter(stroke => not free_keys.is_free(keymap, extended(@path, stroke), selected))
 }
 
 // Moves to the next or the previous of those strokes, and goes round at the ends.
@@ -82,22 +86,22 @@ pub spec fn Explorer.keys_at(self, at: Int) -> [Stroke] {
 }
 
 // Returns how each keycap is used, after the path and with the cursor's modifiers held.
-pub fn Explorer.usages(self, keymap: Keymap, contexts: Selected) -> List<Usage> {
+pub fn Explorer.usages(self, keymap: Keymap, selected: Selection) -> List<Usage> {
   claim result.size == keyboard.keycaps.size
   claim every at, usage in result {
-    (usage == :free) == free_keys.is_unused(keymap, @keys_at(at), contexts)
+    (usage == :free) == free_keys.is_unused(keymap, @keys_at(at), selected.contexts)
   }
 
   claim every at, keycap in keyboard.keycaps {
     result[at]
-      == free_keys.usage(keymap, extended(@path, Stroke { ..@cursor, key: keycap.key }), contexts)
+      == free_keys.usage(keymap, extended(@path, Stroke { ..@cursor, key: keycap.key }), selected)
   }
 
   keyboard.keycaps.map(
     keycap => free_keys.usage(
       keymap,
       extended(@path, Stroke { ..@cursor, key: keycap.key }),
-      contexts,
+      selected,
     )
   )
 }

@@ -15,10 +15,11 @@ fn at(keys: Str) -> Explorer {
 
 test "descending goes to a stroke that's in use, and ascending comes back" {
   loaded = keymap_of(bindings)
+  selected = Selection.new(loaded.contexts)
   var explorer = at("ctrl+t")
-  expect explorer.descend(loaded, loaded.contexts) and explorer == at("ctrl+t d")
-  expect explorer.descend(loaded, loaded.contexts) and explorer == at("ctrl+t d r")
-  expect not explorer.descend(loaded, loaded.contexts) and explorer == at("ctrl+t d r")
+  expect explorer.descend(loaded, selected) and explorer == at("ctrl+t d")
+  expect explorer.descend(loaded, selected) and explorer == at("ctrl+t d r")
+  expect not explorer.descend(loaded, selected) and explorer == at("ctrl+t d r")
 
   for _ in 0..3 { explorer.ascend() }
   expect explorer == at("ctrl+t")
@@ -26,8 +27,9 @@ test "descending goes to a stroke that's in use, and ascending comes back" {
 
 test "skipping reaches every stroke in use, even one that isn't drawn" {
   loaded = keymap_of(bindings)
+  selected = Selection.new(loaded.contexts)
   var explorer = at("ctrl+t b")
-  in_use = explorer.strokes_in_use(loaded, loaded.contexts)
+  in_use = explorer.strokes_in_use(loaded, selected)
   for expected in ["d", "ctrl+numpad1", "d"] {
     explorer.skip(in_use, is_forward: true)
     expect explorer.cursor.text() == expected

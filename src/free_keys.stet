@@ -2,11 +2,9 @@
 import ./conditions { Condition, Situation, any_of, holds }
 import ./keyboard
 import ./keymap { BindingId, Context, Keymap, overlap }
+import ./selection { Selection }
 import ./strokes { Stroke }
 import ./winners { is_active, is_in, wins }
-
-// With no contexts at all, every key would be free.
-pub type Selected = List<Context> where it.size > 0
 
 // In none of the contexts can a binding be active on these keys, on a start of them or on a longer
 // sequence that they start.
@@ -24,26 +22,20 @@ pub spec fn is_used(keymap: Keymap, id: Int, contexts: [Context]) -> Bool {
   }
 }
 
-// Returns a condition that's true in all of these contexts, and nowhere else.
-pub fn union_of(contexts: [Context]) -> Condition {
-  claim every situation: Situation {
-    holds(result, situation) == any context in contexts { holds(context.condition, situation) }
-  }
-
-  any_of(contexts.map(context => context.condition))
-}
-
-fn can_be_active(keymap: Keymap, id: BindingId, contexts: Selected) -> Bool {
+fn can_be_active(keymap: Keymap, id: BindingId, selected: Selection) -> Bool {
   require id < keymap.bindings.size
-  claim result == is_used(keymap, id, contexts)
+  claim result == is_used(keymap, id, selected.contexts)
 
-  contexts.any(context => keymap.can_happen([context.condition, keymap.bindings[id].condition]))
+  selected.contexts.any(context => keymap.can_happen([
+    context.condition,
+    keymap.bindings[id].condition,
+  ]))
 }
 
-pub fn is_free(keymap: Keymap, keys: [Stroke], contexts: Selected) -> Bool {
-  claim result == is_unused(keymap, keys, contexts)
+pub fn is_free(keymap: Keymap, keys: [Stroke], selected: Selection) -> Bool {
+  claim result == is_unused(keymap, keys, selected.contexts)
 
-  not keymap.overlapping(keys).any(id => can_be_active(keymap, id, contexts))
+  not keymap.overlapping(keys).any(id => can_be_active(keymap, id, selected))
 }
 
 pub type Usage =
@@ -76,41 +68,42 @@ spec fn is_hidden(keymap: Keymap, keys: [Stroke], contexts: [Context]) -> Bool {
   }
 }
 
-pub fn usage(keymap: Keymap, keys: [Stroke], contexts: Selected) -> Usage {
-  claim (result == :free) == is_unused(keymap, keys, contexts)
+pub fn usage(keymap: Keymap, keys: [Stroke], selected: Selection) -> Usage {
+  claim (result == :free) == is_unused(keymap, keys, selected.contexts)
 
   // A shortcut that starts a longer one is marked, unless none of the contexts uses the keys.
   claim (result == :conflict)
-    == (result != :free and (is_shared_start(keymap, keys) or is_hidden(keymap, keys, contexts)))
+    == (result != :free
+      and (is_shared_start(keymap, keys) or is_hidden(keymap, keys, selected.contexts)))
 
   // The other marks say where the bindings are that the contexts use.
   spec is_bound = any id, binding in keymap.bindings {
-    binding.keys == keys and is_used(keymap, id, contexts)
+    binding.keys == keys and is_used(keymap, id, selected.contexts)
   }
 
   spec leads_on = any id, binding in keymap.bindings {
-    starts(keys, binding.keys) and is_used(keymap, id, contexts)
+    starts(keys, binding.keys) and is_used(keymap, id, selected.contexts)
   }
 
   spec is_cut_short = any id, binding in keymap.bindings {
-    starts(binding.keys, keys) and is_used(keymap, id, contexts)
+    starts(binding.keys, keys) and is_used(keymap, id, selected.contexts)
   }
 
   claim if result == :bound { is_bound and not leads_on }
   claim if result == :leads_on { leads_on and not is_bound }
   claim if result == :cut_short { is_cut_short and not is_bound and not leads_on }
 
-  if is_free(keymap, keys, contexts) { return :free }
+  if is_free(keymap, keys, selected) { return :free }
   related = keymap.overlapping(keys)
   exact = related.filter(id => keymap.bindings[id].keys.size == keys.size)
   longer = related.filter(id => keymap.bindings[id].keys.size > keys.size)
   if not exact.is_empty() and not longer.is_empty() { return :conflict }
-  if longer.any(id => can_be_active(keymap, id, contexts)) { return :leads_on }
-  if not exact.any(id => can_be_active(keymap, id, contexts)) { return :cut_short }
+  if longer.any(id => can_be_active(keymap, id, selected)) { return :leads_on }
+  if not exact.any(id => can_be_active(keymap, id, selected)) { return :cut_short }
 
-  union = union_of(contexts)
-  has_hidden =
-    exact.any(id => winners.standing(keymap, id, union) is :sometimes_hidden | :always_hidden)
+  has_hidden = exact.any(
+    id => winners.standing(keymap, id, selected.union) is :sometimes_hidden | :always_hidden
+  )
   if has_hidden { :conflict } else { :bound }
 }
 
@@ -141,12 +134,12 @@ spec fn differs_only_at(a: [Stroke], b: [Stroke], at: Int) -> Bool {
 pub fn free_near(
   keymap: Keymap,
   keys: [Stroke],
-  contexts: Selected,
+  selected: Selection,
   count: Size,
 ) -> List<List<Stroke>> {
   require not keys.is_empty()
   spec last = keys.size - 1
-  claim every found in result { is_unused(keymap, found, contexts) }
+  claim every found in result { is_unused(keymap, found, selected.contexts) }
   claim every found in result {
     differs_only_at(found, keys, last) or differs_only_at(found, keys, 0)
   }
@@ -157,17 +150,17 @@ pub fn free_near(
   // They're the nearest, and there are fewer than `count` only if no more are free.
   claim result
     == (
-      offers_at(keymap, keys, last, contexts, keyboard.strokes_near(keys[last]))
+      offers_at(keymap, keys, last, selected.contexts, keyboard.strokes_near(keys[last]))
         + if last == 0 {
           []
         } else {
-          offers_at(keymap, keys, 0, contexts, keyboard.strokes_near(keys[0]))
+          offers_at(keymap, keys, 0, selected.contexts, keyboard.strokes_near(keys[0]))
         }
     ).first_items(count)
 
-  var free = free_at(keymap, keys, keys.size - 1, contexts, count)
+  var free = free_at(keymap, keys, keys.size - 1, selected, count)
   if keys.size > 1 and free.size < count {
-    free.append(free_at(keymap, keys, 0, contexts, count - free.size))
+    free.append(free_at(keymap, keys, 0, selected, count - free.size))
   }
 
   free
@@ -177,14 +170,15 @@ fn free_at(
   keymap: Keymap,
   keys: [Stroke],
   at: Size,
-  contexts: Selected,
+  selected: Selection,
   count: Size,
 ) -> List<List<Stroke>> {
   require at < keys.size
   claim result
-    == offers_at(keymap, keys, at, contexts, keyboard.strokes_near(keys[at])).first_items(count)
+    == offers_at(keymap, keys, at, selected.contexts, keyboard.strokes_near(keys[at]))
+      .first_items(count)
   claim every found in result {
-    is_unused(keymap, found, contexts)
+    is_unused(keymap, found, selected.contexts)
       and differs_only_at(found, keys, at)
       and may_replace(keys[at], found[at], at)
   }
@@ -194,13 +188,14 @@ fn free_at(
   others = keyboard.strokes_near(keys[at])
   var free = List<List<Stroke>>(), candidate: List<Stroke> = copy keys
   for tried, other in others {
-    invariant free.size <= count and free == offers_at(keymap, keys, at, contexts, others[..tried])
+    invariant free.size <= count
+      and free == offers_at(keymap, keys, at, selected.contexts, others[..tried])
 
     if free.size == count { return free }
     if at == 0 and types_text(other) and not types_text(keys[at]) { continue }
 
     candidate[at] = other
-    if is_free(keymap, candidate, contexts) { free.push(copy candidate) }
+    if is_free(keymap, candidate, selected) { free.push(copy candidate) }
   }
 
   free

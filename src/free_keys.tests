@@ -1,26 +1,23 @@
-import ./conditions
 import ./model { Sequence, When, keymap_of }
 import ./samples { Sample }
+import ./selection { Contexts }
 import ./strokes { parse_keys, spell }
 
-fn everywhere() -> Selected {
-  [Context { name: "", condition: conditions.anywhere(), written_condition: "" }]
-}
-
 fn usage_of(keys: Str, text: Str) -> Usage {
-  usage(keymap_of(text), parse_keys(keys), everywhere())
+  usage(keymap_of(text), parse_keys(keys), selection.everything())
 }
 
 fn offers(keys: Str, text: Str, count: Size) -> List<Text> {
-  free_near(keymap_of(text), parse_keys(keys), everywhere(), count).map(found => spell(found))
+  free_near(keymap_of(text), parse_keys(keys), selection.everything(), count)
+    .map(found => spell(found))
 }
 
 test "a key is free only if it's unused in every selected context" {
   loaded = keymap_of("context A: mode == a\ncontext B: mode == b\nf1 -> help when mode == b")
   [a, b] = loaded.contexts else panic("expected two contexts")
-  expect is_free(loaded, parse_keys("f1"), [a])
-  expect not is_free(loaded, parse_keys("f1"), [b])
-    and not is_free(loaded, parse_keys("f1"), [a, b])
+  expect is_free(loaded, parse_keys("f1"), Selection.new([a]))
+  expect not is_free(loaded, parse_keys("f1"), Selection.new([b]))
+    and not is_free(loaded, parse_keys("f1"), Selection.new([a, b]))
 }
 
 test "each way to use a key is told apart" {
@@ -62,7 +59,7 @@ test "a key has the mark that the model gives it" (
 ) {
   application = sample.application()
   loaded = application.load([first, second])
-  selected = Selected.of(loaded.contexts) else return
+  selected = Selection.new(Contexts.of(loaded.contexts) else return)
   expect usage(loaded, parse_keys(keys.text()), selected)
     == model.mark(application.bindings(), keys, application.worlds_in([first, second]))
 }
@@ -71,7 +68,7 @@ test "a shared start is marked if the contexts use either of its bindings" {
   loaded = keymap_of(
     "context A: mode == a\ncontext B: mode == b\nf1 -> a when mode == a\nf1 x -> b when mode == b"
   )
-  expect usage(loaded, parse_keys("f1"), [loaded.contexts[each(0, 1)]]) == :conflict
+  expect usage(loaded, parse_keys("f1"), Selection.new([loaded.contexts[each(0, 1)]])) == :conflict
 }
 
 test "a very long sequence doesn't have each of its strokes tried" {

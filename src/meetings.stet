@@ -1,13 +1,15 @@
-// Says whether two conditions can be true together in one of some contexts, for a great many pairs.
+// Says whether two conditions can be true together in a selected context, for a great many pairs.
 //
 // Ruling a pair out can take a try of each context. So that's done once for the two outlines, which
 // many conditions share, and only in the contexts that allow each by itself.
 import ./conditions { Condition, Name, Situation, all_of, any_of, holds, terms_in }
+import ./keymap { Context }
+import ./selection { Selection }
 import ./solver { Solver }
 
 pub type Meetings {
   pub readonly conditions: List<Condition>,
-  pub readonly contexts: List<Condition>,
+  pub readonly selected: Selection,
   pub readonly solver: Solver,
   outlines: List<Condition>,
   within: List<Solver>,  // These have been moved to each context, so that a try of it is quick.
@@ -18,25 +20,23 @@ pub type Meetings {
   // For two outlines, this is true in the contexts where they may meet, or none if they never do.
   places: Map<(Condition, Condition), Condition?> = Map(),
 
-  // These are all of the contexts, and the position of one that allowed the last two outlines.
-  union: Condition,
+  // This is the position of a context that allowed the last two outlines.
   likely: Size = 0,
 }
   claim @outlines.size == @conditions.size
-  claim @within.size == @contexts.size
+  claim @within.size == @selected.contexts.size
     and every each in @within { identical(each.rules, @solver.rules) }
   claim every at, outline in @outlines { implies(@conditions[at], outline) }
   claim every outline, flags in @allowing {
-    are_allowing(flags, outline, @contexts, @solver.rules.whole)
+    are_allowing(flags, outline, @selected.contexts, @solver.rules.whole)
   }
   claim every pair, place in @places {
-    is_place_of(place, pair.0, pair.1, @contexts, @solver.rules.whole)
+    is_place_of(place, pair.0, pair.1, @selected.union, @solver.rules.whole)
   }
-  claim every situation: Situation { holds(@union, situation) == is_in_any(@contexts, situation) }
   claim every method {
     identical(
-      (@conditions, @contexts, @solver.rules, @outlines),
-      old (@conditions, @contexts, @solver.rules, @outlines),
+      (@conditions, @selected, @solver.rules, @outlines),
+      old (@conditions, @selected, @solver.rules, @outlines),
     )
   }
 
@@ -44,19 +44,17 @@ spec fn implies(condition: Condition, outline: Condition) -> Bool {
   every situation: Situation { not holds(condition, situation) or holds(outline, situation) }
 }
 
-pub spec fn is_in_any(contexts: [Condition], situation: Situation) -> Bool {
-  any context in contexts { holds(context, situation) }
-}
-
 spec fn are_allowing(
   flags: [Bool],
   outline: Condition,
-  contexts: [Condition],
+  contexts: [Context],
   rules: Condition,
 ) -> Bool {
   flags.size == contexts.size and every at, context in contexts {
     every situation: Situation {
-      if holds(rules, situation) and holds(context, situation) and holds(outline, situation) {
+      if holds(rules, situation)
+          and holds(context.condition, situation)
+          and holds(outline, situation) {
         flags[at]
       }
     }
@@ -67,32 +65,30 @@ spec fn is_place_of(
   place: Condition?,
   a: Condition,
   b: Condition,
-  contexts: [Condition],
+  selected: Condition,
   rules: Condition,
 ) -> Bool {
   every situation: Situation {
     if holds(rules, situation) and holds(a, situation) and holds(b, situation) {
-      (place is some(union) and holds(union, situation)) == is_in_any(contexts, situation)
+      (place is some(union) and holds(union, situation)) == holds(selected, situation)
     }
   }
 }
 
 pub fn Meetings.new(
   take conditions: List<Condition>,
-  take contexts: List<Condition>,
+  take selected: Selection,
   take under: Solver,
 ) -> Meetings {
-  require not contexts.is_empty()
   claim identical(
-    (result.conditions, result.contexts, result.solver),
-    old (conditions, contexts, under),
+    (result.conditions, result.selected, result.solver),
+    old (conditions, selected, under),
   )
 
-  union = any_of(contexts)
-  shared = Set.of(terms_in(all_of([union, under.rules.whole])).map(term => term.fact))
+  shared = Set.of(terms_in(all_of([selected.union, under.rules.whole])).map(term => term.fact))
   outlines = conditions.map(condition => outline_of(condition, shared))
-  within = contexts.map(context => moved_to(context, under))
-  Meetings { conditions, contexts, solver: under, outlines, within, union }
+  within = selected.contexts.map(context => moved_to(context.condition, under))
+  Meetings { conditions, selected, solver: under, outlines, within }
 }
 
 fn moved_to(context: Condition, take moved: Solver) -> Solver {
@@ -115,7 +111,7 @@ pub fn Meetings.can_meet(edit self, a: Size, b: Size) -> Bool {
     holds(@solver.rules.whole, situation)
       and holds(@conditions[a], situation)
       and holds(@conditions[b], situation)
-      and is_in_any(@contexts, situation)
+      and holds(@selected.union, situation)
   }
 
   pair = (@outlines[a], @outlines[b])
@@ -129,18 +125,25 @@ pub fn Meetings.can_meet(edit self, a: Size, b: Size) -> Bool {
 }
 
 fn Meetings.place_of(edit self, a: Condition, b: Condition) -> Condition? {
-  claim is_place_of(result, a, b, @contexts, @solver.rules.whole)
+  claim is_place_of(result, a, b, @selected.union, @solver.rules.whole)
 
   // While pairs keep meeting in one context, there's no need to try the others.
   known = [a, b].filter_map(outline => @allowing.get(outline).map(flags => flags[@likely]))
-  if known is [] | [true] and @solver.move_to(all_of([a, b, @contexts[@likely]])) { return @union }
+  if known is [] | [true]
+      and @solver.move_to(all_of([a, b, @selected.contexts[@likely].condition])) {
+    return @selected.union
+  }
 
   (allow_a, allow_b) = (@contexts_allowing(a), @contexts_allowing(b))
   var common = List<Condition>()
-  for at, context in @contexts {
+  for at, context in @selected.contexts {
+    invariant every done, earlier in @selected.contexts[..at] {
+      if allow_a[done] and allow_b[done] { common.has(earlier.condition) }
+    }
+
     if not (allow_a[at] and allow_b[at]) { continue }
     if common.is_empty() { @likely = at }
-    common.push(context)
+    common.push(context.condition)
   }
 
   place = any_of(common)
@@ -149,15 +152,15 @@ fn Meetings.place_of(edit self, a: Condition, b: Condition) -> Condition? {
 }
 
 fn Meetings.contexts_allowing(edit self, outline: Condition) -> List<Bool> {
-  claim are_allowing(result, outline, @contexts, @solver.rules.whole)
+  claim are_allowing(result, outline, @selected.contexts, @solver.rules.whole)
 
   if @allowing.get(outline) is some(known) { return known }
 
   // Many outlines begin alike, as with their team's panel, and that may leave few contexts to try.
-  var flags = List.filled(@contexts.size, true)
+  var flags = List.filled(@selected.contexts.size, true)
   if outline is :all(parts) and parts.size > 1 { flags = @contexts_allowing(parts[0]) }
-  for at, context in @contexts {
-    flags[at] = flags[at] and @within[at].can_be_true(all_of([outline, context]))
+  for at, context in @selected.contexts {
+    flags[at] = flags[at] and @within[at].can_be_true(all_of([outline, context.condition]))
   }
 
   @allowing[outline] = flags

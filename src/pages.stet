@@ -7,8 +7,9 @@ import ./condition_text
 import ./conflicts { Conflict }
 import ./conditions { Condition, all_of, any_of, anywhere, opposite_of, terms_in }
 import ./effects { Effect, Shift }
-import ./free_keys { Selected, Usage }
+import ./free_keys { Usage }
 import ./keymap { Binding, BindingId, Context, Keymap, Origin }
+import ./selection { Selection }
 import ./strokes { Stroke, spell }
 import ./winners { Standing }
 
@@ -30,7 +31,7 @@ pub data Entry { lines: List<Line>, link: Subject? = none, change: Slot? = none 
 pub data Page { title: Text, entries: List<Entry> = [] }
 
 // All that a page is written from.
-pub data Sources { keymap: read Keymap, conflicts: [Conflict], selected: Selected }
+pub data Sources { keymap: read Keymap, conflicts: [Conflict], selected: Selection }
 
 const nearby_count = 8
 
@@ -123,13 +124,8 @@ fn full_name(binding: Binding) -> Text {
   "{binding.command} on {spell(binding.keys)} ({binding.source.text()})"
 }
 
-// Names both bindings, and gives an example. `selected` is true in the contexts that the example
-// has to be from, and is none if any situation will do.
-pub fn conflict_lines(
-  keymap: Keymap,
-  conflict: Conflict,
-  selected: Condition? = none,
-) -> List<Line> {
+// Names both bindings, and gives an example from the selected contexts.
+pub fn conflict_lines(keymap: Keymap, conflict: Conflict, selected: Selection) -> List<Line> {
   (ahead, behind) = (keymap.bindings[conflict.ahead], keymap.bindings[conflict.behind])
   pair: List<Line> = [
     Line { label: "", text: full_name(ahead) },
@@ -140,15 +136,15 @@ pub fn conflict_lines(
 }
 
 // Returns an example of the clash, or says that there's none.
-fn example_lines(keymap: Keymap, conflict: Conflict, selected: Condition? = none) -> List<Line> {
-  example = conflicts.example_of(keymap, conflict, selected else anywhere())
+fn example_lines(keymap: Keymap, conflict: Conflict, selected: Selection) -> List<Line> {
+  example = conflicts.example_of(keymap, conflict, selected.union)
     else return [Line { label: "", text: why_no_example(conflict.is_clash), tone: :muted }]
 
   (ahead, behind) = (keymap.bindings[conflict.ahead], keymap.bindings[conflict.behind])
   terms = terms_in(ahead.condition) + terms_in(behind.condition)
   situation =
     condition_text.describe(example.situation, keymap.names, Set.of(terms.map(term => term.fact)))
-  scope = if selected is none { "" } else { " in the selected contexts" }
+  scope = if selected.is_everything { "" } else { " in the selected contexts" }
   outcome = if example.is_won_by_another {
     "Wherever they meet{scope}, a third binding hides both."
   } else {

@@ -2,11 +2,12 @@ import ./conditions { Situation }
 import ./keyboard
 import ./model { Sequence, When, keymap_of, press, world_from }
 import ./samples { Sample }
+import ./selection { Contexts }
 
 // Returns a page's lines, with the file's contexts selected.
 fn lines_about(subject: Subject, text: Str) -> List<Text> {
   loaded = keymap_of(text)
-  selected = Selected.of(loaded.contexts) else panic("the file needs a context")
+  selected = Selection.new(loaded.contexts)
   found = conflicts.find_all(loaded)
   page = about(subject, Sources { keymap: loaded, conflicts: found, selected })
   page.entries
@@ -58,7 +59,8 @@ test "each example, read back from its words, plays out in the model" (sample: S
   application = sample.application()
   (loaded, bindings) = (application.load(), application.bindings())
   for conflict in conflicts.find_all(loaded).filter(it => it.is_clash) {
-    [example, outcome] = example_lines(loaded, conflict) else panic("a clash has no example")
+    [example, outcome] =
+      example_lines(loaded, conflict, selection.everything()) else panic("a clash has no example")
     (ahead, behind) = (bindings[conflict.ahead], bindings[conflict.behind])
     world = world_from(example.text)
     expect application.worlds().has(world) and world.meets(ahead.when) and world.meets(behind.when)
@@ -78,7 +80,7 @@ test "an example for some contexts plays out in one of them" (
 ) {
   application = sample.application()
   (loaded, bindings) = (application.load([first, second]), application.bindings())
-  selected = free_keys.union_of(loaded.contexts)
+  selected = Selection.new(Contexts.of(loaded.contexts) else return)
   worlds = application.worlds_in([first, second])
   for conflict in conflicts.find_all(loaded).filter(it => it.is_clash) {
     (ahead, behind) = (bindings[conflict.ahead], bindings[conflict.behind])
@@ -156,10 +158,10 @@ test "the first outcome that applies is what the model does" (
 ) {
   application = sample.application()
   loaded = application.load([context])
-  selected = Selected.of(loaded.contexts) else return
+  selected = Selection.new(Contexts.of(loaded.contexts) else return)
   page =
     keys_page(strokes.parse_keys(keys.text()), Sources { keymap: loaded, conflicts: [], selected })
-  start = page.entries.find_where(entry => entry.lines[0].label == selected[0].name)
+  start = page.entries.find_where(entry => entry.lines[0].label == selected.contexts[0].name)
     else panic("no context")
   outcomes = page.entries[start..].split_where(entry => entry.lines[0].tone == :heading)[0]
 
@@ -195,7 +197,7 @@ test "a binding's page says what the model runs in its place, in each context" (
 ) {
   application = sample.application()
   (loaded, bindings) = (application.load([first, second]), application.bindings())
-  selected = Selected.of(loaded.contexts) else return
+  selected = Selection.new(Contexts.of(loaded.contexts) else return)
   if bindings.is_empty() { return }
   id = choice % bindings.size
   page = binding_page(id, Sources { keymap: loaded, conflicts: [], selected })
@@ -233,7 +235,7 @@ test "both kinds of page answer for each selected context, and offer only keys t
   application = sample.application()
   contexts = application.possible(wanted.first_items(8))
   (loaded, bindings) = (application.load(contexts), application.bindings())
-  selected = Selected.of(loaded.contexts) else return
+  selected = Selection.new(Contexts.of(loaded.contexts) else return)
   sources = Sources { keymap: loaded, conflicts: [], selected }
 
   page = about(:keys(strokes.parse_keys(keys.text())), sources)
@@ -252,7 +254,7 @@ test "both kinds of page answer for each selected context, and offer only keys t
     expect each_page.entries
         .filter_map(entry => entry.lines[0].label)
         .filter(label => label.starts_with("C"))
-      == selected.map(context => context.name)
+      == selected.contexts.map(context => context.name)
     offered = each_page.entries[each_page.entries.size - 1].lines
     for offer in offered.flat_map(line => line.text.split_text("  ·  ").map(part => "{part}")) {
       expect not taken.any(used => used.starts_with("{offer} ") or "{offer} ".starts_with(used))
@@ -273,7 +275,7 @@ test "a conflict is put into the right words, from either side" (sample: Sample)
       ("Outranks", "Is outranked by", "as it was loaded later")
     }
 
-    lines = conflict_lines(loaded, conflict)
+    lines = conflict_lines(loaded, conflict, selection.everything())
     expect lines[0].text.starts_with("command{conflict.ahead} on {ahead.keys.text()} (")
     expect lines[1].text.starts_with("command{conflict.behind} on {behind.keys.text()} (")
     expect lines[1].label == relation
@@ -317,7 +319,7 @@ test "an example has its whole situation, with the facts of the two conditions f
       .flat_map(when => when.terms())
     first = phrases.filter(phrase => terms.has(phrase.cut(' ').0))
     ordered = first + phrases.filter(phrase => not first.has(phrase))
-    expect example_lines(loaded, conflict)[0].text
+    expect example_lines(loaded, conflict, selection.everything())[0].text
       == if ordered.is_empty() {
         "everything is off"
       } else {

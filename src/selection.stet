@@ -1,9 +1,42 @@
-// Which contexts the answers are for. `ticked` has positions in a keymap's contexts.
-import ./conditions { Situation, holds }
-import ./free_keys { Selected }
+// Which contexts the answers are for.
+import ./conditions { Condition, Situation, any_of, anywhere, holds }
 import ./keymap { Context, Keymap, anywhere_name, overlap }
 import ./strokes { Stroke }
 
+// With no contexts at all, every key would be free.
+pub type Contexts = List<Context> where it.size > 0
+
+pub type Selection {
+  pub readonly contexts: Contexts,  // A page has an answer for each of these.
+  pub readonly union: Condition,
+  pub readonly is_everything: Bool,  // This is true when no context is ticked.
+}
+  claim every situation: Situation {
+    holds(@union, situation) == any context in @contexts { holds(context.condition, situation) }
+  }
+  claim if @is_everything {
+    every situation: Situation { holds(@union, situation) }
+  }
+
+// Selects just these contexts.
+pub fn Selection.new(take contexts: Contexts) -> Selection {
+  claim identical(result.contexts, old contexts) and not result.is_everything
+
+  Selection { union: any_of(contexts.map(it => it.condition)), contexts, is_everything: false }
+}
+
+// Selects every situation. That's these contexts, and before them, one that also has the situations
+// that they don't cover.
+pub fn everything(named: [Context] = []) -> Selection {
+  claim result.is_everything and result.contexts[1..] == named
+  claim result.contexts[0].name == anywhere_name
+    and every situation: Situation { holds(result.contexts[0].condition, situation) }
+
+  first = Context { name: anywhere_name, condition: anywhere(), written_condition: "" }
+  Selection { contexts: [first] + named, union: anywhere(), is_everything: true }
+}
+
+// `ticked` has positions in the contexts.
 pub spec fn has_ticks(contexts: [Context], ticked: Set<Size>) -> Bool {
   any at in 0..contexts.size { ticked.has(at) }
 }
@@ -14,19 +47,17 @@ pub spec fn is_selected(contexts: [Context], ticked: Set<Size>, situation: Situa
     or any at, context in contexts { ticked.has(at) and holds(context.condition, situation) }
 }
 
-// With none ticked, that's all of them, and the situations that no context covers too.
-pub fn selected_of(contexts: [Context], ticked: Set<Size>) -> Selected {
+pub fn selected_of(contexts: [Context], ticked: Set<Size>) -> Selection {
   claim if has_ticks(contexts, ticked) {
-    result == range_list(0, contexts.size).filter(at => ticked.has(at)).map(at => contexts[at])
+    not result.is_everything
+      and result.contexts
+        == range_list(0, contexts.size).filter(at => ticked.has(at)).map(at => contexts[at])
   } else {
-    result[1..] == contexts
-      and result[0].name == anywhere_name
-      and every situation: Situation { holds(result[0].condition, situation) }
+    result == everything(contexts)
   }
 
   claim every situation: Situation {
-    (any context in result { holds(context.condition, situation) })
-      == is_selected(contexts, ticked, situation)
+    holds(result.union, situation) == is_selected(contexts, ticked, situation)
   }
 
   var selected = List<Context>()
@@ -41,14 +72,7 @@ pub fn selected_of(contexts: [Context], ticked: Set<Size>) -> Selected {
     if ticked.has(at) { selected.push(context) }
   }
 
-  if not selected.is_empty() { return selected }
-  anywhere = Context {
-    name: anywhere_name,
-    condition: conditions.anywhere(),
-    written_condition: "",
-  }
-
-  [anywhere] + contexts
+  if selected.is_empty() { everything(contexts) } else { Selection.new(selected) }
 }
 
 // A binding can be active on these keys, on a start of them or on a longer sequence, in a situation

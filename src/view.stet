@@ -86,7 +86,7 @@ fn selection_row(app: App, columns: Size) -> List<Run> {
   var runs: List<Run> = [Run { text: "Selected contexts: ", style: muted }]
   if app.ticked.is_empty() { return runs + [Run { text: all_name }] }
 
-  for at, context in app.selected_contexts() {
+  for at, context in app.selected_contexts().contexts {
     if at > 0 { runs.push(Run { text: ", " }) }
     room = columns - tui.row_width(runs)
     if room < 0 { break }

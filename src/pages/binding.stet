@@ -29,7 +29,7 @@ fn binding_page(id: BindingId, sources: Sources) -> Page {
   }
 
   page.add_heading("Where it wins")
-  for context in sources.selected {
+  for context in sources.selected.contexts {
     page.add_answer(context, sources.keymap, results_in(context.condition, id, sources.keymap))
   }
 
@@ -112,7 +112,8 @@ fn conflict_entry(conflict: Conflict, id: BindingId, keymap: Keymap) -> Entry {
     tone: if conflict.is_clash { :bad } else { :warning },
   }
 
-  Entry { lines: [heading] + example_lines(keymap, conflict), link: :binding(other) }
+  example = example_lines(keymap, conflict, selection.everything())
+  Entry { lines: [heading] + example, link: :binding(other) }
 }
 
 table relation(has_same_keys: Bool, is_ahead: Bool) -> Str {

@@ -40,7 +40,7 @@ fn keys_page(keys: [Stroke], sources: Sources) -> Page {
   var page = Page { title: spell(keys), entries: summary(keys, sources) }
   page.add_heading("What wins")
   complete = shorter + exact
-  for context in sources.selected {
+  for context in sources.selected.contexts {
     page.add_answer(context, keymap, outcomes_in(context, keys, complete, longer, keymap))
   }
 
@@ -69,7 +69,7 @@ fn outcomes_in(
   claim (any (line, _) in result { line.tone == :good })
     == free_keys.is_unused(keymap, keys, [context])
 
-  if free_keys.is_free(keymap, keys, [context]) {
+  if free_keys.is_free(keymap, keys, Selection.new([context])) {
     return [(Line { text: "free", tone: :good }, none)]
   }
 

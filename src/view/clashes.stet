@@ -35,7 +35,7 @@ fn clashes_tab(edit app: App, shown: Frozen<List<Conflict>>) {
   )
 
   conflict = shown[app.conflict_row]
-  selected = if app.ticked.is_empty() { none } else { free_keys.union_of(app.selected_contexts()) }
+  selected = app.selected_contexts()
   ui.separator()
   ui.column(height: :fixed(6), () => {
     for line in pages.conflict_lines(app.keymap.value, conflict, selected) { line_rows(line) }

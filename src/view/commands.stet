@@ -60,7 +60,7 @@ fn search_line(edit app: App) {
 }
 
 fn command_table(edit app: App) {
-  selected = free_keys.union_of(app.selected_contexts())
+  selected = app.selected_contexts()
   app.match_row = ui.table_list(
     "commands",
     command_columns,
@@ -76,7 +76,7 @@ fn command_table(edit app: App) {
         1 => ui.label(strokes.spell(binding.keys), style: keys_style)
         2 => ui.label(binding.written_condition)
         else => {
-          standing = winners.standing(app.keymap, id, selected)
+          standing = winners.standing(app.keymap, id, selected.union)
           ui.label(pages.word_under_wins(standing), style: standing_style(standing))
         }
       }
