@@ -79,12 +79,14 @@ pub type App {
   pub conflict_row: Size = 0,
 
   pub readonly ticked: Set<Size> = Set(),  // These are positions in the keymap's contexts.
+  pub readonly selected: Frozen<Selection>,
   pub context_row: Size = 0,
 
   pub readonly report: Frozen<Report>? = none,  // This is there only while its tab is showing.
   pub change_row: Size = 0,
 }
   claim every at in @ticked { at < @keymap.contexts.size }
+  claim @selected.is_for(@keymap.contexts, @ticked)
 
   // What was loaded stays as it is, apart from the contexts that are typed after it.
   claim every method {
@@ -114,65 +116,29 @@ pub type App {
   // The board and the open pages were made for the contexts that are ticked now.
   claim (@board is not none) == (@tab == :keys)
   claim if @board is some(board) {
-    board.value == board_for(@explorer, @keymap.value, @conflicts.value, @ticked)
+    board.value == board_for(@explorer, Sources(@keymap.value, @conflicts.value, @selected.value))
+  }
+  claim if @board is some(board) {
+    shows_what_is_free(board.usages, @explorer, @keymap.value, @selected.value)
   }
   claim every visit in @trail {
     visit.page.value
-      == pages.about(visit.subject, sources_for(@keymap.value, @conflicts.value, @ticked))
+      == pages.about(visit.subject, Sources(@keymap.value, @conflicts.value, @selected.value))
   }
 
   // The Clashes tab has the rows for those contexts.
   claim (@shown_conflicts is not none) == (@tab == :clashes)
   claim if @shown_conflicts is some(shown) {
-    are_narrowed(shown.value, @keymap.value, @conflicts.value, @ticked)
+    conflicts.are_narrowed(shown.value, @keymap.value, @conflicts.value, @selected.value)
   }
 
   // The report was made for the ticked contexts too, and for the changes that are in force now.
   claim (@report is not none) == (@tab == :changes)
   claim if @report is some(report) {
     report.value == report_for(
-      @changes.value, @keymap.value, @loaded_conflicts.value, @conflicts.value, @ticked,
+      @changes.value, @keymap.value, @loaded_conflicts.value, @conflicts.value, @selected.value,
     )
   }
-
-  // The keyboard shows as free just the keys that aren't taken in those contexts.
-  claim if @board is some(board) {
-    shows_what_is_free(board.usages, @keymap.value, @ticked, @explorer)
-  }
-
-spec fn shows_what_is_free(
-  usages: [Usage],
-  keymap: Keymap,
-  ticked: Set<Size>,
-  explorer: Explorer,
-) -> Bool {
-  opaque
-
-  usages.size == keyboard.keycaps.size and every at, usage in usages {
-    (usage == :free) != selection.is_taken(keymap, ticked, explorer.keys_at(at))
-  }
-}
-
-spec fn can_meet_in_selected(keymap: Keymap, ticked: Set<Size>, a: Int, b: Int) -> Bool {
-  any situation: Situation {
-    selection.is_selected(keymap.contexts, ticked, situation)
-      and conflicts.are_both_active(keymap, a, b, situation)
-  }
-}
-
-spec fn are_narrowed(
-  shown: [Conflict],
-  keymap: Keymap,
-  all: [Conflict],
-  ticked: Set<Size>,
-) -> Bool {
-  opaque
-
-  shown == all.filter(
-    row => conflicts.is_start_of(keymap, row.ahead, row.behind)
-      or can_meet_in_selected(keymap, ticked, row.ahead, row.behind)
-  )
-}
 
 pub fn App.new(take keymap: Keymap) -> App {
   claim identical(result.keymap.value, old keymap)
@@ -188,62 +154,36 @@ pub fn App.new(take keymap: Keymap) -> App {
     conflicts: loaded_conflicts,
     known_facts: Frozen.of(condition_text.list_facts(loaded.names)),
     matches: Frozen.of(commands_matching(loaded.bindings, "")),
+    selected: Frozen.of(selection.selected_of(loaded.contexts, Set())),
   }
 }
 
-fn sources_for(keymap: Keymap, conflicts: [Conflict], ticked: Set<Size>) -> Sources {
-  claim result.conflicts == conflicts
-    and result.selected == selection.selected_of(keymap.contexts, ticked)
+fn App.sources(self) -> Sources { Sources(@keymap.value, @conflicts.value, @selected.value) }
 
-  Sources { keymap, conflicts, selected: selection.selected_of(keymap.contexts, ticked) }
-}
-
-fn board_for(
+spec fn shows_what_is_free(
+  usages: [Usage],
   explorer: Explorer,
   keymap: Keymap,
-  conflicts: [Conflict],
-  ticked: Set<Size>,
-) -> Board {
-  spec selected = selection.selected_of(keymap.contexts, ticked)
-  claim shows_what_is_free(result.usages, keymap, ticked, explorer)
-  claim result.usages == explorer.usages(keymap, selected)
-  claim result.in_use == explorer.strokes_in_use(keymap, selected)
-  claim result.preview.value
-    == pages.about(:keys(explorer.keys()), sources_for(keymap, conflicts, ticked))
+  selected: Selection,
+) -> Bool {
+  opaque
 
-  sources = sources_for(keymap, conflicts, ticked)
-  usages = explorer.usages(keymap, sources.selected)
-  prove every at, usage in usages {
-    (usage == :free) != selection.is_taken(keymap, ticked, explorer.keys_at(at))
+  usages.size == keyboard.keycaps.size and every at, usage in usages {
+    (usage == :free) == free_keys.is_unused(keymap, explorer.keys_at(at), selected.contexts)
   }
+}
+
+fn board_for(explorer: Explorer, sources: Sources) -> Board {
+  claim shows_what_is_free(result.usages, explorer, sources.keymap, sources.selected)
+  claim result.usages == explorer.usages(sources.keymap, sources.selected)
+  claim result.in_use == explorer.strokes_in_use(sources.keymap, sources.selected)
+  claim result.preview.value == pages.about(:keys(explorer.keys()), sources)
 
   Board {
-    usages,
-    in_use: explorer.strokes_in_use(keymap, sources.selected),
+    usages: explorer.usages(sources.keymap, sources.selected),
+    in_use: explorer.strokes_in_use(sources.keymap, sources.selected),
     preview: Frozen.of(pages.about(:keys(explorer.keys()), sources)),
   }
-}
-
-fn App.board_at(self, explorer: Explorer) -> Frozen<Board> {
-  Frozen.of(board_for(explorer, @keymap.value, @conflicts.value, @ticked))
-}
-
-fn conflicts_for(
-  keymap: Keymap,
-  all: Frozen<List<Conflict>>,
-  ticked: Set<Size>,
-) -> Frozen<List<Conflict>> {
-  proved require conflicts.are_all(keymap, all.value)
-  claim are_narrowed(result.value, keymap, all.value, ticked)
-
-  if ticked.is_empty() { return all }
-  selected = selection.selected_of(keymap.contexts, ticked)
-  prove every row in all.value {
-    conflicts.can_meet_in(keymap, row.ahead, row.behind, selected.union)
-      == can_meet_in_selected(keymap, ticked, row.ahead, row.behind)
-  }
-
-  Frozen.of(conflicts.narrow(keymap, all.value, selected))
 }
 
 fn report_for(
@@ -251,11 +191,10 @@ fn report_for(
   keymap: Keymap,
   before: [Conflict],
   after: [Conflict],
-  ticked: Set<Size>,
+  selected: Selection,
 ) -> Report {
   proved require effects.are_sides(changes, keymap, before, after)
 
-  selected = selection.selected_of(keymap.contexts, ticked)
   effect = effects.effect_of(changes, keymap, before, after, selected.union)
   Report { entries: pages.change_entries(changes, keymap, effect), effect }
 }
@@ -265,16 +204,18 @@ fn report_for(
 pub fn App.show_tab(edit self, tab: Tab) {
   @trail.clear()
   @is_searching = false
-  @board = if tab == :keys { @board_at(@explorer) } else { none }
+  @board = if tab == :keys { Frozen.of(board_for(@explorer, @sources())) } else { none }
   @shown_conflicts = if tab == :clashes {
-    conflicts_for(@keymap.value, @conflicts, @ticked)
+    conflicts.narrow(@keymap.value, @conflicts, @selected.value)
   } else {
     none
   }
 
   @report = if tab == :changes {
     Frozen.of(
-      report_for(@changes.value, @keymap.value, @loaded_conflicts.value, @conflicts.value, @ticked)
+      report_for(
+        @changes.value, @keymap.value, @loaded_conflicts.value, @conflicts.value, @selected.value,
+      )
     )
   } else {
     none
@@ -289,53 +230,22 @@ pub fn App.explore(edit self, step: Step) {
     :move(direction) => explorer.move(direction)
     :toggle(modifier) => explorer.toggle(modifier)
     :skip(is_forward) =>
-      explorer.skip(explorer.strokes_in_use(@keymap.value, @selected_contexts()), is_forward)
+      explorer.skip(explorer.strokes_in_use(@keymap.value, @selected.value), is_forward)
     :point_at(stroke, could_be) => explorer.point_at(stroke, could_be)
     :go_to(keys) => explorer.go_to(keys)
     :ascend => explorer.ascend()
-    :descend => if not explorer.descend(@keymap.value, @selected_contexts()) {
+    :descend => if not explorer.descend(@keymap.value, @selected.value) {
       @open(:keys(explorer.keys()))
     }
   }
 
-  if @tab == :keys { @board = @board_at(explorer) }
+  if @tab == :keys { @board = Frozen.of(board_for(explorer, @sources())) }
   @explorer = explorer
 }
 
 fn App.go_to_keys(edit self, text: Str) {
   keys = Keys.of(strokes.parse_keys(text)) else fail Mistake { message: "expected some keys" }
   @explore(:go_to(keys))
-}
-
-pub fn App.selected_contexts(self) -> Selection {
-  claim every at in 0..@keymap.contexts.size {
-    if @ticked.has(at) { result.contexts.has(@keymap.contexts[at]) }
-  }
-
-  claim if not @ticked.is_empty() {
-    every context in result.contexts {
-      any at in @ticked { context == @keymap.contexts[at] }
-    }
-  }
-
-  claim if @ticked.is_empty() {
-    every situation: Situation { holds(result.contexts[0].condition, situation) }
-  }
-
-  // No other row of a page has the name of the one for every situation.
-  claim if @ticked.is_empty() {
-    every context in result.contexts[1..] { context.name != result.contexts[0].name }
-  }
-
-  proof ticks_are_counted(@keymap.contexts, @ticked)
-  selection.selected_of(@keymap.contexts, @ticked)
-}
-
-proof fn ticks_are_counted(contexts: [Context], ticked: Set<Size>) {
-  require every at in ticked { at < contexts.size }
-  claim selection.has_ticks(contexts, ticked) != ticked.is_empty()
-
-  if not ticked.is_empty() { prove ticked.has(ticked.keys()[0]) }
 }
 
 pub fn App.has_unmatched_tick(self) -> Bool {
@@ -351,19 +261,28 @@ pub fn App.toggle_context(edit self) {
   }
 
   if @context_row >= @keymap.contexts.size { return }
-  @show_tab(:contexts)
-  if @ticked.has(@context_row) {
-    _ = @ticked.swap_remove(@context_row)
+  var ticked = copy @ticked
+  if ticked.has(@context_row) {
+    _ = ticked.swap_remove(@context_row)
   } else {
-    @ticked.add(@context_row)
+    ticked.add(@context_row)
   }
+
+  @select(ticked)
 }
 
 pub fn App.untick_all(edit self) {
   claim @ticked.is_empty()
 
+  @select(Set())
+}
+
+fn App.select(edit self, take ticked: Set<Size>) {
+  proved require every at in ticked { at < @keymap.contexts.size }
+
   @show_tab(:contexts)
-  @ticked.clear()
+  @selected = Frozen.of(selection.selected_of(@keymap.contexts, ticked))
+  @ticked = ticked
 }
 
 // The new context is named by its condition, and lasts until the program ends.
@@ -384,6 +303,7 @@ fn App.add_context(edit self, text: Str) {
 
   @context_row = @keymap.contexts.size - 1
   @ticked.add(@context_row)
+  @selected = Frozen.of(selection.selected_of(@keymap.contexts, @ticked))
 }
 
 fn App.add_binding(edit self, text: Str) {
@@ -453,7 +373,7 @@ pub fn App.submit_prompt(edit self) {
 }
 
 pub fn App.open(edit self, subject: Subject) {
-  page = pages.about(subject, sources_for(@keymap.value, @conflicts.value, @ticked))
+  page = pages.about(subject, @sources())
   @trail.push(Visit { subject, page: Frozen.of(page) })
 }
 

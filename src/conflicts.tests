@@ -60,5 +60,5 @@ test "conflicts on the same keys are listed together" {
 test "a context that's never true has no clash" {
   keymap = keymap_of("f1 -> a\nf1 -> b")
   nowhere = Context { name: "", condition: conditions.any_of([]), written_condition: "" }
-  expect narrow(keymap, find_all(keymap), Selection.new([nowhere])).is_empty()
+  expect narrow(keymap, Frozen.of(find_all(keymap)), Selection.new([nowhere])).is_empty()
 }

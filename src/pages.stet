@@ -31,7 +31,11 @@ pub data Entry { lines: List<Line>, link: Subject? = none, change: Slot? = none 
 pub data Page { title: Text, entries: List<Entry> = [] }
 
 // All that a page is written from.
-pub data Sources { keymap: read Keymap, conflicts: [Conflict], selected: Selection }
+pub data Sources { keymap: read Keymap, conflicts: [Conflict], selected: read Selection }
+
+pub fn Sources.new(keymap: Keymap, conflicts: [Conflict], selected: Selection) -> Sources {
+  Sources { keymap, conflicts, selected }
+}
 
 const nearby_count = 8
 

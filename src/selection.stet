@@ -25,12 +25,17 @@ pub fn Selection.new(take contexts: Contexts) -> Selection {
   Selection { union: any_of(contexts.map(it => it.condition)), contexts, is_everything: false }
 }
 
+pub spec fn Selection.is_everything_with(self, named: [Context]) -> Bool {
+  @is_everything
+    and @contexts[1..] == named
+    and @contexts[0].name == anywhere_name
+    and every situation: Situation { holds(@contexts[0].condition, situation) }
+}
+
 // Selects every situation. That's these contexts, and before them, one that also has the situations
 // that they don't cover.
 pub fn everything(named: [Context] = []) -> Selection {
-  claim result.is_everything and result.contexts[1..] == named
-  claim result.contexts[0].name == anywhere_name
-    and every situation: Situation { holds(result.contexts[0].condition, situation) }
+  claim result.is_everything_with(named)
 
   first = Context { name: anywhere_name, condition: anywhere(), written_condition: "" }
   Selection { contexts: [first] + named, union: anywhere(), is_everything: true }
@@ -47,18 +52,21 @@ pub spec fn is_selected(contexts: [Context], ticked: Set<Size>, situation: Situa
     or any at, context in contexts { ticked.has(at) and holds(context.condition, situation) }
 }
 
-pub fn selected_of(contexts: [Context], ticked: Set<Size>) -> Selection {
-  claim if has_ticks(contexts, ticked) {
-    not result.is_everything
-      and result.contexts
-        == range_list(0, contexts.size).filter(at => ticked.has(at)).map(at => contexts[at])
-  } else {
-    result == everything(contexts)
-  }
+pub spec fn Selection.is_for(self, contexts: [Context], ticked: Set<Size>) -> Bool {
+  (every situation: Situation {
+    holds(@union, situation) == is_selected(contexts, ticked, situation)
+  })
+    and if has_ticks(contexts, ticked) {
+      not @is_everything
+        and @contexts
+          == range_list(0, contexts.size).filter(at => ticked.has(at)).map(at => contexts[at])
+    } else {
+      @is_everything_with(contexts)
+    }
+}
 
-  claim every situation: Situation {
-    holds(result.union, situation) == is_selected(contexts, ticked, situation)
-  }
+pub fn selected_of(contexts: [Context], ticked: Set<Size>) -> Selection {
+  claim result.is_for(contexts, ticked)
 
   var selected = List<Context>()
   for at, context in contexts {

@@ -84,9 +84,9 @@ fn header(edit app: App) {
 
 fn selection_row(app: App, columns: Size) -> List<Run> {
   var runs: List<Run> = [Run { text: "Selected contexts: ", style: muted }]
-  if app.ticked.is_empty() { return runs + [Run { text: all_name }] }
+  if app.selected.is_everything { return runs + [Run { text: all_name }] }
 
-  for at, context in app.selected_contexts().contexts {
+  for at, context in app.selected.contexts {
     if at > 0 { runs.push(Run { text: ", " }) }
     room = columns - tui.row_width(runs)
     if room < 0 { break }

@@ -35,10 +35,11 @@ fn clashes_tab(edit app: App, shown: Frozen<List<Conflict>>) {
   )
 
   conflict = shown[app.conflict_row]
-  selected = app.selected_contexts()
   ui.separator()
   ui.column(height: :fixed(6), () => {
-    for line in pages.conflict_lines(app.keymap.value, conflict, selected) { line_rows(line) }
+    for line in pages.conflict_lines(app.keymap.value, conflict, app.selected.value) {
+      line_rows(line)
+    }
   })
 
   if ui.is_pressed(:enter) { app.open(:binding(conflict.behind)) }
@@ -48,7 +49,7 @@ fn clashes_tab(edit app: App, shown: Frozen<List<Conflict>>) {
 fn caption(app: App, shown: Size) -> Text {
   total = app.conflicts.size
   rows = "{total} {if total == 1 { "row" } else { "rows" }}"
-  if app.ticked.is_empty() { return "{rows}, for every situation." }
+  if app.selected.is_everything { return "{rows}, for every situation." }
   "{shown} of {rows}, for the selected contexts."
 }
 

@@ -60,7 +60,6 @@ fn search_line(edit app: App) {
 }
 
 fn command_table(edit app: App) {
-  selected = app.selected_contexts()
   app.match_row = ui.table_list(
     "commands",
     command_columns,
@@ -76,7 +75,7 @@ fn command_table(edit app: App) {
         1 => ui.label(strokes.spell(binding.keys), style: keys_style)
         2 => ui.label(binding.written_condition)
         else => {
-          standing = winners.standing(app.keymap, id, selected.union)
+          standing = winners.standing(app.keymap, id, app.selected.union)
           ui.label(pages.word_under_wins(standing), style: standing_style(standing))
         }
       }

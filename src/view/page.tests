@@ -26,7 +26,7 @@ test "each row of offers has only whole ones" (keys: Sequence, extra_columns: u8
     .map(part => "{part.trim()}")
   app = she.app
   expect shown.filter(part => part != "")
-    == free_keys.free_near(app.keymap, app.keymap.bindings[0].keys, app.selected_contexts(), 8)
+    == free_keys.free_near(app.keymap, app.keymap.bindings[0].keys, app.selected, 8)
       .map(offer => strokes.spell(offer))
 }
 
