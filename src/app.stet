@@ -37,11 +37,29 @@ pub data Prompt {
 // A page that has been opened, and the entry that's selected on it.
 pub data Visit { subject: Subject, page: Frozen<Page>, row: Size = 0 }
 
-// What the keyboard's tab shows. It takes too long to work out in each pass of the view.
+// What the keyboard's tab shows.
 pub data Board { usages: List<Usage>, in_use: List<Stroke>, preview: Frozen<Page> }
 
-// What the Changes tab shows, which takes too long as well.
+// What the Changes tab shows.
 pub data Report { effect: Effect, entries: List<Entry> }
+
+// The current tab, with what it shows that takes too long to work out in each pass of the view.
+pub type Showing =
+  | commands
+  | keys(Frozen<Board>)
+  | clashes(rows: Frozen<List<Conflict>>)
+  | contexts
+  | changes(Frozen<Report>)
+
+pub fn Showing.tab(self) -> Tab {
+  match self {
+    :commands => :commands
+    :keys(_) => :keys
+    :clashes(_) => :clashes
+    :contexts => :contexts
+    :changes(_) => :changes
+  }
+}
 
 pub type Step =
   | move(Direction)
@@ -63,7 +81,7 @@ pub type App {
   pub readonly conflicts: Frozen<List<Conflict>>,
   pub readonly known_facts: Frozen<Text>,
 
-  pub readonly tab: Tab = :commands,
+  pub readonly showing: Showing = :commands,
   pub readonly trail: List<Visit> = [],  // The last one covers the tab.
   pub prompt: Prompt? = none,
 
@@ -73,16 +91,12 @@ pub type App {
   pub is_searching: Bool = false,
 
   pub readonly explorer: Explorer = Explorer {},
-  pub readonly board: Frozen<Board>? = none,  // This is there only while its tab is showing.
-
-  pub readonly shown_conflicts: Frozen<List<Conflict>>? = none,  // So are these, on their tab.
-  pub conflict_row: Size = 0,
 
   pub readonly ticked: Set<Size> = Set(),  // These are positions in the keymap's contexts.
   pub readonly selected: Frozen<Selection>,
-  pub context_row: Size = 0,
 
-  pub readonly report: Frozen<Report>? = none,  // This is there only while its tab is showing.
+  pub conflict_row: Size = 0,
+  pub context_row: Size = 0,
   pub change_row: Size = 0,
 }
   claim every at in @ticked { at < @keymap.contexts.size }
@@ -113,31 +127,22 @@ pub type App {
 
   claim @matches.value == commands_matching(@keymap.bindings, @query)
 
-  // The board and the open pages were made for the contexts that are ticked now.
-  claim (@board is not none) == (@tab == :keys)
-  claim if @board is some(board) {
+  // The current tab and the open pages were made for the ticks and the changes that there are now.
+  claim if @showing is :keys(board) {
     board.value == board_for(@explorer, Sources(@keymap.value, @conflicts.value, @selected.value))
+      and shows_what_is_free(board.usages, @explorer, @keymap.value, @selected.value)
   }
-  claim if @board is some(board) {
-    shows_what_is_free(board.usages, @explorer, @keymap.value, @selected.value)
+  claim if @showing is :clashes(rows) {
+    conflicts.are_narrowed(rows.value, @keymap.value, @conflicts.value, @selected.value)
+  }
+  claim if @showing is :changes(report) {
+    report.value == report_for(
+      @changes.value, @keymap.value, @loaded_conflicts.value, @conflicts.value, @selected.value,
+    )
   }
   claim every visit in @trail {
     visit.page.value
       == pages.about(visit.subject, Sources(@keymap.value, @conflicts.value, @selected.value))
-  }
-
-  // The Clashes tab has the rows for those contexts.
-  claim (@shown_conflicts is not none) == (@tab == :clashes)
-  claim if @shown_conflicts is some(shown) {
-    conflicts.are_narrowed(shown.value, @keymap.value, @conflicts.value, @selected.value)
-  }
-
-  // The report was made for the ticked contexts too, and for the changes that are in force now.
-  claim (@report is not none) == (@tab == :changes)
-  claim if @report is some(report) {
-    report.value == report_for(
-      @changes.value, @keymap.value, @loaded_conflicts.value, @conflicts.value, @selected.value,
-    )
   }
 
 pub fn App.new(take keymap: Keymap) -> App {
@@ -204,24 +209,19 @@ fn report_for(
 pub fn App.show_tab(edit self, tab: Tab) {
   @trail.clear()
   @is_searching = false
-  @board = if tab == :keys { Frozen.of(board_for(@explorer, @sources())) } else { none }
-  @shown_conflicts = if tab == :clashes {
-    conflicts.narrow(@keymap.value, @conflicts, @selected.value)
-  } else {
-    none
+  @showing = match tab {
+    :commands => :commands
+    :keys => :keys(Frozen.of(board_for(@explorer, @sources())))
+    :clashes => :clashes(conflicts.narrow(@keymap.value, @conflicts, @selected.value))
+    :contexts => :contexts
+    :changes => :changes(Frozen.of(@report()))
   }
+}
 
-  @report = if tab == :changes {
-    Frozen.of(
-      report_for(
-        @changes.value, @keymap.value, @loaded_conflicts.value, @conflicts.value, @selected.value,
-      )
-    )
-  } else {
-    none
-  }
-
-  @tab = tab
+fn App.report(self) -> Report {
+  report_for(
+    @changes.value, @keymap.value, @loaded_conflicts.value, @conflicts.value, @selected.value,
+  )
 }
 
 pub fn App.explore(edit self, step: Step) {
@@ -239,7 +239,7 @@ pub fn App.explore(edit self, step: Step) {
     }
   }
 
-  if @tab == :keys { @board = Frozen.of(board_for(explorer, @sources())) }
+  if @showing is :keys(_) { @showing = :keys(Frozen.of(board_for(explorer, @sources()))) }
   @explorer = explorer
 }
 
@@ -336,7 +336,7 @@ pub fn App.undo(edit self, slot: Slot) {
 // if it has none, to one beside it.
 fn App.switch_to(edit self, take changes: Changes, slot: Slot) {
   proved require identical(changes.loaded, @changes.loaded)
-  claim identical(@changes.value, old changes) and @tab == :changes
+  claim identical(@changes.value, old changes) and @showing is :changes(_)
   claim identical(
     (@ticked, @keymap.contexts, @query, @explorer),
     old (@ticked, @keymap.contexts, @query, @explorer),
@@ -351,11 +351,11 @@ fn App.switch_to(edit self, take changes: Changes, slot: Slot) {
   @keymap = Frozen.of(keymap)
   @changes = Frozen.of(changes)
 
-  @show_tab(:changes)
-  report = copy @report else panic("showing the tab makes its report")
+  report = @report()
   @change_row = report.entries.find_where(entry => entry.change is some(at) and at >= slot)
     else report.entries.find_last_where(entry => entry.change is not none)
     else 0
+  @showing = :changes(Frozen.of(report))
 }
 
 pub fn App.submit_prompt(edit self) {

@@ -27,14 +27,12 @@ pub fn show(edit app: App) {
   if app.trail.last() is some(visit) {
     opened_page(edit app, visit)
   } else {
-    match app.tab {
+    match copy app.showing {
       :commands => commands_tab(edit app)
-      :keys => keys_tab(edit app, copy app.board else panic("showing the tab makes its board"))
-      :clashes =>
-        clashes_tab(edit app, copy app.shown_conflicts else panic("showing the tab makes its rows"))
+      :keys(board) => keys_tab(edit app, board)
+      :clashes(rows) => clashes_tab(edit app, rows)
       :contexts => contexts_tab(edit app)
-      :changes =>
-        changes_tab(edit app, copy app.report else panic("showing the tab makes its report"))
+      :changes(report) => changes_tab(edit app, report)
     }
   }
 
@@ -45,7 +43,7 @@ pub fn show(edit app: App) {
 fn header(edit app: App) {
   ui.row(gap: 1, () => {
     for at, tab in Tab.all {
-      style = if tab == app.tab {
+      style = if tab == app.showing.tab() {
         Style { color: :black, background: :cyan, bold: true, underline: true }
       } else {
         Style {}
@@ -71,7 +69,7 @@ fn header(edit app: App) {
     (columns, _) => ui.styled_text(selection_row(app, columns), wraps: false),
   )
 
-  answers_for_ticks = app.tab != :contexts or not app.trail.is_empty()
+  answers_for_ticks = app.showing is not :contexts or not app.trail.is_empty()
   if answers_for_ticks and app.has_unmatched_tick() {
     ui.label(
       "A ticked context is unmatched: taken keys may look free. See the Contexts tab.",

@@ -3,7 +3,7 @@
 part of app
 
 pub proof fn the_clashes_tab_is_right(app: App, rows: Frozen<List<Conflict>>) {
-  require app.shown_conflicts == rows
+  require app.showing == :clashes(rows)
 
   keymap = app.keymap.value
 
@@ -44,7 +44,7 @@ pub proof fn the_clashes_tab_is_right(app: App, rows: Frozen<List<Conflict>>) {
 }
 
 pub proof fn the_keyboard_is_right(app: App, board: Frozen<Board>) {
-  require app.board == board
+  require app.showing == :keys(board)
 
   // A key is called free just if it's unused in every selected context.
   claim board.usages.size == keyboard.keycaps.size and every at, usage in board.usages {
