@@ -1,7 +1,6 @@
 // What the designer is looking at. This module knows nothing about the terminal.
 part app/screen_rules
 
-import unicode
 import extra/tui { Editor }
 import ./changes { Changes, Slot }
 import ./condition_text
@@ -15,6 +14,8 @@ import ./keymap { Binding, BindingId, Context, Keymap, Keys, check_context_name 
 import ./pages { Entry, Page, Sources, Subject }
 import ./selection { Selection }
 import ./strokes { Mistake, Modifier, Stroke }
+import ./command_search { commands_matching }
+import ./narrowing
 
 pub table Tab | title: Str {
   commands    | "Commands"
@@ -133,7 +134,7 @@ pub type App {
       and shows_what_is_free(board.usages, @explorer, @keymap.value, @selected.value)
   }
   claim if @showing is :clashes(rows) {
-    conflicts.are_narrowed(rows.value, @keymap.value, @conflicts.value, @selected.value)
+    narrowing.are_narrowed(rows.value, @keymap.value, @conflicts.value, @selected.value)
   }
   claim if @showing is :changes(report) {
     report.value == report_for(
@@ -212,7 +213,7 @@ pub fn App.show_tab(edit self, tab: Tab) {
   @showing = match tab {
     :commands => :commands
     :keys => :keys(Frozen.of(board_for(@explorer, @sources())))
-    :clashes => :clashes(conflicts.narrow(@keymap.value, @conflicts, @selected.value))
+    :clashes => :clashes(narrowing.narrow(@keymap.value, @conflicts, @selected.value))
     :contexts => :contexts
     :changes => :changes(Frozen.of(@report()))
   }
@@ -391,32 +392,4 @@ pub fn App.search(edit self, query: Str) {
   @query = query
   @matches = Frozen.of(commands_matching(@keymap.bindings, query))
   @match_row = 0
-}
-
-// Returns the bindings whose command has every word of the query, in order of command.
-fn commands_matching(bindings: [Binding], query: Str) -> List<BindingId> {
-  // Until she searches, each binding is listed.
-  claim every id in result { id < bindings.size }
-  claim result.all_distinct(id => id)
-  claim if query.is_empty() {
-    every id in 0..bindings.size { result.has(id) }
-  }
-
-  words = query.words().map(word => unicode.lower(word))
-  var found = List<(Text, BindingId)>()
-  prove if query.is_empty() { words.is_empty() }
-  for id, binding in bindings {
-    invariant found.all_distinct(it => it.1) and every it in found { it.1 < id }
-    invariant if words.is_empty() {
-      every done in 0..id {
-        any it in found { it.1 == done }
-      }
-    }
-
-    command = unicode.lower(binding.command)
-    if words.all(word => command.contains(word)) { found.push((command, id)) }
-  }
-
-  found.sort()
-  found.map(it => it.1)
 }

@@ -1,4 +1,3 @@
-import ./keymap { Context }
 import ./model { keymap_of }
 import ./samples { Sample }
 
@@ -55,10 +54,4 @@ test "the conflicts are those that the model finds" (sample: Sample) {
 test "conflicts on the same keys are listed together" {
   found = find_all(keymap_of("f2 -> a\nf1 -> b\nf2 -> c\nf1 -> d\nf2 -> e"))
   expect found.map(conflict => conflict.behind) == [1, 0, 0, 2]
-}
-
-test "a context that's never true has no clash" {
-  keymap = keymap_of("f1 -> a\nf1 -> b")
-  nowhere = Context { name: "", condition: conditions.any_of([]), written_condition: "" }
-  expect narrow(keymap, Frozen.of(find_all(keymap)), Selection.new([nowhere])).is_empty()
 }

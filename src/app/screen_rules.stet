@@ -2,6 +2,8 @@
 // so no function has to repeat them.
 part of app
 
+import ../narrowing
+
 pub proof fn the_clashes_tab_is_right(app: App, rows: Frozen<List<Conflict>>) {
   require app.showing == :clashes(rows)
 
@@ -36,7 +38,7 @@ pub proof fn the_clashes_tab_is_right(app: App, rows: Frozen<List<Conflict>>) {
   claim if app.ticked.is_empty() { rows.value == app.conflicts.value }
 
   conflicts.no_pair_is_missed(keymap, app.conflicts.value)
-  prove rows.value == app.conflicts.filter(row => conflicts.stays(keymap, row, app.selected.value))
+  prove rows.value == app.conflicts.filter(row => narrowing.stays(keymap, row, app.selected.value))
   prove every situation: Situation {
     holds(app.selected.union, situation)
       == selection.is_selected(keymap.contexts, app.ticked, situation)
