@@ -2,6 +2,7 @@
 part app/screen_rules
 
 import extra/tui { Editor }
+import ./boards { Board, board_for, shows_what_is_free }
 import ./changes { Changes, Slot }
 import ./condition_text
 import ./conditions { Situation, holds }
@@ -11,7 +12,7 @@ import ./explorer { Explorer }
 import ./free_keys { Usage }
 import ./keyboard { Direction }
 import ./keymap { Binding, BindingId, Context, Keymap, Keys, check_context_name }
-import ./pages { Entry, Page, Sources, Subject }
+import ./pages { Page, Report, Sources, Subject, report_for }
 import ./selection { Selection }
 import ./strokes { Mistake, Modifier, Stroke }
 import ./command_search { commands_matching }
@@ -37,12 +38,6 @@ pub data Prompt {
 
 // A page that has been opened, and the entry that's selected on it.
 pub data Visit { subject: Subject, page: Frozen<Page>, row: Size = 0 }
-
-// What the keyboard's tab shows.
-pub data Board { usages: List<Usage>, in_use: List<Stroke>, preview: Frozen<Page> }
-
-// What the Changes tab shows.
-pub data Report { effect: Effect, entries: List<Entry> }
 
 // The current tab, with what it shows that takes too long to work out in each pass of the view.
 pub type Showing =
@@ -165,45 +160,6 @@ pub fn App.new(take keymap: Keymap) -> App {
 }
 
 fn App.sources(self) -> Sources { Sources(@keymap.value, @conflicts.value, @selected.value) }
-
-spec fn shows_what_is_free(
-  usages: [Usage],
-  explorer: Explorer,
-  keymap: Keymap,
-  selected: Selection,
-) -> Bool {
-  opaque
-
-  usages.size == keyboard.keycaps.size and every at, usage in usages {
-    (usage == :free) == free_keys.is_unused(keymap, explorer.keys_at(at), selected.contexts)
-  }
-}
-
-fn board_for(explorer: Explorer, sources: Sources) -> Board {
-  claim shows_what_is_free(result.usages, explorer, sources.keymap, sources.selected)
-  claim result.usages == explorer.usages(sources.keymap, sources.selected)
-  claim result.in_use == explorer.strokes_in_use(sources.keymap, sources.selected)
-  claim result.preview.value == pages.about(:keys(explorer.keys()), sources)
-
-  Board {
-    usages: explorer.usages(sources.keymap, sources.selected),
-    in_use: explorer.strokes_in_use(sources.keymap, sources.selected),
-    preview: Frozen.of(pages.about(:keys(explorer.keys()), sources)),
-  }
-}
-
-fn report_for(
-  changes: Changes,
-  keymap: Keymap,
-  before: [Conflict],
-  after: [Conflict],
-  selected: Selection,
-) -> Report {
-  proved require effects.are_sides(changes, keymap, before, after)
-
-  effect = effects.effect_of(changes, keymap, before, after, selected.union)
-  Report { entries: pages.change_entries(changes, keymap, effect), effect }
-}
 
 // Drops the open pages and what the last tab showed. Whatever changes the ticks or the bindings
 // calls this first, so that none outlasts what it was made for.
@@ -333,8 +289,7 @@ pub fn App.undo(edit self, slot: Slot) {
   @switch_to(changes, slot)
 }
 
-// Answers for these changes from now on, and shows them. The cursor goes to the slot's change, or
-// if it has none, to one beside it.
+// Answers for these changes from now on, and shows them with the cursor on the slot's.
 fn App.switch_to(edit self, take changes: Changes, slot: Slot) {
   proved require identical(changes.loaded, @changes.loaded)
   claim identical(@changes.value, old changes) and @showing is :changes(_)
@@ -353,9 +308,7 @@ fn App.switch_to(edit self, take changes: Changes, slot: Slot) {
   @changes = Frozen.of(changes)
 
   report = @report()
-  @change_row = report.entries.find_where(entry => entry.change is some(at) and at >= slot)
-    else report.entries.find_last_where(entry => entry.change is not none)
-    else 0
+  @change_row = report.row_for(slot)
   @showing = :changes(Frozen.of(report))
 }
 

@@ -3,7 +3,8 @@ part view/changes, view/clashes, view/commands, view/contexts, view/keys, view/p
 
 import extra/term_ui as ui
 import extra/tui { Run, Style }
-import ./app { App, Board, Prompt, Purpose, Report, Tab, Visit }
+import ./app { App, Prompt, Purpose, Tab, Visit }
+import ./boards { Board }
 import ./condition_text
 import ./conflicts { Conflict }
 import ./explorer { Explorer }
@@ -11,7 +12,7 @@ import ./file_lines
 import ./free_keys { Usage }
 import ./keyboard
 import ./keymap { BindingId, Context, Keymap, all_name }
-import ./pages { Entry, Line, Tone }
+import ./pages { Entry, Line, Report, Tone }
 import ./pressed
 import ./strokes { Modifier, Stroke }
 import ./winners { Standing }

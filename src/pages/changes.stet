@@ -1,8 +1,31 @@
 // What the Changes tab lists.
 part of pages
 
-// `keymap` has the changes made. The entries are already in pieces.
-pub fn change_entries(changes: Changes, keymap: Keymap, effect: Effect) -> List<Entry> {
+pub data Report { effect: Effect, entries: List<Entry> }
+
+// `keymap` has the changes made. `after` has its conflicts, and `before` those of the loaded one.
+pub fn report_for(
+  changes: Changes,
+  keymap: Keymap,
+  before: [Conflict],
+  after: [Conflict],
+  selected: Selection,
+) -> Report {
+  proved require effects.are_sides(changes, keymap, before, after)
+
+  effect = effects.effect_of(changes, keymap, before, after, selected.union)
+  Report { entries: change_entries(changes, keymap, effect), effect }
+}
+
+// Returns the position of the slot's change, or if it has none, of one beside it.
+pub fn Report.row_for(self, slot: Slot) -> Size {
+  @entries.find_where(entry => entry.change is some(at) and at >= slot)
+    else @entries.find_last_where(entry => entry.change is not none)
+    else 0
+}
+
+// The entries are already in pieces.
+fn change_entries(changes: Changes, keymap: Keymap, effect: Effect) -> List<Entry> {
   if changes.count() == 0 { return [] }
 
   var page = Page { title: "", entries: changes.list().map(change => change_entry(change)) }
