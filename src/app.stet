@@ -1,22 +1,19 @@
 // What the designer is looking at. This module knows nothing about the terminal.
 part app/screen_rules
 
-import extra/tui { Editor }
 import ./boards { Board, board_for, shows_what_is_free }
 import ./changes { Changes, Slot }
+import ./command_search { commands_matching }
 import ./condition_text
 import ./conditions { Situation, holds }
 import ./conflicts { Conflict }
-import ./effects { Effect }
 import ./explorer { Explorer }
-import ./free_keys { Usage }
 import ./keyboard { Direction }
-import ./keymap { Binding, BindingId, Context, Keymap, Keys, check_context_name }
+import ./keymap { BindingId, Context, Keymap, Keys, check_context_name }
+import ./narrowing
 import ./pages { Page, Report, Sources, Subject, report_for }
 import ./selection { Selection }
 import ./strokes { Mistake, Modifier, Stroke }
-import ./command_search { commands_matching }
-import ./narrowing
 
 pub table Tab | title: Str {
   commands    | "Commands"
@@ -29,12 +26,7 @@ pub table Tab | title: Str {
 pub type Purpose = go_to_keys | new_context | new_binding | edit_binding(BindingId)
 
 // A line that's being typed, and why it was last refused.
-pub data Prompt {
-  purpose: Purpose,
-  text: Text = "",
-  mistake: Text = "",
-  editor: Editor = Editor.new([]),  // The view keeps a binding's cursor in this.
-}
+pub data Prompt { purpose: Purpose, text: Text = "", mistake: Text = "" }
 
 // A page that has been opened, and the entry that's selected on it.
 pub data Visit { subject: Subject, page: Frozen<Page>, row: Size = 0 }

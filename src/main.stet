@@ -34,17 +34,18 @@ const time_to_stop = 5s
 fn screen_options() -> ui.Options { ui.Options { kitty_keyboard: true, uses_mouse: false } }
 
 // Any answer may take long, so the view pauses now and then to let a signal in. That stops it, and
-// `ui.run` puts the app back as it was before the key. The keys that were typed since are dropped.
-fn show(edit app: App, edit provider: ui.ViewProvider) {
+// `ui.run` puts the state back as it was before the key. The keys that were typed since are
+// dropped.
+fn show(edit state: view.State, edit provider: ui.ViewProvider) {
   if tasks.is_canceled() { return }
-  serving.yielding_cancelable(() => with ui.View = edit provider { view.show(edit app) })
+  serving.yielding_cancelable(() => with ui.View = edit provider { view.show(edit state) })
 }
 
 // Takes over the terminal, runs the view until it ends, and then puts the terminal back.
-fn run_on_screen(edit app: App) -> ui.Ending {
+fn run_on_screen(edit state: view.State) -> ui.Ending {
   (ending, received) = terminal.full_screen(time_to_stop, screen => with ScreenIo = screen.io() {
     ui.run(
-      edit app,
+      edit state,
       screen_options(),
       (edit draft, edit provider) => show(edit draft, edit provider),
     )
@@ -100,12 +101,12 @@ fn main() -> u8 {
     return 1
   }
 
-  var app = App.new(keymap)
-  ending = run_on_screen(edit app) catch e {
+  var state = view.State { app: App.new(keymap) }
+  ending = run_on_screen(edit state) catch e {
     return io.report(1, "whatkey: can't use the terminal: {e}")
   }
 
-  print_changes(app.changes.list())
+  print_changes(state.app.changes.list())
   match ending {
     :quit => 0
     :interrupted => 130  // as a shell reports Ctrl-C

@@ -22,8 +22,12 @@ const muted = Style { dim: true }
 const keys_style = Style { color: :cyan }
 const unmatched_mark = Run { text: " ?", style: Style { color: :yellow, bold: true } }
 
+// The editor follows the cursor in a binding's prompt, as `check_pastes` explains.
+pub data State { app: App, editor: tui.Editor = tui.Editor.new([]) }
+
 // This runs several times for each key, so it changes the state only inside a handler.
-pub fn show(edit app: App) {
+pub fn show(edit state: State) {
+  edit app = state.app
   header(edit app)
   if app.trail.last() is some(visit) {
     opened_page(edit app, visit)
@@ -38,7 +42,7 @@ pub fn show(edit app: App) {
   }
 
   if ui.is_pressed(:char('q')) { ui.quit() }
-  prompt_dialog(edit app)
+  prompt_dialog(edit app, edit state.editor)
 }
 
 fn header(edit app: App) {
@@ -116,16 +120,19 @@ table title_and_example(purpose: Purpose) -> (Str, Str) {
 // This leaves the header in view on the smallest screen, however long a reason is.
 const max_dialog_rows = 16
 
-fn prompt_dialog(edit app: App) {
+fn prompt_dialog(edit app: App, edit editor: tui.Editor) {
   var prompt = app.prompt else return
   (title, example) = title_and_example(prompt.purpose)
   ui.dialog("prompt", title, width: :fixed(70), height: :at_most(max_dialog_rows), () => {
-    if prompt.purpose is :new_binding | :edit_binding(_) { check_pastes(edit prompt) }
+    if prompt.purpose is :new_binding | :edit_binding(_) { check_pastes(edit prompt, edit editor) }
     is_submitted = ui.text_input("text", edit prompt.text, placeholder: example)
     ui.text(prompt.mistake, style: tone_style(:bad))
     app.prompt = prompt
     if is_submitted { app.submit_prompt() }
     if ui.is_pressed(:escape) { app.prompt = none }
+
+    // The next prompt starts afresh, even if it has the same text.
+    if app.prompt is none { editor = tui.Editor.new([]) }
     hints([("enter", "accept"), ("esc", "cancel")])
   })
 }

@@ -42,12 +42,12 @@ fn ticking(at: Size) -> Text { "4{home}{down.repeat(at)} " }
 fn page_of(command: Str) -> Text { "1{escape}/{command}\r" }
 
 // The program as she works with it. The session stands in for the terminal.
-data Sitting { app: App, session: ui.Session }
+data Sitting { state: State, session: ui.Session }
 
 const smallest: (Int, Int) = (80, 24)
 
 fn with_keymap(keymap: Keymap, size: (Int, Int) = smallest) -> Sitting {
-  Sitting { app: App.new(keymap), session: ui.Session.new(size) }
+  Sitting { state: State { app: App.new(keymap) }, session: ui.Session.new(size) }
 }
 
 fn with_file(text: Str, size: (Int, Int) = smallest) -> Sitting {
@@ -88,7 +88,7 @@ fn Sitting.press(edit self, keys: Str, uses_alt: Bool = false) -> Text {
 
 // Returns the screen as it's drawn, for a test of columns or styles.
 fn Sitting.frame(edit self) -> tui.Frame {
-  @session.render((edit provider) => with ui.View = edit provider { show(edit @app) })
+  @session.render((edit provider) => with ui.View = edit provider { show(edit @state) })
 }
 
 const warning_words = "is unmatched: taken keys may look free. See the Contexts tab."
@@ -274,10 +274,10 @@ test "every tab answers as the edited files would, and undoing it all brings bac
 
   for _ in 0..5 {
     before = copy files
-    screen = she.press(keys_for(files.take_step(edit rng), before, she.app))
+    screen = she.press(keys_for(files.take_step(edit rng), before, she.state.app))
     changed = files.places.filter(place => place.is_changed())
     expect screen.contains("Changes ({changed.size})")
-    expect she.app.changes.list().map(it => (it.source, it.before, it.after))
+    expect she.state.app.changes.list().map(it => (it.source, it.before, it.after))
       == changed.map(it => (it.source, it.before?.text, it.after?.text))
   }
 
@@ -287,10 +287,10 @@ test "every tab answers as the edited files would, and undoing it all brings bac
 
   while rng.choice(files.positions_where(place => place.is_changed())) is some(at) {
     before = copy files
-    _ = she.press(keys_for(files.undo(at), before, she.app))
+    _ = she.press(keys_for(files.undo(at), before, she.state.app))
   }
 
-  expect she.answers() == at_first and she.app.changes.count() == 0
+  expect she.answers() == at_first and she.state.app.changes.count() == 0
 }
 
 test "where one of forty editors is always unsaved, the binding behind them all never wins" {

@@ -9,11 +9,11 @@ test "with no changes, the Changes tab says how to make one" {
 test "editing starts from the whole line, as it's written or as she last left it" {
   var she = with_file("  F1\t->  help   // why ")
   _ = she.press(each("e", "\re"))
-  expect she.app.prompt?.text == "F1\t->  help   // why"
+  expect she.state.app.prompt?.text == "F1\t->  help   // why"
   expect she.press("\r").contains("Changes (0)")
   expect she.press("1e not \r").contains("a.keys:1\n- F1 -> help // why\n+ F1 -> help // why not\n")
   _ = she.press("1e")
-  expect she.app.prompt?.text == "F1\t->  help   // why not"
+  expect she.state.app.prompt?.text == "F1\t->  help   // why not"
 }
 
 test "a new line starts with the current keys, except on the Commands tab" {
@@ -25,7 +25,7 @@ test "a new line starts with the current keys, except on the Commands tab" {
     ("\r{down}\rb", "escape -> "),
   )
   var she = with_file(small_app)
-  expect she.press(keys).contains("New binding") and she.app.prompt?.text == start
+  expect she.press(keys).contains("New binding") and she.state.app.prompt?.text == start
 }
 
 test "the keys that make a change are listed where they work, and are letters in a search" {
@@ -50,7 +50,7 @@ test "a line that isn't one binding is refused with a reason, and stays to be co
   var she = with_demo()
   before = she.press("")
   expect she.press("{each("e", "b")}{clear_line}{line}\r").contains(reason)
-  expect she.app.prompt?.text == line
+  expect she.state.app.prompt?.text == line
   expect she.press(escape) == before and before.contains("Changes (0)")
 }
 
@@ -80,9 +80,9 @@ test "a cursor on the last row of a list stays in it when that row goes" {
 fn Sitting.read_changes(edit self) -> Text {
   var shown = @press("5{home}")
   loop {
-    row = @app.change_row
+    row = @state.app.change_row
     screen = @press(down)
-    if @app.change_row == row { return shown }
+    if @state.app.change_row == row { return shown }
     shown.add("\n{screen}")
   }
 }

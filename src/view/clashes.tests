@@ -21,7 +21,7 @@ test "with nothing ticked, the Clashes tab says that its rows are for every situ
 
 fn with_room_for_clashes(keymap: Keymap) -> Sitting {
   var she = with_keymap(keymap)
-  she.session.resize((160, she.app.conflicts.size + 20))
+  she.session.resize((160, she.state.app.conflicts.size + 20))
   she
 }
 
@@ -35,7 +35,7 @@ test "the Clashes tab has a row for each conflict, which says if it's a clash" (
         .join(" ")
     )
     .filter(row => row.words().count() == 3)
-  expect rows.first_items(she.app.conflicts.size) == she.app.conflicts.map(
+  expect rows.first_items(she.state.app.conflicts.size) == she.state.app.conflicts.map(
     it => "command{it.ahead} {if it.is_clash { "hides" } else { "starts" }} command{it.behind}"
   )
 }

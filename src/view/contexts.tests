@@ -78,7 +78,7 @@ test "the demo's contexts are unmatched only while a team's file is left out" {
     == ["", "selection == table", "selection == image", "", ""]
 
   var whole = with_demo()
-  expect marked_rows(whole.press("4")) == [] and whole.app.conflicts.size == 13
+  expect marked_rows(whole.press("4")) == [] and whole.state.app.conflicts.size == 13
 }
 
 test "a misspelled context has a mark on the Contexts tab, and once it's ticked, above it" {

@@ -24,7 +24,7 @@ test "each row of offers has only whole ones" (keys: Sequence, extra_columns: u8
     .lines()
     .flat_map(row => row.split_text("·").list())
     .map(part => "{part.trim()}")
-  app = she.app
+  app = she.state.app
   expect shown.filter(part => part != "")
     == free_keys.free_near(app.keymap, app.keymap.bindings[0].keys, app.selected, 8)
       .map(offer => strokes.spell(offer))
@@ -35,12 +35,12 @@ fn words_never_shown(text: Str, keys: Str) -> List<Text> {
   var she = with_file(text)
   var shown = she.press(keys)
   loop {
-    row = she.app.trail[0].row
+    row = she.state.app.trail[0].row
     shown.add(she.press(down))
-    if she.app.trail[0].row == row { break }
+    if she.state.app.trail[0].row == row { break }
   }
 
-  she.app.trail[0].page.entries
+  she.state.app.trail[0].page.entries
     .flat_map(entry => entry.lines)
     .flat_map(line => line.text.words().map(word => "{word}"))
     .filter(word => not shown.contains(word))

@@ -5,9 +5,9 @@ const paste_reason = "the paste has text on more than one line"
 test "two pasted bindings are refused with a reason, and the prompt's text is as it was" {
   var she = with_demo()
   _ = she.press(each("b", "e"))
-  before = she.app.prompt?.text
+  before = she.state.app.prompt?.text
   screen = she.press(pasting("{commented_line}{each("\n", "\r")}{second_line}"))
-  expect she.app.prompt?.text == before
+  expect she.state.app.prompt?.text == before
   expect screen.contains(paste_reason) and screen.contains("Changes (0)")
 }
 
@@ -33,7 +33,7 @@ test "a second paste of one line is accepted, even inside a comment" {
 test "a prompt that's opened again has forgotten where its cursor was" {
   var she = with_file("f1 -> a")
   _ = she.press("e{home}{each(escape, "\r1")}e{pasting("b\n")}")
-  expect she.app.prompt?.text == "f1 -> ab"
+  expect she.state.app.prompt?.text == "f1 -> ab"
 }
 
 table Pasted | text: Str {
@@ -70,7 +70,7 @@ test "a paste puts just its one line of text at the cursor, or else is refused" 
   with_text = ([first] + later.map(it => it.1)).filter(it => it is not :empty | :spaces)
   inserted = if with_text is [only] { only.text } else { "" }
   expect she.press(pasting(text)).contains(paste_reason) == (with_text.size > 1)
-  expect she.app.prompt?.text == "{line[..cursor]}{inserted}{line[cursor..]}"
+  expect she.state.app.prompt?.text == "{line[..cursor]}{inserted}{line[cursor..]}"
 }
 
 test "the other prompts take a paste's lines as one" {
@@ -111,7 +111,7 @@ type EditingKeys = List<EditingKey> where it.size <= 12
 fn prompt_after(keys: Str) -> Text? {
   var she = with_file("f1 -> x // x x")
   _ = she.press("e{keys}", uses_alt: true)
-  she.app.prompt?.text
+  she.state.app.prompt?.text
 }
 
 test "after any editing, a line with blank ones around it goes where it would by itself" (
