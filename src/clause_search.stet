@@ -3,25 +3,20 @@
 // It chooses an atom, draws every consequence, and turns each dead end into a new clause. That's
 // known as conflict-driven clause learning. The choices and the consequences need no proof, since a
 // situation is read against the goal and the rules, and a new clause follows from any two others.
-import ./clauses { Clauses, Literal, is_met }
-import ./conditions { Condition, Question, Setting, Situation, holds }
-import ./rules { Rules, Trial }
+import ./clauses { Clauses, Literal, is_satisfied }
+import ./conditions { Condition, Question, Setting, Situation }
+import ./rules { Rules, Trial, satisfies }
 
 // Changes the trial until the goal and the rules are true. Returns false if they can't be.
-pub fn meet(goal: Condition, rules: Rules, edit trial: Trial) -> Bool {
+pub fn satisfy(goal: Condition, rules: Rules, edit trial: Trial) -> Bool {
   proved require trial.is_for(rules)
   claim trial.is_for(rules)
-  claim if result {
-    holds(goal, trial.situation) and holds(rules.whole, trial.situation)
-  }
-
-  claim result or every situation: Situation {
-    not (holds(goal, situation) and holds(rules.whole, situation))
-  }
+  claim if result { satisfies(goal, rules, trial.situation) }
+  claim result or every situation: Situation { not satisfies(goal, rules, situation) }
 
   var clauses = Clauses.new(), rounds = 0
   loop {
-    invariant allows_all_that_meet(clauses, goal, rules)
+    invariant allows_every_solution(clauses, goal, rules)
 
     if rounds == 0 or not goal.is_true_in(trial.situation) {
       clauses.add_condition(goal)
@@ -45,9 +40,9 @@ pub fn meet(goal: Condition, rules: Rules, edit trial: Trial) -> Bool {
 // takes a round, and a long chain of them would take too many.
 const max_single_rules = 3
 
-spec fn allows_all_that_meet(clauses: Clauses, goal: Condition, rules: Rules) -> Bool {
+spec fn allows_every_solution(clauses: Clauses, goal: Condition, rules: Rules) -> Bool {
   every situation: Situation {
-    if holds(goal, situation) and holds(rules.whole, situation) { clauses.allow(situation) }
+    if satisfies(goal, rules, situation) { clauses.allow(situation) }
   }
 }
 
@@ -59,7 +54,7 @@ fn setting_for(question: Question, answer: Bool) -> Setting {
   }
 }
 
-// Returns answers to the atoms' questions that meet every clause, or none if there are none.
+// Returns answers to the atoms' questions that satisfy every clause, or none if there are none.
 fn answers_for(edit clauses: Clauses, near: Situation) -> List<Bool>? {
   claim every situation: Situation {
     if (old clauses).allow(situation) { clauses.allow(situation) and result is not none }
@@ -68,10 +63,10 @@ fn answers_for(edit clauses: Clauses, near: Situation) -> List<Bool>? {
   var trail = Trail.new(clauses, near)
   loop {
     if trail.draw_consequences(clauses) is some(broken) {
-      lesson = lesson_from(broken, clauses, edit trail)
-      if lesson.is_empty() { return none }
-      trail.go_back_for(lesson, clauses.all.size)
-      clauses.add(lesson)
+      learned = clause_learned_from(broken, clauses, edit trail)
+      if learned.is_empty() { return none }
+      trail.go_back_for(learned, clauses.all.size)
+      clauses.add(learned)
     } else if not trail.choose() {
       return trail.answers
     }
@@ -80,26 +75,26 @@ fn answers_for(edit clauses: Clauses, near: Situation) -> List<Bool>? {
 
 // Replaces each consequence in a broken clause by its causes, from the latest, until just one of
 // its literals is left since the last choice. If no choice is to blame, none is left at all.
-fn lesson_from(broken: Size, clauses: Clauses, edit trail: Trail) -> List<Literal> {
+fn clause_learned_from(broken: Size, clauses: Clauses, edit trail: Trail) -> List<Literal> {
   claim every situation: Situation {
     if clauses.allow(situation) {
-      any literal in result { is_met(literal, clauses.atoms, situation) }
+      any literal in result { is_satisfied(literal, clauses.atoms, situation) }
     }
   }
 
-  var lesson = Set.of(clauses.all[broken])
-  while not lesson.is_empty() {
+  var learned = Set.of(clauses.all[broken])
+  while not learned.is_empty() {
     depth = trail.depth
-    if depth > 0 and lesson.count(literal => trail.depths[literal.atom] == depth) == 1 { break }
+    if depth > 0 and learned.count(literal => trail.depths[literal.atom] == depth) == 1 { break }
     (latest, cause) = trail.undo()
-    if not lesson.has(latest.opposite()) { continue }
+    if not learned.has(latest.opposite()) { continue }
 
     reason = clauses.all[cause else panic("a choice is the first step of its depth")]
-    lesson.swap_remove(latest.opposite())
-    lesson.extend(reason.filter(literal => literal != latest))
+    learned.swap_remove(latest.opposite())
+    learned.extend(reason.filter(literal => literal != latest))
   }
 
-  lesson.keys()
+  learned.keys()
 }
 
 // The literals that are taken to be true. The lists by atom or literal outlast an undo.
@@ -181,12 +176,12 @@ fn Trail.draw_consequences(edit self, clauses: Clauses) -> Size? {
   none
 }
 
-// Goes back to the first depth at which the lesson has a consequence. Its atoms are chosen next,
-// which keeps the search on the part of the goal that's in trouble.
-fn Trail.go_back_for(edit self, lesson: [Literal], at: Size) {
-  depth = lesson.map(literal => @depths[literal.atom]).filter(it => it < @depth).max() else 0
+// Goes back to the first depth at which the learned clause has a consequence. Its atoms are chosen
+// next, which keeps the search on the part of the goal that's in trouble.
+fn Trail.go_back_for(edit self, learned: [Literal], at: Size) {
+  depth = learned.map(literal => @depths[literal.atom]).filter(it => it < @depth).max() else 0
   while @depth > depth { _ = @undo() }
-  @undecided.extend(lesson.map(literal => literal.atom))
+  @undecided.extend(learned.map(literal => literal.atom))
   @unread.clear()
-  @follow(lesson, at)
+  @follow(learned, at)
 }

@@ -5,19 +5,20 @@ import ./conditions { Names, all_of }
 import ./model { When }
 import ./samples
 
-fn can_meet(goal: Str, written_rules: [Text]) -> Bool {
+fn can_satisfy(goal: Str, written_rules: [Text]) -> Bool {
   var names = Names.new()
   rules = Rules.new(all_of(written_rules.map(rule => condition_text.parse(rule, edit names))))
   var trial = Trial.new(rules)
-  meet(condition_text.parse(goal, edit names), rules, edit trial)
+  satisfy(condition_text.parse(goal, edit names), rules, edit trial)
 }
 
-test "a goal can be met just if one of the model's situations meets it" (seed: u64) {
+test "a goal can be satisfied just if one of the model's situations satisfies it" (seed: u64) {
   var rng = random.new(seed)
   goal = samples.random_when(5, edit rng)
   rules: List<When> = List.filled_by(rng.below(4), _ => samples.random_when(3, edit rng))
-  expect can_meet(goal.text(), rules.map(rule => rule.text())) == model.worlds_allowed_by([])
-    .any(world => world.meets(goal) and rules.all(rule => world.meets(rule)))
+  expect can_satisfy(goal.text(), rules.map(rule => rule.text()))
+    == model.worlds_allowed_by([])
+      .any(world => world.meets(goal) and rules.all(rule => world.meets(rule)))
 }
 
 test "guests can be seated just if there are seats enough" {
@@ -31,5 +32,5 @@ test "guests can be seated just if there are seats enough" {
     }
   }
 
-  expect can_meet("({choices.join(") and (")})", rules) == (guests <= seats)
+  expect can_satisfy("({choices.join(") and (")})", rules) == (guests <= seats)
 }

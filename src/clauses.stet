@@ -7,7 +7,7 @@ pub data Literal { atom: Size, is_true: Bool }
 
 pub fn Literal.opposite(self) -> Literal { Literal { atom: @atom, is_true: not @is_true } }
 
-// A clause is met if any of its literals is.
+// A clause is satisfied if any of its literals is.
 pub type Clauses {
   pub readonly atoms: List<Condition> = [],  // A fact comes before its comparisons.
   pub readonly all: List<List<Literal>> = [],
@@ -26,13 +26,13 @@ pub type Clauses {
     }
   }
 
-pub spec fn is_met(literal: Literal, atoms: [Condition], situation: Situation) -> Bool {
+pub spec fn is_satisfied(literal: Literal, atoms: [Condition], situation: Situation) -> Bool {
   literal.atom < atoms.size and holds(atoms[literal.atom], situation) == literal.is_true
 }
 
 pub spec fn Clauses.allow(self, situation: Situation) -> Bool {
   every clause in @all {
-    any literal in clause { is_met(literal, @atoms, situation) }
+    any literal in clause { is_satisfied(literal, @atoms, situation) }
   }
 }
 
@@ -65,7 +65,7 @@ spec fn Clauses.extends(self, before: Clauses) -> Bool {
 
 spec fn stands_for(literal: Literal, atoms: [Condition], condition: Condition) -> Bool {
   literal.atom < atoms.size and every situation: Situation {
-    is_met(literal, atoms, situation) == holds(condition, situation)
+    is_satisfied(literal, atoms, situation) == holds(condition, situation)
   }
 }
 
@@ -141,7 +141,7 @@ fn Clauses.literal_joining(
     invariant every situation: Situation {
       if holds(whole, situation) != decisive
           or any done in parts[..at] { holds(done, situation) == decisive } {
-        any literal in some_part_decides { is_met(literal, @atoms, situation) }
+        any literal in some_part_decides { is_satisfied(literal, @atoms, situation) }
       }
     }
 

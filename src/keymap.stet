@@ -129,7 +129,7 @@ pub spec fn Keymap.allows(self, wanted: [Condition], situation: Situation) -> Bo
   holds(@rules, situation) and every part in wanted { holds(part, situation) }
 }
 
-// Whether a situation can happen that meets all of these conditions.
+// Whether a situation can happen that satisfies all of these conditions.
 pub fn Keymap.can_happen(self, wanted: [Condition]) -> Bool {
   claim result == any situation: Situation { @allows(wanted, situation) }
 

@@ -1,4 +1,5 @@
-// Says whether two conditions can be true together in a selected context, for a great many pairs.
+// Says whether two conditions meet in a selected context, for a great many pairs. To meet is to be
+// true together.
 //
 // Ruling a pair out can take a try of each context. So that's done once for the two outlines, which
 // many conditions share, and only in the contexts that allow each by itself.
@@ -128,8 +129,7 @@ fn Meetings.place_of(edit self, a: Condition, b: Condition) -> Condition? {
   claim is_place_of(result, a, b, @selected.union, @solver.rules.whole)
 
   // While pairs keep meeting in one context, there's no need to try the others.
-  known = [a, b].filter_map(outline => @allowing.get(outline).map(flags => flags[@likely]))
-  if known is [] | [true]
+  if is_likely_worth_a_try(@does_likely_allow(a), @does_likely_allow(b))
       and @solver.move_to(all_of([a, b, @selected.contexts[@likely].condition])) {
     return @selected.union
   }
@@ -149,6 +149,19 @@ fn Meetings.place_of(edit self, a: Condition, b: Condition) -> Condition? {
   place = any_of(common)
   if common.is_empty() or not @solver.move_to(all_of([a, b, place])) { return none }
   place
+}
+
+// Returns none if the outline hasn't been tried in the contexts yet.
+fn Meetings.does_likely_allow(self, outline: Condition) -> Bool? {
+  @allowing.get(outline).map(flags => flags[@likely])
+}
+
+// It isn't if one outline rules it out, or if both have been tried in every context already.
+table is_likely_worth_a_try(allows_a: Bool?, allows_b: Bool?) -> Bool {
+  some(false) | _           => false
+  _           | some(false) => false
+  some(true)  | some(true)  => false
+  _           | _           => true
 }
 
 fn Meetings.contexts_allowing(edit self, outline: Condition) -> List<Bool> {

@@ -55,6 +55,11 @@ pub fn Rules.new(whole: Condition) -> Rules {
   Rules { whole, parts, by_fact }
 }
 
+// This is what both searches look for.
+pub spec fn satisfies(goal: Condition, rules: Rules, situation: Situation) -> Bool {
+  holds(goal, situation) and holds(rules.whole, situation)
+}
+
 // A situation that's being tried, and the positions of the rules that it might break.
 pub type Trial { pub readonly situation: Situation, unchecked: List<Size> }
 

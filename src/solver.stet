@@ -9,7 +9,7 @@
 // again in every combination, so then the goal goes to clause_search, which takes longer to start.
 import ./clause_search
 import ./conditions { Condition, Name, Question, Setting, Situation, all_of, anywhere, holds }
-import ./rules { Rules, Trial }
+import ./rules { Rules, Trial, satisfies }
 
 // The rules are solved once, and each search begins from there.
 pub type Solver { pub readonly rules: Rules, start: Trial }
@@ -20,29 +20,25 @@ pub fn Solver.new(whole: Condition) -> Solver {
 
   rules = Rules.new(whole)
   var start = Trial.new(rules)
-  _ = meet(anywhere(), rules, edit start)
+  _ = satisfy(anywhere(), rules, edit start)
   Solver { rules, start }
 }
 
-pub spec fn meets(goal: Condition, rules: Rules, situation: Situation) -> Bool {
-  holds(goal, situation) and holds(rules.whole, situation)
-}
-
 pub fn Solver.can_be_true(self, goal: Condition) -> Bool {
-  claim result == any situation: Situation { meets(goal, @rules, situation) }
+  claim result == any situation: Situation { satisfies(goal, @rules, situation) }
 
   var trial = copy @start
-  meet(goal, @rules, edit trial)
+  satisfy(goal, @rules, edit trial)
 }
 
 // The same, but the next search begins from what this one found. That's quicker for a run of goals
-// that are alike, since the rules that they'd disturb are already met.
+// that are alike, since the rules that they'd disturb are already satisfied.
 pub fn Solver.move_to(edit self, goal: Condition) -> Bool {
-  claim result == any situation: Situation { meets(goal, @rules, situation) }
+  claim result == any situation: Situation { satisfies(goal, @rules, situation) }
   claim identical(@rules, old @rules)
 
   var trial = copy @start
-  is_found = meet(goal, @rules, edit trial)
+  is_found = satisfy(goal, @rules, edit trial)
   if is_found { @start = trial }
   is_found
 }
@@ -55,30 +51,30 @@ pub fn can_be_true(goal: Condition) -> Bool {
 }
 
 pub fn Solver.example_of(self, goal: Condition) -> Situation? {
-  claim if result is some(example) { meets(goal, @rules, example) }
+  claim if result is some(example) { satisfies(goal, @rules, example) }
   claim if result is none {
-    every situation: Situation { not meets(goal, @rules, situation) }
+    every situation: Situation { not satisfies(goal, @rules, situation) }
   }
 
   var trial = copy @start
-  if not meet(goal, @rules, edit trial) { return none }
+  if not satisfy(goal, @rules, edit trial) { return none }
 
   // A rule keeps most facts on, so the goal, which may have many contexts, is read last.
   simplified(trial.situation, all_of([@rules.whole, goal]))
 }
 
 // Changes the trial until the goal and the rules are true. Returns false if they can't be.
-fn meet(goal: Condition, rules: Rules, edit trial: Trial) -> Bool {
+fn satisfy(goal: Condition, rules: Rules, edit trial: Trial) -> Bool {
   proved require trial.is_for(rules)
   claim trial.is_for(rules)
-  claim if result { meets(goal, rules, trial.situation) }
-  claim result or every situation: Situation { not meets(goal, rules, situation) }
+  claim if result { satisfies(goal, rules, trial.situation) }
+  claim result or every situation: Situation { not satisfies(goal, rules, situation) }
 
   var lessons = List<Lesson>()
   match search(goal, rules, edit trial, edit lessons, fixed: []) {
     :found => true
     :dead_end(_, _) => false
-    :too_wide => clause_search.meet(goal, rules, edit trial)
+    :too_wide => clause_search.satisfy(goal, rules, edit trial)
   }
 }
 
@@ -101,10 +97,11 @@ spec fn answer_alike(a: Situation, b: Situation, questions: [Question]) -> Bool 
   every question in questions { a.answers_yes(question) == b.answers_yes(question) }
 }
 
-// The goal isn't met wherever the blamed questions have the answers that they have in `chosen`.
+// The goal isn't satisfied wherever the blamed questions have the answers that they have in
+// `chosen`.
 spec fn rules_out(goal: Condition, rules: Rules, chosen: Situation, blamed: [Question]) -> Bool {
   every other: Situation {
-    if answer_alike(chosen, other, blamed) { not meets(goal, rules, other) }
+    if answer_alike(chosen, other, blamed) { not satisfies(goal, rules, other) }
   }
 }
 
@@ -122,7 +119,7 @@ fn Lesson.is_about(self, facts: [Name]) -> Bool {
 spec fn are_sound(lessons: [Lesson], goal: Condition, rules: Rules) -> Bool {
   every lesson in lessons {
     every situation: Situation {
-      if lesson.applies_to(situation) { not meets(goal, rules, situation) }
+      if lesson.applies_to(situation) { not satisfies(goal, rules, situation) }
     }
   }
 }
@@ -211,7 +208,7 @@ fn search(
     trial.situation.setting(fact) == (old trial).situation.setting(fact)
   }
 
-  claim if result is :found { meets(goal, rules, trial.situation) }
+  claim if result is :found { satisfies(goal, rules, trial.situation) }
   claim if result is :dead_end(blamed, _) {
     rules_out(goal, rules, (old trial).situation, blamed)
       and every question in blamed { fixed.has(question.fact) }
@@ -256,7 +253,7 @@ fn search(
     // No setting that has been tried can work while the blamed questions keep their answers.
     invariant every other: Situation {
       if answer_alike(chosen, other, blamed) and is_covered(other.setting(fact), settings, tried) {
-        not meets(goal, rules, other)
+        not satisfies(goal, rules, other)
       }
     }
 
@@ -275,7 +272,7 @@ fn search(
     prove every other: Situation {
       if answer_alike(chosen, other, blamed)
           and is_covered(other.setting(fact), settings, tried + 1) {
-        not meets(goal, rules, other)
+        not satisfies(goal, rules, other)
       }
     } by {
       prove is_covered(other.setting(fact), earlier_settings, tried)
