@@ -1,4 +1,4 @@
-// The search for a goal that's too wide to settle a fact at a time, such as an `or` of 40 `and`s.
+// The search for a goal that fact_search gives up on, such as an `or` of 40 `and`s.
 //
 // It chooses an atom, draws every consequence, and turns each dead end into a new clause. That's
 // known as conflict-driven clause learning. The choices and the consequences need no proof, since a
