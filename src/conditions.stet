@@ -80,6 +80,17 @@ pub fn terms_in(condition: Condition) -> List<Question> {
   }
 }
 
+pub spec fn mentions(condition: Condition, fact: Name) -> Bool {
+  has_term(condition, Question { fact })
+}
+
+// A fact may be listed more than once.
+pub fn facts_in(condition: Condition) -> List<Name> {
+  claim every fact: Name { result.has(fact) == mentions(condition, fact) }
+
+  terms_in(condition).filter_map(term => if term.value is none { term.fact } else { none })
+}
+
 pub fn all_of(take parts: List<Condition>) -> Condition { :all(Frozen.of(parts)) }
 
 pub fn any_of(take parts: List<Condition>) -> Condition { :either(Frozen.of(parts)) }

@@ -3,7 +3,7 @@
 //
 // Ruling a pair out can take a try of each context. So that's done once for the two outlines, which
 // many conditions share, and only in the contexts that allow each by itself.
-import ./conditions { Condition, Name, Situation, all_of, any_of, holds, terms_in }
+import ./conditions { Condition, Name, Situation, all_of, any_of, facts_in, holds }
 import ./keymap { Context }
 import ./selection { Selection }
 import ./solver { Solver }
@@ -86,7 +86,7 @@ pub fn Meetings.new(
     old (conditions, selected, under),
   )
 
-  shared = Set.of(terms_in(all_of([selected.union, under.rules.whole])).map(term => term.fact))
+  shared = Set.of(facts_in(all_of([selected.union, under.rules.whole])))
   outlines = conditions.map(condition => outline_of(condition, shared))
   within = selected.contexts.map(context => moved_to(context.condition, under))
   Meetings { conditions, selected, solver: under, outlines, within }
@@ -102,7 +102,7 @@ fn outline_of(condition: Condition, shared: Set<Name>) -> Condition {
   claim implies(condition, result)
 
   parts: List<Condition> = if condition is :all(each) { each.value } else { [condition] }
-  all_of(parts.filter(part => terms_in(part).any(term => shared.has(term.fact))))
+  all_of(parts.filter(part => facts_in(part).any(fact => shared.has(fact))))
 }
 
 // `a` and `b` are positions in the conditions.

@@ -5,7 +5,7 @@ import unicode/wrapping
 import ./changes { Change, Changes, Sign, Slot }
 import ./condition_text
 import ./conflicts { Conflict }
-import ./conditions { Condition, all_of, any_of, anywhere, opposite_of, terms_in }
+import ./conditions { Condition, all_of, any_of, facts_in, opposite_of }
 import ./effects { Effect, Shift }
 import ./free_keys { Usage }
 import ./keymap { Binding, BindingId, Context, Keymap, Origin }
@@ -145,9 +145,8 @@ fn example_lines(keymap: Keymap, conflict: Conflict, selected: Selection) -> Lis
     else return [Line { label: "", text: why_no_example(conflict.is_clash), tone: :muted }]
 
   (ahead, behind) = (keymap.bindings[conflict.ahead], keymap.bindings[conflict.behind])
-  terms = terms_in(ahead.condition) + terms_in(behind.condition)
-  situation =
-    condition_text.describe(example.situation, keymap.names, Set.of(terms.map(term => term.fact)))
+  leading = Set.of(facts_in(ahead.condition) + facts_in(behind.condition))
+  situation = condition_text.describe(example.situation, keymap.names, leading)
   scope = if selected.is_everything { "" } else { " in the selected contexts" }
   outcome = if example.is_won_by_another {
     "Wherever they meet{scope}, a third binding hides both."

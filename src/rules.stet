@@ -1,7 +1,7 @@
 // Finds a rule that a situation breaks, while a search changes it a fact at a time. Only the rules
 // that mention a changed fact are read again, so one team's choices don't cost a look at all the
 // others' rules.
-import ./conditions { Condition, Name, Setting, Situation, holds }
+import ./conditions { Condition, Name, Setting, Situation, facts_in, holds, mentions }
 
 pub type Rules {
   pub readonly whole: Condition,
@@ -17,28 +17,6 @@ spec fn is_index_of(by_fact: Map<Name, List<Size>>, parts: [Condition]) -> Bool 
   every at, part in parts {
     every fact: Name {
       if mentions(part, fact) { by_fact.get(fact) is some(listed) and listed.has(at) }
-    }
-  }
-}
-
-spec fn mentions(condition: Condition, fact: Name) -> Bool {
-  match condition {
-    :ask(question) => question.fact == fact
-    :opposite(inner) => mentions(inner, fact)
-    :all(parts) | :either(parts) => any part in parts { mentions(part, fact) }
-  }
-}
-
-fn facts_in(condition: Condition) -> List<Name> {
-  claim every fact: Name { result.has(fact) == mentions(condition, fact) }
-
-  match condition {
-    :ask(question) => [question.fact]
-    :opposite(inner) => facts_in(inner)
-    :all(parts) | :either(parts) => {
-      var facts = List<Name>()
-      for part in parts { facts.append(facts_in(part)) }
-      facts
     }
   }
 }
