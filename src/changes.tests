@@ -44,8 +44,9 @@ fn contents_of(keymap: Keymap) -> List<Text> {
     "{it.source.text()} {it.priority} {it.keys} {it.command} {terms} {it.written}"
   })
 
-  unmatched =
-    keymap.contexts.map(it => condition_text.list_terms(keymap.unmatched_terms(it), keymap.names))
+  unmatched = keymap.contexts.map(
+    it => condition_text.list_terms(keymap.unused_terms(it.condition), keymap.names)
+  )
   bindings + unmatched + [condition_text.list_facts(keymap.names)]
 }
 

@@ -168,16 +168,7 @@ pub fn Keymap.add_context(edit self, take context: Context) {
   @contexts.push(context)
 }
 
-// Returns the context's facts and comparisons that no binding or rule has. Each may be a slip.
-pub fn Keymap.unmatched_terms(self, context: Context) -> List<Question> {
-  claim every term: Question {
-    result.has(term)
-      == (has_term(context.condition, term) and not is_in_use(@bindings, @rules, term))
-  }
-
-  @unused_terms(context.condition)
-}
-
+// Returns the condition's facts and comparisons that no binding or rule has. Each may be a slip.
 pub fn Keymap.unused_terms(self, condition: Condition) -> List<Question> {
   claim every term: Question {
     result.has(term) == (has_term(condition, term) and not is_in_use(@bindings, @rules, term))
@@ -191,7 +182,7 @@ pub fn Keymap.is_unmatched(self, context: Context) -> Bool {
     has_term(context.condition, term) and not is_in_use(@bindings, @rules, term)
   }
 
-  not @unmatched_terms(context).is_empty()
+  not @unused_terms(context.condition).is_empty()
 }
 
 // Whether the sequences are the same, or one is the start of the other.

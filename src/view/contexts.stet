@@ -41,7 +41,7 @@ const max_detail_rows = 11
 
 fn unmatched_details(app: App, context: Context) {
   place = if context.source is some(source) { " at {source.text()}" } else { "" }
-  terms = condition_text.list_terms(app.keymap.unmatched_terms(context), app.keymap.names)
+  terms = condition_text.list_terms(app.keymap.unused_terms(context.condition), app.keymap.names)
 
   // It's named after the row, so that it starts at the top for another context.
   name = "details {app.context_row}"

@@ -74,8 +74,9 @@ fn marked_rows(screen: Str) -> List<Text> {
 test "the demo's contexts are unmatched only while a team's file is left out" {
   alone = demo_keymap(name => name == "app.keys")
   expect marked_rows(with_keymap(alone).press("4")) == ["[ ] Table selected", "[ ] Image selected"]
-  expect alone.contexts.map(it => condition_text.list_terms(alone.unmatched_terms(it), alone.names))
-    == ["", "selection == table", "selection == image", "", ""]
+  expect alone.contexts.map(
+    it => condition_text.list_terms(alone.unused_terms(it.condition), alone.names)
+  ) == ["", "selection == table", "selection == image", "", ""]
 
   var whole = with_demo()
   expect marked_rows(whole.press("4")) == [] and whole.state.app.conflicts.size == 13
