@@ -1,7 +1,7 @@
 // Which keys are still available.
 import ./conditions { Condition, Situation, any_of, holds }
 import ./keyboard
-import ./keymap { BindingId, Context, Keymap, overlap }
+import ./keymap { BindingId, Context, Keymap, overlap, starts }
 import ./selection { Selection }
 import ./strokes { Stroke }
 import ./winners { is_active, is_in, wins }
@@ -44,10 +44,6 @@ pub type Usage =
   | conflict   // It's one that is hidden somewhere, or that also starts a longer one.
   | leads_on   // Longer shortcuts start with it.
   | cut_short  // A start of it is a complete shortcut.
-
-spec fn starts(short: [Stroke], long: [Stroke]) -> Bool {
-  short.size < long.size and short.is_prefix_of(long)
-}
 
 // The keys are a complete shortcut and also the start of a longer one, whatever their conditions.
 pub spec fn is_shared_start(keymap: Keymap, keys: [Stroke]) -> Bool {
@@ -94,16 +90,16 @@ pub fn usage(keymap: Keymap, keys: [Stroke], selected: Selection) -> Usage {
   claim if result == :cut_short { is_cut_short and not is_bound and not leads_on }
 
   if is_free(keymap, keys, selected) { return :free }
-  related = keymap.overlapping(keys)
-  exact = related.filter(id => keymap.bindings[id].keys.size == keys.size)
-  longer = related.filter(id => keymap.bindings[id].keys.size > keys.size)
-  if not exact.is_empty() and not longer.is_empty() { return :conflict }
-  if longer.any(id => can_be_active(keymap, id, selected)) { return :leads_on }
-  if not exact.any(id => can_be_active(keymap, id, selected)) { return :cut_short }
+  overlaps = keymap.overlaps_of(keys)
+  prove overlaps.has_shared_start() == is_shared_start(keymap, keys)
+  if overlaps.has_shared_start() { return :conflict }
+  if overlaps.longer.any(id => can_be_active(keymap, id, selected)) { return :leads_on }
+  if not overlaps.exact.any(id => can_be_active(keymap, id, selected)) { return :cut_short }
 
-  has_hidden = exact.any(
+  has_hidden = overlaps.exact.any(
     id => winners.standing(keymap, id, selected.union) is :sometimes_hidden | :always_hidden
   )
+  prove has_hidden == is_hidden(keymap, keys, selected.contexts)
   if has_hidden { :conflict } else { :bound }
 }
 

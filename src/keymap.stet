@@ -185,6 +185,10 @@ pub fn Keymap.is_unmatched(self, context: Context) -> Bool {
   not @unused_terms(context.condition).is_empty()
 }
 
+pub spec fn starts(short: [Stroke], long: [Stroke]) -> Bool {
+  short.size < long.size and short.is_prefix_of(long)
+}
+
 // Whether the sequences are the same, or one is the start of the other.
 pub spec fn overlap(a: [Stroke], b: [Stroke]) -> Bool { a.is_prefix_of(b) or b.is_prefix_of(a) }
 
@@ -202,3 +206,39 @@ pub fn Keymap.overlapping(self, keys: [Stroke]) -> List<BindingId> {
     @bindings[id].keys[..shared] == keys[..shared]
   })
 }
+
+// The bindings that overlap some keys: those on a start of them, on just them, and on a longer
+// sequence.
+pub data Overlaps {
+  shorter: List<BindingId> = [],
+  exact: List<BindingId> = [],
+  longer: List<BindingId> = [],
+}
+
+pub fn Keymap.overlaps_of(self, keys: [Stroke]) -> Overlaps {
+  claim every id in result.shorter { id < @bindings.size and starts(@bindings[id].keys, keys) }
+  claim every id in result.exact { id < @bindings.size and @bindings[id].keys == keys }
+  claim every id in result.longer { id < @bindings.size and starts(keys, @bindings[id].keys) }
+  claim every id, binding in @bindings {
+    if overlap(binding.keys, keys) {
+      result.shorter.has(id) or result.exact.has(id) or result.longer.has(id)
+    }
+  }
+
+  var overlaps = Overlaps {}
+  for id in @overlapping(keys) {
+    size = @bindings[id].keys.size
+    if size < keys.size {
+      overlaps.shorter.push(id)
+    } else if size == keys.size {
+      overlaps.exact.push(id)
+    } else {
+      overlaps.longer.push(id)
+    }
+  }
+
+  overlaps
+}
+
+// Whether the keys are a complete shortcut, and also the start of a longer one.
+pub fn Overlaps.has_shared_start(self) -> Bool { not @exact.is_empty() and not @longer.is_empty() }

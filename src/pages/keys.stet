@@ -19,12 +19,11 @@ fn summary(keys: [Stroke], sources: Sources) -> List<Entry> {
 
   keymap = sources.keymap
   usage = Entry { lines: [usage_line(free_keys.usage(keymap, keys, sources.selected))] }
-  related = keymap.overlapping(keys)
-  is_bound = related.any(id => keymap.bindings[id].keys.size == keys.size)
-  longer = related.filter(id => keymap.bindings[id].keys.size > keys.size)
-  if not is_bound or longer.is_empty() { return [usage] }
+  overlaps = keymap.overlaps_of(keys)
+  if not overlaps.has_shared_start() { return [usage] }
 
-  text = "It's bound by itself, and is also the start of {longer.size.with_noun("longer shortcut", "longer shortcuts")}."
+  longer = overlaps.longer.size.with_noun("longer shortcut", "longer shortcuts")
+  text = "It's bound by itself, and is also the start of {longer}."
   [usage, Entry { lines: [Line { text, tone: :bad }] }]
 }
 
@@ -32,10 +31,10 @@ fn keys_page(keys: [Stroke], sources: Sources) -> Page {
   claim summary(keys, sources).is_prefix_of(result.entries)
 
   keymap = sources.keymap
-  related = keymap.overlapping(keys).sorted_by(id => rank(keymap.bindings[id], id))
-  shorter = related.filter(id => keymap.bindings[id].keys.size < keys.size)
-  exact = related.filter(id => keymap.bindings[id].keys.size == keys.size)
-  longer = related.filter(id => keymap.bindings[id].keys.size > keys.size)
+  overlaps = keymap.overlaps_of(keys)
+  shorter = ranked(overlaps.shorter, keymap)
+  exact = ranked(overlaps.exact, keymap)
+  longer = ranked(overlaps.longer, keymap)
 
   var page = Page { title: spell(keys), entries: summary(keys, sources) }
   page.add_heading("What wins")
@@ -51,9 +50,9 @@ fn keys_page(keys: [Stroke], sources: Sources) -> Page {
   page
 }
 
-// Sorts a binding before those that it would hide.
-fn rank(binding: Binding, id: BindingId) -> (Int, i128, Int) {
-  (binding.keys.size, -i128(binding.priority), -id)
+// Sorts each binding before those that it would hide.
+fn ranked(ids: [BindingId], keymap: Keymap) -> List<BindingId> {
+  ids.sorted_by(id => (keymap.bindings[id].keys.size, -i128(keymap.bindings[id].priority), -id))
 }
 
 // Lists all that pressing the keys can do in a context. The first line that applies is what
@@ -74,8 +73,7 @@ fn outcomes_in(
   }
 
   var lines = List<(Line, Subject?)>()
-  for id in winners.winners_of(keymap, keys, context.condition)
-      .sorted_by(id => rank(keymap.bindings[id], id)) {
+  for id in ranked(winners.winners_of(keymap, keys, context.condition), keymap) {
     binding = keymap.bindings[id]
     early = if binding.keys.size < keys.size { ", already at {spell(binding.keys)}" } else { "" }
     lines.push(
