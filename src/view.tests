@@ -132,6 +132,28 @@ fn counts(new: Int, gone: Int, slips: Int = 0) -> Text {
   "\nNew rows: {new} Gone rows: {gone} Possible slips: {slips}\n"
 }
 
+test "README.md's example goes as it says" {
+  var she = with_demo()
+  clashes = she.press("3")
+  expect clashes.contains("\n13 rows, for every situation.\n")
+  expect clashes.contains(" Longer keys\nctrl+d table.fill_down hides edit.duplicate\n")
+  expect clashes.contains("for example selection is table, and all else is off")
+
+  expect she.press("\r").contains("\nTable selected never wins\n› hidden by table.fill_down")
+  offers = she.press(end).cut_text("\nNearby, and free in every selected context\n").1
+  expect offers?.starts_with("ctrl+e · ctrl+shift+d · ") == true
+
+  line = "ctrl+shift+d -> edit.duplicate when selection and not read_only"
+  effect = she.press("e{clear_line}{line}\r")
+  expect effect.contains("Clashes (12)") and effect.contains(counts(0, 1))
+  expect effect.contains("edit.duplicate goes from sometimes to always")
+  expect she.state.app.changes.list().flat_map(change => change.lines()).map(it => it.1) == [
+    "demo/app.keys:25",
+    "- ctrl+d        -> edit.duplicate when selection and not read_only",
+    "+ {line}",
+  ]
+}
+
 test "no keys make it panic, at any size" (
   choices: List<u8>,
   columns: u8,
