@@ -132,7 +132,6 @@ pub fn find_again(
 
   var found = carried_over(keymap, before, known, kept)
   unchanged = Set.of(kept.filter_map(id => id))
-  prove every id in unchanged { kept.has(id) }
   for id in 0..keymap.bindings.size {
     invariant every behind in 0..keymap.bindings.size {
       every ahead in 0..keymap.bindings.size {

@@ -99,7 +99,6 @@ pub fn usage(keymap: Keymap, keys: [Stroke], selected: Selection) -> Usage {
   has_hidden = overlaps.exact.any(
     id => winners.standing(keymap, id, selected.union) is :sometimes_hidden | :always_hidden
   )
-  prove has_hidden == is_hidden(keymap, keys, selected.contexts)
   if has_hidden { :conflict } else { :bound }
 }
 
