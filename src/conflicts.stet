@@ -1,5 +1,5 @@
 // Pairs of bindings that get in each other's way. They're found for every situation.
-import ./conditions { Condition, Situation, all_of, anywhere, holds }
+import ./conditions { Condition, Situation, anywhere, holds }
 import ./keymap { BindingId, Keymap }
 import ./strokes
 import ./winners { hides, is_active, wins }

@@ -1,5 +1,5 @@
 // Which keys are still available.
-import ./conditions { Condition, Situation, any_of, holds }
+import ./conditions { Situation }
 import ./keyboard
 import ./keymap { BindingId, Context, Keymap, overlap, starts }
 import ./selection { Selection }

@@ -2,8 +2,6 @@
 // so no function has to repeat them.
 part of app
 
-import ../narrowing
-
 pub proof fn the_clashes_tab_is_right(app: App, rows: Frozen<List<Conflict>>) {
   require app.showing == :clashes(rows)
 
